@@ -1,0 +1,55 @@
+// A set of workers as 256 bits, so that a shard needs no allocation, and two are compared in a few
+// instructions.
+
+// Workers are numbered from 0.
+pub type Worker = u8
+
+pub type WorkerSet { words: [u64; 4] = [0; 4] }
+
+pub fn WorkerSet.new() -> WorkerSet { WorkerSet {} }
+
+pub fn WorkerSet.from_list(workers: [Worker]) -> WorkerSet {
+  var set = WorkerSet()
+  for worker in workers { set.add(worker) }
+  set
+}
+
+pub fn WorkerSet.has(self, worker: Worker) -> Bool { @words[worker / 64] & bit(worker) != 0 }
+
+pub fn WorkerSet.add(edit self, worker: Worker) { @words[worker / 64] |= bit(worker) }
+
+pub fn WorkerSet.remove(edit self, worker: Worker) { @words[worker / 64] &= ~bit(worker) }
+
+pub fn WorkerSet.remove_all(edit self, other: WorkerSet) {
+  for i in 0..4 { @words[i] &= ~other.words[i] }
+}
+
+pub fn WorkerSet.count(self) -> Int { @overlap(self) }
+
+// Returns how many workers are in both sets.
+pub fn WorkerSet.overlap(self, other: WorkerSet) -> Int {
+  (@words[0] & other.words[0]).count_ones()
+    + (@words[1] & other.words[1]).count_ones()
+    + (@words[2] & other.words[2]).count_ones()
+    + (@words[3] & other.words[3]).count_ones()
+}
+
+// Visits the workers in rising order.
+pub inline fn WorkerSet.each(self, visit: fn(Worker)) {
+  for i in 0..4 {
+    var rest = @words[i]
+    while rest != 0 {
+      visit(u8(i * 64 + rest.trailing_zeros()))
+      rest &= rest - 1
+    }
+  }
+}
+
+// Returns the workers in rising order.
+pub fn WorkerSet.list(self) -> List<Worker> {
+  var workers = List<Worker>()
+  @each(worker => workers.push(worker))
+  workers
+}
+
+fn bit(worker: Worker) -> u64 { u64(1) << (worker % 64) }

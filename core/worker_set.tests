@@ -1,0 +1,21 @@
+test "each worker has a bit of its own" {
+  for number in 0..256 {
+    var set = WorkerSet.from_list([u8(number)])
+    expect set.list() == [u8(number)] and set.count() == 1
+    for other in 0..256 { expect set.has(u8(other)) == (other == number) }
+    set.remove(u8(number))
+    expect set.count() == 0
+  }
+}
+
+test "it agrees with a plain Set" (left: List<Worker>, right: List<Worker>, both: List<Worker>) {
+  var set = WorkerSet.from_list(left + both)
+  other = WorkerSet.from_list(right + both)
+  plain = Set.of(left + both)
+  plain_other = Set.of(right + both)
+  expect set.list() == plain.keys().sorted() and set.count() == plain.size
+  expect set.overlap(other) == plain.intersection(plain_other).size
+
+  set.remove_all(other)
+  expect set.list() == plain.difference(plain_other).keys().sorted()
+}
