@@ -1,0 +1,32 @@
+// A pool's settings.
+
+// A program can have 256 threads, of which one is the caller's and one is the watchdog's.
+pub const max_workers = 254
+
+pub data Config {
+  // The workers that customers are assigned to. They're numbered from 0.
+  workers: Int = 64,
+
+  // How many workers each customer gets, and how many of those two customers may share.
+  shard_size: Int = 4,
+  max_overlap: Int = 2,
+}
+
+// Names a setting that's out of range, and says what it has to be.
+pub data BadConfig { setting: Text, must_be: Text }
+
+pub BadConfig is Shown {
+  fn text(self) -> Text { "{@setting} must be {@must_be}" }
+}
+
+pub fn Config.check(self) fails BadConfig {
+  check_range("workers", @workers, 1, max_workers)
+  check_range("shard_size", @shard_size, 1, @workers)
+
+  // If two customers could share a whole shard, one could take all of the other's workers.
+  check_range("max_overlap", @max_overlap, 0, @shard_size - 1)
+}
+
+fn check_range(setting: Str, value: Int, low: Int, high: Int) {
+  if not low <= value <= high { fail BadConfig { setting, must_be: "from {low} to {high}" } }
+}

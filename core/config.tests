@@ -1,0 +1,19 @@
+test "the defaults, and the smallest and largest pools, are accepted" {
+  expect Config {}.check() succeeds
+  expect Config { workers: 1, shard_size: 1, max_overlap: 0 }.check() succeeds
+  expect Config { workers: 254 }.check() succeeds
+}
+
+fn complaint(config: Config) -> Text {
+  config.check() catch e { return "{e}" }
+  "accepted"
+}
+
+test complaint {
+  Config { workers: 0 }      => "workers must be from 1 to 254"
+  Config { workers: 255 }    => "workers must be from 1 to 254"
+  Config { shard_size: 0 }   => "shard_size must be from 1 to 64"
+  Config { workers: 3 }      => "shard_size must be from 1 to 3"
+  Config { max_overlap: -1 } => "max_overlap must be from 0 to 3"
+  Config { max_overlap: 4 }  => "max_overlap must be from 0 to 3"
+}

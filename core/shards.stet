@@ -1,0 +1,57 @@
+// The record of which workers each customer has. A customer's set of workers is its shard.
+
+import ./config { Config }
+import ./worker_set { Worker, WorkerSet }
+
+// The caller's own number for a customer.
+pub type Customer = Int
+
+// Why a customer wasn't given a shard.
+pub type Refusal = already_assigned | wrong_size | no_such_worker(Worker) | overlaps(Customer)
+
+pub Refusal is Shown {
+  fn text(self) -> Text {
+    match self {
+      :already_assigned => "the customer already has a shard"
+      :wrong_size => "a shard must have shard_size different workers"
+      :no_such_worker(worker) => "worker {worker} isn't one that customers can be given"
+      :overlaps(other) => "the shard shares more than max_overlap workers with customer {other}"
+    }
+  }
+}
+
+pub type Shards {
+  pub readonly config: Config,
+  pub readonly by_customer: Map<Customer, WorkerSet> = Map(),
+}
+  claim every _, shard in @by_customer { shard.count() == @config.shard_size }
+  claim every one, shard in @by_customer {
+    every other, theirs in @by_customer {
+      one == other or shard.overlap(theirs) <= @config.max_overlap
+    }
+  }
+
+pub fn Shards.new(config: Config) -> Shards { Shards { config } }
+
+pub fn Shards.assign(edit self, customer: Customer, shard: WorkerSet) fails Refusal {
+  claim if succeeds {
+    @by_customer.get(customer) == shard and not (old @by_customer).has(customer)
+  }
+
+  claim if fails { identical(self, old self) }
+  claim every other: Customer {
+    other == customer or @by_customer.get(other) == (old @by_customer).get(other)
+  }
+
+  if @by_customer.has(customer) { fail :already_assigned }
+  if shard.count() != @config.shard_size { fail :wrong_size }
+  for worker in shard.list() {
+    if worker >= @config.workers { fail :no_such_worker(worker) }
+  }
+
+  for other, theirs in @by_customer {
+    if shard.overlap(theirs) > @config.max_overlap { fail :overlaps(other) }
+  }
+
+  @by_customer[customer] = shard
+}
