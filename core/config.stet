@@ -10,6 +10,12 @@ pub data Config {
   // How many workers each customer gets, and how many of those two customers may share.
   shard_size: Int = 4,
   max_overlap: Int = 2,
+
+  // The same seed gives the same shards, if customers are added in the same order.
+  seed: Int = 0,
+
+  // How many times the search for one shard may try a worker. Only a crowded pool needs many.
+  search_limit: Int = 10_000,
 }
 
 // Names a setting that's out of range, and says what it has to be.
@@ -25,8 +31,13 @@ pub fn Config.check(self) fails BadConfig {
 
   // If two customers could share a whole shard, one could take all of the other's workers.
   check_range("max_overlap", @max_overlap, 0, @shard_size - 1)
+  check_at_least("search_limit", @search_limit, @shard_size)
 }
 
 fn check_range(setting: Str, value: Int, low: Int, high: Int) {
   if not low <= value <= high { fail BadConfig { setting, must_be: "from {low} to {high}" } }
+}
+
+fn check_at_least(setting: Str, value: Int, low: Int) {
+  if value < low { fail BadConfig { setting, must_be: "at least {low}" } }
 }

@@ -16,4 +16,5 @@ test complaint {
   Config { workers: 3 }      => "shard_size must be from 1 to 3"
   Config { max_overlap: -1 } => "max_overlap must be from 0 to 3"
   Config { max_overlap: 4 }  => "max_overlap must be from 0 to 3"
+  Config { search_limit: 3 } => "search_limit must be at least 4"
 }

@@ -7,7 +7,13 @@ import ./worker_set { Worker, WorkerSet }
 pub type Customer = Int
 
 // Why a customer wasn't given a shard.
-pub type Refusal = already_assigned | wrong_size | no_such_worker(Worker) | overlaps(Customer)
+pub type Refusal =
+  | already_assigned
+  | wrong_size
+  | no_such_worker(Worker)
+  | overlaps(Customer)
+  | no_shard_left
+  | search_limit_reached
 
 pub Refusal is Shown {
   fn text(self) -> Text {
@@ -16,6 +22,8 @@ pub Refusal is Shown {
       :wrong_size => "a shard must have shard_size different workers"
       :no_such_worker(worker) => "worker {worker} isn't one that customers can be given"
       :overlaps(other) => "the shard shares more than max_overlap workers with customer {other}"
+      :no_shard_left => "every possible shard shares more than max_overlap workers with another"
+      :search_limit_reached => "no shard was found within search_limit, though there may be one"
     }
   }
 }
@@ -23,6 +31,9 @@ pub Refusal is Shown {
 pub type Shards {
   pub readonly config: Config,
   pub readonly by_customer: Map<Customer, WorkerSet> = Map(),
+
+  // For each worker, the shards that it's in.
+  pub readonly by_worker: List<List<WorkerSet>>,
 }
   claim every _, shard in @by_customer { shard.count() == @config.shard_size }
   claim every one, shard in @by_customer {
@@ -31,7 +42,9 @@ pub type Shards {
     }
   }
 
-pub fn Shards.new(config: Config) -> Shards { Shards { config } }
+pub fn Shards.new(config: Config) -> Shards {
+  Shards { config, by_worker: List.filled(config.workers, List<WorkerSet>()) }
+}
 
 pub fn Shards.assign(edit self, customer: Customer, shard: WorkerSet) fails Refusal {
   claim if succeeds {
@@ -54,4 +67,5 @@ pub fn Shards.assign(edit self, customer: Customer, shard: WorkerSet) fails Refu
   }
 
   @by_customer[customer] = shard
+  for worker in shard.list() { @by_worker[worker].push(shard) }
 }

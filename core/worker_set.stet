@@ -20,6 +20,10 @@ pub fn WorkerSet.add(edit self, worker: Worker) { @words[worker / 64] |= bit(wor
 
 pub fn WorkerSet.remove(edit self, worker: Worker) { @words[worker / 64] &= ~bit(worker) }
 
+pub fn WorkerSet.add_all(edit self, other: WorkerSet) {
+  for i in 0..4 { @words[i] |= other.words[i] }
+}
+
 pub fn WorkerSet.remove_all(edit self, other: WorkerSet) {
   for i in 0..4 { @words[i] &= ~other.words[i] }
 }

@@ -16,6 +16,8 @@ test "it agrees with a plain Set" (left: List<Worker>, right: List<Worker>, both
   expect set.list() == plain.keys().sorted() and set.count() == plain.size
   expect set.overlap(other) == plain.intersection(plain_other).size
 
+  set.add_all(other)
+  expect set.list() == plain.union(plain_other).keys().sorted()
   set.remove_all(other)
   expect set.list() == plain.difference(plain_other).keys().sorted()
 }
