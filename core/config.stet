@@ -16,6 +16,9 @@ pub data Config {
 
   // How many times the search for one shard may try a worker. Only a crowded pool needs many.
   search_limit: Int = 10_000,
+
+  // The most jobs that a worker may have, counting the one that it's running.
+  queue_capacity: Int = 1024,
 }
 
 // Names a setting that's out of range, and says what it has to be.
@@ -32,6 +35,7 @@ pub fn Config.check(self) fails BadConfig {
   // If two customers could share a whole shard, one could take all of the other's workers.
   check_range("max_overlap", @max_overlap, 0, @shard_size - 1)
   check_at_least("search_limit", @search_limit, @shard_size)
+  check_at_least("queue_capacity", @queue_capacity, 1)
 }
 
 fn check_range(setting: Str, value: Int, low: Int, high: Int) {

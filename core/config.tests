@@ -10,11 +10,12 @@ fn complaint(config: Config) -> Text {
 }
 
 test complaint {
-  Config { workers: 0 }      => "workers must be from 1 to 254"
-  Config { workers: 255 }    => "workers must be from 1 to 254"
-  Config { shard_size: 0 }   => "shard_size must be from 1 to 64"
-  Config { workers: 3 }      => "shard_size must be from 1 to 3"
-  Config { max_overlap: -1 } => "max_overlap must be from 0 to 3"
-  Config { max_overlap: 4 }  => "max_overlap must be from 0 to 3"
-  Config { search_limit: 3 } => "search_limit must be at least 4"
+  Config { workers: 0 }        => "workers must be from 1 to 254"
+  Config { workers: 255 }      => "workers must be from 1 to 254"
+  Config { shard_size: 0 }     => "shard_size must be from 1 to 64"
+  Config { workers: 3 }        => "shard_size must be from 1 to 3"
+  Config { max_overlap: -1 }   => "max_overlap must be from 0 to 3"
+  Config { max_overlap: 4 }    => "max_overlap must be from 0 to 3"
+  Config { search_limit: 3 }   => "search_limit must be at least 4"
+  Config { queue_capacity: 0 } => "queue_capacity must be at least 1"
 }

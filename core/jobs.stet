@@ -1,0 +1,26 @@
+// A job on its way through the pool, and the ways in which it can end.
+
+import ./shards { Customer }
+
+// Accepted jobs are numbered from 0.
+pub type JobId = Int
+
+// A job that has been accepted. `Job` is the caller's own description of the work.
+pub data Ticket<Job: Owned> { id: JobId, customer: Customer, job: Job }
+
+// Why a job won't be run.
+pub type Rejection = unknown_customer | queues_full
+
+pub Rejection is Shown {
+  fn text(self) -> Text {
+    match self {
+      :unknown_customer => "the customer has no shard"
+      :queues_full => "none of the customer's workers has room under queue_capacity"
+    }
+  }
+}
+
+pub type Fate<Output: Owned> = completed(Output)
+
+// Each accepted job gets exactly one of these.
+pub data Outcome<Output: Owned> { id: JobId, customer: Customer, fate: Fate<Output> }

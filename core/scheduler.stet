@@ -1,0 +1,78 @@
+// Makes all of the pool's decisions. It has no threads, locks or clock of its own.
+
+import ./config { BadConfig, Config }
+import ./jobs { Fate, JobId, Outcome, Rejection, Ticket }
+import ./search { find_shard }
+import ./shards { Customer, Refusal, Shards }
+import ./worker_set { Worker, WorkerSet }
+import ./workers { Workers }
+
+// It's unique because a copy would settle each of its jobs a second time.
+pub unique type Scheduler<Job: Owned, Output: Owned> {
+  pub readonly config: Config,
+  shards: Shards,
+  workers: Workers<Job>,
+  outcomes: Deque<Outcome<Output>> = Deque(),
+  next_id: JobId = 0,
+
+  // How many accepted jobs have no outcome yet.
+  pub readonly unsettled: Size = 0,
+}
+
+pub fn Scheduler.new(config: Config = Config {}) -> Scheduler<Job, Output> fails BadConfig {
+  config.check()
+  Scheduler { config, shards: Shards(config), workers: Workers<Job>.new(config.workers) }
+}
+
+// Chooses a shard for a new customer.
+pub fn Scheduler.add_customer(edit self, customer: Customer) fails Refusal {
+  if @shards.by_customer.has(customer) { fail :already_assigned }
+  @shards.assign(customer, find_shard(@shards, customer))
+}
+
+// Gives a new customer the workers that you name, such as those that it had before a restart.
+pub fn Scheduler.assign(edit self, customer: Customer, shard: [Worker]) fails Refusal {
+  @shards.assign(customer, WorkerSet.from_list(shard))
+}
+
+// Returns a customer's workers, in rising order.
+pub fn Scheduler.shard(self, customer: Customer) -> List<Worker>? {
+  (try @shards.by_customer.get(customer)).list()
+}
+
+// Queues a job on the least busy of its customer's workers. If this fails, the job has no id, and
+// won't have an Outcome.
+pub fn Scheduler.submit(edit self, customer: Customer, take job: Job) -> JobId fails Rejection {
+  id = @next_id
+  @place(Ticket { id, customer, job })
+  @next_id += 1
+  @unsettled += 1
+  id
+}
+
+// Hands a worker its next job, or returns none if it has none or hasn't finished its last.
+pub fn Scheduler.start(edit self, worker: Worker) -> Ticket<Job>? { @workers.start(worker) }
+
+// Records that a worker has come back from the job that `start` gave it.
+pub fn Scheduler.finish(edit self, worker: Worker, take output: Output) {
+  match @workers.finish(worker) {
+    :idle => panic("finish was called for a worker that has no job")
+    :running(run) => @settle(run.id, run.customer, :completed(output))
+  }
+}
+
+// Removes and returns the oldest outcome. They're kept until you take them.
+pub fn Scheduler.next_outcome(edit self) -> Outcome<Output>? { @outcomes.pop_front() }
+
+// Every job that's queued or moved goes through here.
+fn Scheduler.place(edit self, take ticket: Ticket<Job>) fails Rejection {
+  shard = @shards.by_customer.get(ticket.customer) else fail :unknown_customer
+  worker = @workers.least_busy(shard) else panic("a shard has at least one worker")
+  if @workers.load(worker) >= @config.queue_capacity { fail :queues_full }
+  @workers.enqueue(worker, ticket)
+}
+
+fn Scheduler.settle(edit self, id: JobId, customer: Customer, take fate: Fate<Output>) {
+  @outcomes.push_back(Outcome { id, customer, fate })
+  @unsettled -= 1
+}

@@ -1,0 +1,54 @@
+// Each worker's queue, and what it's doing now.
+
+import ./jobs { JobId, Ticket }
+import ./shards { Customer }
+import ./worker_set { Worker, WorkerSet }
+
+pub data Run { id: JobId, customer: Customer }
+pub type Activity = idle | running(Run)
+
+type Slot<Job: Owned> { activity: Activity = :idle, queue: Deque<Ticket<Job>> = Deque() }
+
+pub type Workers<Job: Owned> {
+  slots: List<Slot<Job>>,
+
+  // How many jobs each worker has, queued or running. They're kept apart from the slots, so that
+  // choosing a worker reads only a few cache lines.
+  loads: [Int; 256] = [0; 256],
+}
+
+pub fn Workers.new(count: Size) -> Workers<Job> {
+  Workers { slots: List.filled_by(count, _ => Slot<Job> {}) }
+}
+
+pub fn Workers.activity(self, worker: Worker) -> Activity { @slots[worker].activity }
+
+pub fn Workers.load(self, worker: Worker) -> Int { @loads[worker] }
+
+// Returns the member with the fewest jobs. The lowest number wins a tie.
+pub fn Workers.least_busy(self, members: WorkerSet) -> Worker? {
+  // With the load above the worker's number in one word, a `min` decides without a branch.
+  var best = Int.max_value()
+  members.each(worker => { best = min(best, @loads[worker] * 256 + worker) })
+  if best < Int.max_value() { u8(best % 256) } else { none }
+}
+
+pub fn Workers.enqueue(edit self, worker: Worker, take ticket: Ticket<Job>) {
+  @slots[worker].queue.push_back(ticket)
+  @loads[worker] += 1
+}
+
+pub fn Workers.start(edit self, worker: Worker) -> Ticket<Job>? {
+  edit slot = @slots[worker]
+  if slot.activity is not :idle { return none }
+  ticket = try slot.queue.pop_front()
+  slot.activity = :running(Run { id: ticket.id, customer: ticket.customer })
+  ticket
+}
+
+// Makes a worker idle, and returns what it had been doing.
+pub fn Workers.finish(edit self, worker: Worker) -> Activity {
+  edit slot = @slots[worker]
+  @loads[worker] = slot.queue.size
+  replace(edit slot.activity, :idle)
+}
