@@ -19,6 +19,9 @@ pub data Config {
 
   // The most jobs that a worker may have, counting the one that it's running.
   queue_capacity: Int = 1024,
+
+  // A job that runs for longer than this has overrun. Its time in a queue doesn't count.
+  time_limit: Duration = 1s,
 }
 
 // Names a setting that's out of range, and says what it has to be.
@@ -36,6 +39,7 @@ pub fn Config.check(self) fails BadConfig {
   check_range("max_overlap", @max_overlap, 0, @shard_size - 1)
   check_at_least("search_limit", @search_limit, @shard_size)
   check_at_least("queue_capacity", @queue_capacity, 1)
+  check_positive("time_limit", @time_limit)
 }
 
 fn check_range(setting: Str, value: Int, low: Int, high: Int) {
@@ -44,4 +48,8 @@ fn check_range(setting: Str, value: Int, low: Int, high: Int) {
 
 fn check_at_least(setting: Str, value: Int, low: Int) {
   if value < low { fail BadConfig { setting, must_be: "at least {low}" } }
+}
+
+fn check_positive(setting: Str, value: Duration) {
+  if value <= 0s { fail BadConfig { setting, must_be: "more than 0s" } }
 }

@@ -18,4 +18,5 @@ test complaint {
   Config { max_overlap: 4 }    => "max_overlap must be from 0 to 3"
   Config { search_limit: 3 }   => "search_limit must be at least 4"
   Config { queue_capacity: 0 } => "queue_capacity must be at least 1"
+  Config { time_limit: 0s }    => "time_limit must be more than 0s"
 }

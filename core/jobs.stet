@@ -1,6 +1,7 @@
 // A job on its way through the pool, and the ways in which it can end.
 
 import ./shards { Customer }
+import ./worker_set { Worker }
 
 // Accepted jobs are numbered from 0.
 pub type JobId = Int
@@ -9,18 +10,21 @@ pub type JobId = Int
 pub data Ticket<Job: Owned> { id: JobId, customer: Customer, job: Job }
 
 // Why a job won't be run.
-pub type Rejection = unknown_customer | queues_full
+pub type Rejection = unknown_customer | queues_full | shard_stalled
 
 pub Rejection is Shown {
   fn text(self) -> Text {
     match self {
       :unknown_customer => "the customer has no shard"
       :queues_full => "none of the customer's workers has room under queue_capacity"
+      :shard_stalled => "all of the customer's workers are stalled"
     }
   }
 }
 
-pub type Fate<Output: Owned> = completed(Output)
+// A job that's rejected never started. One that's stuck overran its time limit on that worker, and
+// may still be running.
+pub type Fate<Output: Owned> = completed(Output) | rejected(Rejection) | stuck(Worker)
 
 // Each accepted job gets exactly one of these.
 pub data Outcome<Output: Owned> { id: JobId, customer: Customer, fate: Fate<Output> }

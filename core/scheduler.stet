@@ -1,11 +1,12 @@
-// Makes all of the pool's decisions. It has no threads, locks or clock of its own.
+// Makes all of the pool's decisions. It has no threads, locks or clock of its own, so the calls
+// that depend on the time are given it.
 
 import ./config { BadConfig, Config }
 import ./jobs { Fate, JobId, Outcome, Rejection, Ticket }
 import ./search { find_shard }
 import ./shards { Customer, Refusal, Shards }
 import ./worker_set { Worker, WorkerSet }
-import ./workers { Workers }
+import ./workers { Run, Workers }
 
 // It's unique because a copy would settle each of its jobs a second time.
 pub unique type Scheduler<Job: Owned, Output: Owned> {
@@ -51,14 +52,39 @@ pub fn Scheduler.submit(edit self, customer: Customer, take job: Job) -> JobId f
 }
 
 // Hands a worker its next job, or returns none if it has none or hasn't finished its last.
-pub fn Scheduler.start(edit self, worker: Worker) -> Ticket<Job>? { @workers.start(worker) }
+pub fn Scheduler.start(edit self, worker: Worker, now: MonotonicTime) -> Ticket<Job>? {
+  @workers.start(worker, now)
+}
 
-// Records that a worker has come back from the job that `start` gave it.
-pub fn Scheduler.finish(edit self, worker: Worker, take output: Output) {
+// Records that a worker has come back from the job that `start` gave it. If that job overran, it's
+// stuck, whether or not `tick` had noticed, and `output` is dropped.
+pub fn Scheduler.finish(edit self, worker: Worker, take output: Output, now: MonotonicTime) {
   match @workers.finish(worker) {
     :idle => panic("finish was called for a worker that has no job")
-    :running(run) => @settle(run.id, run.customer, :completed(output))
+    :running(run) => if @has_overrun(run, now) {
+      @record_overrun(worker, run)
+    } else {
+      @settle(run.id, run.customer, :completed(output))
+    }
+    :stalled(_) => {}
   }
+}
+
+// Reports the jobs that have overrun, and moves the ones that were queued behind them. Call it
+// several times in each `time_limit`.
+pub fn Scheduler.tick(edit self, now: MonotonicTime) {
+  // They're all stalled before any job is moved, so that none is moved onto another of them.
+  var overdue = List<Worker>()
+  for number in 0..@config.workers {
+    worker = u8(number)
+    if @workers.activity(worker) is :running(run) and @has_overrun(run, now) {
+      @workers.stall(worker, run.customer)
+      @record_overrun(worker, run)
+      overdue.push(worker)
+    }
+  }
+
+  for worker in overdue { @move_jobs(@workers.take_queue(worker)) }
 }
 
 // Removes and returns the oldest outcome. They're kept until you take them.
@@ -68,8 +94,24 @@ pub fn Scheduler.next_outcome(edit self) -> Outcome<Output>? { @outcomes.pop_fro
 fn Scheduler.place(edit self, take ticket: Ticket<Job>) fails Rejection {
   shard = @shards.by_customer.get(ticket.customer) else fail :unknown_customer
   worker = @workers.least_busy(shard) else panic("a shard has at least one worker")
+  if @workers.is_stalled(worker) { fail :shard_stalled }
   if @workers.load(worker) >= @config.queue_capacity { fail :queues_full }
   @workers.enqueue(worker, ticket)
+}
+
+fn Scheduler.move_jobs(edit self, take tickets: List<Ticket<Job>>) {
+  for ticket in take tickets {
+    (id, customer) = (ticket.id, ticket.customer)
+    @place(ticket) catch reason { @settle(id, customer, :rejected(reason)) }
+  }
+}
+
+fn Scheduler.has_overrun(self, run: Run, now: MonotonicTime) -> Bool {
+  now - run.started > @config.time_limit
+}
+
+fn Scheduler.record_overrun(edit self, worker: Worker, run: Run) {
+  @settle(run.id, run.customer, :stuck(worker))
 }
 
 fn Scheduler.settle(edit self, id: JobId, customer: Customer, take fate: Fate<Output>) {

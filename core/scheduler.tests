@@ -5,6 +5,8 @@ const small = Config { workers: 6, shard_size: 2, max_overlap: 1, queue_capacity
 
 type Example = Scheduler<Text, Text>
 
+fn at(time: Duration) -> MonotonicTime { MonotonicTime.distant_past() + time }
+
 // Ann and Bob share worker 1, and Cat shares nothing.
 fn example(config: Config = small) -> Example {
   var pool = Example.new(config)
@@ -31,19 +33,19 @@ test "a customer is added once" {
 test "a worker runs its jobs in order, one at a time" {
   var pool = example()
   for job in ["a", "b", "c"] { _ = pool.submit(ann, job) }
-  expect pool.start(0) == Ticket<Text> { id: 0, customer: ann, job: "a" }
-  expect pool.start(0) is none
-  pool.finish(0, "A")
-  expect pool.start(0)?.job == "c"
+  expect pool.start(0, at(0s)) == Ticket<Text> { id: 0, customer: ann, job: "a" }
+  expect pool.start(0, at(0s)) is none
+  pool.finish(0, "A", at(0s))
+  expect pool.start(0, at(0s))?.job == "c"
   expect fates(edit pool) == [(0, :completed("A"))] and pool.unsettled == 2
 }
 
 test "a job goes to the least busy member, counting running jobs and other customers'" {
   var pool = example()
   for job in ["a", "b"] { _ = pool.submit(ann, job) }
-  _ = pool.start(1)
+  _ = pool.start(1, at(0s))
   _ = pool.submit(bob, "c")
-  expect pool.start(2)?.job == "c"
+  expect pool.start(2, at(0s))?.job == "c"
 }
 
 test "a flood fills only its own shard" {
@@ -51,6 +53,47 @@ test "a flood fills only its own shard" {
   for _ in 0..6 { _ = pool.submit(ann, "a") }
   expect pool.submit(ann, "a") fails :queues_full
   expect pool.submit(99, "a") fails :unknown_customer
-  for worker in 2..6 { expect pool.start(u8(worker)) is none }
+  for worker in 2..6 { expect pool.start(u8(worker), at(0s)) is none }
   expect pool.submit(bob, "b") == 6
+}
+
+test "a job may take its whole time limit, however long it was queued" {
+  var pool = example()
+  _ = pool.submit(ann, "a")
+  _ = pool.start(0, at(9s))
+  pool.tick(at(10s))
+  pool.finish(0, "A", at(10s))
+  expect fates(edit pool) == [(0, :completed("A"))]
+}
+
+test "an overrun is reported once, whoever notices it" {
+  var pool = example()
+  _ = pool.submit(ann, "hang")
+  _ = pool.start(0, at(0s))
+  for _ in 0..each(0..3) { pool.tick(at(1s + 1us)) }
+  pool.finish(0, "late", at(1s + 1us))
+  expect fates(edit pool) == [(0, :stuck(0))] and pool.unsettled == 0
+
+  _ = pool.submit(ann, "next")
+  expect pool.start(0, at(2s))?.job == "next"
+}
+
+test "a job that's queued behind an overrun moves to another of its own workers" {
+  var pool = example()
+  for customer in [ann, ann, bob, bob] { _ = pool.submit(customer, "job") }
+  for worker in 0..3 { _ = pool.start(u8(worker), at(0s)) }
+  pool.finish(2, "B", at(1s))
+  expect pool.start(2, at(1s)) is none
+  pool.tick(at(2s))
+  expect pool.start(2, at(2s))?.id == 3
+}
+
+test "a job with no worker left is rejected" {
+  var pool = Example.new(Config { ..small, shard_size: 1, max_overlap: 0 })
+  pool.assign(ann, [0])
+  for _ in 0..2 { _ = pool.submit(ann, "job") }
+  _ = pool.start(0, at(0s))
+  pool.tick(at(2s))
+  expect fates(edit pool) == [(0, :stuck(0)), (1, :rejected(:shard_stalled))]
+  expect pool.submit(ann, "job") fails :shard_stalled
 }

@@ -4,8 +4,15 @@ import ./jobs { JobId, Ticket }
 import ./shards { Customer }
 import ./worker_set { Worker, WorkerSet }
 
-pub data Run { id: JobId, customer: Customer }
-pub type Activity = idle | running(Run)
+// A stalled worker counts as having more jobs than any memory could hold, so it's chosen last.
+const stalled_load = 1 << 48
+
+type Load = Int where 0 <= it <= stalled_load
+
+pub data Run { id: JobId, customer: Customer, started: MonotonicTime }
+
+// A worker is stalled from when its job is reported as stuck until it comes back.
+pub type Activity = idle | running(Run) | stalled(Customer)
 
 type Slot<Job: Owned> { activity: Activity = :idle, queue: Deque<Ticket<Job>> = Deque() }
 
@@ -14,7 +21,7 @@ pub type Workers<Job: Owned> {
 
   // How many jobs each worker has, queued or running. They're kept apart from the slots, so that
   // choosing a worker reads only a few cache lines.
-  loads: [Int; 256] = [0; 256],
+  loads: [Load; 256] = [0; 256],
 }
 
 pub fn Workers.new(count: Size) -> Workers<Job> {
@@ -24,6 +31,8 @@ pub fn Workers.new(count: Size) -> Workers<Job> {
 pub fn Workers.activity(self, worker: Worker) -> Activity { @slots[worker].activity }
 
 pub fn Workers.load(self, worker: Worker) -> Int { @loads[worker] }
+
+pub fn Workers.is_stalled(self, worker: Worker) -> Bool { @loads[worker] == stalled_load }
 
 // Returns the member with the fewest jobs. The lowest number wins a tie.
 pub fn Workers.least_busy(self, members: WorkerSet) -> Worker? {
@@ -38,12 +47,24 @@ pub fn Workers.enqueue(edit self, worker: Worker, take ticket: Ticket<Job>) {
   @loads[worker] += 1
 }
 
-pub fn Workers.start(edit self, worker: Worker) -> Ticket<Job>? {
+pub fn Workers.start(edit self, worker: Worker, now: MonotonicTime) -> Ticket<Job>? {
   edit slot = @slots[worker]
   if slot.activity is not :idle { return none }
   ticket = try slot.queue.pop_front()
-  slot.activity = :running(Run { id: ticket.id, customer: ticket.customer })
+  slot.activity = :running(Run { id: ticket.id, customer: ticket.customer, started: now })
   ticket
+}
+
+pub fn Workers.stall(edit self, worker: Worker, culprit: Customer) {
+  @slots[worker].activity = :stalled(culprit)
+  @loads[worker] = stalled_load
+}
+
+// Empties a worker's queue, and returns its jobs in order.
+pub fn Workers.take_queue(edit self, worker: Worker) -> List<Ticket<Job>> {
+  edit slot = @slots[worker]
+  if slot.activity is not :stalled(_) { @loads[worker] -= slot.queue.size }
+  replace(edit slot.queue, Deque()).into_list()
 }
 
 // Makes a worker idle, and returns what it had been doing.
