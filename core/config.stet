@@ -22,6 +22,14 @@ pub data Config {
 
   // A job that runs for longer than this has overrun. Its time in a queue doesn't count.
   time_limit: Duration = 1s,
+
+  // A customer is quarantined when it has this many overruns within this window.
+  overruns_to_quarantine: Int = 2,
+  overrun_window: Duration = 60s,
+
+  // How many jobs are held for each customer in quarantine, and for how long.
+  hold_capacity: Int = 256,
+  hold_limit: Duration = 60s,
 }
 
 // Names a setting that's out of range, and says what it has to be.
@@ -40,6 +48,10 @@ pub fn Config.check(self) fails BadConfig {
   check_at_least("search_limit", @search_limit, @shard_size)
   check_at_least("queue_capacity", @queue_capacity, 1)
   check_positive("time_limit", @time_limit)
+  check_at_least("overruns_to_quarantine", @overruns_to_quarantine, 1)
+  check_positive("overrun_window", @overrun_window)
+  check_at_least("hold_capacity", @hold_capacity, 1)
+  check_positive("hold_limit", @hold_limit)
 }
 
 fn check_range(setting: Str, value: Int, low: Int, high: Int) {

@@ -10,13 +10,17 @@ fn complaint(config: Config) -> Text {
 }
 
 test complaint {
-  Config { workers: 0 }        => "workers must be from 1 to 254"
-  Config { workers: 255 }      => "workers must be from 1 to 254"
-  Config { shard_size: 0 }     => "shard_size must be from 1 to 64"
-  Config { workers: 3 }        => "shard_size must be from 1 to 3"
-  Config { max_overlap: -1 }   => "max_overlap must be from 0 to 3"
-  Config { max_overlap: 4 }    => "max_overlap must be from 0 to 3"
-  Config { search_limit: 3 }   => "search_limit must be at least 4"
-  Config { queue_capacity: 0 } => "queue_capacity must be at least 1"
-  Config { time_limit: 0s }    => "time_limit must be more than 0s"
+  Config { workers: 0 }                => "workers must be from 1 to 254"
+  Config { workers: 255 }              => "workers must be from 1 to 254"
+  Config { shard_size: 0 }             => "shard_size must be from 1 to 64"
+  Config { workers: 3 }                => "shard_size must be from 1 to 3"
+  Config { max_overlap: -1 }           => "max_overlap must be from 0 to 3"
+  Config { max_overlap: 4 }            => "max_overlap must be from 0 to 3"
+  Config { search_limit: 3 }           => "search_limit must be at least 4"
+  Config { queue_capacity: 0 }         => "queue_capacity must be at least 1"
+  Config { time_limit: 0s }            => "time_limit must be more than 0s"
+  Config { overruns_to_quarantine: 0 } => "overruns_to_quarantine must be at least 1"
+  Config { overrun_window: -1s }       => "overrun_window must be more than 0s"
+  Config { hold_capacity: 0 }          => "hold_capacity must be at least 1"
+  Config { hold_limit: 0s }            => "hold_limit must be more than 0s"
 }

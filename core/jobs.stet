@@ -10,7 +10,12 @@ pub type JobId = Int
 pub data Ticket<Job: Owned> { id: JobId, customer: Customer, job: Job }
 
 // Why a job won't be run.
-pub type Rejection = unknown_customer | queues_full | shard_stalled
+pub type Rejection =
+  | unknown_customer
+  | queues_full
+  | shard_stalled
+  | quarantine_full
+  | held_too_long
 
 pub Rejection is Shown {
   fn text(self) -> Text {
@@ -18,6 +23,8 @@ pub Rejection is Shown {
       :unknown_customer => "the customer has no shard"
       :queues_full => "none of the customer's workers has room under queue_capacity"
       :shard_stalled => "all of the customer's workers are stalled"
+      :quarantine_full => "the customer is in quarantine, and has hold_capacity jobs there"
+      :held_too_long => "the job was held in quarantine for longer than hold_limit"
     }
   }
 }

@@ -3,8 +3,10 @@
 
 import ./config { BadConfig, Config }
 import ./jobs { Fate, JobId, Outcome, Rejection, Ticket }
+import ./lane { Lane }
 import ./search { find_shard }
 import ./shards { Customer, Refusal, Shards }
+import ./strikes { Strikes }
 import ./worker_set { Worker, WorkerSet }
 import ./workers { Run, Workers }
 
@@ -13,6 +15,8 @@ pub unique type Scheduler<Job: Owned, Output: Owned> {
   pub readonly config: Config,
   shards: Shards,
   workers: Workers<Job>,
+  lane: Lane<Job>,
+  strikes: Strikes = Strikes(),
   outcomes: Deque<Outcome<Output>> = Deque(),
   next_id: JobId = 0,
 
@@ -22,7 +26,12 @@ pub unique type Scheduler<Job: Owned, Output: Owned> {
 
 pub fn Scheduler.new(config: Config = Config {}) -> Scheduler<Job, Output> fails BadConfig {
   config.check()
-  Scheduler { config, shards: Shards(config), workers: Workers<Job>.new(config.workers) }
+  Scheduler {
+    config,
+    shards: Shards(config),
+    workers: Workers<Job>.new(config.workers),
+    lane: Lane<Job>.new(config),
+  }
 }
 
 // Chooses a shard for a new customer.
@@ -41,11 +50,14 @@ pub fn Scheduler.shard(self, customer: Customer) -> List<Worker>? {
   (try @shards.by_customer.get(customer)).list()
 }
 
-// Queues a job on the least busy of its customer's workers. If this fails, the job has no id, and
-// won't have an Outcome.
-pub fn Scheduler.submit(edit self, customer: Customer, take job: Job) -> JobId fails Rejection {
+pub fn Scheduler.is_quarantined(self, customer: Customer) -> Bool { @lane.has(customer) }
+
+// Queues a job on the least busy of its customer's workers, or holds it if the customer is in
+// quarantine. If this fails, the job has no id, and won't have an Outcome.
+pub fn Scheduler.submit(edit self, customer: Customer, take job: Job, now: MonotonicTime) -> JobId
+    fails Rejection {
   id = @next_id
-  @place(Ticket { id, customer, job })
+  @place(Ticket { id, customer, job }, now)
   @next_id += 1
   @unsettled += 1
   id
@@ -62,7 +74,7 @@ pub fn Scheduler.finish(edit self, worker: Worker, take output: Output, now: Mon
   match @workers.finish(worker) {
     :idle => panic("finish was called for a worker that has no job")
     :running(run) => if @has_overrun(run, now) {
-      @record_overrun(worker, run)
+      @record_overrun(worker, run, now)
     } else {
       @settle(run.id, run.customer, :completed(output))
     }
@@ -79,19 +91,21 @@ pub fn Scheduler.tick(edit self, now: MonotonicTime) {
     worker = u8(number)
     if @workers.activity(worker) is :running(run) and @has_overrun(run, now) {
       @workers.stall(worker, run.customer)
-      @record_overrun(worker, run)
+      @record_overrun(worker, run, now)
       overdue.push(worker)
     }
   }
 
-  for worker in overdue { @move_jobs(@workers.take_queue(worker)) }
+  for worker in overdue { @move_jobs(@workers.take_queue(worker), now) }
+  @reject(@lane.take_expired(now), :held_too_long)
 }
 
 // Removes and returns the oldest outcome. They're kept until you take them.
 pub fn Scheduler.next_outcome(edit self) -> Outcome<Output>? { @outcomes.pop_front() }
 
 // Every job that's queued or moved goes through here.
-fn Scheduler.place(edit self, take ticket: Ticket<Job>) fails Rejection {
+fn Scheduler.place(edit self, take ticket: Ticket<Job>, now: MonotonicTime) fails Rejection {
+  if @lane.has(ticket.customer) { return @lane.hold(ticket, now) }
   shard = @shards.by_customer.get(ticket.customer) else fail :unknown_customer
   worker = @workers.least_busy(shard) else panic("a shard has at least one worker")
   if @workers.is_stalled(worker) { fail :shard_stalled }
@@ -99,10 +113,10 @@ fn Scheduler.place(edit self, take ticket: Ticket<Job>) fails Rejection {
   @workers.enqueue(worker, ticket)
 }
 
-fn Scheduler.move_jobs(edit self, take tickets: List<Ticket<Job>>) {
+fn Scheduler.move_jobs(edit self, take tickets: List<Ticket<Job>>, now: MonotonicTime) {
   for ticket in take tickets {
     (id, customer) = (ticket.id, ticket.customer)
-    @place(ticket) catch reason { @settle(id, customer, :rejected(reason)) }
+    @place(ticket, now) catch reason { @settle(id, customer, :rejected(reason)) }
   }
 }
 
@@ -110,8 +124,20 @@ fn Scheduler.has_overrun(self, run: Run, now: MonotonicTime) -> Bool {
   now - run.started > @config.time_limit
 }
 
-fn Scheduler.record_overrun(edit self, worker: Worker, run: Run) {
+fn Scheduler.record_overrun(edit self, worker: Worker, run: Run, now: MonotonicTime) {
   @settle(run.id, run.customer, :stuck(worker))
+  if not @lane.has(run.customer) and @strikes.add(run.customer, now, @config) {
+    @quarantine(run.customer, now)
+  }
+}
+
+fn Scheduler.quarantine(edit self, suspect: Customer, now: MonotonicTime) {
+  @lane.admit(suspect)
+  @move_jobs(@workers.withdraw(suspect, @shards.by_customer[suspect]), now)
+}
+
+fn Scheduler.reject(edit self, tickets: [Ticket<Job>], reason: Rejection) {
+  for ticket in tickets { @settle(ticket.id, ticket.customer, :rejected(reason)) }
 }
 
 fn Scheduler.settle(edit self, id: JobId, customer: Customer, take fate: Fate<Output>) {

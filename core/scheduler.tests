@@ -32,7 +32,7 @@ test "a customer is added once" {
 
 test "a worker runs its jobs in order, one at a time" {
   var pool = example()
-  for job in ["a", "b", "c"] { _ = pool.submit(ann, job) }
+  for job in ["a", "b", "c"] { _ = pool.submit(ann, job, at(0s)) }
   expect pool.start(0, at(0s)) == Ticket<Text> { id: 0, customer: ann, job: "a" }
   expect pool.start(0, at(0s)) is none
   pool.finish(0, "A", at(0s))
@@ -42,24 +42,24 @@ test "a worker runs its jobs in order, one at a time" {
 
 test "a job goes to the least busy member, counting running jobs and other customers'" {
   var pool = example()
-  for job in ["a", "b"] { _ = pool.submit(ann, job) }
+  for job in ["a", "b"] { _ = pool.submit(ann, job, at(0s)) }
   _ = pool.start(1, at(0s))
-  _ = pool.submit(bob, "c")
+  _ = pool.submit(bob, "c", at(0s))
   expect pool.start(2, at(0s))?.job == "c"
 }
 
 test "a flood fills only its own shard" {
   var pool = example()
-  for _ in 0..6 { _ = pool.submit(ann, "a") }
-  expect pool.submit(ann, "a") fails :queues_full
-  expect pool.submit(99, "a") fails :unknown_customer
+  for _ in 0..6 { _ = pool.submit(ann, "a", at(0s)) }
+  expect pool.submit(ann, "a", at(0s)) fails :queues_full
+  expect pool.submit(99, "a", at(0s)) fails :unknown_customer
   for worker in 2..6 { expect pool.start(u8(worker), at(0s)) is none }
-  expect pool.submit(bob, "b") == 6
+  expect pool.submit(bob, "b", at(0s)) == 6
 }
 
 test "a job may take its whole time limit, however long it was queued" {
   var pool = example()
-  _ = pool.submit(ann, "a")
+  _ = pool.submit(ann, "a", at(0s))
   _ = pool.start(0, at(9s))
   pool.tick(at(10s))
   pool.finish(0, "A", at(10s))
@@ -68,19 +68,19 @@ test "a job may take its whole time limit, however long it was queued" {
 
 test "an overrun is reported once, whoever notices it" {
   var pool = example()
-  _ = pool.submit(ann, "hang")
+  _ = pool.submit(ann, "hang", at(0s))
   _ = pool.start(0, at(0s))
   for _ in 0..each(0..3) { pool.tick(at(1s + 1us)) }
   pool.finish(0, "late", at(1s + 1us))
   expect fates(edit pool) == [(0, :stuck(0))] and pool.unsettled == 0
 
-  _ = pool.submit(ann, "next")
+  _ = pool.submit(ann, "next", at(0s))
   expect pool.start(0, at(2s))?.job == "next"
 }
 
 test "a job that's queued behind an overrun moves to another of its own workers" {
   var pool = example()
-  for customer in [ann, ann, bob, bob] { _ = pool.submit(customer, "job") }
+  for customer in [ann, ann, bob, bob] { _ = pool.submit(customer, "job", at(0s)) }
   for worker in 0..3 { _ = pool.start(u8(worker), at(0s)) }
   pool.finish(2, "B", at(1s))
   expect pool.start(2, at(1s)) is none
@@ -91,9 +91,60 @@ test "a job that's queued behind an overrun moves to another of its own workers"
 test "a job with no worker left is rejected" {
   var pool = Example.new(Config { ..small, shard_size: 1, max_overlap: 0 })
   pool.assign(ann, [0])
-  for _ in 0..2 { _ = pool.submit(ann, "job") }
+  for _ in 0..2 { _ = pool.submit(ann, "job", at(0s)) }
   _ = pool.start(0, at(0s))
   pool.tick(at(2s))
   expect fates(edit pool) == [(0, :stuck(0)), (1, :rejected(:shard_stalled))]
-  expect pool.submit(ann, "job") fails :shard_stalled
+  expect pool.submit(ann, "job", at(0s)) fails :shard_stalled
+}
+
+// Has a job of Ann's overrun on worker 0, and come back at `end`.
+fn overrun(edit pool: Example, end: Duration) {
+  _ = pool.submit(ann, "hang", at(end - 2s))
+  _ = pool.start(0, at(end - 2s))
+  pool.finish(0, "late", at(end))
+}
+
+// Ann was quarantined at 4s, for jobs 0 and 1.
+fn with_ann_quarantined(config: Config = small) -> Example {
+  var pool = example(config)
+  for end in [2s, 4s] { overrun(edit pool, end) }
+  _ = fates(edit pool)
+  pool
+}
+
+test "two overruns quarantine a customer, if they're within the window" {
+  var pool = example()
+  overrun(edit pool, 2s)
+  expect not pool.is_quarantined(ann)
+  gap = each(60s, 60s + 1us)
+  overrun(edit pool, 2s + gap)
+  expect pool.is_quarantined(ann) == (gap == 60s)
+}
+
+test "different customers' overruns don't add up" {
+  var pool = example()
+  for customer in [ann, bob] { _ = pool.submit(customer, "hang", at(0s)) }
+  for worker in 0..2 { _ = pool.start(u8(worker), at(0s)) }
+  pool.tick(at(2s))
+  expect fates(edit pool) == [(0, :stuck(0)), (1, :stuck(1))]
+  expect not pool.is_quarantined(ann) and not pool.is_quarantined(bob)
+}
+
+test "quarantine takes the suspect's jobs off its workers, and leaves the others" {
+  var pool = example(Config { ..small, overruns_to_quarantine: 1 })
+  for customer in [ann, bob, ann, ann] { _ = pool.submit(customer, "job", at(0s)) }
+  _ = pool.start(0, at(0s))
+  pool.finish(0, "late", at(2s))
+  expect pool.start(0, at(2s)) is none and pool.start(1, at(2s))?.customer == bob
+  pool.finish(1, "B", at(2s))
+  expect pool.start(1, at(2s)) is none and pool.unsettled == 2
+}
+
+test "a suspect's jobs are held up to a number and a time" {
+  var pool = with_ann_quarantined(Config { ..small, hold_capacity: 2, hold_limit: 2s })
+  for time in [4s, 5s] { _ = pool.submit(ann, "held", at(time)) }
+  expect pool.submit(ann, "held", at(5s)) fails :quarantine_full
+  pool.tick(at(7s))
+  expect fates(edit pool) == [(2, :rejected(:held_too_long))] and pool.unsettled == 1
 }

@@ -44,7 +44,7 @@ pub fn Workers.least_busy(self, members: WorkerSet) -> Worker? {
 
 pub fn Workers.enqueue(edit self, worker: Worker, take ticket: Ticket<Job>) {
   @slots[worker].queue.push_back(ticket)
-  @loads[worker] += 1
+  if not @is_stalled(worker) { @loads[worker] += 1 }
 }
 
 pub fn Workers.start(edit self, worker: Worker, now: MonotonicTime) -> Ticket<Job>? {
@@ -62,9 +62,22 @@ pub fn Workers.stall(edit self, worker: Worker, culprit: Customer) {
 
 // Empties a worker's queue, and returns its jobs in order.
 pub fn Workers.take_queue(edit self, worker: Worker) -> List<Ticket<Job>> {
-  edit slot = @slots[worker]
-  if slot.activity is not :stalled(_) { @loads[worker] -= slot.queue.size }
-  replace(edit slot.queue, Deque()).into_list()
+  tickets = replace(edit @slots[worker].queue, Deque()).into_list()
+  if not @is_stalled(worker) { @loads[worker] -= tickets.size }
+  tickets
+}
+
+// Removes one customer's jobs from its shard's queues, and returns them oldest first.
+pub fn Workers.withdraw(edit self, customer: Customer, shard: WorkerSet) -> List<Ticket<Job>> {
+  var withdrawn = List<Ticket<Job>>()
+  for worker in shard.list() {
+    for ticket in take @take_queue(worker) {
+      if ticket.customer == customer { withdrawn.push(ticket) } else { @enqueue(worker, ticket) }
+    }
+  }
+
+  withdrawn.sort_by(ticket => ticket.id)
+  withdrawn
 }
 
 // Makes a worker idle, and returns what it had been doing.

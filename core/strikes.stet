@@ -1,0 +1,17 @@
+// Infers who is stalling workers. A strike goes only to the customer whose job was running when it
+// overran, and never to one whose job was merely queued there.
+
+import ./config { Config }
+import ./shards { Customer }
+
+pub type Strikes { by_customer: Map<Customer, List<MonotonicTime>> = Map() }
+
+pub fn Strikes.new() -> Strikes { Strikes {} }
+
+// Records an overrun, and returns whether the customer now has enough to be quarantined.
+pub fn Strikes.add(edit self, customer: Customer, now: MonotonicTime, config: Config) -> Bool {
+  edit times = @by_customer.get_or_insert(customer, [])
+  times.retain(time => now - time <= config.overrun_window)
+  times.push(now)
+  times.size >= config.overruns_to_quarantine
+}
