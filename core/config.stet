@@ -7,6 +7,9 @@ pub data Config {
   // The workers that customers are assigned to. They're numbered from 0.
   workers: Int = 64,
 
+  // More workers, numbered after those, that run only the quarantine lane's trial jobs.
+  lane_workers: Int = 2,
+
   // How many workers each customer gets, and how many of those two customers may share.
   shard_size: Int = 4,
   max_overlap: Int = 2,
@@ -30,6 +33,10 @@ pub data Config {
   // How many jobs are held for each customer in quarantine, and for how long.
   hold_capacity: Int = 256,
   hold_limit: Duration = 60s,
+
+  // How long a suspect waits before each trial, and how many it has to pass in a row.
+  trial_interval: Duration = 5s,
+  trials_to_release: Int = 3,
 }
 
 // Names a setting that's out of range, and says what it has to be.
@@ -39,8 +46,11 @@ pub BadConfig is Shown {
   fn text(self) -> Text { "{@setting} must be {@must_be}" }
 }
 
+pub fn Config.total_workers(self) -> Int { @workers + @lane_workers }
+
 pub fn Config.check(self) fails BadConfig {
-  check_range("workers", @workers, 1, max_workers)
+  check_range("workers", @workers, 1, max_workers - 1)
+  check_range("lane_workers", @lane_workers, 1, max_workers - @workers)
   check_range("shard_size", @shard_size, 1, @workers)
 
   // If two customers could share a whole shard, one could take all of the other's workers.
@@ -52,6 +62,8 @@ pub fn Config.check(self) fails BadConfig {
   check_positive("overrun_window", @overrun_window)
   check_at_least("hold_capacity", @hold_capacity, 1)
   check_positive("hold_limit", @hold_limit)
+  check_positive("trial_interval", @trial_interval)
+  check_at_least("trials_to_release", @trials_to_release, 1)
 }
 
 fn check_range(setting: Str, value: Int, low: Int, high: Int) {

@@ -1,7 +1,7 @@
 test "the defaults, and the smallest and largest pools, are accepted" {
   expect Config {}.check() succeeds
   expect Config { workers: 1, shard_size: 1, max_overlap: 0 }.check() succeeds
-  expect Config { workers: 254 }.check() succeeds
+  expect Config { workers: 253, lane_workers: 1 }.check() succeeds
 }
 
 fn complaint(config: Config) -> Text {
@@ -10,8 +10,8 @@ fn complaint(config: Config) -> Text {
 }
 
 test complaint {
-  Config { workers: 0 }                => "workers must be from 1 to 254"
-  Config { workers: 255 }              => "workers must be from 1 to 254"
+  Config { workers: 0 }                => "workers must be from 1 to 253"
+  Config { workers: 254 }              => "workers must be from 1 to 253"
   Config { shard_size: 0 }             => "shard_size must be from 1 to 64"
   Config { workers: 3 }                => "shard_size must be from 1 to 3"
   Config { max_overlap: -1 }           => "max_overlap must be from 0 to 3"
@@ -23,4 +23,8 @@ test complaint {
   Config { overrun_window: -1s }       => "overrun_window must be more than 0s"
   Config { hold_capacity: 0 }          => "hold_capacity must be at least 1"
   Config { hold_limit: 0s }            => "hold_limit must be more than 0s"
+  Config { lane_workers: 0 }           => "lane_workers must be from 1 to 190"
+  Config { workers: 253 }              => "lane_workers must be from 1 to 1"
+  Config { trial_interval: 0s }        => "trial_interval must be more than 0s"
+  Config { trials_to_release: 0 }      => "trials_to_release must be at least 1"
 }

@@ -29,7 +29,7 @@ pub fn Scheduler.new(config: Config = Config {}) -> Scheduler<Job, Output> fails
   Scheduler {
     config,
     shards: Shards(config),
-    workers: Workers<Job>.new(config.workers),
+    workers: Workers<Job>.new(config.total_workers()),
     lane: Lane<Job>.new(config),
   }
 }
@@ -71,23 +71,37 @@ pub fn Scheduler.start(edit self, worker: Worker, now: MonotonicTime) -> Ticket<
 // Records that a worker has come back from the job that `start` gave it. If that job overran, it's
 // stuck, whether or not `tick` had noticed, and `output` is dropped.
 pub fn Scheduler.finish(edit self, worker: Worker, take output: Output, now: MonotonicTime) {
-  match @workers.finish(worker) {
+  (customer, has_passed) = match @workers.finish(worker) {
     :idle => panic("finish was called for a worker that has no job")
     :running(run) => if @has_overrun(run, now) {
       @record_overrun(worker, run, now)
+      (run.customer, false)
     } else {
       @settle(run.id, run.customer, :completed(output))
+      (run.customer, true)
     }
-    :stalled(_) => {}
+    :stalled(culprit) => (culprit, false)
   }
+
+  is_trial = worker >= @config.workers
+  if is_trial and @lane.end_trial(customer, has_passed, now) { @release(customer, now) }
 }
 
-// Reports the jobs that have overrun, and moves the ones that were queued behind them. Call it
-// several times in each `time_limit`.
+// Reports the jobs that have overrun, moves the ones that were queued behind them, and looks after
+// the quarantine lane. Call it several times in each `time_limit`.
 pub fn Scheduler.tick(edit self, now: MonotonicTime) {
+  @stall_overdue_workers(now)
+  @reject(@lane.take_expired(now), :held_too_long)
+  @begin_trials(now)
+}
+
+// Removes and returns the oldest outcome. They're kept until you take them.
+pub fn Scheduler.next_outcome(edit self) -> Outcome<Output>? { @outcomes.pop_front() }
+
+fn Scheduler.stall_overdue_workers(edit self, now: MonotonicTime) {
   // They're all stalled before any job is moved, so that none is moved onto another of them.
   var overdue = List<Worker>()
-  for number in 0..@config.workers {
+  for number in 0..@config.total_workers() {
     worker = u8(number)
     if @workers.activity(worker) is :running(run) and @has_overrun(run, now) {
       @workers.stall(worker, run.customer)
@@ -97,13 +111,18 @@ pub fn Scheduler.tick(edit self, now: MonotonicTime) {
   }
 
   for worker in overdue { @move_jobs(@workers.take_queue(worker), now) }
-  @reject(@lane.take_expired(now), :held_too_long)
 }
 
-// Removes and returns the oldest outcome. They're kept until you take them.
-pub fn Scheduler.next_outcome(edit self) -> Outcome<Output>? { @outcomes.pop_front() }
+fn Scheduler.begin_trials(edit self, now: MonotonicTime) {
+  for number in @config.workers..@config.total_workers() {
+    worker = u8(number)
+    if @workers.load(worker) > 0 { continue }
+    trial = @lane.begin_trial(now) else return
+    @workers.enqueue(worker, trial)
+  }
+}
 
-// Every job that's queued or moved goes through here.
+// Every job that's queued or moved goes through here, apart from trials.
 fn Scheduler.place(edit self, take ticket: Ticket<Job>, now: MonotonicTime) fails Rejection {
   if @lane.has(ticket.customer) { return @lane.hold(ticket, now) }
   shard = @shards.by_customer.get(ticket.customer) else fail :unknown_customer
@@ -132,8 +151,13 @@ fn Scheduler.record_overrun(edit self, worker: Worker, run: Run, now: MonotonicT
 }
 
 fn Scheduler.quarantine(edit self, suspect: Customer, now: MonotonicTime) {
-  @lane.admit(suspect)
+  @lane.admit(suspect, now)
   @move_jobs(@workers.withdraw(suspect, @shards.by_customer[suspect]), now)
+}
+
+fn Scheduler.release(edit self, customer: Customer, now: MonotonicTime) {
+  @strikes.forgive(customer)
+  @move_jobs(@lane.release(customer), now)
 }
 
 fn Scheduler.reject(edit self, tickets: [Ticket<Job>], reason: Rejection) {

@@ -1,6 +1,7 @@
 const ann = 1
 const bob = 2
 const cat = 3
+const first_in_lane = u8(6)
 const small = Config { workers: 6, shard_size: 2, max_overlap: 1, queue_capacity: 3 }
 
 type Example = Scheduler<Text, Text>
@@ -147,4 +148,51 @@ test "a suspect's jobs are held up to a number and a time" {
   expect pool.submit(ann, "held", at(5s)) fails :quarantine_full
   pool.tick(at(7s))
   expect fates(edit pool) == [(2, :rejected(:held_too_long))] and pool.unsettled == 1
+}
+
+// Runs the trial that's due at `time`, and returns its job's id.
+fn trial(edit pool: Example, time: Duration, length: Duration = 0s) -> JobId? {
+  pool.tick(at(time))
+  ticket = try pool.start(first_in_lane, at(time))
+  pool.finish(first_in_lane, "tried", at(time + length))
+  ticket.id
+}
+
+test "three spaced trials release a suspect, with its held jobs and a clean record" {
+  var pool = with_ann_quarantined()
+  for _ in 0..4 { _ = pool.submit(ann, "good", at(4s)) }
+  for (time, id) in [(9s, 2), (14s, 3), (19s, 4)] {
+    expect pool.is_quarantined(ann)
+    expect trial(edit pool, time - 1us) is none
+    expect trial(edit pool, time) == id
+  }
+
+  expect pool.start(0, at(19s))?.id == 5
+  pool.finish(0, "late", at(21s))
+  expect not pool.is_quarantined(ann)
+}
+
+test "a failed trial starts the count again" {
+  var pool = with_ann_quarantined()
+  for round, length in [0s, 0s, 2s, 0s, 0s, 0s] {
+    expect pool.is_quarantined(ann)
+    time = 10s * (round + 1)
+    id = pool.submit(ann, "job", at(time))
+    expect trial(edit pool, time, length) == id
+  }
+
+  expect not pool.is_quarantined(ann)
+}
+
+test "a suspect whose trial hangs gets no other until that worker is back" {
+  var pool = with_ann_quarantined()
+  for _ in 0..2 { _ = pool.submit(ann, "hang", at(4s)) }
+  pool.tick(at(9s))
+  _ = pool.start(first_in_lane, at(9s))
+  for time in [20s, 30s] { pool.tick(at(time)) }
+  expect pool.start(first_in_lane + 1, at(30s)) is none
+
+  pool.finish(first_in_lane, "late", at(30s))
+  expect trial(edit pool, 34s) is none
+  expect trial(edit pool, 35s) == 3
 }

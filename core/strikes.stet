@@ -15,3 +15,5 @@ pub fn Strikes.add(edit self, customer: Customer, now: MonotonicTime, config: Co
   times.push(now)
   times.size >= config.overruns_to_quarantine
 }
+
+pub fn Strikes.forgive(edit self, customer: Customer) { @by_customer.swap_remove(customer) }
