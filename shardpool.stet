@@ -4,6 +4,7 @@
 pub module
 
 import ./core/config
+import ./core/incidents
 import ./core/jobs
 import ./core/scheduler
 import ./core/shards
@@ -23,3 +24,6 @@ pub type Ticket<Job: Owned> = jobs.Ticket<Job>
 pub type Outcome<Output: Owned> = jobs.Outcome<Output>
 pub type Fate<Output: Owned> = jobs.Fate<Output>
 pub type Rejection = jobs.Rejection
+
+pub type Report = incidents.Report
+pub type Affected = incidents.Affected

@@ -2,6 +2,7 @@
 // that depend on the time are given it.
 
 import ./config { BadConfig, Config }
+import ./incidents { Incident, Report }
 import ./jobs { Fate, JobId, Outcome, Rejection, Ticket }
 import ./lane { Lane }
 import ./search { find_shard }
@@ -17,6 +18,7 @@ pub unique type Scheduler<Job: Owned, Output: Owned> {
   workers: Workers<Job>,
   lane: Lane<Job>,
   strikes: Strikes = Strikes(),
+  incidents: Map<Customer, Incident> = Map(),
   outcomes: Deque<Outcome<Output>> = Deque(),
   next_id: JobId = 0,
 
@@ -75,6 +77,7 @@ pub fn Scheduler.finish(edit self, worker: Worker, take output: Output, now: Mon
     :idle => panic("finish was called for a worker that has no job")
     :running(run) => if @has_overrun(run, now) {
       @record_overrun(worker, run, now)
+      @strike(run.customer, now)
       (run.customer, false)
     } else {
       @settle(run.id, run.customer, :completed(output))
@@ -91,31 +94,51 @@ pub fn Scheduler.finish(edit self, worker: Worker, take output: Output, now: Mon
 // the quarantine lane. Call it several times in each `time_limit`.
 pub fn Scheduler.tick(edit self, now: MonotonicTime) {
   @stall_overdue_workers(now)
-  @reject(@lane.take_expired(now), :held_too_long)
+  @expire_held_jobs(now)
   @begin_trials(now)
 }
 
 // Removes and returns the oldest outcome. They're kept until you take them.
 pub fn Scheduler.next_outcome(edit self) -> Outcome<Output>? { @outcomes.pop_front() }
 
+// Returns every customer that has had an overrun, in the order of their first.
+pub fn Scheduler.culprits(self) -> List<Customer> { @incidents.keys() }
+
+// Says who was affected by a customer's latest spell of overruns, if it has had any.
+pub fn Scheduler.report(self, culprit: Customer) -> Report? {
+  (try @incidents.get(culprit)).report(@shards, @workers, @lane.has(culprit))
+}
+
 fn Scheduler.stall_overdue_workers(edit self, now: MonotonicTime) {
   // They're all stalled before any job is moved, so that none is moved onto another of them.
-  var overdue = List<Worker>()
-  for number in 0..@config.total_workers() {
-    worker = u8(number)
+  var overdue = List<(Worker, Customer)>()
+  for worker in 0..@config.total_workers() {
     if @workers.activity(worker) is :running(run) and @has_overrun(run, now) {
-      @workers.stall(worker, run.customer)
       @record_overrun(worker, run, now)
-      overdue.push(worker)
+      @workers.stall(worker, run.customer)
+      overdue.push((worker, run.customer))
     }
   }
 
-  for worker in overdue { @move_jobs(@workers.take_queue(worker), now) }
+  for (_, culprit) in overdue { @strike(culprit, now) }
+  for (worker, _) in overdue { @move_jobs(@workers.take_queue(worker), now) }
+}
+
+fn Scheduler.expire_held_jobs(edit self, now: MonotonicTime) {
+  expired = @lane.take_expired(now)
+  @reject(expired, :held_too_long)
+
+  // Held jobs often expire anyway, so it's someone else's doing only if no trial can run.
+  lane_workers = List.filled_by(@config.lane_workers, i => Worker(@config.workers + i))
+  if lane_workers.all(worker => @workers.is_stalled(worker)) {
+    for ticket in expired {
+      @blame_rejection(ticket.customer, WorkerSet.from_list(lane_workers))
+    }
+  }
 }
 
 fn Scheduler.begin_trials(edit self, now: MonotonicTime) {
-  for number in @config.workers..@config.total_workers() {
-    worker = u8(number)
+  for worker in @config.workers..@config.total_workers() {
     if @workers.load(worker) > 0 { continue }
     trial = @lane.begin_trial(now) else return
     @workers.enqueue(worker, trial)
@@ -127,8 +150,12 @@ fn Scheduler.place(edit self, take ticket: Ticket<Job>, now: MonotonicTime) fail
   if @lane.has(ticket.customer) { return @lane.hold(ticket, now) }
   shard = @shards.by_customer.get(ticket.customer) else fail :unknown_customer
   worker = @workers.least_busy(shard) else panic("a shard has at least one worker")
-  if @workers.is_stalled(worker) { fail :shard_stalled }
-  if @workers.load(worker) >= @config.queue_capacity { fail :queues_full }
+  is_stalled = @workers.is_stalled(worker)
+  if is_stalled or @workers.load(worker) >= @config.queue_capacity {
+    @blame_rejection(ticket.customer, shard)
+    fail if is_stalled { Rejection.shard_stalled } else { Rejection.queues_full }
+  }
+
   @workers.enqueue(worker, ticket)
 }
 
@@ -145,14 +172,30 @@ fn Scheduler.has_overrun(self, run: Run, now: MonotonicTime) -> Bool {
 
 fn Scheduler.record_overrun(edit self, worker: Worker, run: Run, now: MonotonicTime) {
   @settle(run.id, run.customer, :stuck(worker))
-  if not @lane.has(run.customer) and @strikes.add(run.customer, now, @config) {
-    @quarantine(run.customer, now)
+  if not @has_open_incident(run.customer, now) {
+    @incidents[run.customer] = Incident(run.customer, now)
   }
+
+  @incidents[run.customer].add_overrun(worker, @workers.waiting(worker), now)
 }
 
-fn Scheduler.quarantine(edit self, suspect: Customer, now: MonotonicTime) {
-  @lane.admit(suspect, now)
-  @move_jobs(@workers.withdraw(suspect, @shards.by_customer[suspect]), now)
+fn Scheduler.has_open_incident(self, culprit: Customer, now: MonotonicTime) -> Bool {
+  incident = @incidents.get(culprit) else return false
+  @lane.has(culprit)
+    or now - incident.last_overrun <= @config.overrun_window
+    or not incident.still_stalled(@workers).is_empty()
+}
+
+// Puts a rejection down to whoever is stalling the workers that the job could have used.
+fn Scheduler.blame_rejection(edit self, customer: Customer, usable: WorkerSet) {
+  for culprit in @workers.culprits(usable) { @incidents[culprit].add_rejection(customer) }
+}
+
+// Counts an overrun against its customer. This is the only way into quarantine.
+fn Scheduler.strike(edit self, culprit: Customer, now: MonotonicTime) {
+  if @lane.has(culprit) or not @strikes.add(culprit, now, @config) { return }
+  @lane.admit(culprit, now)
+  @move_jobs(@workers.withdraw(culprit, @shards.by_customer[culprit]), now)
 }
 
 fn Scheduler.release(edit self, customer: Customer, now: MonotonicTime) {

@@ -1,7 +1,7 @@
 const ann = 1
 const bob = 2
 const cat = 3
-const first_in_lane = u8(6)
+const first_in_lane = 6
 const small = Config { workers: 6, shard_size: 2, max_overlap: 1, queue_capacity: 3 }
 
 type Example = Scheduler<Text, Text>
@@ -54,7 +54,7 @@ test "a flood fills only its own shard" {
   for _ in 0..6 { _ = pool.submit(ann, "a", at(0s)) }
   expect pool.submit(ann, "a", at(0s)) fails :queues_full
   expect pool.submit(99, "a", at(0s)) fails :unknown_customer
-  for worker in 2..6 { expect pool.start(u8(worker), at(0s)) is none }
+  for worker in 2..6 { expect pool.start(worker, at(0s)) is none }
   expect pool.submit(bob, "b", at(0s)) == 6
 }
 
@@ -82,7 +82,7 @@ test "an overrun is reported once, whoever notices it" {
 test "a job that's queued behind an overrun moves to another of its own workers" {
   var pool = example()
   for customer in [ann, ann, bob, bob] { _ = pool.submit(customer, "job", at(0s)) }
-  for worker in 0..3 { _ = pool.start(u8(worker), at(0s)) }
+  for worker in 0..3 { _ = pool.start(worker, at(0s)) }
   pool.finish(2, "B", at(1s))
   expect pool.start(2, at(1s)) is none
   pool.tick(at(2s))
@@ -126,7 +126,7 @@ test "two overruns quarantine a customer, if they're within the window" {
 test "different customers' overruns don't add up" {
   var pool = example()
   for customer in [ann, bob] { _ = pool.submit(customer, "hang", at(0s)) }
-  for worker in 0..2 { _ = pool.start(u8(worker), at(0s)) }
+  for worker in 0..2 { _ = pool.start(worker, at(0s)) }
   pool.tick(at(2s))
   expect fates(edit pool) == [(0, :stuck(0)), (1, :stuck(1))]
   expect not pool.is_quarantined(ann) and not pool.is_quarantined(bob)
@@ -195,4 +195,53 @@ test "a suspect whose trial hangs gets no other until that worker is back" {
   pool.finish(first_in_lane, "late", at(30s))
   expect trial(edit pool, 34s) is none
   expect trial(edit pool, 35s) == 3
+}
+
+// Ann has stalled both of her workers by 2s, and Bob had a job queued on the one that they share.
+fn with_ann_stalling() -> Example {
+  var pool = example()
+  for customer in [ann, ann, bob, bob] { _ = pool.submit(customer, "job", at(0s)) }
+  for worker in 0..2 { _ = pool.start(worker, at(0s)) }
+  pool.tick(at(2s))
+  pool
+}
+
+test "a report shows who else was affected" {
+  var pool = with_ann_stalling()
+  _ = pool.submit(bob, "job", at(2s))
+  expect pool.submit(bob, "job", at(2s)) fails :queues_full
+  for _ in 0..6 { _ = pool.submit(cat, "job", at(2s)) }
+  expect pool.submit(cat, "not Ann's doing", at(2s)) fails :queues_full
+
+  expect pool.culprits() == [ann] and pool.report(bob) is none
+  expect pool.report(ann)?.text() == """
+    customer 1: 2 overruns, in quarantine
+    workers hit: [0, 1], still stalled: [0, 1]
+    other customers: 1 unaffected, 1 affected, 0 with no worker left
+      customer 2: workers hit 1, left 1; jobs delayed 1, rejected 1
+    """
+
+  pool.finish(1, "late", at(3s))
+  expect pool.report(ann) is some(later)
+    and later.still_stalled == [0]
+    and later.affected[0].workers_left == 2
+}
+
+test "a report starts afresh after a quiet spell" {
+  var pool = example()
+  for end in [2s, 100s] { overrun(edit pool, end) }
+  expect pool.report(ann)?.overruns == 1
+  overrun(edit pool, 110s)
+  expect pool.report(ann)?.overruns == 2
+}
+
+test "a suspect that blocks the whole lane is blamed for another's expired jobs" {
+  var pool = with_ann_quarantined(Config { ..small, lane_workers: 1 })
+  for customer in [ann, cat, cat, cat] { _ = pool.submit(customer, "hang", at(4s)) }
+  for worker in 3..5 { _ = pool.start(worker, at(4s)) }
+  pool.tick(at(9s))
+  expect pool.start(first_in_lane, at(9s))?.customer == ann
+  pool.tick(at(100s))
+  expect pool.report(ann) is some(found)
+    and found.affected.map(row => (row.customer, row.jobs_rejected)) == [(cat, 1)]
 }

@@ -33,7 +33,7 @@ pub fn find_shard(taken: Shards, customer: Customer) -> WorkerSet fails Refusal 
 
 // Puts the workers with the fewest customers last, and breaks ties at random.
 fn ranked(taken: Shards, customer: Customer) -> List<Worker> {
-  var workers = List.filled_by(taken.config.workers, number => u8(number))
+  var workers = List.filled_by(taken.config.workers, number => Worker(number))
   var rng = random.stream(taken.config.seed, customer)
   rng.shuffle(edit workers)
   workers.sort_by(worker => -taken.by_worker[worker].size)

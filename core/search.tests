@@ -18,7 +18,7 @@ test "it says that no shard is left only when every one would be refused" {
 
   var taken = copy full
   for bits in 0..1 << workers {
-    members = List.filled_by(workers, n => u8(n)).filter(n => (bits >> n) & 1 == 1)
+    members = List.filled_by(workers, n => Worker(n)).filter(n => (bits >> n) & 1 == 1)
     expect taken.assign(-1, WorkerSet.from_list(members)) fails :wrong_size | :overlaps(_)
   }
 }

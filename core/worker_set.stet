@@ -2,7 +2,7 @@
 // instructions.
 
 // Workers are numbered from 0.
-pub type Worker = u8
+pub type Worker = Int where 0 <= it < 256
 
 pub type WorkerSet { words: [u64; 4] = [0; 4] }
 
@@ -43,7 +43,7 @@ pub inline fn WorkerSet.each(self, visit: fn(Worker)) {
   for i in 0..4 {
     var rest = @words[i]
     while rest != 0 {
-      visit(u8(i * 64 + rest.trailing_zeros()))
+      visit(i * 64 + rest.trailing_zeros())
       rest &= rest - 1
     }
   }

@@ -1,9 +1,9 @@
 test "each worker has a bit of its own" {
   for number in 0..256 {
-    var set = WorkerSet.from_list([u8(number)])
-    expect set.list() == [u8(number)] and set.count() == 1
-    for other in 0..256 { expect set.has(u8(other)) == (other == number) }
-    set.remove(u8(number))
+    var set = WorkerSet.from_list([number])
+    expect set.list() == [number] and set.count() == 1
+    for other in 0..256 { expect set.has(other) == (other == number) }
+    set.remove(number)
     expect set.count() == 0
   }
 }

@@ -34,12 +34,24 @@ pub fn Workers.load(self, worker: Worker) -> Int { @loads[worker] }
 
 pub fn Workers.is_stalled(self, worker: Worker) -> Bool { @loads[worker] == stalled_load }
 
+// Returns the customers whose jobs are stalling any of these workers, once each.
+pub fn Workers.culprits(self, members: WorkerSet) -> List<Customer> {
+  var found = List<Customer>()
+  members.each(worker => if @activity(worker) is :stalled(culprit) { found.push_unique(culprit) })
+  found
+}
+
+// Returns the customer of each job in a worker's queue.
+pub fn Workers.waiting(self, worker: Worker) -> List<Customer> {
+  @slots[worker].queue.map(ticket => ticket.customer)
+}
+
 // Returns the member with the fewest jobs. The lowest number wins a tie.
 pub fn Workers.least_busy(self, members: WorkerSet) -> Worker? {
   // With the load above the worker's number in one word, a `min` decides without a branch.
   var best = Int.max_value()
   members.each(worker => { best = min(best, @loads[worker] * 256 + worker) })
-  if best < Int.max_value() { u8(best % 256) } else { none }
+  if best < Int.max_value() { best % 256 } else { none }
 }
 
 pub fn Workers.enqueue(edit self, worker: Worker, take ticket: Ticket<Job>) {

@@ -1,0 +1,119 @@
+// Keeps track of what each culprit's overruns have cost the other customers.
+
+import ./shards { Customer, Shards }
+import ./worker_set { Worker, WorkerSet }
+import ./workers { Workers }
+
+// How many customers a report's text names. `Report.affected` has them all.
+const shown_customers = 5
+
+// One customer's latest spell of overruns.
+pub data Report {
+  culprit: Customer,
+  overruns: Int,
+  is_quarantined: Bool,
+
+  // The workers that its jobs overran on, and those of them that it's still holding.
+  workers_hit: List<Worker>,
+  still_stalled: List<Worker>,
+
+  // The other customers that had a worker or a job hit, worst first, and how many had neither.
+  affected: List<Affected>,
+  unaffected: Int,
+}
+
+pub data Affected {
+  customer: Customer,
+
+  // How many of its workers the culprit overran on, and how many nobody is stalling now.
+  workers_hit: Int,
+  workers_left: Int,
+
+  // How often a job of its was queued behind an overrun, or was rejected during a stall.
+  jobs_delayed: Int,
+  jobs_rejected: Int,
+}
+
+pub Report is Shown {
+  fn text(self) -> Text {
+    standing = if @is_quarantined { "in quarantine" } else { "not in quarantine" }
+    var text = "customer {@culprit}: {@overruns.with_noun("overrun", "overruns")}, {standing}"
+    text.add("\nworkers hit: {@workers_hit}, still stalled: {@still_stalled}")
+    text.add("\nother customers: {@unaffected} unaffected, {@affected.size} affected, ")
+    text.add("{@affected.count(other => other.workers_left == 0)} with no worker left")
+    for other in @affected.first_items(shown_customers) {
+      text.add("\n  customer {other.customer}: workers hit {other.workers_hit}, ")
+      text.add("left {other.workers_left}; ")
+      text.add("jobs delayed {other.jobs_delayed}, rejected {other.jobs_rejected}")
+    }
+
+    if @affected.size > shown_customers {
+      text.add("\n  and {@affected.size - shown_customers} more")
+    }
+
+    text
+  }
+}
+
+type Harm { delayed: Int = 0, rejected: Int = 0 }
+
+// The running record that a Report is made from.
+pub type Incident {
+  culprit: Customer,
+  overruns: Int = 0,
+  pub readonly last_overrun: MonotonicTime,
+  workers_hit: WorkerSet = WorkerSet(),
+  harm: Map<Customer, Harm> = Map(),
+}
+
+pub fn Incident.new(culprit: Customer, now: MonotonicTime) -> Incident {
+  Incident { culprit, last_overrun: now }
+}
+
+// `waiting` has the customer of each job that was queued on the worker.
+pub fn Incident.add_overrun(edit self, worker: Worker, waiting: [Customer], now: MonotonicTime) {
+  @overruns += 1
+  @last_overrun = now
+  @workers_hit.add(worker)
+  for customer in waiting { @harm.get_or_insert(customer, Harm {}).delayed += 1 }
+}
+
+pub fn Incident.add_rejection(edit self, customer: Customer) {
+  @harm.get_or_insert(customer, Harm {}).rejected += 1
+}
+
+pub fn Incident.report<Job: Owned>(
+  self,
+  assigned: Shards,
+  crew: Workers<Job>,
+  is_quarantined: Bool,
+) -> Report {
+  var affected = List<Affected>()
+  for customer, shard in assigned.by_customer {
+    workers_hit = shard.overlap(@workers_hit)
+    if customer == @culprit or (workers_hit == 0 and not @harm.has(customer)) { continue }
+    harm = @harm.get(customer) else Harm {}
+    affected.push(Affected {
+      customer,
+      workers_hit,
+      workers_left: shard.list().count(worker => not crew.is_stalled(worker)),
+      jobs_delayed: harm.delayed,
+      jobs_rejected: harm.rejected,
+    })
+  }
+
+  affected.sort_by(row => (-row.jobs_rejected, -row.jobs_delayed, -row.workers_hit, row.customer))
+  Report {
+    culprit: @culprit,
+    overruns: @overruns,
+    is_quarantined,
+    workers_hit: @workers_hit.list(),
+    still_stalled: @still_stalled(crew),
+    unaffected: assigned.by_customer.size - 1 - affected.size,
+    affected,
+  }
+}
+
+pub fn Incident.still_stalled<Job: Owned>(self, crew: Workers<Job>) -> List<Worker> {
+  @workers_hit.list().filter(worker => crew.activity(worker) == :stalled(@culprit))
+}
