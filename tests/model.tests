@@ -1,0 +1,126 @@
+// A plain version of the scheduler. It keeps everything in flat lists and searches them each time.
+
+import shardpool { Config, Fate, Rejection }
+
+type Place = queued(Int) | held_since(Duration)
+data Waiting { id: Int, customer: Int, place: Place }
+data Running { id: Int, customer: Int, worker: Int, started: Duration, is_stuck: Bool = false }
+data Suspect { customer: Int, passes: Int = 0, resting_since: Duration, is_on_trial: Bool = false }
+
+pub type Model {
+  config: Config,
+  shards: List<List<Int>>,  // Customers are numbered from 0.
+  accepted: Int = 0,
+  waiting: List<Waiting> = [],
+  running: List<Running> = [],
+  overruns: List<(Int, Duration)> = [],
+  suspects: List<Suspect> = [],
+  pub now: Duration = 0s,
+  pub fates: Map<Int, Fate<Int>> = Map(),
+}
+
+pub fn Model.new(config: Config, take shards: List<List<Int>>) -> Model { Model { config, shards } }
+
+pub fn Model.is_quarantined(self, customer: Int) -> Bool {
+  @suspects.any(suspect => suspect.customer == customer)
+}
+
+pub fn Model.submit(edit self, customer: Int) -> Rejection? {
+  rejection = @place(@accepted, customer)
+  if rejection is none { @accepted += 1 }
+  rejection
+}
+
+pub fn Model.start(edit self, worker: Int) -> Int? {
+  if @running.any(run => run.worker == worker) { return none }
+  job = @waiting.remove(try @waiting.find_where(each => each.place == :queued(worker)))
+  @running.push(Running { id: job.id, customer: job.customer, worker, started: @now })
+  job.id
+}
+
+// A job's output is its id.
+pub fn Model.finish(edit self, worker: Int) {
+  run = @running.remove(@running.find_where(each => each.worker == worker) else panic("it's idle"))
+  is_in_time = not run.is_stuck and @now <= run.started + @config.time_limit
+  if is_in_time { @fates[run.id] = :completed(run.id) } else if not run.is_stuck { @overrun(run) }
+
+  if worker < @config.workers { return }
+  at = @suspects.find_where(suspect => suspect.customer == run.customer) else panic("no suspect")
+  passes = if is_in_time { @suspects[at].passes + 1 } else { 0 }
+  @suspects[at] = Suspect { customer: run.customer, passes, resting_since: @now }
+  if passes == @config.trials_to_release {
+    @suspects.remove(at)
+    @overruns.retain(((customer, _)) => customer != run.customer)
+    @move(@waiting.filter(job => job.customer == run.customer))
+  }
+}
+
+pub fn Model.tick(edit self) {
+  overdue = @running
+    .filter(run => not run.is_stuck and @now > run.started + @config.time_limit)
+    .sorted_by(run => run.worker)
+
+  for edit run in @running {
+    if overdue.has(run) { run.is_stuck = true }
+  }
+
+  for run in overdue { @overrun(run) }
+  for run in overdue {
+    @move(@waiting.filter(job => job.place == :queued(run.worker)))
+  }
+
+  for job in copy @waiting {
+    if job.place is :held_since(time) and @now > time + @config.hold_limit {
+      @waiting.retain(other => other.id != job.id)
+      @fates[job.id] = :rejected(:held_too_long)
+    }
+  }
+
+  @suspects.sort_by(suspect => (suspect.resting_since, suspect.customer))
+  for at, suspect in copy @suspects {
+    if suspect.is_on_trial or @now < suspect.resting_since + @config.trial_interval { continue }
+    oldest = @waiting.find_where(job => job.customer == suspect.customer) else continue
+    lane = List.filled_by(@config.lane_workers, i => @config.workers + i)
+    free = lane.first_where(worker => @load(worker) == 0) else break
+    @waiting[oldest].place = :queued(free)
+    @suspects[at].is_on_trial = true
+  }
+}
+
+fn Model.overrun(edit self, run: Running) {
+  @fates[run.id] = :stuck(run.worker)
+  @overruns.push((run.customer, @now))
+  recent =
+    @overruns.count(((who, time)) => who == run.customer and @now <= time + @config.overrun_window)
+  if recent >= @config.overruns_to_quarantine and not @is_quarantined(run.customer) {
+    @suspects.push(Suspect { customer: run.customer, resting_since: @now })
+    @move(@waiting.filter(job => job.customer == run.customer).sorted_by(job => job.id))
+  }
+}
+
+fn Model.move(edit self, jobs: [Waiting]) {
+  @waiting.retain(job => not jobs.has(job))
+  for job in jobs {
+    if @place(job.id, job.customer) is some(reason) { @fates[job.id] = :rejected(reason) }
+  }
+}
+
+fn Model.place(edit self, id: Int, customer: Int) -> Rejection? {
+  shard = @shards.get(customer) else return :unknown_customer
+  if @is_quarantined(customer) {
+    held = @waiting.count(job => job.customer == customer and job.place is :held_since(_))
+    if held == @config.hold_capacity { return :quarantine_full }
+    @waiting.push(Waiting { id, customer, place: :held_since(@now) })
+    return none
+  }
+
+  healthy = shard.filter(worker => not @running.any(run => run.worker == worker and run.is_stuck))
+  best = healthy.min_by(worker => (@load(worker), worker)) else return :shard_stalled
+  if @load(best) == @config.queue_capacity { return :queues_full }
+  @waiting.push(Waiting { id, customer, place: :queued(best) })
+  none
+}
+
+fn Model.load(self, worker: Int) -> Int {
+  @waiting.count(job => job.place == :queued(worker)) + @running.count(run => run.worker == worker)
+}
