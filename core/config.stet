@@ -23,6 +23,9 @@ pub data Config {
   // The most jobs that a worker may have, counting the one that it's running.
   queue_capacity: Int = 1024,
 
+  // New jobs are rejected while this many outcomes are unread, so a slow reader can't fill memory.
+  outcome_capacity: Int = 100_000,
+
   // A job that runs for longer than this has overrun. Its time in a queue doesn't count.
   time_limit: Duration = 1s,
 
@@ -57,6 +60,7 @@ pub fn Config.check(self) fails BadConfig {
   check_range("max_overlap", @max_overlap, 0, @shard_size - 1)
   check_at_least("search_limit", @search_limit, @shard_size)
   check_at_least("queue_capacity", @queue_capacity, 1)
+  check_at_least("outcome_capacity", @outcome_capacity, 1)
   check_positive("time_limit", @time_limit)
   check_at_least("overruns_to_quarantine", @overruns_to_quarantine, 1)
   check_positive("overrun_window", @overrun_window)

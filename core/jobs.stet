@@ -16,6 +16,8 @@ pub type Rejection =
   | shard_stalled
   | quarantine_full
   | held_too_long
+  | outcomes_unread
+  | closed
 
 pub Rejection is Shown {
   fn text(self) -> Text {
@@ -25,6 +27,8 @@ pub Rejection is Shown {
       :shard_stalled => "all of the customer's workers are stalled"
       :quarantine_full => "the customer is in quarantine, and has hold_capacity jobs there"
       :held_too_long => "the job was held in quarantine for longer than hold_limit"
+      :outcomes_unread => "outcome_capacity outcomes are waiting to be read"
+      :closed => "the pool is closed"
     }
   }
 }

@@ -45,6 +45,13 @@ pub fn Lane.take_expired(edit self, now: MonotonicTime) -> List<Ticket<Job>> {
   expired
 }
 
+// Removes and returns every held job. The suspects stay in quarantine.
+pub fn Lane.take_all(edit self) -> List<Ticket<Job>> {
+  var tickets = List<Ticket<Job>>()
+  for _, edit suspect in @suspects { tickets.append(suspect.take_all()) }
+  tickets
+}
+
 // Returns a job of the suspect whose trial has been due for longest, if any is.
 pub fn Lane.begin_trial(edit self, now: MonotonicTime) -> Ticket<Job>? {
   ready = @suspects.filter_map((customer, suspect) => {

@@ -21,6 +21,7 @@ pub unique type Scheduler<Job: Owned, Output: Owned> {
   incidents: Map<Customer, Incident> = Map(),
   outcomes: Deque<Outcome<Output>> = Deque(),
   next_id: JobId = 0,
+  is_closed: Bool = false,
 
   // How many accepted jobs have no outcome yet.
   pub readonly unsettled: Size = 0,
@@ -58,6 +59,8 @@ pub fn Scheduler.is_quarantined(self, customer: Customer) -> Bool { @lane.has(cu
 // quarantine. If this fails, the job has no id, and won't have an Outcome.
 pub fn Scheduler.submit(edit self, customer: Customer, take job: Job, now: MonotonicTime) -> JobId
     fails Rejection {
+  if @is_closed { fail :closed }
+  if @outcomes.size >= @config.outcome_capacity { fail :outcomes_unread }
   id = @next_id
   @place(Ticket { id, customer, job }, now)
   @next_id += 1
@@ -109,6 +112,22 @@ pub fn Scheduler.report(self, culprit: Customer) -> Report? {
   (try @incidents.get(culprit)).report(@shards, @workers, @lane.has(culprit))
 }
 
+// Takes no more jobs. The queued ones still run, but those held in quarantine are rejected, since
+// they could keep the pool open for as long as `hold_limit`.
+pub fn Scheduler.close(edit self) {
+  @is_closed = true
+  @reject(@lane.take_all(), :closed)
+}
+
+// Closes the pool, and rejects every job that hasn't started.
+pub fn Scheduler.cancel(edit self) {
+  @close()
+  for worker in 0..@config.total_workers() { @reject(@workers.take_queue(worker), :closed) }
+}
+
+// Whether the pool is closed, and every job has its outcome.
+pub fn Scheduler.is_drained(self) -> Bool { @is_closed and @unsettled == 0 }
+
 fn Scheduler.stall_overdue_workers(edit self, now: MonotonicTime) {
   // They're all stalled before any job is moved, so that none is moved onto another of them.
   var overdue = List<(Worker, Customer)>()
@@ -147,7 +166,11 @@ fn Scheduler.begin_trials(edit self, now: MonotonicTime) {
 
 // Every job that's queued or moved goes through here, apart from trials.
 fn Scheduler.place(edit self, take ticket: Ticket<Job>, now: MonotonicTime) fails Rejection {
-  if @lane.has(ticket.customer) { return @lane.hold(ticket, now) }
+  if @lane.has(ticket.customer) {
+    if @is_closed { fail :closed }
+    return @lane.hold(ticket, now)
+  }
+
   shard = @shards.by_customer.get(ticket.customer) else fail :unknown_customer
   worker = @workers.least_busy(shard) else panic("a shard has at least one worker")
   is_stalled = @workers.is_stalled(worker)

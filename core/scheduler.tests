@@ -245,3 +245,33 @@ test "a suspect that blocks the whole lane is blamed for another's expired jobs"
   expect pool.report(ann) is some(found)
     and found.affected.map(row => (row.customer, row.jobs_rejected)) == [(cat, 1)]
 }
+
+test "jobs are refused while too many outcomes are unread" {
+  var pool = example(Config { ..small, outcome_capacity: 1 })
+  overrun(edit pool, 2s)
+  expect pool.submit(bob, "job", at(2s)) fails :outcomes_unread
+  _ = pool.next_outcome()
+  expect pool.submit(bob, "job", at(2s)) == 1
+}
+
+test "closing rejects new and held jobs, and canceling rejects queued ones too" {
+  var pool = with_ann_quarantined()
+  for customer in [ann, bob, bob] { _ = pool.submit(customer, "job", at(4s)) }
+  pool.close()
+  expect pool.submit(cat, "job", at(4s)) fails :closed
+  expect fates(edit pool) == [(2, :rejected(:closed))] and pool.start(1, at(4s))?.id == 3
+
+  pool.cancel()
+  expect not pool.is_drained()
+  pool.finish(1, "B", at(4s))
+  expect fates(edit pool) == [(4, :rejected(:closed)), (3, :completed("B"))] and pool.is_drained()
+}
+
+test "nothing is held for a customer that's quarantined after the close" {
+  var pool = example(Config { ..small, overruns_to_quarantine: 1 })
+  for _ in 0..2 { _ = pool.submit(ann, "hang", at(0s)) }
+  _ = pool.start(0, at(0s))
+  pool.close()
+  pool.tick(at(2s))
+  expect fates(edit pool) == [(0, :stuck(0)), (1, :rejected(:closed))] and pool.is_drained()
+}

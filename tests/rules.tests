@@ -165,8 +165,11 @@ fn run_history(seed: Int) -> Set<Text> {
 
 test "any history keeps the rules, and agrees with the model" (seed: Int) { _ = run_history(seed) }
 
-test "the histories reach a release, and each kind of rejection" {
+test "the histories reach a release, and each way for a job to find no place" {
   var seen = Set<Text>()
   for seed in 0..20 { seen.add_all(run_history(seed)) }
-  expect seen.has("release") and Rejection.all.all(reason => seen.has(reason.name))
+  expect seen.has("release")
+  for reason in Rejection.all {
+    expect seen.has(reason.name) or reason is :outcomes_unread | :closed
+  }
 }
