@@ -1,8 +1,13 @@
 // A worker pool that gives each customer a different small set of workers, so that one customer's
 // hanging jobs leave everyone else a way through.
+//
+// A Scheduler makes the decisions. A Pool runs one on real threads, with one for each worker and
+// one for a watchdog.
 
 pub module
 
+import cores
+import tasks
 import ./core/config
 import ./core/incidents
 import ./core/jobs
@@ -27,3 +32,221 @@ pub type Rejection = jobs.Rejection
 
 pub type Report = incidents.Report
 pub type Affected = incidents.Affected
+
+// Core 0 is the caller's thread, and is left to the caller's tasks.
+const watchdog_core = 1
+const first_worker_core = 2
+
+// How long a job has to return by itself, once its waits have been interrupted.
+const time_to_unwind = 100ms
+
+// How a job ended, when that was within its time limit. It's stopped if it panics, runs out of
+// memory or is canceled.
+pub type Ending<Output: Owned> = returned(Output) | stopped(tasks.StopReason)
+
+// Make a `locked port` from this, and pass it to `run`.
+pub port type Pool<Job: Owned, Output: Owned> {
+  state: Scheduler<Job, Ending<Output>>,
+  has_work: List<tasks.Notify>,
+  has_outcomes: tasks.Notify,
+  has_drained: tasks.Notify,
+}
+
+pub fn Pool.new(config: Config = Config {}) -> Pool<Job, Output> fails BadConfig uses tasks {
+  Pool {
+    state: Scheduler<Job, Ending<Output>>.new(config),
+    has_work: List.filled_by(config.total_workers(), _ => tasks.Notify.new()),
+    has_outcomes: tasks.Notify.new(),
+    has_drained: tasks.Notify.new(),
+  }
+}
+
+// Chooses a shard for a new customer.
+pub fn Pool.add_customer(edit self, customer: Customer) fails Refusal {
+  @state.add_customer(customer)
+}
+
+// Gives a new customer the workers that you name.
+pub fn Pool.assign(edit self, customer: Customer, shard: [Worker]) fails Refusal {
+  @state.assign(customer, shard)
+}
+
+pub fn Pool.shard(self, customer: Customer) -> List<Worker>? { @state.shard(customer) }
+
+pub fn Pool.is_quarantined(self, customer: Customer) -> Bool { @state.is_quarantined(customer) }
+
+// Accepts a job, without waiting. If this fails, the job has no id, and won't have an Outcome.
+pub fn Pool.submit(edit self, customer: Customer, take job: Job) -> JobId fails Rejection
+    uses Clock.monotonic, tasks {
+  id = @state.submit(customer, job, Clock.monotonic())
+  @wake_workers()
+  id
+}
+
+// Returns how many accepted jobs have no outcome yet.
+pub fn Pool.unsettled(self) -> Size { @state.unsettled }
+
+// Returns every customer that has had an overrun.
+pub fn Pool.culprits(self) -> List<Customer> { @state.culprits() }
+
+// Says who was affected by a customer's latest spell of overruns, if it has had any.
+pub fn Pool.report(self, culprit: Customer) -> Report? { @state.report(culprit) }
+
+// Starts the threads, and calls `body`, which submits jobs. Each worker calls `work` on its own
+// thread. `body` and `on_outcome` run as two tasks on this one.
+//
+// When `body` returns, the pool closes, and this returns its result once the queued jobs have run.
+// If `body` fails or the caller is canceled, the queued jobs are rejected and the running ones are
+// stopped. Either way, `on_outcome` has then been called once for every accepted job.
+//
+// Only main's own task can start threads, so call this from there.
+pub fn run<Job: Owned, Output: Copy + Owned, R: Owned, E: Copy>(
+  pool: port Pool<Job, Output>,
+  work: concurrent fn(Worker, Ticket<Job>) -> Output,
+  on_outcome: concurrent fn(take Outcome<Ending<Output>>),
+  body: concurrent fn() -> R fails E,
+) -> R fails E uses Clock.monotonic, tasks {
+  (_, answer, _) = tasks.all(
+    () => run_threads(pool, work),
+    () => {
+      answer = body()
+      pool.close()
+      answer
+    },
+    () => deliver(pool, on_outcome),
+  ) catch failure {
+    settle_the_rest(pool, on_outcome)
+    fail failure
+  }
+
+  settle_the_rest(pool, on_outcome)
+  answer
+}
+
+fn run_threads<Job: Owned, Output: Copy + Owned>(
+  pool: port Pool<Job, Output>,
+  work: concurrent fn(Worker, Ticket<Job>) -> Output,
+) {
+  config = pool.config()
+  cores.each(first_worker_core + config.total_workers(), core => {
+    if core == watchdog_core {
+      keep_watch(pool, config.check_interval)
+    } else if core >= first_worker_core {
+      serve(pool, core - first_worker_core, config.time_limit + config.stop_after, work)
+    }
+  })
+}
+
+fn keep_watch<Job: Owned, Output: Owned>(pool: port Pool<Job, Output>, interval: Duration) {
+  has_drained = pool.drain_signal()
+  while not has_drained.wait_until(interval, () => pool.is_drained()) and not tasks.is_canceled() {
+    pool.tick()
+  }
+}
+
+fn serve<Job: Owned, Output: Copy + Owned>(
+  pool: port Pool<Job, Output>,
+  worker: Worker,
+  deadline: Duration,
+  work: concurrent fn(Worker, Ticket<Job>) -> Output,
+) {
+  has_work = pool.work_signal(worker)
+  while has_work.wait_for_item(() => pool.start(worker)) is :ok(:ok(ticket)) {
+    ending = contain(deadline, () => work(worker, ticket))
+
+    // The clock is read out here, so that waiting for the lock doesn't count against the job.
+    pool.finish(worker, ending, Clock.monotonic())
+  }
+}
+
+// Runs a job so that it ends by the deadline, and so that a panic ends nothing else.
+fn contain<Output: Copy + Owned>(
+  deadline: Duration,
+  job: concurrent fn() -> Output,
+) -> Ending<Output> {
+  limits = tasks.Limits { stop_after_cancel: time_to_unwind }
+  attempt = tasks.within(deadline, () => tasks.isolated(limits: limits, job)) catch stop {
+    return :stopped(stop.reason)
+  }
+
+  match take attempt {
+    :whole(output) => :returned(output)
+    :cut_short(_) => :stopped(:canceled)
+  }
+}
+
+fn deliver<Job: Owned, Output: Owned>(
+  pool: port Pool<Job, Output>,
+  on_outcome: concurrent fn(take Outcome<Ending<Output>>),
+) {
+  has_outcomes = pool.outcome_signal()
+  loop {
+    :ok(:ok(outcomes)) = has_outcomes.wait_for_item(() => pool.take_outcomes()) else return
+    for outcome in take outcomes { on_outcome(outcome) }
+  }
+}
+
+// Does nothing unless the pool was interrupted.
+fn settle_the_rest<Job: Owned, Output: Owned>(
+  pool: port Pool<Job, Output>,
+  on_outcome: concurrent fn(take Outcome<Ending<Output>>),
+) {
+  pool.cancel()
+  :ok(outcomes) = pool.take_outcomes() else return
+  for outcome in take outcomes { on_outcome(outcome) }
+}
+
+internal fn Pool.config(self) -> Config { @state.config }
+
+internal fn Pool.is_drained(self) -> Bool { @state.is_drained() }
+
+internal fn Pool.work_signal(self, worker: Worker) -> tasks.Notify { @has_work[worker] }
+
+internal fn Pool.outcome_signal(self) -> tasks.Notify { @has_outcomes }
+
+internal fn Pool.drain_signal(self) -> tasks.Notify { @has_drained }
+
+// Returns none if the worker should wait.
+internal fn Pool.start(edit self, worker: Worker) -> tasks.Next<Ticket<Job>>? uses Clock.monotonic {
+  if @state.is_drained() { return :done }
+  :ok(try @state.start(worker, Clock.monotonic()))
+}
+
+// Returns none if there are none yet.
+internal fn Pool.take_outcomes(edit self) -> tasks.Next<List<Outcome<Ending<Output>>>>? {
+  var outcomes = List<Outcome<Ending<Output>>>()
+  while @state.next_outcome() is some(outcome) { outcomes.push(outcome) }
+  if not outcomes.is_empty() { :ok(outcomes) } else if @state.is_drained() { :done } else { none }
+}
+
+internal fn Pool.finish(edit self, worker: Worker, take ending: Ending<Output>, now: MonotonicTime)
+    uses tasks {
+  @state.finish(worker, ending, now)
+  @announce()
+}
+
+internal fn Pool.tick(edit self) uses Clock.monotonic, tasks {
+  @state.tick(Clock.monotonic())
+  @announce()
+}
+
+internal fn Pool.close(edit self) uses tasks {
+  @state.close()
+  @announce()
+}
+
+internal fn Pool.cancel(edit self) { @state.cancel() }
+
+// Wakes whoever has something to do after a change.
+fn Pool.announce(edit self) {
+  @wake_workers()
+  if @state.has_outcomes() or @state.is_drained() { @has_outcomes.wake_all() }
+  if @state.is_drained() {
+    @has_drained.wake_all()
+    for signal in @has_work { signal.wake_all() }
+  }
+}
+
+fn Pool.wake_workers(edit self) {
+  while @state.next_to_wake() is some(worker) { @has_work[worker].wake_all() }
+}

@@ -40,6 +40,11 @@ pub data Config {
   // How long a suspect waits before each trial, and how many it has to pass in a row.
   trial_interval: Duration = 5s,
   trials_to_release: Int = 3,
+
+  // These are only for a Pool. They say how often its watchdog looks, and how long it lets a job go
+  // on past `time_limit` before it stops the job and takes the worker back.
+  check_interval: Duration = 10ms,
+  stop_after: Duration = 10s,
 }
 
 // Names a setting that's out of range, and says what it has to be.
@@ -68,6 +73,8 @@ pub fn Config.check(self) fails BadConfig {
   check_positive("hold_limit", @hold_limit)
   check_positive("trial_interval", @trial_interval)
   check_at_least("trials_to_release", @trials_to_release, 1)
+  check_positive("check_interval", @check_interval)
+  check_positive("stop_after", @stop_after)
 }
 
 fn check_range(setting: Str, value: Int, low: Int, high: Int) {

@@ -28,4 +28,6 @@ test complaint {
   Config { workers: 253 }              => "lane_workers must be from 1 to 1"
   Config { trial_interval: 0s }        => "trial_interval must be more than 0s"
   Config { trials_to_release: 0 }      => "trials_to_release must be at least 1"
+  Config { check_interval: 0s }        => "check_interval must be more than 0s"
+  Config { stop_after: 0s }            => "stop_after must be more than 0s"
 }

@@ -68,6 +68,10 @@ pub fn Scheduler.submit(edit self, customer: Customer, take job: Job, now: Monot
   id
 }
 
+// Returns a worker that had nothing to do, and has since been given a job. A worker that has just
+// finished one may not be named, so it should call `start` again before it sleeps.
+pub fn Scheduler.next_to_wake(edit self) -> Worker? { @workers.next_to_wake() }
+
 // Hands a worker its next job, or returns none if it has none or hasn't finished its last.
 pub fn Scheduler.start(edit self, worker: Worker, now: MonotonicTime) -> Ticket<Job>? {
   @workers.start(worker, now)
@@ -103,6 +107,8 @@ pub fn Scheduler.tick(edit self, now: MonotonicTime) {
 
 // Removes and returns the oldest outcome. They're kept until you take them.
 pub fn Scheduler.next_outcome(edit self) -> Outcome<Output>? { @outcomes.pop_front() }
+
+pub fn Scheduler.has_outcomes(self) -> Bool { not @outcomes.is_empty() }
 
 // Returns every customer that has had an overrun, in the order of their first.
 pub fn Scheduler.culprits(self) -> List<Customer> { @incidents.keys() }

@@ -38,6 +38,18 @@ pub fn WorkerSet.overlap(self, other: WorkerSet) -> Int {
     + (@words[3] & other.words[3]).count_ones()
 }
 
+// Removes and returns the worker with the lowest number.
+pub fn WorkerSet.pop(edit self) -> Worker? {
+  for i, edit word in @words {
+    if word == 0 { continue }
+    worker = i * 64 + word.trailing_zeros()
+    word &= word - 1
+    return worker
+  }
+
+  none
+}
+
 // Visits the workers in rising order.
 pub inline fn WorkerSet.each(self, visit: fn(Worker)) {
   for i in 0..4 {

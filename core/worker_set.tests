@@ -21,3 +21,9 @@ test "it agrees with a plain Set" (left: List<Worker>, right: List<Worker>, both
   set.remove_all(other)
   expect set.list() == plain.difference(plain_other).keys().sorted()
 }
+
+test "popping empties a set in rising order" (members: List<Worker>) {
+  var set = WorkerSet.from_list(members)
+  for worker in Set.of(members).keys().sorted() { expect set.pop() == worker }
+  expect set.pop() is none
+}

@@ -22,6 +22,9 @@ pub type Workers<Job: Owned> {
   // How many jobs each worker has, queued or running. They're kept apart from the slots, so that
   // choosing a worker reads only a few cache lines.
   loads: [Load; 256] = [0; 256],
+
+  // Idle workers that have been given a job, and haven't been told.
+  to_wake: WorkerSet = WorkerSet(),
 }
 
 pub fn Workers.new(count: Size) -> Workers<Job> {
@@ -56,13 +59,17 @@ pub fn Workers.least_busy(self, members: WorkerSet) -> Worker? {
 
 pub fn Workers.enqueue(edit self, worker: Worker, take ticket: Ticket<Job>) {
   @slots[worker].queue.push_back(ticket)
+  if @loads[worker] == 0 { @to_wake.add(worker) }
   if not @is_stalled(worker) { @loads[worker] += 1 }
 }
+
+pub fn Workers.next_to_wake(edit self) -> Worker? { @to_wake.pop() }
 
 pub fn Workers.start(edit self, worker: Worker, now: MonotonicTime) -> Ticket<Job>? {
   edit slot = @slots[worker]
   if slot.activity is not :idle { return none }
   ticket = try slot.queue.pop_front()
+  @to_wake.remove(worker)
   slot.activity = :running(Run { id: ticket.id, customer: ticket.customer, started: now })
   ticket
 }

@@ -1,0 +1,134 @@
+import sim
+
+type Work = quick | slow | hang | long_cleanup | crash
+data GaveUp {}
+
+locked port Jobs = Pool<Work, Worker>
+shared port Seen = Ledger { add, all }
+
+type Ledger { outcomes: List<Outcome<Ending<Worker>>> = [] }
+
+fn Ledger.add(edit self, outcome: Outcome<Ending<Worker>>) { @outcomes.push(outcome) }
+
+fn Ledger.all(self) -> List<Outcome<Ending<Worker>>> { @outcomes.sorted_by(outcome => outcome.id) }
+
+// Returns the fates by job id, having checked that there's exactly one for each of `count` jobs.
+fn fates(count: Size) -> List<Fate<Ending<Worker>>> {
+  expect Seen.all().map(outcome => outcome.id) == List.filled_by(count, id => id)
+  Seen.all().map(outcome => outcome.fate)
+}
+
+// Customers 0, 1 and 2 each have two of three workers.
+fn triangle() -> Pool<Work, Worker> {
+  var pool = Pool<Work, Worker>.new(Config {
+    workers: 3,
+    lane_workers: 1,
+    shard_size: 2,
+    max_overlap: 1,
+    trials_to_release: 1,
+    check_interval: 500ms,
+  })
+
+  for customer in 0..3 { pool.assign(customer, [customer, (customer + 1) % 3]) }
+  pool
+}
+
+// Returns the worker that it ran on.
+fn perform(worker: Worker, ticket: Ticket<Work>) -> Worker {
+  match ticket.job {
+    :quick => {}
+    :slow => _ = tasks.sleep(300ms)
+    :hang => _ = tasks.sleep(1h)
+    :long_cleanup => as_cleanup(() => { _ = tasks.sleep(1h) })
+    :crash => panic("bad material")
+  }
+
+  worker
+}
+
+fn record(take outcome: Outcome<Ending<Worker>>) { Seen.add(outcome) }
+
+with Jobs = triangle(), Seen = Ledger {}
+
+test "a pool with no jobs ends with its body's result, and is then closed" {
+  expect run(Jobs, perform, record, () => 7) == 7
+  expect Jobs.submit(0, :quick) fails :closed
+}
+
+test "a panic ends only its own job" {
+  sim.allow_panics(1)
+  for work in [Work.crash, :quick, :quick] { _ = Jobs.submit(0, work) }
+  run(Jobs, perform, record, () => {})
+  expect fates(3)
+    == [:completed(:stopped(:panic)), :completed(:returned(1)), :completed(:returned(0))]
+}
+
+test "a hanging customer is contained, tried and released, and its workers come back" {
+  sim.set_max_delay(0ms)
+  run(Jobs, perform, record, () => {
+    for work in [Work.hang, :hang, :quick] { _ = Jobs.submit(0, work) }
+    _ = tasks.sleep(2s)
+    expect Jobs.is_quarantined(0) and Jobs.culprits() == [0] and Jobs.unsettled() == 1
+    expect Jobs.report(0) is some(report) and report.affected.map(row => row.workers_left) == [1, 1]
+    _ = Jobs.submit(1, :quick)
+
+    _ = tasks.sleep(10s)
+    expect not Jobs.is_quarantined(0)
+    _ = Jobs.submit(0, :quick)
+  })
+
+  expect fates(5) == [
+    :stuck(0),
+    :stuck(1),
+    :completed(:returned(3)),
+    :completed(:returned(2)),
+    :completed(:returned(0)),
+  ]
+}
+
+test "customers that submit at once get their work done around a hanging one" {
+  simulate(only: [], () => run(Jobs, perform, record, () => {
+    tasks.each_index(3, customer => {
+      for _ in 0..4 {
+        _ = Jobs.submit(customer, if customer == 0 { :hang } else { :slow })
+        _ = tasks.sleep(1ms)
+      }
+    })
+  }))
+
+  _ = fates(12)
+  for outcome in Seen.all() {
+    if outcome.customer == 0 {
+      expect outcome.fate is :stuck(_) | :rejected(:closed)
+    } else {
+      expect outcome.fate is :completed(:returned(worker))
+        and Jobs.shard(outcome.customer) is some(shard)
+        and shard.has(worker)
+    }
+  }
+
+  expect Jobs.culprits() == [0]
+}
+
+test "when the body fails, running jobs are stopped and queued ones are rejected" {
+  sim.set_max_delay(0ms)
+  expect run(Jobs, perform, record, () => {
+    for work in [Work.hang, :long_cleanup, :quick] { _ = Jobs.submit(0, work) }
+    if tasks.sleep(100ms) is :woke { fail GaveUp {} }
+  }) fails GaveUp {}
+
+  // A cleanup can't be stopped, so that job goes on until it has overrun.
+  expect fates(3) == [:completed(:stopped(:canceled)), :stuck(1), :rejected(:closed)]
+}
+
+test "each job has one outcome, whenever the pool is canceled" {
+  for customer in 0..3 {
+    for work in [Work.slow, :hang, :quick] { _ = Jobs.submit(customer, work) }
+  }
+
+  simulate(() => tasks.limit_waits(100ms * Sim.below(40), () => {
+    run(Jobs, perform, record, () => { _ = tasks.sleep(2s) })
+  }))
+
+  _ = fates(9)
+}
