@@ -6,7 +6,6 @@
 
 pub module
 
-import cores
 import tasks
 import ./core/config
 import ./core/incidents
@@ -33,9 +32,9 @@ pub type Rejection = jobs.Rejection
 pub type Report = incidents.Report
 pub type Affected = incidents.Affected
 
-// Core 0 is the caller's thread, and is left to the caller's tasks.
-const watchdog_core = 1
-const first_worker_core = 2
+// Thread 0 is the caller's own, and is left to the caller's tasks.
+const watchdog_thread = 1
+const first_worker_thread = 2
 
 // How long a job has to return by itself, once its waits have been interrupted.
 const time_to_unwind = 100ms
@@ -92,22 +91,24 @@ pub fn Pool.culprits(self) -> List<Customer> { @state.culprits() }
 // Says who was affected by a customer's latest spell of overruns, if it has had any.
 pub fn Pool.report(self, culprit: Customer) -> Report? { @state.report(culprit) }
 
-// Starts the threads, and calls `body`, which submits jobs. Each worker calls `work` on its own
-// thread. `body` and `on_outcome` run as two tasks on this one.
+// Runs the pool while `body` submits jobs. `body` and `on_outcome` are two tasks on this thread.
 //
 // When `body` returns, the pool closes, and this returns its result once the queued jobs have run.
 // If `body` fails or the caller is canceled, the queued jobs are rejected and the running ones are
 // stopped. Either way, `on_outcome` has then been called once for every accepted job.
 //
-// Only main's own task can start threads, so call this from there.
+// A package can't start threads unless it's trusted with all of a program's rights. So call this
+// from main's own task, and start them for it:
+//
+//     threads: count => cores.each(count, thread => shardpool.serve(Previews, thread, render))
 pub fn run<Job: Owned, Output: Copy + Owned, R: Owned, E: Copy>(
   pool: port Pool<Job, Output>,
-  work: concurrent fn(Worker, Ticket<Job>) -> Output,
+  threads: fn(Int),
   on_outcome: concurrent fn(take Outcome<Ending<Output>>),
   body: concurrent fn() -> R fails E,
 ) -> R fails E uses Clock.monotonic, tasks {
   (_, answer, _) = tasks.all(
-    () => run_threads(pool, work),
+    () => threads(first_worker_thread + pool.config().total_workers()),
     () => {
       answer = body()
       pool.close()
@@ -123,18 +124,19 @@ pub fn run<Job: Owned, Output: Copy + Owned, R: Owned, E: Copy>(
   answer
 }
 
-fn run_threads<Job: Owned, Output: Copy + Owned>(
+// Does the job of one of `run`'s threads, until the pool has drained or is canceled. A worker's
+// thread calls `work` for each of its jobs.
+pub fn serve<Job: Owned, Output: Copy + Owned>(
   pool: port Pool<Job, Output>,
+  thread: Int,
   work: concurrent fn(Worker, Ticket<Job>) -> Output,
-) {
+) uses Clock.monotonic, tasks {
   config = pool.config()
-  cores.each(first_worker_core + config.total_workers(), core => {
-    if core == watchdog_core {
-      keep_watch(pool, config.check_interval)
-    } else if core >= first_worker_core {
-      serve(pool, core - first_worker_core, config.time_limit + config.stop_after, work)
-    }
-  })
+  if thread == watchdog_thread {
+    keep_watch(pool, config.check_interval)
+  } else if thread >= first_worker_thread {
+    run_jobs(pool, thread - first_worker_thread, config.time_limit + config.stop_after, work)
+  }
 }
 
 fn keep_watch<Job: Owned, Output: Owned>(pool: port Pool<Job, Output>, interval: Duration) {
@@ -144,7 +146,7 @@ fn keep_watch<Job: Owned, Output: Owned>(pool: port Pool<Job, Output>, interval:
   }
 }
 
-fn serve<Job: Owned, Output: Copy + Owned>(
+fn run_jobs<Job: Owned, Output: Copy + Owned>(
   pool: port Pool<Job, Output>,
   worker: Worker,
   deadline: Duration,

@@ -1,3 +1,4 @@
+import cores
 import sim
 
 type Work = quick | slow | hang | long_cleanup | crash
@@ -46,26 +47,28 @@ fn perform(worker: Worker, ticket: Ticket<Work>) -> Worker {
   worker
 }
 
+fn start_threads(count: Int) { cores.each(count, thread => serve(Jobs, thread, perform)) }
+
 fn record(take outcome: Outcome<Ending<Worker>>) { Seen.add(outcome) }
 
 with Jobs = triangle(), Seen = Ledger {}
 
 test "a pool with no jobs ends with its body's result, and is then closed" {
-  expect run(Jobs, perform, record, () => 7) == 7
+  expect run(Jobs, start_threads, record, () => 7) == 7
   expect Jobs.submit(0, :quick) fails :closed
 }
 
 test "a panic ends only its own job" {
   sim.allow_panics(1)
   for work in [Work.crash, :quick, :quick] { _ = Jobs.submit(0, work) }
-  run(Jobs, perform, record, () => {})
+  run(Jobs, start_threads, record, () => {})
   expect fates(3)
     == [:completed(:stopped(:panic)), :completed(:returned(1)), :completed(:returned(0))]
 }
 
 test "a hanging customer is contained, tried and released, and its workers come back" {
   sim.set_max_delay(0ms)
-  run(Jobs, perform, record, () => {
+  run(Jobs, start_threads, record, () => {
     for work in [Work.hang, :hang, :quick] { _ = Jobs.submit(0, work) }
     _ = tasks.sleep(2s)
     expect Jobs.is_quarantined(0) and Jobs.culprits() == [0] and Jobs.unsettled() == 1
@@ -87,7 +90,7 @@ test "a hanging customer is contained, tried and released, and its workers come 
 }
 
 test "customers that submit at once get their work done around a hanging one" {
-  simulate(only: [], () => run(Jobs, perform, record, () => {
+  simulate(only: [], () => run(Jobs, start_threads, record, () => {
     tasks.each_index(3, customer => {
       for _ in 0..4 {
         _ = Jobs.submit(customer, if customer == 0 { :hang } else { :slow })
@@ -112,7 +115,7 @@ test "customers that submit at once get their work done around a hanging one" {
 
 test "when the body fails, running jobs are stopped and queued ones are rejected" {
   sim.set_max_delay(0ms)
-  expect run(Jobs, perform, record, () => {
+  expect run(Jobs, start_threads, record, () => {
     for work in [Work.hang, :long_cleanup, :quick] { _ = Jobs.submit(0, work) }
     if tasks.sleep(100ms) is :woke { fail GaveUp {} }
   }) fails GaveUp {}
@@ -127,7 +130,7 @@ test "each job has one outcome, whenever the pool is canceled" {
   }
 
   simulate(() => tasks.limit_waits(100ms * Sim.below(40), () => {
-    run(Jobs, perform, record, () => { _ = tasks.sleep(2s) })
+    run(Jobs, start_threads, record, () => { _ = tasks.sleep(2s) })
   }))
 
   _ = fates(9)
