@@ -75,10 +75,16 @@ pub fn Pool.shard(self, customer: Customer) -> List<Worker>? { @state.shard(cust
 pub fn Pool.is_quarantined(self, customer: Customer) -> Bool { @state.is_quarantined(customer) }
 
 // Accepts a job, without waiting. If this fails, the job has no id, and won't have an Outcome.
-pub fn Pool.submit(edit self, customer: Customer, take job: Job) -> JobId fails Rejection
-    uses Clock.monotonic, tasks {
-  id = @state.submit(customer, job, Clock.monotonic())
-  @wake_workers()
+pub fn submit<Job: Owned, Output: Owned>(
+  pool: port Pool<Job, Output>,
+  customer: Customer,
+  take job: Job,
+) -> JobId fails Rejection uses Clock.monotonic, tasks {
+  (id, sleeper) = pool.accept(customer, job)
+
+  // A worker that was woken under the lock would spin on it, which halves the pool's throughput. If
+  // the caller is stopped before this line, the next tick wakes the worker instead.
+  if sleeper is some(signal) { signal.wake_all() }
   id
 }
 
@@ -208,6 +214,13 @@ internal fn Pool.outcome_signal(self) -> tasks.Notify { @has_outcomes }
 
 internal fn Pool.drain_signal(self) -> tasks.Notify { @has_drained }
 
+// Returns the job's id, and its worker's signal if that worker has to be woken.
+internal fn Pool.accept(edit self, customer: Customer, take job: Job) -> (JobId, tasks.Notify?)
+    fails Rejection uses Clock.monotonic {
+  id = @state.submit(customer, job, Clock.monotonic())
+  (id, @state.next_to_wake().map(worker => @has_work[worker]))
+}
+
 // Returns none if the worker should wait.
 internal fn Pool.start(edit self, worker: Worker) -> tasks.Next<Ticket<Job>>? uses Clock.monotonic {
   if @state.is_drained() { return :done }
@@ -241,14 +254,10 @@ internal fn Pool.cancel(edit self) { @state.cancel() }
 
 // Wakes whoever has something to do after a change.
 fn Pool.announce(edit self) {
-  @wake_workers()
+  while @state.next_to_wake() is some(worker) { @has_work[worker].wake_all() }
   if @state.has_outcomes() or @state.is_drained() { @has_outcomes.wake_all() }
   if @state.is_drained() {
     @has_drained.wake_all()
     for signal in @has_work { signal.wake_all() }
   }
-}
-
-fn Pool.wake_workers(edit self) {
-  while @state.next_to_wake() is some(worker) { @has_work[worker].wake_all() }
 }

@@ -55,12 +55,12 @@ with Jobs = triangle(), Seen = Ledger {}
 
 test "a pool with no jobs ends with its body's result, and is then closed" {
   expect run(Jobs, start_threads, record, () => 7) == 7
-  expect Jobs.submit(0, :quick) fails :closed
+  expect submit(Jobs, 0, :quick) fails :closed
 }
 
 test "a panic ends only its own job" {
   sim.allow_panics(1)
-  for work in [Work.crash, :quick, :quick] { _ = Jobs.submit(0, work) }
+  for work in [Work.crash, :quick, :quick] { _ = submit(Jobs, 0, work) }
   run(Jobs, start_threads, record, () => {})
   expect fates(3)
     == [:completed(:stopped(:panic)), :completed(:returned(1)), :completed(:returned(0))]
@@ -69,15 +69,15 @@ test "a panic ends only its own job" {
 test "a hanging customer is contained, tried and released, and its workers come back" {
   sim.set_max_delay(0ms)
   run(Jobs, start_threads, record, () => {
-    for work in [Work.hang, :hang, :quick] { _ = Jobs.submit(0, work) }
+    for work in [Work.hang, :hang, :quick] { _ = submit(Jobs, 0, work) }
     _ = tasks.sleep(2s)
     expect Jobs.is_quarantined(0) and Jobs.culprits() == [0] and Jobs.unsettled() == 1
     expect Jobs.report(0) is some(report) and report.affected.map(row => row.workers_left) == [1, 1]
-    _ = Jobs.submit(1, :quick)
+    _ = submit(Jobs, 1, :quick)
 
     _ = tasks.sleep(10s)
     expect not Jobs.is_quarantined(0)
-    _ = Jobs.submit(0, :quick)
+    _ = submit(Jobs, 0, :quick)
   })
 
   expect fates(5) == [
@@ -93,7 +93,7 @@ test "customers that submit at once get their work done around a hanging one" {
   simulate(only: [], () => run(Jobs, start_threads, record, () => {
     tasks.each_index(3, customer => {
       for _ in 0..4 {
-        _ = Jobs.submit(customer, if customer == 0 { :hang } else { :slow })
+        _ = submit(Jobs, customer, if customer == 0 { :hang } else { :slow })
         _ = tasks.sleep(1ms)
       }
     })
@@ -116,7 +116,7 @@ test "customers that submit at once get their work done around a hanging one" {
 test "when the body fails, running jobs are stopped and queued ones are rejected" {
   sim.set_max_delay(0ms)
   expect run(Jobs, start_threads, record, () => {
-    for work in [Work.hang, :long_cleanup, :quick] { _ = Jobs.submit(0, work) }
+    for work in [Work.hang, :long_cleanup, :quick] { _ = submit(Jobs, 0, work) }
     if tasks.sleep(100ms) is :woke { fail GaveUp {} }
   }) fails GaveUp {}
 
@@ -126,7 +126,7 @@ test "when the body fails, running jobs are stopped and queued ones are rejected
 
 test "each job has one outcome, whenever the pool is canceled" {
   for customer in 0..3 {
-    for work in [Work.slow, :hang, :quick] { _ = Jobs.submit(customer, work) }
+    for work in [Work.slow, :hang, :quick] { _ = submit(Jobs, customer, work) }
   }
 
   simulate(() => tasks.limit_waits(100ms * Sim.below(40), () => {
@@ -134,4 +134,17 @@ test "each job has one outcome, whenever the pool is canceled" {
   }))
 
   _ = fates(9)
+}
+
+test "a job starts at once, or at the next tick if its submitter never woke the worker" {
+  sim.set_max_delay(0ms)
+  run(Jobs, start_threads, record, () => {
+    _ = tasks.sleep(10ms)
+    _ = Jobs.accept(0, :quick)
+    _ = submit(Jobs, 1, :quick)
+    _ = tasks.sleep(10ms)
+    expect Seen.all().map(outcome => outcome.id) == [1]
+    _ = tasks.sleep(500ms)
+    expect Jobs.unsettled() == 0
+  })
 }

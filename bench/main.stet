@@ -66,7 +66,7 @@ fn time_threads(config: Config) {
       on_outcome: _ => {},
       body: () => {
         for job in 0..threaded_jobs {
-          _ = Jobs.submit(job % customers, job)
+          _ = shardpool.submit(Jobs, job % customers, job)
           if job % 1000 == 0 {
             while tasks.sleep(0s) is :woke and Jobs.unsettled() > 10_000 {}
           }

@@ -69,7 +69,8 @@ pub fn Scheduler.submit(edit self, customer: Customer, take job: Job, now: Monot
 }
 
 // Returns a worker that had nothing to do, and has since been given a job. A worker that has just
-// finished one may not be named, so it should call `start` again before it sleeps.
+// finished one may not be named, so it should call `start` again before it sleeps. One that
+// ignores its job is named again after each `tick`.
 pub fn Scheduler.next_to_wake(edit self) -> Worker? { @workers.next_to_wake() }
 
 // Hands a worker its next job, or returns none if it has none or hasn't finished its last.
@@ -103,6 +104,7 @@ pub fn Scheduler.tick(edit self, now: MonotonicTime) {
   @stall_overdue_workers(now)
   @expire_held_jobs(now)
   @begin_trials(now)
+  @workers.remind_idle()
 }
 
 // Removes and returns the oldest outcome. They're kept until you take them.

@@ -65,6 +65,13 @@ pub fn Workers.enqueue(edit self, worker: Worker, take ticket: Ticket<Job>) {
 
 pub fn Workers.next_to_wake(edit self) -> Worker? { @to_wake.pop() }
 
+// Has `next_to_wake` name every worker that has a job and hasn't started it.
+pub fn Workers.remind_idle(edit self) {
+  for worker, slot in @slots {
+    if slot.activity is :idle and not slot.queue.is_empty() { @to_wake.add(worker) }
+  }
+}
+
 pub fn Workers.start(edit self, worker: Worker, now: MonotonicTime) -> Ticket<Job>? {
   edit slot = @slots[worker]
   if slot.activity is not :idle { return none }

@@ -31,7 +31,7 @@ fn render(_worker: Worker, ticket: Ticket<Text>) -> Text {
 }
 
 fn submit(customer: Int, upload: Str) {
-  _ = Previews.submit(customer, upload) catch reason {
+  _ = shardpool.submit(Previews, customer, upload) catch reason {
     Console.print("customer {customer}'s {upload} wasn't accepted: {reason}")
   }
 }
