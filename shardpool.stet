@@ -189,9 +189,12 @@ fn deliver<Job: Owned, Output: Owned>(
 ) {
   has_outcomes = pool.outcome_signal()
   loop {
-    :ok(:ok(outcomes)) = has_outcomes.wait_for_item(() => pool.take_outcomes()) else return
+    :ok(:ok(outcomes)) = has_outcomes.wait_for_item(() => pool.take_outcomes()) else break
     for outcome in take outcomes { on_outcome(outcome) }
   }
+
+  // After a cancel, the queued jobs' outcomes shouldn't wait for a worker that can't be stopped.
+  settle_the_rest(pool, on_outcome)
 }
 
 // Does nothing unless the pool was interrupted.

@@ -148,3 +148,18 @@ test "a job starts at once, or at the next tick if its submitter never woke the 
     expect Jobs.unsettled() == 0
   })
 }
+
+test "a cancel rejects queued jobs without waiting for a worker that can't be stopped" {
+  sim.set_max_delay(0ms)
+  for _ in 0..3 { _ = submit(Jobs, 0, :long_cleanup) }
+  (_, early) = tasks.all(
+    () => tasks.limit_waits(100ms, () => run(Jobs, start_threads, record, () => {})),
+    () => {
+      _ = tasks.sleep(200ms)
+      Seen.all().map(outcome => outcome.fate)
+    },
+  )
+
+  expect early == [:rejected(:closed)]
+  expect fates(3) == [:stuck(0), :stuck(1), :rejected(:closed)]
+}
