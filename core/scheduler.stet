@@ -26,6 +26,10 @@ pub unique type Scheduler<Job: Owned, Output: Owned> {
   // How many accepted jobs have no outcome yet.
   pub readonly unsettled: Size = 0,
 }
+  // Only the two calls that can see an overrun change who's in quarantine. Each has its own claim.
+  claim every pub method except [finish, tick] {
+    every other: Customer { @is_quarantined(other) == (old self).is_quarantined(other) }
+  }
 
 pub fn Scheduler.new(config: Config = Config {}) -> Scheduler<Job, Output> fails BadConfig {
   config.check()
@@ -81,6 +85,12 @@ pub fn Scheduler.start(edit self, worker: Worker, now: MonotonicTime) -> Ticket<
 // Records that a worker has come back from the job that `start` gave it. If that job overran, it's
 // stuck, whether or not `tick` had noticed, and `output` is dropped.
 pub fn Scheduler.finish(edit self, worker: Worker, take output: Output, now: MonotonicTime) {
+  claim every other: Customer {
+    if @is_quarantined(other) and not (old self).is_quarantined(other) {
+      (old self).is_overrunning(other, worker, now)
+    }
+  }
+
   (customer, has_passed) = match @workers.finish(worker) {
     :idle => panic("finish was called for a worker that has no job")
     :running(run) => if @has_overrun(run, now) {
@@ -101,7 +111,13 @@ pub fn Scheduler.finish(edit self, worker: Worker, take output: Output, now: Mon
 // Reports the jobs that have overrun, moves the ones that were queued behind them, and looks after
 // the quarantine lane. Call it several times in each `time_limit`.
 pub fn Scheduler.tick(edit self, now: MonotonicTime) {
-  @stall_overdue_workers(now)
+  claim every other: Customer {
+    if @is_quarantined(other) and not (old self).is_quarantined(other) {
+      any worker in 0..256 { (old self).is_overrunning(other, worker, now) }
+    }
+  }
+
+  @stall_workers(@overdue_runs(now), now)
   @expire_held_jobs(now)
   @begin_trials(now)
   @workers.remind_idle()
@@ -136,22 +152,39 @@ pub fn Scheduler.cancel(edit self) {
 // Whether the pool is closed, and every job has its outcome.
 pub fn Scheduler.is_drained(self) -> Bool { @is_closed and @unsettled == 0 }
 
-fn Scheduler.stall_overdue_workers(edit self, now: MonotonicTime) {
-  // They're all stalled before any job is moved, so that none is moved onto another of them.
-  var overdue = List<(Worker, Customer)>()
+fn Scheduler.overdue_runs(self, now: MonotonicTime) -> List<(Worker, Run)> {
+  claim every found in result { @is_overrunning(found.1.customer, found.0, now) }
+
+  var overdue = List<(Worker, Run)>()
   for worker in 0..@config.total_workers() {
     if @workers.activity(worker) is :running(run) and @has_overrun(run, now) {
-      @record_overrun(worker, run, now)
-      @workers.stall(worker, run.customer)
-      overdue.push((worker, run.customer))
+      overdue.push((worker, run))
     }
   }
 
-  for (_, culprit) in overdue { @strike(culprit, now) }
+  overdue
+}
+
+fn Scheduler.stall_workers(edit self, overdue: [(Worker, Run)], now: MonotonicTime) {
+  claim every other: Customer {
+    if @lane.has(other) and not (old @lane).has(other) {
+      any found in overdue { found.1.customer == other }
+    }
+  }
+
+  // They're all stalled before any job is moved, so that none is moved onto another of them.
+  for (worker, run) in overdue {
+    @record_overrun(worker, run, now)
+    @workers.stall(worker, run.customer)
+  }
+
+  for (_, run) in overdue { @strike(run.customer, now) }
   for (worker, _) in overdue { @move_jobs(@workers.take_queue(worker), now) }
 }
 
 fn Scheduler.expire_held_jobs(edit self, now: MonotonicTime) {
+  claim every other: Customer { @lane.has(other) == (old @lane).has(other) }
+
   expired = @lane.take_expired(now)
   @reject(expired, :held_too_long)
 
@@ -165,6 +198,8 @@ fn Scheduler.expire_held_jobs(edit self, now: MonotonicTime) {
 }
 
 fn Scheduler.begin_trials(edit self, now: MonotonicTime) {
+  claim every other: Customer { @lane.has(other) == (old @lane).has(other) }
+
   for worker in @config.workers..@config.total_workers() {
     if @workers.load(worker) > 0 { continue }
     trial = @lane.begin_trial(now) else return
@@ -191,6 +226,8 @@ fn Scheduler.place(edit self, take ticket: Ticket<Job>, now: MonotonicTime) fail
 }
 
 fn Scheduler.move_jobs(edit self, take tickets: List<Ticket<Job>>, now: MonotonicTime) {
+  claim every other: Customer { @lane.has(other) == (old @lane).has(other) }
+
   for ticket in take tickets {
     (id, customer) = (ticket.id, ticket.customer)
     @place(ticket, now) catch reason { @settle(id, customer, :rejected(reason)) }
@@ -224,6 +261,10 @@ fn Scheduler.blame_rejection(edit self, customer: Customer, usable: WorkerSet) {
 
 // Counts an overrun against its customer. This is the only way into quarantine.
 fn Scheduler.strike(edit self, culprit: Customer, now: MonotonicTime) {
+  claim every other: Customer {
+    other == culprit or @lane.has(other) == (old @lane).has(other)
+  }
+
   if @lane.has(culprit) or not @strikes.add(culprit, now, @config) { return }
   @lane.admit(culprit, now)
   @move_jobs(@workers.withdraw(culprit, @shards.by_customer[culprit]), now)
@@ -241,4 +282,16 @@ fn Scheduler.reject(edit self, tickets: [Ticket<Job>], reason: Rejection) {
 fn Scheduler.settle(edit self, id: JobId, customer: Customer, take fate: Fate<Output>) {
   @outcomes.push_back(Outcome { id, customer, fate })
   @unsettled -= 1
+}
+
+// Whether the worker is running a job of this customer's, and has been for longer than the limit.
+spec fn Scheduler.is_overrunning(
+  self,
+  customer: Customer,
+  worker: Int,
+  now: MonotonicTime,
+) -> Bool {
+  @workers.running(worker) is some(run)
+    and run.customer == customer
+    and now - run.started > @config.time_limit
 }

@@ -56,6 +56,11 @@ pub fn Shards.assign(edit self, customer: Customer, shard: WorkerSet) fails Refu
     other == customer or @by_customer.get(other) == (old @by_customer).get(other)
   }
 
+  // An overlap is only given as the reason when there is one.
+  claim if fails :overlaps(other) {
+    @by_customer.get(other) is some(theirs) and shard.overlap(theirs) > @config.max_overlap
+  }
+
   if @by_customer.has(customer) { fail :already_assigned }
   if shard.count() != @config.shard_size { fail :wrong_size }
   for worker in shard.list() {

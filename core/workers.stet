@@ -112,3 +112,7 @@ pub fn Workers.finish(edit self, worker: Worker) -> Activity {
   @loads[worker] = slot.queue.size
   replace(edit slot.activity, :idle)
 }
+
+pub spec fn Workers.running(self, worker: Int) -> Run? {
+  if @slots.get(worker) is some(slot) and slot.activity is :running(run) { run } else { none }
+}
