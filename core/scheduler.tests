@@ -275,3 +275,22 @@ test "nothing is held for a customer that's quarantined after the close" {
   pool.tick(at(2s))
   expect fates(edit pool) == [(0, :stuck(0)), (1, :rejected(:closed))] and pool.is_drained()
 }
+
+test "a long report names the worst hit first" {
+  var pool = Example.new(Config { ..small, workers: 9 })
+  for customer in 1..=8 { pool.assign(customer, [0, customer]) }
+  for customer in [ann, 8, 8] { _ = pool.submit(customer, "job", at(0s)) }
+  _ = pool.start(0, at(0s))
+  pool.tick(at(2s))
+  expect pool.report(ann)?.text() == """
+    customer 1: 1 overrun, not in quarantine
+    workers hit: [0], still stalled: [0]
+    other customers: 0 unaffected, 7 affected, 0 with no worker left
+      customer 8: workers hit 1, left 1; jobs delayed 1, rejected 0
+      customer 2: workers hit 1, left 1; jobs delayed 0, rejected 0
+      customer 3: workers hit 1, left 1; jobs delayed 0, rejected 0
+      customer 4: workers hit 1, left 1; jobs delayed 0, rejected 0
+      customer 5: workers hit 1, left 1; jobs delayed 0, rejected 0
+      and 2 more
+    """
+}
