@@ -4,6 +4,7 @@
 - **Does the quarantine lane run all of a suspect's jobs, or only trials?** Only trials. The rest wait, since running them all would stall the lane at once, and no other suspect could clear its name.
 - **How many overruns make a culprit?** SPEC.md gives no numbers, for this or anything else, so each is a setting.
 - **Can a customer leave, or change its workers?** SPEC.md doesn't say so, and it can't. An assignment lasts as long as the pool.
+- **Can an operator release a suspect by hand?** No, only trials do. So a suspect whose trial can never be stopped stays in quarantine, and its held jobs expire.
 
 ## Rules that must always hold
 1. Unless I'm in quarantine, my jobs run only on my own workers.
@@ -12,3 +13,17 @@
 4. Each of my jobs is completed, rejected or reported as stuck, exactly once.
 5. One other customer's hanging jobs never take all of my workers.
 6. A customer in quarantine starts nothing on anyone's workers, and holds at most one of the lane's.
+
+## Other rules
+- The overlap limit has to be less than the shard size. A pool has at most 254 workers, counting the lane's, since a program can have 256 threads.
+- A tie for least busy goes to the lowest-numbered worker. A stalled worker gets no jobs until it comes back.
+- A job that takes exactly its time limit hasn't overrun. One that takes longer is stuck even if it then finishes, and its output is dropped.
+- A job that panics or is canceled within its time limit counts as completed, with the reason in place of an output. That isn't an overrun.
+- A job that's moved goes to the back of its new queue. It's rejected if all of its customer's workers are stalled or full. A customer's jobs may finish in any order.
+- Quarantine takes a customer's queued jobs with it, and rejects the newest if they don't all fit. Its running jobs carry on, and don't count as trials.
+- A trial is the suspect's oldest held job, and the suspect that has been due for longest goes first. A failed trial starts its count again, and a release forgets its overruns.
+- A Pool stops a stuck job `stop_after` past its time limit. One that's in a cleanup or a blocking system call can't be stopped, so its worker stays stalled, and `run` doesn't return, until that ends.
+- Closing a pool rejects the jobs that are held in quarantine. A pool can't be opened again.
+- After a cancel, `on_outcome` still gets every outcome, but its own waits may be canceled too.
+- A report covers a culprit's latest spell. An overrun starts a new one if the culprit is out of quarantine, is stalling nothing, and has had no other within `overrun_window`.
+- A report puts a job that found no room down to each customer that's stalling one of its workers. A held job that expires is put down to others only if they're stalling the whole lane.
