@@ -1,6 +1,6 @@
 // Keeps track of what each culprit's overruns have cost the other customers.
 
-import ./shards { Customer, Shards }
+import ./shards { Customer, Seat, Shards }
 import ./worker_set { Worker, WorkerSet }
 import ./workers { Workers }
 
@@ -89,31 +89,58 @@ pub fn Incident.report<Job: Owned>(
   is_quarantined: Bool,
 ) -> Report {
   var affected = List<Affected>()
-  for customer, shard in assigned.by_customer {
-    workers_hit = shard.overlap(@workers_hit)
-    if customer == @culprit or (workers_hit == 0 and not @harm.has(customer)) { continue }
-    harm = @harm.get(customer) else Harm {}
-    affected.push(Affected {
-      customer,
-      workers_hit,
-      workers_left: shard.list().count(worker => not crew.is_stalled(worker)),
-      jobs_delayed: harm.delayed,
-      jobs_rejected: harm.rejected,
-    })
+  for customer, harm in @harm {
+    if customer == @culprit { continue }
+    seat = assigned.seat(customer) else panic("only a customer with a shard has jobs")
+    affected.push(@row(assigned, crew, seat, harm))
   }
 
   affected.sort_by(row => (-row.jobs_rejected, -row.jobs_delayed, -row.workers_hit, row.customer))
+
+  // The rest had a worker hit, but no job. They're most of a report, and need only simple sorts.
+  var seats = assigned.sharing(@workers_hit.list().filter(hit => hit < assigned.config.workers), 1)
+  seats.retain(seat => {
+    customer = assigned.customer_at(seat)
+    customer != @culprit and not @harm.has(customer)
+  })
+
+  seats.sort_by_int(seat => assigned.customer_at(seat))
+  var rest = seats.map(seat => @row(assigned, crew, seat, Harm {}))
+  rest.sort_by_int(row => -row.workers_hit)
+  affected.append(rest)
   Report {
     culprit: @culprit,
     overruns: @overruns,
     is_quarantined,
     workers_hit: @workers_hit.list(),
     still_stalled: @still_stalled(crew),
-    unaffected: assigned.by_customer.size - 1 - affected.size,
+    unaffected: assigned.size() - 1 - affected.size,
     affected,
   }
 }
 
 pub fn Incident.still_stalled<Job: Owned>(self, crew: Workers<Job>) -> List<Worker> {
   @workers_hit.list().filter(worker => crew.activity(worker) == :stalled(@culprit))
+}
+
+fn Incident.row<Job: Owned>(
+  self,
+  assigned: Shards,
+  crew: Workers<Job>,
+  seat: Seat,
+  harm: Harm,
+) -> Affected {
+  var workers_hit = 0, workers_left = 0
+  for worker in assigned.workers_at(seat) {
+    workers_hit += Int(@workers_hit.has(worker))
+    workers_left += Int(not crew.is_stalled(worker))
+  }
+
+  Affected {
+    customer: assigned.customer_at(seat),
+    workers_hit,
+    workers_left,
+    jobs_delayed: harm.delayed,
+    jobs_rejected: harm.rejected,
+  }
 }

@@ -43,7 +43,7 @@ pub fn Scheduler.new(config: Config = Config {}) -> Scheduler<Job, Output> fails
 
 // Chooses a shard for a new customer.
 pub fn Scheduler.add_customer(edit self, customer: Customer) fails Refusal {
-  if @shards.by_customer.has(customer) { fail :already_assigned }
+  if @shards.seat(customer) is not none { fail :already_assigned }
   @shards.assign(customer, find_shard(@shards, customer))
 }
 
@@ -54,7 +54,7 @@ pub fn Scheduler.assign(edit self, customer: Customer, shard: [Worker]) fails Re
 
 // Returns a customer's workers, in rising order.
 pub fn Scheduler.shard(self, customer: Customer) -> List<Worker>? {
-  (try @shards.by_customer.get(customer)).list()
+  (try @shards.get(customer)).list()
 }
 
 pub fn Scheduler.is_quarantined(self, customer: Customer) -> Bool { @lane.has(customer) }
@@ -214,7 +214,7 @@ fn Scheduler.place(edit self, take ticket: Ticket<Job>, now: MonotonicTime) fail
     return @lane.hold(ticket, now)
   }
 
-  shard = @shards.by_customer.get(ticket.customer) else fail :unknown_customer
+  shard = @shards.get(ticket.customer) else fail :unknown_customer
   worker = @workers.least_busy(shard) else panic("a shard has at least one worker")
   is_stalled = @workers.is_stalled(worker)
   if is_stalled or @workers.load(worker) >= @config.queue_capacity {
@@ -267,7 +267,8 @@ fn Scheduler.strike(edit self, culprit: Customer, now: MonotonicTime) {
 
   if @lane.has(culprit) or not @strikes.add(culprit, now, @config) { return }
   @lane.admit(culprit, now)
-  @move_jobs(@workers.withdraw(culprit, @shards.by_customer[culprit]), now)
+  shard = @shards.get(culprit) else panic("a customer that has run a job has a shard")
+  @move_jobs(@workers.withdraw(culprit, shard), now)
 }
 
 fn Scheduler.release(edit self, customer: Customer, now: MonotonicTime) {

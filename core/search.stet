@@ -7,48 +7,71 @@ import random
 import ./shards { Customer, Refusal, Shards }
 import ./worker_set { Worker, WorkerSet }
 
-// The workers that have been chosen so far, and those that could still join them, best last.
-type Partial { chosen: WorkerSet, candidates: List<Worker> }
+// The workers that could still join those chosen so far. None is among the first `passed` in rank.
+type Choice { candidates: WorkerSet, passed: Int }
 
 pub fn find_shard(taken: Shards, customer: Customer) -> WorkerSet fails Refusal {
-  var stack: List<Partial> = [Partial { chosen: WorkerSet(), candidates: ranked(taken, customer) }]
-  var tries = 0
-  while edit stack.last() is some(partial) {
-    missing = taken.config.shard_size - partial.chosen.count()
-    if missing == 0 { return partial.chosen }
-    if partial.candidates.size < missing {
-      _ = stack.pop()
+  order = ranked(taken, customer)
+  var chosen = List<Worker>(), earlier = List<Choice>(), tries = 0
+  var choice = Choice { candidates: usable(taken), passed: 0 }
+  loop {
+    if choice.candidates.count() < taken.config.shard_size - chosen.size {
+      choice = earlier.pop() else fail :no_shard_left
+      _ = chosen.pop()
       continue
     }
 
     if tries == taken.config.search_limit { fail :search_limit_reached }
     tries += 1
-    worker = partial.candidates.remove(partial.candidates.size - 1)
-    larger = partial.including(worker, taken)
-    stack.push(larger)
+    while not choice.candidates.has(order[choice.passed]) { choice.passed += 1 }
+    worker = order[choice.passed]
+    choice.candidates.remove(worker)
+    chosen.push(worker)
+    if chosen.size == taken.config.shard_size { return WorkerSet.from_list(chosen) }
+    earlier.push(choice)
+    choice.candidates.remove_all(ruled_out(taken, chosen))
   }
-
-  fail :no_shard_left
 }
 
-// Puts the workers with the fewest customers last, and breaks ties at random.
-fn ranked(taken: Shards, customer: Customer) -> List<Worker> {
-  var workers = List.filled_by(taken.config.workers, number => Worker(number))
+// Puts the workers with the fewest customers first, and breaks ties at random.
+fn ranked(taken: Shards, customer: Customer) -> List<u8> {
+  var workers = List.filled_by(taken.config.workers, number => u8(number))
   var rng = random.stream(taken.config.seed, customer)
   rng.shuffle(edit workers)
-  workers.sort_by(worker => -taken.by_worker[worker].size)
 
-  // With a limit of 0, every shard has reached it before anything is chosen.
-  if taken.config.max_overlap == 0 { workers.retain(worker => taken.by_worker[worker].is_empty()) }
+  // It's a counting sort, since the workers usually have nearly the same number of customers.
+  fewest = taken.crowding.min() else panic("a pool has a worker")
+  most = taken.crowding.max() else panic("a pool has a worker")
+  var ends = List.filled(most - fewest + 1, u8(0)), order = copy workers
+  for customers in taken.crowding { ends[customers - fewest] += 1 }
+  for level in 1..ends.size { ends[level] += ends[level - 1] }
+  for worker in workers {
+    edit end = ends[taken.crowding[worker] - fewest]
+    end -= 1
+    order[end] = worker
+  }
+
+  order
+}
+
+// With a limit of 0, every shard has reached it before anything is chosen.
+fn usable(taken: Shards) -> WorkerSet {
+  var workers = WorkerSet.below(taken.config.workers)
+  if taken.config.max_overlap > 0 { return workers }
+  for worker, customers in taken.crowding {
+    if customers > 0 { workers.remove(worker) }
+  }
+
   workers
 }
 
-fn Partial.including(self, worker: Worker, taken: Shards) -> Partial {
-  var chosen = @chosen, ruled_out = WorkerSet()
-  chosen.add(worker)
-  for shard in taken.by_worker[worker] {
-    if shard.overlap(chosen) >= taken.config.max_overlap { ruled_out.add_all(shard) }
+// Returns the workers of every shard that has reached the overlap limit with the chosen ones.
+fn ruled_out(taken: Shards, chosen: [Worker]) -> WorkerSet {
+  var workers = WorkerSet()
+  if not 1 <= taken.config.max_overlap <= chosen.size { return workers }
+  for seat in taken.sharing(chosen, taken.config.max_overlap) {
+    for worker in taken.workers_at(seat) { workers.add(worker) }
   }
 
-  Partial { chosen, candidates: @candidates.filter(candidate => not ruled_out.has(candidate)) }
+  workers
 }

@@ -4,7 +4,7 @@ import ./config { Config }
 fn filled(config: Config) -> (Shards, Refusal) {
   var taken = Shards(config)
   loop {
-    customer = taken.by_customer.size
+    customer = taken.size()
     shard = find_shard(taken, customer) catch refusal { return (taken, refusal) }
     taken.assign(customer, shard)
   }
@@ -30,7 +30,7 @@ test "a search that gives up says so" {
 test "a thousand customers are spread evenly over the workers" {
   var taken = Shards(Config {})
   for customer in 0..1000 { taken.assign(customer, find_shard(taken, customer)) }
-  expect taken.by_worker.all(sharing => 62 <= sharing.size <= 63)
+  expect taken.crowding.all(customers => 62 <= customers <= 63)
 }
 
 test "the seed decides the shard" {

@@ -3,6 +3,9 @@
 import ./config { Config }
 import ./worker_set { Worker, WorkerSet }
 
+const row_words = 8
+const block_size = 64 * row_words
+
 // The caller's own number for a customer.
 pub type Customer = Int
 
@@ -28,49 +31,161 @@ pub Refusal is Shown {
   }
 }
 
+// A customer's seat is its position in the order that they were added.
+pub type Seat = Int
+
+// One bit for each of the customers in a block of seats.
+type Row = [u64; row_words]
+
 pub type Shards {
   pub readonly config: Config,
-  pub readonly by_customer: Map<Customer, WorkerSet> = Map(),
+  customers: Map<Customer, Seat> = Map(),
 
-  // For each worker, the shards that it's in.
-  pub readonly by_worker: List<List<WorkerSet>>,
+  // Each seat's `shard_size` workers, in rising order.
+  members: List<u8> = [],
+
+  // The same facts the other way around. For each block of seats there's a row for each worker,
+  // which says who has that worker, so a shard is compared with a whole block at once.
+  rows: List<Row> = [],
+
+  // How many customers each worker has.
+  pub readonly crowding: List<Int>,
 }
-  claim every _, shard in @by_customer { shard.count() == @config.shard_size }
-  claim every one, shard in @by_customer {
-    every other, theirs in @by_customer {
-      one == other or shard.overlap(theirs) <= @config.max_overlap
-    }
-  }
+  tested claim @has_matching_records()
+  tested claim every customer, _ in @customers { @get(customer)?.count() == @config.shard_size }
 
 pub fn Shards.new(config: Config) -> Shards {
-  Shards { config, by_worker: List.filled(config.workers, List<WorkerSet>()) }
+  require 0 <= config.max_overlap < config.shard_size <= config.workers < 256
+
+  Shards { config, crowding: List.filled(config.workers, 0) }
+}
+
+pub fn Shards.size(self) -> Int { @customers.size }
+
+pub fn Shards.seat(self, customer: Customer) -> Seat? { @customers.position(customer) }
+
+pub fn Shards.customer_at(self, seat: Seat) -> Customer { @customers.key_at(seat) }
+
+pub fn Shards.workers_at(self, seat: Seat) -> [u8] {
+  @members[seat * @config.shard_size..][..@config.shard_size]
+}
+
+pub fn Shards.get(self, customer: Customer) -> WorkerSet? {
+  var shard = WorkerSet()
+  for worker in @workers_at(try @seat(customer)) { shard.add(worker) }
+  shard
 }
 
 pub fn Shards.assign(edit self, customer: Customer, shard: WorkerSet) fails Refusal {
-  claim if succeeds {
-    @by_customer.get(customer) == shard and not (old @by_customer).has(customer)
+  tested claim if succeeds { @get(customer) == shard and (old self).get(customer) is none }
+
+  // The new shard has the full size, and is within the overlap limit of every other.
+  tested claim if succeeds {
+    shard.count() == @config.shard_size and every other, _ in old @customers {
+      @get(other) is some(theirs) and shard.overlap(theirs) <= @config.max_overlap
+    }
   }
 
   claim if fails { identical(self, old self) }
-  claim every other: Customer {
-    other == customer or @by_customer.get(other) == (old @by_customer).get(other)
-  }
+  tested claim every other, _ in old @customers { @get(other) == (old self).get(other) }
+  claim if succeeds { @customers.size == (old @customers).size + 1 }
 
   // An overlap is only given as the reason when there is one.
-  claim if fails :overlaps(other) {
-    @by_customer.get(other) is some(theirs) and shard.overlap(theirs) > @config.max_overlap
+  tested claim if fails :overlaps(other) {
+    @get(other) is some(theirs) and shard.overlap(theirs) > @config.max_overlap
   }
 
-  if @by_customer.has(customer) { fail :already_assigned }
+  if @customers.has(customer) { fail :already_assigned }
   if shard.count() != @config.shard_size { fail :wrong_size }
-  for worker in shard.list() {
+  workers = shard.list()
+  for worker in workers {
     if worker >= @config.workers { fail :no_such_worker(worker) }
   }
 
-  for other, theirs in @by_customer {
-    if shard.overlap(theirs) > @config.max_overlap { fail :overlaps(other) }
+  if @sharing(workers, @config.max_overlap + 1).first() is some(seat) {
+    fail :overlaps(@customer_at(seat))
   }
 
-  @by_customer[customer] = shard
-  for worker in shard.list() { @by_worker[worker].push(shard) }
+  @add(customer, workers)
+}
+
+// Returns the seats of the customers that have at least this many of these workers, in rising
+// order. None of the workers may be the lane's.
+pub fn Shards.sharing(self, workers: [Worker], at_least: Int) -> List<Seat> {
+  if at_least <= 4 {
+    count_shared<2>(self, workers, at_least)
+  } else {
+    count_shared<8>(self, workers, at_least)
+  }
+}
+
+// Each customer has a binary counter, with one bit in each of `width` rows. It starts `at_least`
+// short of overflowing, so a carry out of the top marks a customer that has enough.
+simd fn count_shared<width>(taken: Shards, workers: [Worker], at_least: Int) -> List<Seat> {
+  require 1 <= at_least <= 1 << width
+
+  var start = [[u64(0); row_words]; width], seats = List<Seat>()
+  for digit in 0..width {
+    if (((1 << width) - at_least) >> digit) & 1 == 1 { start[digit] = [~u64(0); row_words] }
+  }
+
+  for block in 0..taken.rows.size / taken.config.workers {
+    rows = taken.rows[block * taken.config.workers..][..taken.config.workers]
+    var digits = copy start, found = [u64(0); row_words]
+    for worker in workers {
+      var carry = rows[worker]
+      for digit in 0..width {
+        bits = digits[digit]
+        for k in 0..row_words { digits[digit][k] = bits[k] ^ carry[k] }
+        for k in 0..row_words { carry[k] &= bits[k] }
+      }
+
+      for k in 0..row_words { found[k] |= carry[k] }
+    }
+
+    // Few words have a customer, and a branch for each word would often be mispredicted.
+    var words: u32 = 0
+    for k in 0..row_words {
+      words |= if found[k] != 0 { u32(1) << k } else { 0 }
+    }
+
+    while words != 0 {
+      k = words.trailing_zeros()
+      seats.push(block * block_size + k * 64 + found[k].trailing_zeros())
+      found[k] &= found[k] - 1
+      words &= words - u32(found[k] == 0)
+    }
+  }
+
+  seats
+}
+
+fn Shards.add(edit self, customer: Customer, workers: [Worker]) {
+  seat = @customers.size
+  if seat % block_size == 0 { @rows.grow_by(@config.workers, [0; row_words]) }
+  for worker in workers {
+    @members.push(u8(worker))
+    @rows[seat / block_size * @config.workers + worker][seat / 64 % row_words] |= u64(1)
+      << (seat % 64)
+    @crowding[worker] += 1
+  }
+
+  @customers[customer] = seat
+}
+
+// Whether `members`, `rows` and `crowding` all describe the same customers.
+spec fn Shards.has_matching_records(self) -> Bool {
+  0 <= @config.max_overlap < @config.shard_size <= @config.workers < 256
+    and @members.size == @customers.size * @config.shard_size
+    and @members.all(worker => worker < @config.workers)
+    and @rows.size == @customers.size.ceil_div(block_size) * @config.workers
+    and @crowding.size == @config.workers
+    and @crowding.sum() == @members.size
+    and @rows.sum(row => row.sum(word => word.count_ones())) == @members.size
+    and every seat in 0..@customers.size {
+      @customers.value_at(seat) == seat and every worker in @workers_at(seat) {
+        row = @rows[seat / block_size * @config.workers + worker]
+        (row[seat / 64 % row_words] >> (seat % 64)) & 1 == 1
+      }
+    }
 }

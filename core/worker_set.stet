@@ -14,6 +14,14 @@ pub fn WorkerSet.from_list(workers: [Worker]) -> WorkerSet {
   set
 }
 
+// Returns the workers from 0 up to, but not including, `end`.
+pub fn WorkerSet.below(end: Worker) -> WorkerSet {
+  var set = WorkerSet()
+  set.words[..end / 64].fill(~u64(0))
+  set.words[end / 64] = bit(end) - 1
+  set
+}
+
 pub fn WorkerSet.has(self, worker: Worker) -> Bool { @words[worker / 64] & bit(worker) != 0 }
 
 pub fn WorkerSet.add(edit self, worker: Worker) { @words[worker / 64] |= bit(worker) }

@@ -27,3 +27,8 @@ test "popping empties a set in rising order" (members: List<Worker>) {
   for worker in Set.of(members).keys().sorted() { expect set.pop() == worker }
   expect set.pop() is none
 }
+
+test "a set can start with the first few workers" {
+  end = each(0..256)
+  expect WorkerSet.below(end).list() == List.filled_by(end, number => Worker(number))
+}

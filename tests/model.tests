@@ -1,11 +1,19 @@
 // A plain version of the scheduler. It keeps everything in flat lists and searches them each time.
 
-import shardpool { Config, Fate, Rejection }
+import shardpool { Affected, Config, Fate, Rejection, Report, Worker }
 
 type Place = queued(Int) | held_since(Duration)
 data Waiting { id: Int, customer: Int, place: Place }
 data Running { id: Int, customer: Int, worker: Int, started: Duration, is_stuck: Bool = false }
 data Suspect { customer: Int, passes: Int = 0, resting_since: Duration, is_on_trial: Bool = false }
+
+// A culprit's latest spell. It lists a worker for each overrun, and a customer for each job harmed.
+data Spell {
+  last: Duration,
+  hits: List<Int> = [],
+  delayed: List<Int> = [],
+  rejected: List<Int> = [],
+}
 
 pub type Model {
   config: Config,
@@ -15,6 +23,7 @@ pub type Model {
   running: List<Running> = [],
   overruns: List<(Int, Duration)> = [],
   suspects: List<Suspect> = [],
+  spells: Map<Int, Spell> = Map(),
   pub now: Duration = 0s,
   pub fates: Map<Int, Fate<Int>> = Map(),
 }
@@ -42,7 +51,12 @@ pub fn Model.start(edit self, worker: Int) -> Int? {
 pub fn Model.finish(edit self, worker: Int) {
   run = @running.remove(@running.find_where(each => each.worker == worker) else panic("it's idle"))
   is_in_time = not run.is_stuck and @now <= run.started + @config.time_limit
-  if is_in_time { @fates[run.id] = :completed(run.id) } else if not run.is_stuck { @overrun(run) }
+  if is_in_time {
+    @fates[run.id] = :completed(run.id)
+  } else if not run.is_stuck {
+    @record(run)
+    @strike(run)
+  }
 
   if worker < @config.workers { return }
   at = @suspects.find_where(suspect => suspect.customer == run.customer) else panic("no suspect")
@@ -60,19 +74,24 @@ pub fn Model.tick(edit self) {
     .filter(run => not run.is_stuck and @now > run.started + @config.time_limit)
     .sorted_by(run => run.worker)
 
-  for edit run in @running {
-    if overdue.has(run) { run.is_stuck = true }
+  for run in overdue {
+    @record(run)
+    for edit other in @running {
+      if other == run { other.is_stuck = true }
+    }
   }
 
-  for run in overdue { @overrun(run) }
+  for run in overdue { @strike(run) }
   for run in overdue {
     @move(@waiting.filter(job => job.place == :queued(run.worker)))
   }
 
+  lane = List.filled_by(@config.lane_workers, i => @config.workers + i)
   for job in copy @waiting {
     if job.place is :held_since(time) and @now > time + @config.hold_limit {
       @waiting.retain(other => other.id != job.id)
       @fates[job.id] = :rejected(:held_too_long)
+      if lane.all(worker => @staller(worker) is not none) { @blame(job.customer, lane) }
     }
   }
 
@@ -80,15 +99,67 @@ pub fn Model.tick(edit self) {
   for at, suspect in copy @suspects {
     if suspect.is_on_trial or @now < suspect.resting_since + @config.trial_interval { continue }
     oldest = @waiting.find_where(job => job.customer == suspect.customer) else continue
-    lane = List.filled_by(@config.lane_workers, i => @config.workers + i)
     free = lane.first_where(worker => @load(worker) == 0) else break
     @waiting[oldest].place = :queued(free)
     @suspects[at].is_on_trial = true
   }
 }
 
-fn Model.overrun(edit self, run: Running) {
+pub fn Model.report(self, culprit: Int) -> Report? {
+  spell = try @spells.get(culprit)
+  var affected = List<Affected>()
+  for customer, shard in @shards {
+    row = Affected {
+      customer,
+      workers_hit: shard.count(worker => spell.hits.has(worker)),
+      workers_left: shard.count(worker => @staller(worker) is none),
+      jobs_delayed: spell.delayed.count(other => other == customer),
+      jobs_rejected: spell.rejected.count(other => other == customer),
+    }
+
+    is_affected = row.workers_hit + row.jobs_delayed + row.jobs_rejected > 0
+    if is_affected and customer != culprit { affected.push(row) }
+  }
+
+  affected.sort_by(row => (-row.jobs_rejected, -row.jobs_delayed, -row.workers_hit, row.customer))
+  workers_hit = Set.of(spell.hits).keys().sorted().map(worker => Worker(worker))
+  Report {
+    culprit,
+    overruns: spell.hits.size,
+    is_quarantined: @is_quarantined(culprit),
+    still_stalled: workers_hit.filter(worker => @staller(worker) == culprit),
+    workers_hit,
+    unaffected: @shards.size - 1 - affected.size,
+    affected,
+  }
+}
+
+fn Model.staller(self, worker: Int) -> Int? {
+  @running.first_where(run => run.worker == worker and run.is_stuck)?.customer
+}
+
+fn Model.blame(edit self, customer: Int, workers: [Int]) {
+  for culprit in Set.of(workers.filter_map(worker => @staller(worker))) {
+    @spells[culprit].rejected.push(customer)
+  }
+}
+
+fn Model.record(edit self, run: Running) {
   @fates[run.id] = :stuck(run.worker)
+  goes_on = @spells.get(run.customer) is some(earlier)
+    and (@now <= earlier.last + @config.overrun_window
+      or @is_quarantined(run.customer)
+      or @running.any(other => other.customer == run.customer and other.is_stuck))
+  if not goes_on { @spells[run.customer] = Spell { last: @now } }
+
+  behind = @waiting.filter(job => job.place == :queued(run.worker)).map(job => job.customer)
+  edit spell = @spells[run.customer]
+  spell.last = @now
+  spell.hits.push(run.worker)
+  spell.delayed.append(behind)
+}
+
+fn Model.strike(edit self, run: Running) {
   @overruns.push((run.customer, @now))
   recent =
     @overruns.count(((who, time)) => who == run.customer and @now <= time + @config.overrun_window)
@@ -114,11 +185,15 @@ fn Model.place(edit self, id: Int, customer: Int) -> Rejection? {
     return none
   }
 
-  healthy = shard.filter(worker => not @running.any(run => run.worker == worker and run.is_stuck))
-  best = healthy.min_by(worker => (@load(worker), worker)) else return :shard_stalled
-  if @load(best) == @config.queue_capacity { return :queues_full }
-  @waiting.push(Waiting { id, customer, place: :queued(best) })
-  none
+  healthy = shard.filter(worker => @staller(worker) is none)
+  if healthy.min_by(worker => (@load(worker), worker)) is some(best)
+      and @load(best) < @config.queue_capacity {
+    @waiting.push(Waiting { id, customer, place: :queued(best) })
+    return none
+  }
+
+  @blame(customer, shard)
+  if healthy.is_empty() { :shard_stalled } else { :queues_full }
 }
 
 fn Model.load(self, worker: Int) -> Int {

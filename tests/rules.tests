@@ -99,6 +99,7 @@ fn World.audit(edit self) {
   for customer in 0..customers {
     is_quarantined = @real.is_quarantined(customer)
     expect is_quarantined == @plain.is_quarantined(customer)
+    expect @real.report(customer) == @plain.report(customer)
     if is_quarantined {
       expect @overruns_since_release[customer] >= @real.config.overruns_to_quarantine
     } else if @was_quarantined[customer] {
