@@ -1,25 +1,31 @@
 // Makes all of the pool's decisions. It has no threads, locks or clock of its own, so the calls
 // that depend on the time are given it.
 
+import hint
 import ./config { BadConfig, Config }
+import ./fifo { Fifo }
 import ./incidents { Incident, Report }
 import ./jobs { Fate, JobId, Outcome, Rejection, Ticket }
 import ./lane { Lane }
+import ./routes { Routes }
 import ./search { find_shard }
 import ./shards { Customer, Refusal, Shards }
 import ./strikes { Strikes }
 import ./worker_set { Worker, WorkerSet }
-import ./workers { Run, Workers }
+import ./workers { Activity, Run, Workers }
 
 // It's unique because a copy would settle each of its jobs a second time.
 pub unique type Scheduler<Job: Owned, Output: Owned> {
   pub readonly config: Config,
   shards: Shards,
+
+  // This never has a customer that's in quarantine.
+  routes: Routes = Routes(),
   workers: Workers<Job>,
   lane: Lane<Job>,
   strikes: Strikes = Strikes(),
   incidents: Map<Customer, Incident> = Map(),
-  outcomes: Deque<Outcome<Output>> = Deque(),
+  outcomes: Fifo<Outcome<Output>> = Fifo(),
   next_id: JobId = 0,
   is_closed: Bool = false,
 
@@ -64,9 +70,14 @@ pub fn Scheduler.is_quarantined(self, customer: Customer) -> Bool { @lane.has(cu
 pub fn Scheduler.submit(edit self, customer: Customer, take job: Job, now: MonotonicTime) -> JobId
     fails Rejection {
   if @is_closed { fail :closed }
-  if @outcomes.size >= @config.outcome_capacity { fail :outcomes_unread }
+  if @outcomes.size() >= @config.outcome_capacity { fail :outcomes_unread }
   id = @next_id
-  @place(Ticket { id, customer, job }, now)
+  if @quick_choice(customer) is some(worker) {
+    @workers.enqueue(worker, Ticket { id, customer, job })
+  } else {
+    @place(Ticket { id, customer, job }, now)
+  }
+
   @next_id += 1
   @unsettled += 1
   id
@@ -84,28 +95,20 @@ pub fn Scheduler.start(edit self, worker: Worker, now: MonotonicTime) -> Ticket<
 
 // Records that a worker has come back from the job that `start` gave it. If that job overran, it's
 // stuck, whether or not `tick` had noticed, and `output` is dropped.
-pub fn Scheduler.finish(edit self, worker: Worker, take output: Output, now: MonotonicTime) {
+pub inline fn Scheduler.finish(edit self, worker: Worker, take output: Output, now: MonotonicTime) {
   claim every other: Customer {
     if @is_quarantined(other) and not (old self).is_quarantined(other) {
       (old self).is_overrunning(other, worker, now)
     }
   }
 
-  (customer, has_passed) = match @workers.finish(worker) {
-    :idle => panic("finish was called for a worker that has no job")
-    :running(run) => if @has_overrun(run, now) {
-      @record_overrun(worker, run, now)
-      @strike(run.customer, now)
-      (run.customer, false)
-    } else {
-      @settle(run.id, run.customer, :completed(output))
-      (run.customer, true)
-    }
-    :stalled(culprit) => (culprit, false)
+  activity = @workers.finish(worker)
+  if activity is :running(run) and not @has_overrun(run, now) {
+    @settle(run.id, run.customer, :completed(output))
+    @end_any_trial(worker, run.customer, true, now)
+  } else {
+    @finish_late(worker, activity, now)
   }
-
-  is_trial = worker >= @config.workers
-  if is_trial and @lane.end_trial(customer, has_passed, now) { @release(customer, now) }
 }
 
 // Reports the jobs that have overrun, moves the ones that were queued behind them, and looks after
@@ -124,7 +127,7 @@ pub fn Scheduler.tick(edit self, now: MonotonicTime) {
 }
 
 // Removes and returns the oldest outcome. They're kept until you take them.
-pub fn Scheduler.next_outcome(edit self) -> Outcome<Output>? { @outcomes.pop_front() }
+pub fn Scheduler.next_outcome(edit self) -> Outcome<Output>? { @outcomes.pop() }
 
 pub fn Scheduler.has_outcomes(self) -> Bool { not @outcomes.is_empty() }
 
@@ -151,6 +154,38 @@ pub fn Scheduler.cancel(edit self) {
 
 // Whether the pool is closed, and every job has its outcome.
 pub fn Scheduler.is_drained(self) -> Bool { @is_closed and @unsettled == 0 }
+
+fn Scheduler.finish_late(edit self, worker: Worker, activity: Activity, now: MonotonicTime) {
+  claim every other: Customer {
+    if @lane.has(other) and not (old @lane).has(other) {
+      activity is :running(run) and run.customer == other
+    }
+  }
+
+  hint.no_inline()
+  culprit = match activity {
+    :idle => panic("finish was called for a worker that has no job")
+    :running(run) => {
+      @record_overrun(worker, run, now)
+      @strike(run.customer, now)
+      run.customer
+    }
+    :stalled(customer) => customer
+  }
+
+  @end_any_trial(worker, culprit, false, now)
+}
+
+inline fn Scheduler.end_any_trial(
+  edit self,
+  worker: Worker,
+  customer: Customer,
+  has_passed: Bool,
+  now: MonotonicTime,
+) {
+  is_trial = worker >= @config.workers
+  if is_trial and @lane.end_trial(customer, has_passed, now) { @release(customer, now) }
+}
 
 fn Scheduler.overdue_runs(self, now: MonotonicTime) -> List<(Worker, Run)> {
   claim every found in result { @is_overrunning(found.1.customer, found.0, now) }
@@ -207,18 +242,26 @@ fn Scheduler.begin_trials(edit self, now: MonotonicTime) {
   }
 }
 
-// Every job that's queued or moved goes through here, apart from trials.
+// Returns the worker that `place` would choose, if the customer's route is at hand and has room.
+inline fn Scheduler.quick_choice(self, customer: Customer) -> Worker? {
+  (worker, load) = @workers.least_busy(try @routes.get(customer))
+  if load < @config.queue_capacity and not @workers.is_stalled(worker) { worker } else { none }
+}
+
+// Queues, holds or rejects a job that's new or is being moved.
 fn Scheduler.place(edit self, take ticket: Ticket<Job>, now: MonotonicTime) fails Rejection {
   if @lane.has(ticket.customer) {
     if @is_closed { fail :closed }
     return @lane.hold(ticket, now)
   }
 
-  shard = @shards.get(ticket.customer) else fail :unknown_customer
-  worker = @workers.least_busy(shard) else panic("a shard has at least one worker")
+  seat = @shards.seat(ticket.customer) else fail :unknown_customer
+  shard = @shards.workers_at(seat)
+  @routes.remember(ticket.customer, shard, @shards.size())
+  (worker, load) = @workers.least_busy(shard)
   is_stalled = @workers.is_stalled(worker)
-  if is_stalled or @workers.load(worker) >= @config.queue_capacity {
-    @blame_rejection(ticket.customer, shard)
+  if is_stalled or load >= @config.queue_capacity {
+    @blame_rejection(ticket.customer, @shards.shard_at(seat))
     fail if is_stalled { Rejection.shard_stalled } else { Rejection.queues_full }
   }
 
@@ -267,6 +310,7 @@ fn Scheduler.strike(edit self, culprit: Customer, now: MonotonicTime) {
 
   if @lane.has(culprit) or not @strikes.add(culprit, now, @config) { return }
   @lane.admit(culprit, now)
+  @routes.forget(culprit)
   shard = @shards.get(culprit) else panic("a customer that has run a job has a shard")
   @move_jobs(@workers.withdraw(culprit, shard), now)
 }
@@ -280,8 +324,8 @@ fn Scheduler.reject(edit self, tickets: [Ticket<Job>], reason: Rejection) {
   for ticket in tickets { @settle(ticket.id, ticket.customer, :rejected(reason)) }
 }
 
-fn Scheduler.settle(edit self, id: JobId, customer: Customer, take fate: Fate<Output>) {
-  @outcomes.push_back(Outcome { id, customer, fate })
+inline fn Scheduler.settle(edit self, id: JobId, customer: Customer, take fate: Fate<Output>) {
+  @outcomes.push(Outcome { id, customer, fate })
   @unsettled -= 1
 }
 

@@ -70,11 +70,13 @@ pub fn Shards.workers_at(self, seat: Seat) -> [u8] {
   @members[seat * @config.shard_size..][..@config.shard_size]
 }
 
-pub fn Shards.get(self, customer: Customer) -> WorkerSet? {
+pub fn Shards.shard_at(self, seat: Seat) -> WorkerSet {
   var shard = WorkerSet()
-  for worker in @workers_at(try @seat(customer)) { shard.add(worker) }
+  for worker in @workers_at(seat) { shard.add(worker) }
   shard
 }
+
+pub fn Shards.get(self, customer: Customer) -> WorkerSet? { @shard_at(try @seat(customer)) }
 
 pub fn Shards.assign(edit self, customer: Customer, shard: WorkerSet) fails Refusal {
   tested claim if succeeds { @get(customer) == shard and (old self).get(customer) is none }

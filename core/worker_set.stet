@@ -26,6 +26,11 @@ pub fn WorkerSet.has(self, worker: Worker) -> Bool { @words[worker / 64] & bit(w
 
 pub fn WorkerSet.add(edit self, worker: Worker) { @words[worker / 64] |= bit(worker) }
 
+// This takes no branch, for a condition that's hard to predict.
+pub fn WorkerSet.add_if(edit self, condition: Bool, worker: Worker) {
+  @words[worker / 64] |= u64(condition) << (worker % 64)
+}
+
 pub fn WorkerSet.remove(edit self, worker: Worker) { @words[worker / 64] &= ~bit(worker) }
 
 pub fn WorkerSet.add_all(edit self, other: WorkerSet) {

@@ -1,5 +1,6 @@
 // Each worker's queue, and what it's doing now.
 
+import ./fifo { Fifo }
 import ./jobs { JobId, Ticket }
 import ./shards { Customer }
 import ./worker_set { Worker, WorkerSet }
@@ -14,7 +15,7 @@ pub data Run { id: JobId, customer: Customer, started: MonotonicTime }
 // A worker is stalled from when its job is reported as stuck until it comes back.
 pub type Activity = idle | running(Run) | stalled(Customer)
 
-type Slot<Job: Owned> { activity: Activity = :idle, queue: Deque<Ticket<Job>> = Deque() }
+type Slot<Job: Owned> { activity: Activity = :idle, queue: Fifo<Ticket<Job>> = Fifo() }
 
 pub type Workers<Job: Owned> {
   slots: List<Slot<Job>>,
@@ -49,17 +50,19 @@ pub fn Workers.waiting(self, worker: Worker) -> List<Customer> {
   @slots[worker].queue.map(ticket => ticket.customer)
 }
 
-// Returns the member with the fewest jobs. The lowest number wins a tie.
-pub fn Workers.least_busy(self, members: WorkerSet) -> Worker? {
+// Returns the member with the fewest jobs, and how many it has. The lowest number wins a tie.
+pub inline fn Workers.least_busy(self, members: [u8]) -> (Worker, Int) {
+  require members.size > 0
+
   // With the load above the worker's number in one word, a `min` decides without a branch.
   var best = Int.max_value()
-  members.each(worker => { best = min(best, @loads[worker] * 256 + worker) })
-  if best < Int.max_value() { best % 256 } else { none }
+  for worker in members { best = min(best, @loads[worker] * 256 + worker) }
+  (best & 255, best >> 8)
 }
 
-pub fn Workers.enqueue(edit self, worker: Worker, take ticket: Ticket<Job>) {
-  @slots[worker].queue.push_back(ticket)
-  if @loads[worker] == 0 { @to_wake.add(worker) }
+pub inline fn Workers.enqueue(edit self, worker: Worker, take ticket: Ticket<Job>) {
+  @slots[worker].queue.push(ticket)
+  @to_wake.add_if(@loads[worker] == 0, worker)
   if not @is_stalled(worker) { @loads[worker] += 1 }
 }
 
@@ -75,7 +78,7 @@ pub fn Workers.remind_idle(edit self) {
 pub fn Workers.start(edit self, worker: Worker, now: MonotonicTime) -> Ticket<Job>? {
   edit slot = @slots[worker]
   if slot.activity is not :idle { return none }
-  ticket = try slot.queue.pop_front()
+  ticket = try slot.queue.pop()
   @to_wake.remove(worker)
   slot.activity = :running(Run { id: ticket.id, customer: ticket.customer, started: now })
   ticket
@@ -88,7 +91,7 @@ pub fn Workers.stall(edit self, worker: Worker, culprit: Customer) {
 
 // Empties a worker's queue, and returns its jobs in order.
 pub fn Workers.take_queue(edit self, worker: Worker) -> List<Ticket<Job>> {
-  tickets = replace(edit @slots[worker].queue, Deque()).into_list()
+  tickets = @slots[worker].queue.take_all()
   if not @is_stalled(worker) { @loads[worker] -= tickets.size }
   tickets
 }
@@ -109,7 +112,7 @@ pub fn Workers.withdraw(edit self, customer: Customer, shard: WorkerSet) -> List
 // Makes a worker idle, and returns what it had been doing.
 pub fn Workers.finish(edit self, worker: Worker) -> Activity {
   edit slot = @slots[worker]
-  @loads[worker] = slot.queue.size
+  @loads[worker] = slot.queue.size()
   replace(edit slot.activity, :idle)
 }
 

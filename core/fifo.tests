@@ -1,0 +1,18 @@
+type Step = push | pop | take_all
+
+test "it agrees with a Deque" (steps: List<Step>) {
+  var queue = Fifo<Text>(), plain = Deque<Text>()
+  for number, step in steps {
+    match step {
+      :push => for part in 0..1 + number % 3 {
+        queue.push("{number}.{part}")
+        plain.push_back("{number}.{part}")
+      }
+      :pop => expect queue.pop() == plain.pop_front()
+      :take_all => expect queue.take_all() == replace(edit plain, Deque()).into_list()
+    }
+
+    expect queue.size() == plain.size
+      and queue.map(item => copy item) == plain.map(item => copy item)
+  }
+}
