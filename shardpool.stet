@@ -10,6 +10,7 @@ import tasks
 import ./core/config
 import ./core/incidents
 import ./core/jobs
+import ./core/relay { Relay, patience }
 import ./core/scheduler
 import ./core/shards
 import ./core/worker_set
@@ -39,16 +40,38 @@ const first_worker_thread = 2
 // How long a job has to return by itself, once its waits have been interrupted.
 const time_to_unwind = 100ms
 
+// Containing a job costs more than a very short one does. So a worker contains a whole *turn*,
+// which goes on while its jobs are quick, and starts none after this long.
+const quick_job = 20us
+const longest_turn = 500us
+
+// While workers wait in line, the reader of outcomes is woken for this many, or at the next look.
+const outcome_batch = 256
+
 // How a job ended, when that was within its time limit. It's stopped if it panics, runs out of
 // memory or is canceled.
 pub type Ending<Output: Owned> = returned(Output) | stopped(tasks.StopReason)
 
+internal data Started<Job: Owned> { ticket: Ticket<Job>, time: MonotonicTime }
+
+internal data Look { sleepers: List<tasks.Notify>, has_line: Bool, is_drained: Bool }
+
 // Make a `locked port` from this, and pass it to `run`.
 pub port type Pool<Job: Owned, Output: Owned> {
   state: Scheduler<Job, Ending<Output>>,
+  relay: Relay = Relay(),
   has_work: List<tasks.Notify>,
   has_outcomes: tasks.Notify,
-  has_drained: tasks.Notify,
+  needs_watching: tasks.Notify,
+
+  // Whether the watchdog is looking every `patience`, as it has to while there's a line.
+  is_watched: Bool = false,
+
+  // Whether the reader has been woken, and has yet to take the outcomes.
+  is_reader_due: Bool = false,
+
+  // The worker that last changed the pool, or none if that was someone else.
+  last_caller: Worker? = none,
 }
 
 pub fn Pool.new(config: Config = Config {}) -> Pool<Job, Output> fails BadConfig uses tasks {
@@ -56,17 +79,19 @@ pub fn Pool.new(config: Config = Config {}) -> Pool<Job, Output> fails BadConfig
     state: Scheduler<Job, Ending<Output>>.new(config),
     has_work: List.filled_by(config.total_workers(), _ => tasks.Notify.new()),
     has_outcomes: tasks.Notify.new(),
-    has_drained: tasks.Notify.new(),
+    needs_watching: tasks.Notify.new(),
   }
 }
 
 // Chooses a shard for a new customer.
 pub fn Pool.add_customer(edit self, customer: Customer) fails Refusal {
+  @last_caller = none
   @state.add_customer(customer)
 }
 
 // Gives a new customer the workers that you name.
 pub fn Pool.assign(edit self, customer: Customer, shard: [Worker]) fails Refusal {
+  @last_caller = none
   @state.assign(customer, shard)
 }
 
@@ -82,8 +107,7 @@ pub fn submit<Job: Owned, Output: Owned>(
 ) -> JobId fails Rejection uses Clock.monotonic, tasks {
   (id, sleeper) = pool.accept(customer, job)
 
-  // A worker that was woken under the lock would spin on it, which halves the pool's throughput. If
-  // the caller is stopped before this line, the next tick wakes the worker instead.
+  // If the caller is stopped before this line, the next tick makes up for it.
   if sleeper is some(signal) { signal.wake_all() }
   id
 }
@@ -117,7 +141,7 @@ pub fn run<Job: Owned, Output: Copy + Owned, R: Owned, E: Copy>(
     () => threads(first_worker_thread + pool.config().total_workers()),
     () => {
       answer = body()
-      pool.close()
+      wake(pool.close())
       answer
     },
     () => deliver(pool, on_outcome),
@@ -141,44 +165,84 @@ pub fn serve<Job: Owned, Output: Copy + Owned>(
   if thread == watchdog_thread {
     keep_watch(pool, config.check_interval)
   } else if thread >= first_worker_thread {
-    run_jobs(pool, thread - first_worker_thread, config.time_limit + config.stop_after, work)
+    run_jobs(pool, thread - first_worker_thread, config, work)
   }
 }
 
+// A thread that was woken under the lock would spin on it, which halves the pool's throughput. So
+// the pool's methods return whom to wake.
+fn wake(sleepers: [tasks.Notify]) {
+  for signal in sleepers { signal.wake_all() }
+}
+
 fn keep_watch<Job: Owned, Output: Owned>(pool: port Pool<Job, Output>, interval: Duration) {
-  has_drained = pool.drain_signal()
-  while not has_drained.wait_until(interval, () => pool.is_drained()) and not tasks.is_canceled() {
-    pool.tick()
+  needs_watching = pool.watch_signal()
+  var next_tick = Clock.monotonic() + interval
+  while not tasks.is_canceled() {
+    now = Clock.monotonic()
+    if now >= next_tick {
+      pool.tick()
+      next_tick = now + interval
+    }
+
+    look = pool.look()
+    wake(look.sleepers)
+    if look.is_drained { return }
+    _ = needs_watching.wait(if look.has_line { min(patience, interval) } else { next_tick - now })
   }
 }
 
 fn run_jobs<Job: Owned, Output: Copy + Owned>(
   pool: port Pool<Job, Output>,
   worker: Worker,
-  deadline: Duration,
+  config: Config,
   work: concurrent fn(Worker, Ticket<Job>) -> Output,
 ) {
   has_work = pool.work_signal(worker)
-  while has_work.wait_for_item(() => pool.start(worker)) is :ok(:ok(ticket)) {
-    ending = contain(deadline, () => work(worker, ticket))
+  deadline = longest_turn + config.time_limit + config.stop_after
+  while has_work.wait_for_item(() => pool.start(worker)) is :ok(:ok(first)) {
+    ending = contain(deadline, () => run_turn(pool, worker, first, work))
 
     // The clock is read out here, so that waiting for the lock doesn't count against the job.
-    pool.finish(worker, ending, Clock.monotonic())
+    wake(pool.end_turn(worker, ending, Clock.monotonic()))
   }
 }
 
-// Runs a job so that it ends by the deadline, and so that a panic ends nothing else.
+// Returns the output of the turn's last job, or none if the pool already has it. A job that may
+// have been cut short is always the last, since only `contain` can tell whether it was.
+fn run_turn<Job: Owned, Output: Owned>(
+  pool: port Pool<Job, Output>,
+  worker: Worker,
+  first: Started<Job>,
+  work: concurrent fn(Worker, Ticket<Job>) -> Output,
+) -> Output? {
+  var output = work(worker, first.ticket), started = first.time
+  loop {
+    now = Clock.monotonic()
+    if now - started > quick_job or now - first.time > longest_turn or tasks.is_canceled() {
+      return some(output)
+    }
+
+    (following, reader) = pool.carry_on(worker, output, now)
+    if reader is some(signal) { signal.wake_all() }
+    next = try take following
+    started = next.time
+    output = work(worker, next.ticket)
+  }
+}
+
+// Runs a turn so that it ends by the deadline, and so that a panic ends only the job that it's in.
 fn contain<Output: Copy + Owned>(
   deadline: Duration,
-  job: concurrent fn() -> Output,
-) -> Ending<Output> {
+  turn: concurrent fn() -> Output?,
+) -> Ending<Output>? {
   limits = tasks.Limits { stop_after_cancel: time_to_unwind }
-  attempt = tasks.within(deadline, () => tasks.isolated(limits: limits, job)) catch stop {
+  attempt = tasks.within(deadline, () => tasks.isolated(limits: limits, turn)) catch stop {
     return :stopped(stop.reason)
   }
 
   match take attempt {
-    :whole(output) => :returned(output)
+    :whole(output) => :returned(try take output)
     :cut_short(_) => :stopped(:canceled)
   }
 }
@@ -188,9 +252,11 @@ fn deliver<Job: Owned, Output: Owned>(
   on_outcome: concurrent fn(take Outcome<Ending<Output>>),
 ) {
   has_outcomes = pool.outcome_signal()
-  loop {
-    :ok(:ok(outcomes)) = has_outcomes.wait_for_item(() => pool.take_outcomes()) else break
-    for outcome in take outcomes { on_outcome(outcome) }
+  var outcomes = List<Outcome<Ending<Output>>>()
+  while has_outcomes.wait_for_item(() => pool.take_outcomes(edit outcomes)) is :ok(:ok(_)) {
+    // Popping them keeps the list's memory, which the pool gets back next time.
+    outcomes.reverse()
+    while outcomes.pop() is some(outcome) { on_outcome(outcome) }
   }
 
   // After a cancel, the queued jobs' outcomes shouldn't wait for a worker that can't be stopped.
@@ -202,65 +268,150 @@ fn settle_the_rest<Job: Owned, Output: Owned>(
   pool: port Pool<Job, Output>,
   on_outcome: concurrent fn(take Outcome<Ending<Output>>),
 ) {
-  pool.cancel()
-  :ok(outcomes) = pool.take_outcomes() else return
-  for outcome in take outcomes { on_outcome(outcome) }
+  for outcome in take pool.cancel() { on_outcome(outcome) }
 }
 
 internal fn Pool.config(self) -> Config { @state.config }
-
-internal fn Pool.is_drained(self) -> Bool { @state.is_drained() }
 
 internal fn Pool.work_signal(self, worker: Worker) -> tasks.Notify { @has_work[worker] }
 
 internal fn Pool.outcome_signal(self) -> tasks.Notify { @has_outcomes }
 
-internal fn Pool.drain_signal(self) -> tasks.Notify { @has_drained }
+internal fn Pool.watch_signal(self) -> tasks.Notify { @needs_watching }
 
-// Returns the job's id, and its worker's signal if that worker has to be woken.
+// Returns the job's id, and whom to wake for it: its worker, the watchdog or nobody.
 internal fn Pool.accept(edit self, customer: Customer, take job: Job) -> (JobId, tasks.Notify?)
     fails Rejection uses Clock.monotonic {
-  id = @state.submit(customer, job, Clock.monotonic())
-  (id, @state.next_to_wake().map(worker => @has_work[worker]))
+  @last_caller = none
+  id = @state.submit_by(customer, job, () => Clock.monotonic())
+  @relay.join(@state.next_to_wake() else return (id, none))
+  (id, if @relay.next() is some(worker) { @has_work[worker] } else { @call_watchdog() })
 }
 
 // Returns none if the worker should wait.
-internal fn Pool.start(edit self, worker: Worker) -> tasks.Next<Ticket<Job>>? uses Clock.monotonic {
+internal fn Pool.start(edit self, worker: Worker) -> tasks.Next<Started<Job>>?
+    uses Clock.monotonic {
   if @state.is_drained() { return :done }
-  :ok(try @state.start(worker, Clock.monotonic()))
+  if @relay.is_in_line(worker) or not @state.has_queue(worker) { return none }
+  @last_caller = worker
+  :ok(try @start_job(worker, Clock.monotonic()))
 }
 
-// Returns none if there are none yet.
-internal fn Pool.take_outcomes(edit self) -> tasks.Next<List<Outcome<Ending<Output>>>>? {
-  var outcomes = List<Outcome<Ending<Output>>>()
-  while @state.next_outcome() is some(outcome) { outcomes.push(outcome) }
-  if not outcomes.is_empty() { :ok(outcomes) } else if @state.is_drained() { :done } else { none }
+// Finishes a quick job and starts the worker's next, if it has one. It may also call the reader.
+internal fn Pool.carry_on(
+  edit self,
+  worker: Worker,
+  take output: Output,
+  ended: MonotonicTime,
+) -> (Started<Job>?, tasks.Notify?) uses Clock.monotonic {
+  // The clock is slow, so it's read again only if someone may have kept the worker waiting.
+  time = if replace(edit @last_caller, worker) == worker { ended } else { Clock.monotonic() }
+  @finish_job(worker, :returned(output), ended)
+  (@start_job(worker, time), @call_reader())
 }
 
-internal fn Pool.finish(edit self, worker: Worker, take ending: Ending<Output>, now: MonotonicTime)
-    uses tasks {
-  @state.finish(worker, ending, now)
-  @announce()
-}
-
-internal fn Pool.tick(edit self) uses Clock.monotonic, tasks {
-  @state.tick(Clock.monotonic())
-  @announce()
-}
-
-internal fn Pool.close(edit self) uses tasks {
-  @state.close()
-  @announce()
-}
-
-internal fn Pool.cancel(edit self) { @state.cancel() }
-
-// Wakes whoever has something to do after a change.
-fn Pool.announce(edit self) {
-  while @state.next_to_wake() is some(worker) { @has_work[worker].wake_all() }
-  if @state.has_outcomes() or @state.is_drained() { @has_outcomes.wake_all() }
-  if @state.is_drained() {
-    @has_drained.wake_all()
-    for signal in @has_work { signal.wake_all() }
+// A turn can be stopped after its last job has been finished, and then `ending` isn't any job's.
+internal fn Pool.end_turn(
+  edit self,
+  worker: Worker,
+  take ending: Ending<Output>?,
+  now: MonotonicTime,
+) -> List<tasks.Notify> {
+  @last_caller = worker
+  if @state.is_busy(worker) {
+    @finish_job(worker, take ending else panic("a turn returns its last job's ending"), now)
   }
+
+  @relay.end_turn(worker)
+  if @state.has_queue(worker) { @relay.join(worker) }
+  @sleepers()
+}
+
+// Fills an empty list with outcomes, or returns none if the reader should wait.
+internal fn Pool.take_outcomes(
+  edit self,
+  edit into: List<Outcome<Ending<Output>>>,
+) -> tasks.Next<()>? {
+  if not replace(edit @is_reader_due, false) and not @state.is_drained() { return none }
+  @state.move_outcomes(edit into)
+  if not into.is_empty() { :ok(()) } else if @state.is_drained() { :done } else { none }
+}
+
+// The `look` that follows this wakes whoever it has given something to do.
+internal fn Pool.tick(edit self) uses Clock.monotonic {
+  @last_caller = none
+  @state.tick(Clock.monotonic())
+}
+
+internal fn Pool.look(edit self) -> Look {
+  @relay.look()
+  @is_watched = true
+  var sleepers = @sleepers()
+
+  // The reader's wake may have been put off, or lost.
+  if @state.has_outcomes() {
+    @is_reader_due = true
+    sleepers.push_unique(@has_outcomes)
+  }
+
+  @is_watched = @relay.has_line()
+  Look { sleepers, has_line: @is_watched, is_drained: @state.is_drained() }
+}
+
+internal fn Pool.close(edit self) -> List<tasks.Notify> {
+  @last_caller = none
+  @state.close()
+  @sleepers()
+}
+
+// Returns the outcomes that haven't been read.
+internal fn Pool.cancel(edit self) -> List<Outcome<Ending<Output>>> {
+  @last_caller = none
+  @state.cancel()
+  var outcomes = List<Outcome<Ending<Output>>>()
+  @state.move_outcomes(edit outcomes)
+  outcomes
+}
+
+inline fn Pool.start_job(edit self, worker: Worker, time: MonotonicTime) -> Started<Job>? {
+  ticket = try @state.start(worker, time)
+  @relay.hear_from(worker)
+  Started { ticket, time }
+}
+
+inline fn Pool.finish_job(
+  edit self,
+  worker: Worker,
+  take ending: Ending<Output>,
+  now: MonotonicTime,
+) {
+  if @state.running_since(worker) is some(time) { @relay.record_job(now - time) }
+  @state.finish(worker, ending, now)
+}
+
+// Returns whoever should be woken after a change.
+fn Pool.sleepers(edit self) -> List<tasks.Notify> {
+  if @state.is_drained() { return @has_work + [@has_outcomes, @needs_watching] }
+  var sleepers = List<tasks.Notify>()
+  while @state.next_to_wake() is some(worker) { @relay.join(worker) }
+  while @relay.next() is some(worker) { sleepers.push(@has_work[worker]) }
+  if @call_reader() is some(signal) { sleepers.push(signal) }
+  if @call_watchdog() is some(signal) { sleepers.push(signal) }
+  sleepers
+}
+
+// Returns the watchdog's signal if there's a line that it doesn't know of.
+fn Pool.call_watchdog(edit self) -> tasks.Notify? {
+  if @is_watched or not @relay.has_line() { return none }
+  @is_watched = true
+  @needs_watching
+}
+
+// Returns the reader's signal if it has enough to read. A batch stays far below `outcome_capacity`,
+// so that waiting for one isn't what makes the pool reject jobs.
+inline fn Pool.call_reader(edit self) -> tasks.Notify? {
+  batch = if @relay.has_line() { min(outcome_batch, @state.config.outcome_capacity / 8) } else { 0 }
+  if @is_reader_due or @state.unread_outcomes() <= batch { return none }
+  @is_reader_due = true
+  @has_outcomes
 }

@@ -163,3 +163,110 @@ test "a cancel rejects queued jobs without waiting for a worker that can't be st
   expect early == [:rejected(:closed)]
   expect fates(3) == [:stuck(0), :stuck(1), :rejected(:closed)]
 }
+
+// Gives worker 0 these jobs of customer 0's, which get the even ids. Worker 1's are all quick.
+fn queue_on_first_worker(jobs: [Work]) {
+  for work in jobs {
+    _ = submit(Jobs, 0, work)
+    _ = submit(Jobs, 0, :quick)
+  }
+}
+
+fn even_fates(count: Size) -> List<Fate<Ending<Worker>>> {
+  fates(2 * count).chunks(2).map(pair => pair[0])
+}
+
+test "a panic among quick jobs leaves those before and after it alone" {
+  sim.allow_panics(2)
+  queue_on_first_worker([:quick, :quick, :crash, :quick, :crash])
+  run(Jobs, start_threads, record, () => {})
+  (good, bad) =
+    (Fate<Ending<Worker>>.completed(:returned(0)), Fate<Ending<Worker>>.completed(:stopped(:panic)))
+  expect even_fates(5) == [good, good, bad, good, bad]
+}
+
+test "a hang among quick jobs holds back no outcome, and no job that's behind it" {
+  sim.set_max_delay(0ms)
+  queue_on_first_worker([:quick, :quick, :hang, :quick])
+  run(Jobs, start_threads, record, () => {
+    _ = tasks.sleep(10ms)
+    expect Seen.all().map(outcome => outcome.id) == [0, 1, 2, 3, 5, 7]
+    _ = tasks.sleep(2s)
+    expect even_fates(4).last_items(2) == [:stuck(0), :completed(:returned(1))]
+  })
+}
+
+test "a cancel stops only the job that it interrupts, and not the quick ones before it" {
+  sim.set_max_delay(0ms)
+  queue_on_first_worker([:quick, :hang, :quick])
+  tasks.limit_waits(100ms, () => run(Jobs, start_threads, record, () => {}))
+  expect even_fates(3)
+    == [:completed(:returned(0)), :completed(:stopped(:canceled)), :rejected(:closed)]
+}
+
+// Runs enough quick jobs for the pool to start keeping workers in line.
+fn prove_jobs_short() -> Size {
+  for _ in 0..8 {
+    for job in 0..600 { _ = submit(Jobs, job % 3, :quick) }
+    _ = tasks.sleep(10ms)
+  }
+
+  expect Jobs.unsettled() == 0
+  8 * 600
+}
+
+test "a worker that's in line behind hanging ones starts within a few milliseconds" {
+  sim.set_max_delay(0ms)
+  run(Jobs, start_threads, record, () => {
+    earlier = prove_jobs_short()
+    for (customer, work) in [(0, Work.hang), (0, :hang), (1, :quick)] {
+      _ = submit(Jobs, customer, work)
+    }
+
+    _ = tasks.sleep(0s)
+    expect Jobs.unsettled() == 3
+    _ = tasks.sleep(5ms)
+    expect fates_after(earlier) == [(earlier + 2, :completed(:returned(2)))]
+  })
+}
+
+fn fates_after(count: Size) -> List<(JobId, Fate<Ending<Worker>>)> {
+  Seen.all()[count..].map(outcome => (outcome.id, outcome.fate))
+}
+
+// Has the pool keep workers in line from the start.
+fn after_short_jobs() -> Pool<Work, Worker> {
+  var pool = triangle()
+  for _ in 0..10_000 { pool.relay.record_job(0s) }
+  pool
+}
+
+// The watchdog's first tick, which would make up for a lost wake, is at 500 ms.
+test "customers that submit at once lose no wake while workers wait in line"
+    with Jobs = after_short_jobs() {
+  simulate(only: [], () => run(Jobs, start_threads, record, () => {
+    sim.set_max_delay(1ms)
+    tasks.each_index(3, customer => {
+      for _ in 0..6 {
+        _ = submit(Jobs, customer, :quick)
+        _ = tasks.sleep(1ms * Sim.below(2))
+      }
+    })
+
+    _ = tasks.sleep(100ms)
+    expect fates(18).all(fate => fate is :completed(:returned(_)))
+  }))
+}
+
+test "each job has one outcome, whenever a pool with a line is canceled"
+    with Jobs = after_short_jobs() {
+  for work in [Work.quick, :quick, :slow, :quick, :hang, :quick] {
+    for customer in 0..3 { _ = submit(Jobs, customer, work) }
+  }
+
+  simulate(() => tasks.limit_waits(1ms * Sim.below(40).pow(2), () => {
+    run(Jobs, start_threads, record, () => { _ = tasks.sleep(2s) })
+  }))
+
+  _ = fates(18)
+}

@@ -20,13 +20,11 @@ pub inline fn Fifo.pop(edit self) -> T? {
   @older.pop()
 }
 
-// Empties the queue, and returns its items, oldest first.
-pub fn Fifo.take_all(edit self) -> List<T> {
-  if @older.is_empty() { return replace(edit @newer, []) }
-  var items = replace(edit @older, [])
-  items.reverse()
-  items.append(replace(edit @newer, []))
-  items
+// Empties the queue onto the end of a list, oldest first. If it can, it just trades lists, so a
+// caller that passes the same one each time allocates nothing.
+pub fn Fifo.move_all(edit self, edit into: List<T>) {
+  while @older.pop() is some(item) { into.push(item) }
+  if into.is_empty() { swap(edit into, edit @newer) } else { into.append(replace(edit @newer, [])) }
 }
 
 // Returns `f` of each item, oldest first.

@@ -1,4 +1,4 @@
-type Step = push | pop | take_all
+type Step = push | pop | move_all
 
 test "it agrees with a Deque" (steps: List<Step>) {
   var queue = Fifo<Text>(), plain = Deque<Text>()
@@ -9,7 +9,12 @@ test "it agrees with a Deque" (steps: List<Step>) {
         plain.push_back("{number}.{part}")
       }
       :pop => expect queue.pop() == plain.pop_front()
-      :take_all => expect queue.take_all() == replace(edit plain, Deque()).into_list()
+      :move_all => {
+        var moved = List.filled(number % 2, Text("earlier"))
+        expected = moved + replace(edit plain, Deque()).into_list()
+        queue.move_all(edit moved)
+        expect moved == expected
+      }
     }
 
     expect queue.size() == plain.size

@@ -69,13 +69,23 @@ pub fn Scheduler.is_quarantined(self, customer: Customer) -> Bool { @lane.has(cu
 // quarantine. If this fails, the job has no id, and won't have an Outcome.
 pub fn Scheduler.submit(edit self, customer: Customer, take job: Job, now: MonotonicTime) -> JobId
     fails Rejection {
+  @submit_by(customer, job, () => now)
+}
+
+// The same as `submit`, for a clock that's slow to read. Most jobs don't need the time.
+pub inline fn Scheduler.submit_by(
+  edit self,
+  customer: Customer,
+  take job: Job,
+  clock: fn() -> MonotonicTime,
+) -> JobId fails Rejection {
   if @is_closed { fail :closed }
   if @outcomes.size() >= @config.outcome_capacity { fail :outcomes_unread }
   id = @next_id
   if @quick_choice(customer) is some(worker) {
     @workers.enqueue(worker, Ticket { id, customer, job })
   } else {
-    @place(Ticket { id, customer, job }, now)
+    @place(Ticket { id, customer, job }, clock())
   }
 
   @next_id += 1
@@ -92,6 +102,17 @@ pub fn Scheduler.next_to_wake(edit self) -> Worker? { @workers.next_to_wake() }
 pub fn Scheduler.start(edit self, worker: Worker, now: MonotonicTime) -> Ticket<Job>? {
   @workers.start(worker, now)
 }
+
+// Whether a worker has started a job, and hasn't finished it.
+pub fn Scheduler.is_busy(self, worker: Worker) -> Bool { @workers.activity(worker) is not :idle }
+
+// Returns when a worker started its job, unless it has none or that's been reported as stuck.
+pub fn Scheduler.running_since(self, worker: Worker) -> MonotonicTime? {
+  if @workers.activity(worker) is :running(run) { run.started } else { none }
+}
+
+// Whether a worker has jobs that it hasn't started.
+pub fn Scheduler.has_queue(self, worker: Worker) -> Bool { @workers.has_queue(worker) }
 
 // Records that a worker has come back from the job that `start` gave it. If that job overran, it's
 // stuck, whether or not `tick` had noticed, and `output` is dropped.
@@ -129,7 +150,14 @@ pub fn Scheduler.tick(edit self, now: MonotonicTime) {
 // Removes and returns the oldest outcome. They're kept until you take them.
 pub fn Scheduler.next_outcome(edit self) -> Outcome<Output>? { @outcomes.pop() }
 
+// Removes all of the outcomes, and adds them to a list, oldest first.
+pub fn Scheduler.move_outcomes(edit self, edit into: List<Outcome<Output>>) {
+  @outcomes.move_all(edit into)
+}
+
 pub fn Scheduler.has_outcomes(self) -> Bool { not @outcomes.is_empty() }
+
+pub fn Scheduler.unread_outcomes(self) -> Int { @outcomes.size() }
 
 // Returns every customer that has had an overrun, in the order of their first.
 pub fn Scheduler.culprits(self) -> List<Customer> { @incidents.keys() }

@@ -36,6 +36,8 @@ pub fn Workers.activity(self, worker: Worker) -> Activity { @slots[worker].activ
 
 pub fn Workers.load(self, worker: Worker) -> Int { @loads[worker] }
 
+pub fn Workers.has_queue(self, worker: Worker) -> Bool { not @slots[worker].queue.is_empty() }
+
 pub fn Workers.is_stalled(self, worker: Worker) -> Bool { @loads[worker] == stalled_load }
 
 // Returns the customers whose jobs are stalling any of these workers, once each.
@@ -91,7 +93,8 @@ pub fn Workers.stall(edit self, worker: Worker, culprit: Customer) {
 
 // Empties a worker's queue, and returns its jobs in order.
 pub fn Workers.take_queue(edit self, worker: Worker) -> List<Ticket<Job>> {
-  tickets = @slots[worker].queue.take_all()
+  var tickets = List<Ticket<Job>>()
+  @slots[worker].queue.move_all(edit tickets)
   if not @is_stalled(worker) { @loads[worker] -= tickets.size }
   tickets
 }
