@@ -46,7 +46,7 @@ const quick_job = 20us
 const longest_turn = 500us
 
 // While workers wait in line, the reader of outcomes is woken for this many, or at the next look.
-const outcome_batch = 256
+const outcome_batch = 1024
 
 // How a job ended, when that was within its time limit. It's stopped if it panics, runs out of
 // memory or is canceled.
@@ -69,6 +69,10 @@ pub port type Pool<Job: Owned, Output: Owned> {
 
   // Whether the reader has been woken, and has yet to take the outcomes.
   is_reader_due: Bool = false,
+
+  // Quick jobs that have run, for the reader to drop. If the workers dropped them, each thread
+  // would keep a cache of freed memory that it has no use for.
+  spent: List<Job> = [],
 
   // The worker that last changed the pool, or none if that was someone else.
   last_caller: Worker? = none,
@@ -216,18 +220,19 @@ fn run_turn<Job: Owned, Output: Owned>(
   first: Started<Job>,
   work: concurrent fn(Worker, Ticket<Job>) -> Output,
 ) -> Output? {
-  var output = work(worker, first.ticket), started = first.time
+  var output = work(worker, first.ticket), started = first.time, spent: Job? = none
   loop {
     now = Clock.monotonic()
     if now - started > quick_job or now - first.time > longest_turn or tasks.is_canceled() {
       return some(output)
     }
 
-    (following, reader) = pool.carry_on(worker, output, now)
+    (following, reader) = pool.carry_on(worker, spent.take(), output, now)
     if reader is some(signal) { signal.wake_all() }
     next = try take following
     started = next.time
     output = work(worker, next.ticket)
+    spent = take next.ticket.job
   }
 }
 
@@ -252,8 +257,11 @@ fn deliver<Job: Owned, Output: Owned>(
   on_outcome: concurrent fn(take Outcome<Ending<Output>>),
 ) {
   has_outcomes = pool.outcome_signal()
-  var outcomes = List<Outcome<Ending<Output>>>()
-  while has_outcomes.wait_for_item(() => pool.take_outcomes(edit outcomes)) is :ok(:ok(_)) {
+  var outcomes = List<Outcome<Ending<Output>>>(), spent = List<Job>()
+  while has_outcomes.wait_for_item(() => pool.take_outcomes(edit outcomes, edit spent))
+      is :ok(:ok(_)) {
+    spent.clear()
+
     // Popping them keeps the list's memory, which the pool gets back next time.
     outcomes.reverse()
     while outcomes.pop() is some(outcome) { on_outcome(outcome) }
@@ -301,11 +309,13 @@ internal fn Pool.start(edit self, worker: Worker) -> tasks.Next<Started<Job>>?
 internal fn Pool.carry_on(
   edit self,
   worker: Worker,
+  take spent: Job?,
   take output: Output,
   ended: MonotonicTime,
 ) -> (Started<Job>?, tasks.Notify?) uses Clock.monotonic {
   // The clock is slow, so it's read again only if someone may have kept the worker waiting.
   time = if replace(edit @last_caller, worker) == worker { ended } else { Clock.monotonic() }
+  if take spent is some(job) { @spent.push(job) }
   @finish_job(worker, :returned(output), ended)
   (@start_job(worker, time), @call_reader())
 }
@@ -331,9 +341,11 @@ internal fn Pool.end_turn(
 internal fn Pool.take_outcomes(
   edit self,
   edit into: List<Outcome<Ending<Output>>>,
+  edit spent: List<Job>,
 ) -> tasks.Next<()>? {
   if not replace(edit @is_reader_due, false) and not @state.is_drained() { return none }
   @state.move_outcomes(edit into)
+  swap(edit spent, edit @spent)
   if not into.is_empty() { :ok(()) } else if @state.is_drained() { :done } else { none }
 }
 
