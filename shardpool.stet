@@ -8,6 +8,7 @@ pub module
 
 import tasks
 import ./core/config
+import ./core/fifo
 import ./core/incidents
 import ./core/jobs
 import ./core/relay { Relay, patience }
@@ -27,6 +28,7 @@ pub type Refusal = shards.Refusal
 pub type JobId = jobs.JobId
 pub type Ticket<Job: Owned> = jobs.Ticket<Job>
 pub type Outcome<Output: Owned> = jobs.Outcome<Output>
+pub type Outcomes<Output: Owned> = fifo.Fifo<Outcome<Output>>
 pub type Fate<Output: Owned> = jobs.Fate<Output>
 pub type Rejection = jobs.Rejection
 
@@ -257,13 +259,10 @@ fn deliver<Job: Owned, Output: Owned>(
   on_outcome: concurrent fn(take Outcome<Ending<Output>>),
 ) {
   has_outcomes = pool.outcome_signal()
-  var outcomes = List<Outcome<Ending<Output>>>(), spent = List<Job>()
+  var outcomes = Outcomes<Ending<Output>>.new(), spent = List<Job>()
   while has_outcomes.wait_for_item(() => pool.take_outcomes(edit outcomes, edit spent))
       is :ok(:ok(_)) {
     spent.clear()
-
-    // Popping them keeps the list's memory, which the pool gets back next time.
-    outcomes.reverse()
     while outcomes.pop() is some(outcome) { on_outcome(outcome) }
   }
 
@@ -276,7 +275,8 @@ fn settle_the_rest<Job: Owned, Output: Owned>(
   pool: port Pool<Job, Output>,
   on_outcome: concurrent fn(take Outcome<Ending<Output>>),
 ) {
-  for outcome in take pool.cancel() { on_outcome(outcome) }
+  var outcomes = pool.cancel()
+  while outcomes.pop() is some(outcome) { on_outcome(outcome) }
 }
 
 internal fn Pool.config(self) -> Config { @state.config }
@@ -337,16 +337,16 @@ internal fn Pool.end_turn(
   @sleepers()
 }
 
-// Fills an empty list with outcomes, or returns none if the reader should wait.
+// Trades the reader's empty buffers for full ones, or returns none if it should wait.
 internal fn Pool.take_outcomes(
   edit self,
-  edit into: List<Outcome<Ending<Output>>>,
+  edit outcomes: Outcomes<Ending<Output>>,
   edit spent: List<Job>,
 ) -> tasks.Next<()>? {
   if not replace(edit @is_reader_due, false) and not @state.is_drained() { return none }
-  @state.move_outcomes(edit into)
+  @state.trade_outcomes(edit outcomes)
   swap(edit spent, edit @spent)
-  if not into.is_empty() { :ok(()) } else if @state.is_drained() { :done } else { none }
+  if not outcomes.is_empty() { :ok(()) } else if @state.is_drained() { :done } else { none }
 }
 
 // The `look` that follows this wakes whoever it has given something to do.
@@ -377,11 +377,11 @@ internal fn Pool.close(edit self) -> List<tasks.Notify> {
 }
 
 // Returns the outcomes that haven't been read.
-internal fn Pool.cancel(edit self) -> List<Outcome<Ending<Output>>> {
+internal fn Pool.cancel(edit self) -> Outcomes<Ending<Output>> {
   @last_caller = none
   @state.cancel()
-  var outcomes = List<Outcome<Ending<Output>>>()
-  @state.move_outcomes(edit outcomes)
+  var outcomes = Outcomes<Ending<Output>>.new()
+  @state.trade_outcomes(edit outcomes)
   outcomes
 }
 

@@ -1,42 +1,48 @@
 // A first-in, first-out queue for items that come and go in bursts. Unlike a Deque's, its push only
-// writes memory, and it hands over all of its items without moving them.
+// writes memory, and each burst starts again in the memory that the last one began in.
 
-pub type Fifo<T: Owned> {
-  // The older items, with the oldest last, and then the newer ones, with the newest last.
-  older: List<T> = [],
-  newer: List<T> = [],
-}
+// The first `head` items have been popped, and are none.
+pub type Fifo<T: Owned> { items: List<T?> = [], head: Size = 0 }
 
 pub fn Fifo.new() -> Fifo<T> { Fifo {} }
 
-pub inline fn Fifo.size(self) -> Int { @older.size + @newer.size }
+pub inline fn Fifo.size(self) -> Int { @items.size - @head }
 
 pub inline fn Fifo.is_empty(self) -> Bool { @size() == 0 }
 
-pub inline fn Fifo.push(edit self, take item: T) { @newer.push(item) }
-
-pub inline fn Fifo.pop(edit self) -> T? {
-  if @older.is_empty() { @turn_over() }
-  @older.pop()
+pub inline fn Fifo.push(edit self, take item: T) {
+  if @head > @items.size / 2 { @close_gap() }
+  @items.push(some(item))
 }
 
-// Empties the queue onto the end of a list, oldest first. If it can, it just trades lists, so a
-// caller that passes the same one each time allocates nothing.
-pub fn Fifo.move_all(edit self, edit into: List<T>) {
-  while @older.pop() is some(item) { into.push(item) }
-  if into.is_empty() { swap(edit into, edit @newer) } else { into.append(replace(edit @newer, [])) }
+pub inline fn Fifo.pop(edit self) -> T? {
+  if @is_empty() {
+    @close_gap()
+    return none
+  }
+
+  @head += 1
+  @items[@head - 1].take()
+}
+
+// Empties the queue, and returns its items, oldest first.
+internal fn Fifo.take_all(edit self) -> List<T> {
+  var taken = List<T>()
+  while @pop() is some(item) { taken.push(item) }
+  taken
 }
 
 // Returns `f` of each item, oldest first.
-pub fn Fifo.map<T: Owned, U>(self, f: fn(T) -> U) -> List<U> {
+internal fn Fifo.map<T: Owned, U>(self, f: fn(T) -> U) -> List<U> {
   var results = List<U>()
-  for item in reverse @older { results.push(f(item)) }
-  for item in @newer { results.push(f(item)) }
+  for slot in @items {
+    if slot is some(item) { results.push(f(item)) }
+  }
+
   results
 }
 
-// If both lists are empty, this gives the next burst the memory that the last one used.
-fn Fifo.turn_over(edit self) {
-  swap(edit @older, edit @newer)
-  @older.reverse()
+fn Fifo.close_gap(edit self) {
+  @items.remove_range(0, @head)
+  @head = 0
 }

@@ -1,4 +1,4 @@
-type Step = push | pop | move_all
+type Step = push | pop | take_all
 
 test "it agrees with a Deque" (steps: List<Step>) {
   var queue = Fifo<Text>(), plain = Deque<Text>()
@@ -9,15 +9,19 @@ test "it agrees with a Deque" (steps: List<Step>) {
         plain.push_back("{number}.{part}")
       }
       :pop => expect queue.pop() == plain.pop_front()
-      :move_all => {
-        var moved = List.filled(number % 2, Text("earlier"))
-        expected = moved + replace(edit plain, Deque()).into_list()
-        queue.move_all(edit moved)
-        expect moved == expected
-      }
+      :take_all => expect queue.take_all() == replace(edit plain, Deque()).into_list()
     }
 
     expect queue.size() == plain.size
       and queue.map(item => copy item) == plain.map(item => copy item)
+  }
+}
+
+test "a queue that's never empty doesn't keep growing" {
+  var queue = Fifo<Int>()
+  for number in 0..1000 {
+    queue.push(number)
+    if number >= 10 { expect queue.pop() == number - 10 }
+    expect queue.items.size <= 22
   }
 }

@@ -150,9 +150,11 @@ pub fn Scheduler.tick(edit self, now: MonotonicTime) {
 // Removes and returns the oldest outcome. They're kept until you take them.
 pub fn Scheduler.next_outcome(edit self) -> Outcome<Output>? { @outcomes.pop() }
 
-// Removes all of the outcomes, and adds them to a list, oldest first.
-pub fn Scheduler.move_outcomes(edit self, edit into: List<Outcome<Output>>) {
-  @outcomes.move_all(edit into)
+// Takes all of the outcomes at once, in exchange for an empty queue whose memory is used again.
+pub fn Scheduler.trade_outcomes(edit self, edit empty: Fifo<Outcome<Output>>) {
+  require empty.is_empty()
+
+  swap(edit @outcomes, edit empty)
 }
 
 pub fn Scheduler.has_outcomes(self) -> Bool { not @outcomes.is_empty() }

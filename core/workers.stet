@@ -93,8 +93,7 @@ pub fn Workers.stall(edit self, worker: Worker, culprit: Customer) {
 
 // Empties a worker's queue, and returns its jobs in order.
 pub fn Workers.take_queue(edit self, worker: Worker) -> List<Ticket<Job>> {
-  var tickets = List<Ticket<Job>>()
-  @slots[worker].queue.move_all(edit tickets)
+  tickets = @slots[worker].queue.take_all()
   if not @is_stalled(worker) { @loads[worker] -= tickets.size }
   tickets
 }
