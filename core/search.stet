@@ -65,11 +65,14 @@ fn usable(taken: Shards) -> WorkerSet {
   workers
 }
 
-// Returns the workers of every shard that has reached the overlap limit with the chosen ones.
+// Returns the workers of every shard that the last chosen worker has brought to the overlap limit.
 fn ruled_out(taken: Shards, chosen: [Worker]) -> WorkerSet {
+  limit = taken.config.max_overlap
+  last = chosen[chosen.size - 1]
+  if limit <= 1 { return taken.neighbors[last] }
   var workers = WorkerSet()
-  if not 1 <= taken.config.max_overlap <= chosen.size { return workers }
-  for seat in taken.sharing(chosen, taken.config.max_overlap) {
+  if chosen.size < limit { return workers }
+  for seat in taken.sharing(chosen, limit, including: last) {
     for worker in taken.workers_at(seat) { workers.add(worker) }
   }
 

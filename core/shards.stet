@@ -48,8 +48,9 @@ pub type Shards {
   // which says who has that worker, so a shard is compared with a whole block at once.
   rows: List<Row> = [],
 
-  // How many customers each worker has.
+  // How many customers each worker has, and all of those customers' workers.
   pub readonly crowding: List<Int>,
+  pub readonly neighbors: List<WorkerSet>,
 }
   tested claim @has_matching_records()
   tested claim every customer, _ in @customers { @get(customer)?.count() == @config.shard_size }
@@ -57,7 +58,11 @@ pub type Shards {
 pub fn Shards.new(config: Config) -> Shards {
   require 0 <= config.max_overlap < config.shard_size <= config.workers < 256
 
-  Shards { config, crowding: List.filled(config.workers, 0) }
+  Shards {
+    config,
+    crowding: List.filled(config.workers, 0),
+    neighbors: List.filled(config.workers, WorkerSet()),
+  }
 }
 
 pub fn Shards.size(self) -> Int { @customers.size }
@@ -112,18 +117,28 @@ pub fn Shards.assign(edit self, customer: Customer, shard: WorkerSet) fails Refu
 }
 
 // Returns the seats of the customers that have at least this many of these workers, in rising
-// order. None of the workers may be the lane's.
-pub fn Shards.sharing(self, workers: [Worker], at_least: Int) -> List<Seat> {
+// order. With `including`, they have to have that one. None of the workers may be the lane's.
+pub fn Shards.sharing(
+  self,
+  workers: [Worker],
+  at_least: Int,
+  including: Worker? = none,
+) -> List<Seat> {
   if at_least <= 4 {
-    count_shared<2>(self, workers, at_least)
+    count_shared<2>(self, workers, at_least, including)
   } else {
-    count_shared<8>(self, workers, at_least)
+    count_shared<8>(self, workers, at_least, including)
   }
 }
 
 // Each customer has a binary counter, with one bit in each of `width` rows. It starts `at_least`
 // short of overflowing, so a carry out of the top marks a customer that has enough.
-simd fn count_shared<width>(taken: Shards, workers: [Worker], at_least: Int) -> List<Seat> {
+simd fn count_shared<width>(
+  taken: Shards,
+  workers: [Worker],
+  at_least: Int,
+  including: Worker?,
+) -> List<Seat> {
   require 1 <= at_least <= 1 << width
 
   var start = [[u64(0); row_words]; width], seats = List<Seat>()
@@ -143,6 +158,10 @@ simd fn count_shared<width>(taken: Shards, workers: [Worker], at_least: Int) -> 
       }
 
       for k in 0..row_words { found[k] |= carry[k] }
+    }
+
+    if including is some(worker) {
+      for k in 0..row_words { found[k] &= rows[worker][k] }
     }
 
     // Few words have a customer, and a branch for each word would often be mispredicted.
@@ -165,7 +184,9 @@ simd fn count_shared<width>(taken: Shards, workers: [Worker], at_least: Int) -> 
 fn Shards.add(edit self, customer: Customer, workers: [Worker]) {
   seat = @customers.size
   if seat % block_size == 0 { @rows.grow_by(@config.workers, [0; row_words]) }
+  shard = WorkerSet.from_list(workers)
   for worker in workers {
+    @neighbors[worker].add_all(shard)
     @members.push(u8(worker))
     @rows[seat / block_size * @config.workers + worker][seat / 64 % row_words] |= u64(1)
       << (seat % 64)
