@@ -225,11 +225,8 @@ fn run_turn<Job: Owned, Output: Owned>(
   var output = work(worker, first.ticket), started = first.time, spent: Job? = none
   loop {
     now = Clock.monotonic()
-    if now - started > quick_job or now - first.time > longest_turn or tasks.is_canceled() {
-      return some(output)
-    }
-
-    (following, reader) = pool.carry_on(worker, spent.take(), output, now)
+    if now - started > quick_job or tasks.is_canceled() { return some(output) }
+    (following, reader) = pool.carry_on(worker, spent.take(), output, now, first.time)
     if reader is some(signal) { signal.wake_all() }
     next = try take following
     started = next.time
@@ -305,19 +302,24 @@ internal fn Pool.start(edit self, worker: Worker) -> tasks.Next<Started<Job>>?
   :ok(try @start_job(worker, Clock.monotonic()))
 }
 
-// Finishes a quick job and starts the worker's next, if it has one. It may also call the reader.
+// Finishes a quick job and starts the worker's next, unless its turn is over. It may call the
+// reader.
 internal fn Pool.carry_on(
   edit self,
   worker: Worker,
   take spent: Job?,
   take output: Output,
   ended: MonotonicTime,
+  turn_began: MonotonicTime,
 ) -> (Started<Job>?, tasks.Notify?) uses Clock.monotonic {
   // The clock is slow, so it's read again only if someone may have kept the worker waiting.
   time = if replace(edit @last_caller, worker) == worker { ended } else { Clock.monotonic() }
   if take spent is some(job) { @spent.push(job) }
   @finish_job(worker, :returned(output), ended)
-  (@start_job(worker, time), @call_reader())
+
+  // The turn's deadline leaves a job its full time only if it starts within `longest_turn`.
+  next = if time - turn_began <= longest_turn { @start_job(worker, time) } else { none }
+  (next, @call_reader())
 }
 
 // A turn can be stopped after its last job has been finished, and then `ending` isn't any job's.
@@ -380,6 +382,7 @@ internal fn Pool.close(edit self) -> List<tasks.Notify> {
 internal fn Pool.cancel(edit self) -> Outcomes<Ending<Output>> {
   @last_caller = none
   @state.cancel()
+  @spent.clear()
   var outcomes = Outcomes<Ending<Output>>.new()
   @state.trade_outcomes(edit outcomes)
   outcomes

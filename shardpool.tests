@@ -270,3 +270,13 @@ test "each job has one outcome, whenever a pool with a line is canceled"
 
   _ = fates(18)
 }
+
+test "a worker that was kept waiting for the lock starts no job that its turn has no time for" {
+  sim.set_max_delay(0ms)
+  queue_on_first_worker([:quick, :quick])
+  :ok(first) = Jobs.start(0) else panic("it has a job")
+  Jobs.tick()
+  _ = tasks.sleep(1ms)
+  expect Jobs.carry_on(0, none, 0, first.time, first.time).0 is none
+  expect Jobs.unsettled() == 3
+}
