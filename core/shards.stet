@@ -52,11 +52,10 @@ pub type Shards {
   pub readonly crowding: List<Int>,
   pub readonly neighbors: List<WorkerSet>,
 }
-  tested claim @has_matching_records()
-  tested claim every customer, _ in @customers { @get(customer)?.count() == @config.shard_size }
 
 pub fn Shards.new(config: Config) -> Shards {
   require 0 <= config.max_overlap < config.shard_size <= config.workers < 256
+  claim result.is_valid()
 
   Shards {
     config,
@@ -84,21 +83,30 @@ pub fn Shards.shard_at(self, seat: Seat) -> WorkerSet {
 pub fn Shards.get(self, customer: Customer) -> WorkerSet? { @shard_at(try @seat(customer)) }
 
 pub fn Shards.assign(edit self, customer: Customer, shard: WorkerSet) fails Refusal {
-  tested claim if succeeds { @get(customer) == shard and (old self).get(customer) is none }
+  spec was_valid = (old self).is_valid()
 
-  // The new shard has the full size, and is within the overlap limit of every other.
-  tested claim if succeeds {
-    shard.count() == @config.shard_size and every other, _ in old @customers {
+  claim if fails { identical(self, old self) }
+  claim if succeeds {
+    shard.count() == @config.shard_size
+      and @customers.has(customer)
+      and not (old @customers).has(customer)
+  }
+
+  tested claim if was_valid { @is_valid() }
+  tested claim if was_valid and succeeds { @get(customer) == shard }
+  tested claim if was_valid {
+    every other, _ in old @customers { @get(other) == (old self).get(other) }
+  }
+
+  // The new shard is within the overlap limit of every other.
+  tested claim if was_valid and succeeds {
+    every other, _ in old @customers {
       @get(other) is some(theirs) and shard.overlap(theirs) <= @config.max_overlap
     }
   }
 
-  claim if fails { identical(self, old self) }
-  tested claim every other, _ in old @customers { @get(other) == (old self).get(other) }
-  claim if succeeds { @customers.size == (old @customers).size + 1 }
-
   // An overlap is only given as the reason when there is one.
-  tested claim if fails :overlaps(other) {
+  tested claim if was_valid and fails :overlaps(other) {
     @get(other) is some(theirs) and shard.overlap(theirs) > @config.max_overlap
   }
 
@@ -196,8 +204,8 @@ fn Shards.add(edit self, customer: Customer, workers: [Worker]) {
   @customers[customer] = seat
 }
 
-// Whether `members`, `rows` and `crowding` all describe the same customers.
-spec fn Shards.has_matching_records(self) -> Bool {
+// Whether `members`, `rows` and `crowding` describe the same shards, each of the full size.
+spec fn Shards.is_valid(self) -> Bool {
   0 <= @config.max_overlap < @config.shard_size <= @config.workers < 256
     and @members.size == @customers.size * @config.shard_size
     and @members.all(worker => worker < @config.workers)
@@ -206,9 +214,11 @@ spec fn Shards.has_matching_records(self) -> Bool {
     and @crowding.sum() == @members.size
     and @rows.sum(row => row.sum(word => word.count_ones())) == @members.size
     and every seat in 0..@customers.size {
-      @customers.value_at(seat) == seat and every worker in @workers_at(seat) {
-        row = @rows[seat / block_size * @config.workers + worker]
-        (row[seat / 64 % row_words] >> (seat % 64)) & 1 == 1
-      }
+      @customers.value_at(seat) == seat
+        and @shard_at(seat).count() == @config.shard_size
+        and every worker in @workers_at(seat) {
+          row = @rows[seat / block_size * @config.workers + worker]
+          (row[seat / 64 % row_words] >> (seat % 64)) & 1 == 1
+        }
     }
 }
