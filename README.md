@@ -53,27 +53,33 @@ The demo takes one bad customer among 5,000 through quarantine and out again:
 
 ## Speed
 
+[bench/day.stet](bench/day.stet) plays a busy day: 8,000 customers, millions of very short jobs in bursts from four threads, and a few culprits at a time. [bench/main.stet](bench/main.stet) times the parts.
+
+    stet build bench/day.stet -o tmp/day && time tmp/day pool 64 3000000
     stet build bench/main.stet -o tmp/bench && tmp/bench
 
-| With 8,000 customers, on four cores | 64 workers | 252 workers |
+| On four cores | 64 workers | 252 workers |
 |-|-:|-:|
-| Choosing a worker and queuing a job, in a Scheduler | 20 ns | 45 ns |
-| An empty job, in a stream through a Pool's threads | 3 to 4 µs | 4 to 5 µs |
-| Adding a customer | 10 µs | 12 µs |
-| Making a report | 0.3 ms | 0.1 ms |
+| The day, with 3 million jobs through a Pool | 1.9 s, 19 MB | 2.3 s, 56 MB |
+| The day, with 30 million through a Scheduler | 2.2 s, 5 MB | 2.3 s, 5 MB |
+| Choosing a worker and queuing a job, in a Scheduler | 15 ns | 16 ns |
+| An empty job, in one thread's stream through a Pool | 0.35 µs | 0.45 µs |
+| Adding a customer | 3 µs | 3 µs |
+| Making a report | 0.25 ms | 0.1 ms |
 
-A Pool has one lock, which is what limits it with tiny jobs. When the shards have nearly run out, `add_customer` can hold that lock for tens of milliseconds, unless you lower `search_limit`.
+A Pool has one lock, which is what limits it with tiny jobs. So while jobs are tiny it keeps only a few workers awake, and the rest wait in line, which adds up to a few milliseconds to a job's time in its queue ([core/relay.stet](core/relay.stet)). When the shards have nearly run out, `add_customer` can hold the lock for about 10 ms, unless you lower `search_limit`.
 
 ## What's proved
 
 For calls that don't panic:
-- No two customers share more workers than the overlap limit, and each has a shard of the full size. An assignment changes nobody else's, and one that's refused changes nothing. Counting the workers in a set, or in two, is only tested.
+- An assignment that's refused changes nothing. One that's accepted is for a new customer, and names the full number of workers. Counting them is only tested.
 - A customer enters quarantine only at a moment when a job that's recorded as its own has run past the time limit. Making that record, and counting its earlier overruns, are only tested.
 
 ## What's only tested
 
-- Outside quarantine, a job runs only on its customer's workers, and goes to the least busy. Each job has exactly one outcome. A suspect holds at most one lane worker. Random histories check these, and compare the scheduler with a plain model.
-- That a culprit does get quarantined, and is released after its trials, is tested in the same way. The search for shards and the report are tested by examples.
-- The Pool is tested in simulations that reorder and cancel its tasks, and on 256 real threads with jobs that spin and panic.
+- No two customers share more workers than the overlap limit. Each keeps the shard that it was given, whoever is added later. Shards and refusals are compared with those of a plain search and a plain check.
+- Outside quarantine, a job runs only on its customer's workers, and goes to the least busy. Each job has exactly one outcome. A suspect holds at most one lane worker. Random histories check these, and compare the scheduler and its reports with a plain model.
+- That a culprit does get quarantined, and is released after its trials, is tested in the same way.
+- The Pool is tested in simulations that reorder and cancel its tasks, and on up to 256 real threads with jobs that spin and panic.
 
 Some indexes and sums are checked at run time.
