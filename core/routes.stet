@@ -24,6 +24,8 @@ pub inline fn Routes.get(self, customer: Customer) -> Route? {
 
 // Does nothing if the shard is too large for a Route.
 pub fn Routes.remember(edit self, customer: Customer, shard: [u8], customers: Size) {
+  require shard.size > 0
+
   if shard.size > route_size { return }
   if @entries.size < customers { @entries = List.filled(2 * customers, Entry {}) }
   var route: Route = [0; route_size]

@@ -1,7 +1,6 @@
 // Makes all of the pool's decisions. It has no threads, locks or clock of its own, so the calls
 // that depend on the time are given it.
 
-import hint
 import ./config { BadConfig, Config }
 import ./fifo { Fifo }
 import ./incidents { Incident, Report }
@@ -192,7 +191,6 @@ fn Scheduler.finish_late(edit self, worker: Worker, activity: Activity, now: Mon
     }
   }
 
-  hint.no_inline()
   culprit = match activity {
     :idle => panic("finish was called for a worker that has no job")
     :running(run) => {
