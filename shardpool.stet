@@ -11,6 +11,7 @@ import ./core/config
 import ./core/fifo
 import ./core/incidents
 import ./core/jobs
+import ./core/lock_waits { LockWaits }
 import ./core/relay { Relay, patience }
 import ./core/scheduler
 import ./core/shards
@@ -56,12 +57,15 @@ pub type Ending<Output: Owned> = returned(Output) | stopped(tasks.StopReason)
 
 internal data Started<Job: Owned> { ticket: Ticket<Job>, time: MonotonicTime }
 
+data NoMoreWork {}
+
 internal data Look { sleepers: List<tasks.Notify>, has_line: Bool, is_drained: Bool }
 
 // Make a `locked port` from this, and pass it to `run`.
 pub port type Pool<Job: Owned, Output: Owned> {
   state: Scheduler<Job, Ending<Output>>,
   relay: Relay = Relay(),
+  lock_waits: LockWaits = LockWaits(),
   has_work: List<tasks.Notify>,
   has_outcomes: tasks.Notify,
   needs_watching: tasks.Notify,
@@ -75,9 +79,6 @@ pub port type Pool<Job: Owned, Output: Owned> {
   // Quick jobs that have run, for the reader to drop. If the workers dropped them, each thread
   // would keep a cache of freed memory that it has no use for.
   spent: List<Job> = [],
-
-  // The worker that last changed the pool, or none if that was someone else.
-  last_caller: Worker? = none,
 }
 
 pub fn Pool.new(config: Config = Config {}) -> Pool<Job, Output> fails BadConfig uses tasks {
@@ -90,15 +91,14 @@ pub fn Pool.new(config: Config = Config {}) -> Pool<Job, Output> fails BadConfig
 }
 
 // Chooses a shard for a new customer.
-pub fn Pool.add_customer(edit self, customer: Customer) fails Refusal {
-  @last_caller = none
-  @state.add_customer(customer)
+pub fn Pool.add_customer(edit self, customer: Customer) fails Refusal uses Clock.monotonic {
+  @slow_call((edit state) => state.add_customer(customer))
 }
 
 // Gives a new customer the workers that you name.
-pub fn Pool.assign(edit self, customer: Customer, shard: [Worker]) fails Refusal {
-  @last_caller = none
-  @state.assign(customer, shard)
+pub fn Pool.assign(edit self, customer: Customer, shard: [Worker]) fails Refusal
+    uses Clock.monotonic {
+  @slow_call((edit state) => state.assign(customer, shard))
 }
 
 pub fn Pool.shard(self, customer: Customer) -> List<Worker>? { @state.shard(customer) }
@@ -125,7 +125,9 @@ pub fn Pool.unsettled(self) -> Size { @state.unsettled }
 pub fn Pool.culprits(self) -> List<Customer> { @state.culprits() }
 
 // Says who was affected by a customer's latest spell of overruns, if it has had any.
-pub fn Pool.report(self, culprit: Customer) -> Report? { @state.report(culprit) }
+pub fn Pool.report(edit self, culprit: Customer) -> Report? uses Clock.monotonic {
+  @slow_call((edit state) => state.report(culprit))
+}
 
 // Runs the pool while `body` submits jobs. `body` and `on_outcome` are two tasks on this thread.
 //
@@ -206,8 +208,19 @@ fn run_jobs<Job: Owned, Output: Copy + Owned>(
 ) {
   has_work = pool.work_signal(worker)
   deadline = longest_turn + config.time_limit + config.stop_after
-  while has_work.wait_for_item(() => pool.start(worker)) is :ok(:ok(first)) {
-    ending = contain(deadline, () => run_turn(pool, worker, first, work))
+  loop {
+    // This unit's end tells the watchdog that the turn is over, with no need of the lock.
+    ending = tasks.isolated(() => {
+      unit = tasks.current_unit()
+      :ok(:ok(first)) = has_work.wait_for_item(() => pool.start(worker, unit))
+        else fail NoMoreWork {}
+      contain(deadline, () => run_turn(pool, worker, first, work))
+    }) catch e {
+      match e {
+        NoMoreWork(_) => return
+        tasks.StopReport(stop) => :stopped(stop.reason)
+      }
+    }
 
     // The clock is read out here, so that waiting for the lock doesn't count against the job.
     wake(pool.end_turn(worker, ending, Clock.monotonic()))
@@ -287,18 +300,17 @@ internal fn Pool.watch_signal(self) -> tasks.Notify { @needs_watching }
 // Returns the job's id, and whom to wake for it: its worker, the watchdog or nobody.
 internal fn Pool.accept(edit self, customer: Customer, take job: Job) -> (JobId, tasks.Notify?)
     fails Rejection uses Clock.monotonic {
-  @last_caller = none
   id = @state.submit_by(customer, job, () => Clock.monotonic())
   @relay.join(@state.next_to_wake() else return (id, none))
   (id, if @relay.next() is some(worker) { @has_work[worker] } else { @call_watchdog() })
 }
 
 // Returns none if the worker should wait.
-internal fn Pool.start(edit self, worker: Worker) -> tasks.Next<Started<Job>>?
+internal fn Pool.start(edit self, worker: Worker, unit: tasks.UnitId) -> tasks.Next<Started<Job>>?
     uses Clock.monotonic {
   if @state.is_drained() { return :done }
   if @relay.is_in_line(worker) or not @state.has_queue(worker) { return none }
-  @last_caller = worker
+  @lock_waits.begin_turn(worker, unit)
   :ok(try @start_job(worker, Clock.monotonic()))
 }
 
@@ -312,8 +324,8 @@ internal fn Pool.carry_on(
   ended: MonotonicTime,
   turn_began: MonotonicTime,
 ) -> (Started<Job>?, tasks.Notify?) uses Clock.monotonic {
-  // The clock is slow, so it's read again only if someone may have kept the worker waiting.
-  time = if replace(edit @last_caller, worker) == worker { ended } else { Clock.monotonic() }
+  // The worker may have waited for the lock since `ended`, and the next job mustn't pay for that.
+  time = Clock.monotonic()
   if take spent is some(job) { @spent.push(job) }
   @finish_job(worker, :returned(output), ended)
 
@@ -329,7 +341,6 @@ internal fn Pool.end_turn(
   take ending: Ending<Output>?,
   now: MonotonicTime,
 ) -> List<tasks.Notify> {
-  @last_caller = worker
   if @state.is_busy(worker) {
     @finish_job(worker, take ending else panic("a turn returns its last job's ending"), now)
   }
@@ -352,9 +363,15 @@ internal fn Pool.take_outcomes(
 }
 
 // The `look` that follows this wakes whoever it has given something to do.
-internal fn Pool.tick(edit self) uses Clock.monotonic {
-  @last_caller = none
-  @state.tick(Clock.monotonic())
+internal fn Pool.tick(edit self) uses Clock.monotonic, tasks {
+  now = Clock.monotonic()
+  var spared = List<Worker>()
+  for worker in 0..@state.config.total_workers() {
+    excess = now - (@state.running_since(worker) else continue) - @state.config.time_limit
+    if excess > 0s and @lock_waits.may_explain(worker, excess) { spared.push(worker) }
+  }
+
+  @slow_call((edit state) => state.tick(now, spared))
 }
 
 internal fn Pool.look(edit self) -> Look {
@@ -372,25 +389,39 @@ internal fn Pool.look(edit self) -> Look {
   Look { sleepers, has_line: @is_watched, is_drained: @state.is_drained() }
 }
 
-internal fn Pool.close(edit self) -> List<tasks.Notify> {
-  @last_caller = none
-  @state.close()
+internal fn Pool.close(edit self) -> List<tasks.Notify> uses Clock.monotonic {
+  @slow_call((edit state) => state.close())
   @sleepers()
 }
 
 // Returns the outcomes that haven't been read.
-internal fn Pool.cancel(edit self) -> Outcomes<Ending<Output>> {
-  @last_caller = none
-  @state.cancel()
+internal fn Pool.cancel(edit self) -> Outcomes<Ending<Output>> uses Clock.monotonic {
+  @slow_call((edit state) => state.cancel())
   @spent.clear()
   var outcomes = Outcomes<Ending<Output>>.new()
   @state.trade_outcomes(edit outcomes)
   outcomes
 }
 
+// Every call whose time grows with the number of customers or jobs has to be made through this.
+inline fn Pool.slow_call<Job: Owned, Output: Owned, R: Owned, E>(
+  edit self,
+  call: fn(edit Scheduler<Job, Ending<Output>>) -> R fails E,
+) -> R fails E {
+  began = Clock.monotonic()
+  answer = call(edit @state) catch failure {
+    @lock_waits.add_slow_call(Clock.monotonic() - began)
+    fail failure
+  }
+
+  @lock_waits.add_slow_call(Clock.monotonic() - began)
+  answer
+}
+
 inline fn Pool.start_job(edit self, worker: Worker, time: MonotonicTime) -> Started<Job>? {
   ticket = try @state.start(worker, time)
   @relay.hear_from(worker)
+  @lock_waits.begin_job(worker)
   Started { ticket, time }
 }
 

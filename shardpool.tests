@@ -274,9 +274,79 @@ test "each job has one outcome, whenever a pool with a line is canceled"
 test "a worker that was kept waiting for the lock starts no job that its turn has no time for" {
   sim.set_max_delay(0ms)
   queue_on_first_worker([:quick, :quick])
-  :ok(first) = Jobs.start(0) else panic("it has a job")
+  :ok(first) = Jobs.start(0, tasks.current_unit()) else panic("it has a job")
   Jobs.tick()
   _ = tasks.sleep(1ms)
   expect Jobs.carry_on(0, none, 0, first.time, first.time).0 is none
   expect Jobs.unsettled() == 3
+}
+
+// Starts worker 0's job in a turn that then ends, as if the worker were now waiting for the lock.
+fn start_and_return() -> MonotonicTime {
+  tasks.isolated(() => {
+    :ok(first) = Jobs.start(0, tasks.current_unit()) else panic("it has a job")
+    first.time
+  })
+}
+
+test "a job whose turn has ended is judged by when it returned, and not by the watchdog" {
+  _ = submit(Jobs, 0, :slow)
+  started = start_and_return()
+  _ = tasks.sleep(5s)
+  Jobs.tick()
+  expect Jobs.culprits() == []
+
+  length = each(1s, 1s + 1us)
+  _ = Jobs.end_turn(0, :returned(0), started + length)
+  var unread = Jobs.cancel()
+  expect unread.pop()?.fate == if length == 1s { :completed(:returned(0)) } else { :stuck(0) }
+}
+
+type SlowCall = accepted_customer | refused_customer | assignment | report | tick | close
+
+// Makes a call that seems to hold the lock for this long.
+fn hold_the_lock(call: SlowCall, time: Duration) {
+  began = Clock.monotonic()
+  _ = tasks.sleep(time)
+  for _ in 0..if call is :tick { 2 } else { 1 } { Clock.monotonic.answer_next(began) }
+  match call {
+    :accepted_customer => Jobs.add_customer(3)
+    :refused_customer => expect Jobs.add_customer(0) fails :already_assigned
+    :assignment => Jobs.assign(3, [2, 3])
+    :report => _ = Jobs.report(0)
+    :tick => Jobs.tick()
+    :close => _ = Jobs.close()
+  }
+}
+
+fn with_room() -> Pool<Work, Worker> {
+  var pool = Pool<Work, Worker>.new(Config { workers: 4, shard_size: 2, max_overlap: 1 })
+  pool.assign(0, [0, 1])
+  pool
+}
+
+test "a job isn't charged for the slow calls that are made while it runs, and is still caught"
+    with Jobs = with_room() {
+  sim.set_max_delay(0ms)
+  _ = submit(Jobs, 0, :quick)
+  hold_the_lock(:report, 1h)
+  _ = Jobs.start(0, tasks.current_unit())
+  hold_the_lock(each(SlowCall.all), 5s)
+
+  _ = tasks.sleep(1s)
+  Jobs.tick()
+  expect Jobs.culprits() == []
+  _ = tasks.sleep(1ms)
+  Jobs.tick()
+  expect Jobs.culprits() == [0]
+}
+
+test "a job's time starts when its worker has the lock, whoever had it before" {
+  sim.set_max_delay(0ms)
+  queue_on_first_worker([:quick, :quick])
+  :ok(first) = Jobs.start(0, tasks.current_unit()) else panic("it has a job")
+  _ = Jobs.shard(0)
+  _ = tasks.sleep(1ms)
+  now = Clock.monotonic()
+  expect Jobs.carry_on(0, none, 0, first.time, now).0?.time == now
 }

@@ -133,14 +133,19 @@ pub inline fn Scheduler.finish(edit self, worker: Worker, take output: Output, n
 
 // Reports the jobs that have overrun, moves the ones that were queued behind them, and looks after
 // the quarantine lane. Call it several times in each `time_limit`.
-pub fn Scheduler.tick(edit self, now: MonotonicTime) {
+//
+// `spared` names any workers whose jobs may be over, though you haven't been able to call `finish`
+// yet. Those jobs are left for `finish` or a later tick to judge.
+pub fn Scheduler.tick(edit self, now: MonotonicTime, spared: [Worker] = []) {
   claim every other: Customer {
     if @is_quarantined(other) and not (old self).is_quarantined(other) {
-      any worker in 0..256 { (old self).is_overrunning(other, worker, now) }
+      any worker in 0..256 {
+        (old self).is_overrunning(other, worker, now) and not spared.has(worker)
+      }
     }
   }
 
-  @stall_workers(@overdue_runs(now), now)
+  @stall_workers(@overdue_runs(now, spared), now)
   @expire_held_jobs(now)
   @begin_trials(now)
   @workers.remind_idle()
@@ -215,12 +220,16 @@ inline fn Scheduler.end_any_trial(
   if is_trial and @lane.end_trial(customer, has_passed, now) { @release(customer, now) }
 }
 
-fn Scheduler.overdue_runs(self, now: MonotonicTime) -> List<(Worker, Run)> {
-  claim every found in result { @is_overrunning(found.1.customer, found.0, now) }
+fn Scheduler.overdue_runs(self, now: MonotonicTime, spared: [Worker]) -> List<(Worker, Run)> {
+  claim every found in result {
+    @is_overrunning(found.1.customer, found.0, now) and not spared.has(found.0)
+  }
 
   var overdue = List<(Worker, Run)>()
   for worker in 0..@config.total_workers() {
-    if @workers.activity(worker) is :running(run) and @has_overrun(run, now) {
+    if @workers.activity(worker) is :running(run)
+        and @has_overrun(run, now)
+        and not spared.has(worker) {
       overdue.push((worker, run))
     }
   }

@@ -79,6 +79,15 @@ test "an overrun is reported once, whoever notices it" {
   expect pool.start(0, at(2s))?.job == "next"
 }
 
+test "a tick leaves a spared worker's job for finish to judge" {
+  var pool = example()
+  for _ in 0..2 { _ = pool.submit(ann, "job", at(0s)) }
+  for worker in 0..2 { _ = pool.start(worker, at(0s)) }
+  pool.tick(at(5s), spared: [0])
+  pool.finish(0, "A", at(1s))
+  expect fates(edit pool) == [(1, :stuck(1)), (0, :completed("A"))]
+}
+
 test "a job that's queued behind an overrun moves to another of its own workers" {
   var pool = example()
   for customer in [ann, ann, bob, bob] { _ = pool.submit(customer, "job", at(0s)) }

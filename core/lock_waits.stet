@@ -1,0 +1,33 @@
+// Keeps a worker's wait for the pool's lock from counting against its job.
+//
+// A worker needs the lock to say that its job has returned, so the watchdog can get there first and
+// find the job still on record. A package has no other memory that its threads share, so this goes
+// by what the watchdog can know without the worker's help.
+
+import tasks
+import ./worker_set { Worker }
+
+pub type LockWaits {
+  // The unit of work that each worker's latest turn is in.
+  turns: [tasks.UnitId?; 256] = [none; 256],
+
+  // How long slow calls have held the lock in all, and what that was when each worker's job began.
+  held: Duration = 0s,
+  held_before_job: [Duration; 256] = [0s; 256],
+}
+
+pub fn LockWaits.new() -> LockWaits { LockWaits {} }
+
+pub fn LockWaits.begin_turn(edit self, worker: Worker, unit: tasks.UnitId) { @turns[worker] = unit }
+
+pub fn LockWaits.begin_job(edit self, worker: Worker) { @held_before_job[worker] = @held }
+
+pub fn LockWaits.add_slow_call(edit self, time: Duration) { @held += time }
+
+// Whether a job that's this far past its time limit may have returned within it. If it was late
+// after all, that's found when its worker gets the lock and says when it returned.
+pub fn LockWaits.may_explain(self, worker: Worker, excess: Duration) -> Bool {
+  // A turn ends before its worker waits for the lock, except after a quick job. That wait can't be
+  // told from a job that hangs, so no job is charged for the time that slow calls have taken.
+  (@turns[worker] is some(unit) and unit.has_ended()) or excess <= @held - @held_before_job[worker]
+}

@@ -1,0 +1,107 @@
+// Holds a pool's lock with hopeless searches for a shard while short jobs run. A worker then waits
+// far longer than the time limit to say that its job is over, and none of that may count against
+// the job.
+
+import cores
+import shardpool { Config, Ending, Outcome, Pool, Ticket, Worker }
+import tasks
+
+// The limit leaves room for a busy machine, which can hold up a job itself.
+const time_limit = 500ms
+const lock_held_for = 1500ms
+
+// These two have half of the workers each, so any third shard shares too many with one of them.
+const innocent = 0
+const culprit = 1
+const newcomer = 2
+
+// A quick job is finished within its worker's turn, and a short one after it.
+type Work = quick | short | hang
+
+locked port Jobs = Pool<Work, Worker>
+locked port Sent = Count { add, total }
+shared port Seen = Count { add, total }
+
+type Count { jobs: Int = 0 }
+
+fn Count.add(edit self) { @jobs += 1 }
+
+fn Count.total(self) -> Int { @jobs }
+
+fn submit(customer: Int, work: Work) {
+  _ = shardpool.submit(Jobs, customer, work) catch _ { panic("a job wasn't accepted") }
+  Sent.add()
+}
+
+fn perform(worker: Worker, ticket: Ticket<Work>) -> Worker {
+  match ticket.job {
+    :quick => {
+      began = Clock.monotonic()
+      while Clock.monotonic() - began < 10us {}
+    }
+    :short => _ = tasks.sleep(20ms)
+    :hang => _ = tasks.sleep(forever)
+  }
+
+  worker
+}
+
+fn check(outcome: Outcome<Ending<Worker>>) {
+  Seen.add()
+  if outcome.customer == culprit {
+    if outcome.fate is not :stuck(_) { panic("a hanging job wasn't reported") }
+  } else if outcome.fate is not :completed(:returned(_)) {
+    panic("a job was charged for its worker's wait")
+  }
+}
+
+fn wait_for_outcomes() {
+  while Jobs.unsettled() > 0 and tasks.sleep(10ms) is :woke {}
+}
+
+fn hold_the_lock() {
+  began = Clock.monotonic()
+  while Clock.monotonic() - began < lock_held_for {
+    Jobs.add_customer(newcomer) catch _ {}
+  }
+}
+
+fn play() {
+  for (work, count) in [(Work.short, 64), (:quick, 20_000), (:quick, 20_000)] {
+    for _ in 0..count { submit(innocent, work) }
+    hold_the_lock()
+    wait_for_outcomes()
+  }
+
+  submit(culprit, :hang)
+  hold_the_lock()
+  wait_for_outcomes()
+}
+
+fn main() {
+  config = Config {
+    shard_size: 32,
+    max_overlap: 15,
+    search_limit: 100_000,  // Scripts aren't optimized, so this takes about a second.
+    queue_capacity: 20_000,
+    time_limit,
+    check_interval: 1ms,
+    stop_after: 10ms,
+  }
+
+  with Jobs = Pool<Work, Worker>.new(config), Sent = Count {}, Seen = Count {} {
+    for customer in [innocent, culprit] {
+      Jobs.assign(customer, List.filled_by(32, i => Worker(32 * customer + i)))
+    }
+
+    shardpool.run(
+      Jobs,
+      threads: count => cores.each(count, thread => shardpool.serve(Jobs, thread, perform)),
+      on_outcome: outcome => check(outcome),
+      body: play,
+    )
+
+    if Seen.total() != Sent.total() { panic("a job had no outcome") }
+    if Jobs.culprits() != [culprit] { panic("the wrong customers were blamed") }
+  }
+}
