@@ -163,7 +163,7 @@ pub fn run<Job: Owned, Output: Copy + Owned, R: Owned, E: Copy>(
 }
 
 // Does the job of one of `run`'s threads, until the pool has drained or is canceled. A worker's
-// thread calls `work` for each of its jobs.
+// thread calls `work` for each of its jobs. A thread that `run` didn't ask for has nothing to do.
 pub fn serve<Job: Owned, Output: Copy + Owned>(
   pool: port Pool<Job, Output>,
   thread: Int,
@@ -172,7 +172,7 @@ pub fn serve<Job: Owned, Output: Copy + Owned>(
   config = pool.config()
   if thread == watchdog_thread {
     keep_watch(pool, config.check_interval)
-  } else if thread >= first_worker_thread {
+  } else if first_worker_thread <= thread < first_worker_thread + config.total_workers() {
     run_jobs(pool, thread - first_worker_thread, config, work)
   }
 }

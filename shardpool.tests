@@ -58,6 +58,12 @@ test "a pool with no jobs ends with its body's result, and is then closed" {
   expect submit(Jobs, 0, :quick) fails :closed
 }
 
+test "a thread that the pool didn't ask for has nothing to do" {
+  _ = submit(Jobs, 0, :quick)
+  serve(Jobs, each(-1, 6, 258), perform)
+  expect Jobs.unsettled() == 1
+}
+
 test "a panic ends only its own job" {
   sim.allow_panics(1)
   for work in [Work.crash, :quick, :quick] { _ = submit(Jobs, 0, work) }

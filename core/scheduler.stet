@@ -41,7 +41,7 @@ pub fn Scheduler.new(config: Config = Config {}) -> Scheduler<Job, Output> fails
   Scheduler {
     config,
     shards: Shards(config),
-    workers: Workers<Job>.new(config.total_workers()),
+    workers: Workers<Job>.new(),
     lane: Lane<Job>.new(config),
   }
 }
@@ -97,7 +97,8 @@ pub inline fn Scheduler.submit_by(
 // ignores its job is named again after each `tick`.
 pub fn Scheduler.next_to_wake(edit self) -> Worker? { @workers.next_to_wake() }
 
-// Hands a worker its next job, or returns none if it has none or hasn't finished its last.
+// Hands a worker its next job, or returns none if it has none or hasn't finished its last. A worker
+// that the pool hasn't got never has one.
 pub fn Scheduler.start(edit self, worker: Worker, now: MonotonicTime) -> Ticket<Job>? {
   @workers.start(worker, now)
 }
@@ -114,7 +115,8 @@ pub fn Scheduler.running_since(self, worker: Worker) -> MonotonicTime? {
 pub fn Scheduler.has_queue(self, worker: Worker) -> Bool { @workers.has_queue(worker) }
 
 // Records that a worker has come back from the job that `start` gave it. If that job overran, it's
-// stuck, whether or not `tick` had noticed, and `output` is dropped.
+// stuck, whether or not `tick` had noticed, and `output` is dropped. It panics if the worker has
+// no job.
 pub inline fn Scheduler.finish(edit self, worker: Worker, take output: Output, now: MonotonicTime) {
   claim every other: Customer {
     if @is_quarantined(other) and not (old self).is_quarantined(other) {

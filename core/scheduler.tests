@@ -41,6 +41,14 @@ test "a worker runs its jobs in order, one at a time" {
   expect fates(edit pool) == [(0, :completed("A"))] and pool.unsettled == 2
 }
 
+test "a worker that the pool hasn't got is idle, and is given nothing" {
+  var pool = example()
+  _ = pool.submit(ann, "a", at(0s))
+  worker = Worker(each(8, 255))
+  expect pool.start(worker, at(0s)) is none and pool.running_since(worker) is none
+  expect not pool.is_busy(worker) and not pool.has_queue(worker)
+}
+
 test "a job goes to the least busy member, counting running jobs and other customers'" {
   var pool = example()
   for job in ["a", "b"] { _ = pool.submit(ann, job, at(0s)) }

@@ -18,6 +18,7 @@ pub type Activity = idle | running(Run) | stalled(Customer)
 type Slot<Job: Owned> { activity: Activity = :idle, queue: Fifo<Ticket<Job>> = Fifo() }
 
 pub type Workers<Job: Owned> {
+  // There's one for every Worker. Those that the pool hasn't got stay idle.
   slots: List<Slot<Job>>,
 
   // How many jobs each worker has, queued or running. They're kept apart from the slots, so that
@@ -26,11 +27,9 @@ pub type Workers<Job: Owned> {
 
   // Idle workers that have been given a job, and haven't been told.
   to_wake: WorkerSet = WorkerSet(),
-}
+} where slots.size == 256
 
-pub fn Workers.new(count: Size) -> Workers<Job> {
-  Workers { slots: List.filled_by(count, _ => Slot<Job> {}) }
-}
+pub fn Workers.new() -> Workers<Job> { Workers { slots: List.filled_by(256, _ => Slot<Job> {}) } }
 
 pub fn Workers.activity(self, worker: Worker) -> Activity { @slots[worker].activity }
 
