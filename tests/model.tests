@@ -17,7 +17,8 @@ data Spell {
 
 pub type Model {
   config: Config,
-  shards: List<List<Int>>,  // Customers are numbered from 0.
+  shards: List<List<Int>> = [],  // Customers are numbered from 0.
+  is_closed: Bool = false,
   accepted: Int = 0,
   waiting: List<Waiting> = [],
   running: List<Running> = [],
@@ -25,16 +26,42 @@ pub type Model {
   suspects: List<Suspect> = [],
   spells: Map<Int, Spell> = Map(),
   pub now: Duration = 0s,
+
+  // The outcomes that haven't been read.
   pub fates: Map<Int, Fate<Int>> = Map(),
 }
 
-pub fn Model.new(config: Config, take shards: List<List<Int>>) -> Model { Model { config, shards } }
+pub fn Model.new(config: Config) -> Model { Model { config } }
+
+pub fn Model.add_customer(edit self, shard: [Worker]) {
+  @shards.push(shard.map(worker => Int(worker)))
+}
+
+pub fn Model.has_queue(self, worker: Int) -> Bool {
+  @waiting.any(job => job.place == :queued(worker))
+}
+
+pub fn Model.is_drained(self) -> Bool {
+  @is_closed and @waiting.is_empty() and @running.all(run => run.is_stuck)
+}
+
+pub fn Model.close(edit self) {
+  @is_closed = true
+  @turn_away(@waiting.filter(job => job.place is :held_since(_)))
+}
+
+pub fn Model.cancel(edit self) {
+  @is_closed = true
+  @turn_away(copy @waiting)
+}
 
 pub fn Model.is_quarantined(self, customer: Int) -> Bool {
   @suspects.any(suspect => suspect.customer == customer)
 }
 
 pub fn Model.submit(edit self, customer: Int) -> Rejection? {
+  if @is_closed { return :closed }
+  if @fates.size >= @config.outcome_capacity { return :outcomes_unread }
   rejection = @place(@accepted, customer)
   if rejection is none { @accepted += 1 }
   rejection
@@ -69,9 +96,10 @@ pub fn Model.finish(edit self, worker: Int) {
   }
 }
 
-pub fn Model.tick(edit self) {
+pub fn Model.tick(edit self, spared: [Worker]) {
   overdue = @running
     .filter(run => not run.is_stuck and @now > run.started + @config.time_limit)
+    .filter(run => not spared.has(run.worker))
     .sorted_by(run => run.worker)
 
   for run in overdue {
@@ -176,9 +204,15 @@ fn Model.move(edit self, jobs: [Waiting]) {
   }
 }
 
+fn Model.turn_away(edit self, jobs: [Waiting]) {
+  @waiting.retain(job => not jobs.has(job))
+  for job in jobs { @fates[job.id] = :rejected(:closed) }
+}
+
 fn Model.place(edit self, id: Int, customer: Int) -> Rejection? {
   shard = @shards.get(customer) else return :unknown_customer
   if @is_quarantined(customer) {
+    if @is_closed { return :closed }
     held = @waiting.count(job => job.customer == customer and job.place is :held_since(_))
     if held == @config.hold_capacity { return :quarantine_full }
     @waiting.push(Waiting { id, customer, place: :held_since(@now) })

@@ -2,10 +2,11 @@
 // is also checked against the rules in NOTES.md, in case the model shares a mistake.
 
 import random
-import shardpool { Config, Fate, Rejection, Scheduler, Worker }
+import shardpool { Config, Fate, Outcome, Outcomes, Rejection, Scheduler, Worker }
 import ./model { Model }
 
-const customers = 5
+const most_customers = 6
+const history_length = 600
 
 data Started { id: Int, customer: Int, time: Duration }
 
@@ -13,24 +14,41 @@ data Started { id: Int, customer: Int, time: Duration }
 type World {
   real: Scheduler<Int, Int>,
   plain: Model,
+  customers: Int = 0,
+
+  // The workers that anyone can have a job on, which in a large pool are only a few.
+  in_use: List<Worker>,
   owners: List<Int> = [],
   busy: Map<Worker, Started> = Map(),
   started: Set<Int> = Set(),
   overran: Set<Int> = Set(),
   settled: Set<Int> = Set(),
-  overruns_since_release: [Int; customers] = [0; customers],
-  was_quarantined: [Bool; customers] = [false; customers],
+  overruns_since_release: [Int; most_customers] = [0; most_customers],
+  was_quarantined: [Bool; most_customers] = [false; most_customers],
   seen: Set<Text> = Set(),
 }
 
 fn World.new(config: Config) -> World {
-  var real = Scheduler<Int, Int>.new(config), shards = List<List<Int>>()
-  for customer in 0..customers {
-    real.add_customer(customer)
-    shards.push((real.shard(customer) else panic("it was added")).map(worker => Int(worker)))
+  in_use = List.filled_by(config.lane_workers, i => Worker(config.workers + i))
+  World { real: Scheduler<Int, Int>.new(config), plain: Model(config), in_use }
+}
+
+// With no shard, the scheduler chooses one. plain_shards.tests checks that, and the refusals.
+fn World.add_customer(edit self, named: List<Worker>?) {
+  if @customers == most_customers { return }
+  (if named is some(workers) {
+    @real.assign(@customers, workers)
+  } else {
+    @real.add_customer(@customers)
+  }) catch _ {
+    return
   }
 
-  World { real, plain: Model(config, shards) }
+  shard = @real.shard(@customers) else panic("it was added")
+  @plain.add_customer(shard)
+  for worker in shard { @in_use.push_unique(worker) }
+  @customers += 1
+  if not @busy.is_empty() { @seen.add("a customer added midway") }
 }
 
 fn World.now(self) -> MonotonicTime { MonotonicTime.distant_past() + @plain.now }
@@ -60,6 +78,8 @@ fn World.start(edit self, worker: Worker) {
     expect not @busy.any((other, job) => other >= lane_start and job.customer == ticket.customer)
   } else {
     expect @real.shard(ticket.customer) is some(shard) and shard.has(worker)
+    @seen.add("a shard of {@real.config.shard_size}")
+    @seen.add("a worker in word {worker / 64}")
   }
 
   @busy[worker] = Started { id: ticket.id, customer: ticket.customer, time: @plain.now }
@@ -78,14 +98,46 @@ fn World.wait(edit self, time: Duration) {
   }
 }
 
-fn World.tick(edit self) {
-  @real.tick(@now())
-  @plain.tick()
+fn World.tick(edit self, spared: [Worker] = []) {
+  @real.tick(@now(), spared)
+  @plain.tick(spared)
+
+  // No job is left with a worker that doesn't know of it.
+  var woken = Set<Worker>()
+  while @real.next_to_wake() is some(worker) { woken.add(worker) }
+  for worker in @in_use {
+    expect woken.has(worker) or @busy.has(worker) or not @plain.has_queue(worker)
+  }
 }
 
-fn World.audit(edit self) {
+fn World.close(edit self, is_cancel: Bool) {
+  unsettled = @real.unsettled
+  if is_cancel {
+    @real.cancel()
+    @plain.cancel()
+  } else {
+    @real.close()
+    @plain.close()
+  }
+
+  if @real.unsettled < unsettled {
+    @seen.add(if is_cancel { "a cancel that rejects" } else { "a close that rejects" })
+  }
+}
+
+fn World.take_outcomes(edit self, by_trading: Bool) -> List<Outcome<Int>> {
+  var traded = Outcomes<Int>.new(), taken = List<Outcome<Int>>()
+  if by_trading { @real.trade_outcomes(edit traded) }
+  while (if by_trading { traded.pop() } else { @real.next_outcome() }) is some(outcome) {
+    taken.push(outcome)
+  }
+
+  taken
+}
+
+fn World.read_outcomes(edit self, by_trading: Bool = false) {
   var fates = Map<Int, Fate<Int>>()
-  while @real.next_outcome() is some(outcome) {
+  for outcome in @take_outcomes(by_trading) {
     expect @settled.add(outcome.id) and outcome.customer == @owners[outcome.id]
     expect (outcome.fate is :stuck(_)) == @overran.has(outcome.id)
     expect (outcome.fate is :rejected(_)) != @started.has(outcome.id)
@@ -95,28 +147,44 @@ fn World.audit(edit self) {
   }
 
   expect fates == replace(edit @plain.fates, Map())
-  expect @real.unsettled == @owners.size - @settled.size
-  for customer in 0..customers {
+}
+
+fn World.audit(edit self) {
+  unread = @real.unread_outcomes()
+  expect unread == @plain.fates.size and @real.has_outcomes() == (unread > 0)
+  expect @real.unsettled == @owners.size - @settled.size - unread
+  expect @real.is_drained() == @plain.is_drained()
+  for customer in 0..@customers {
     is_quarantined = @real.is_quarantined(customer)
     expect is_quarantined == @plain.is_quarantined(customer)
     expect @real.report(customer) == @plain.report(customer)
     if is_quarantined {
-      expect @overruns_since_release[customer] >= @real.config.overruns_to_quarantine
+      // Any unread outcome could be one of its overruns.
+      expect @overruns_since_release[customer] + unread >= @real.config.overruns_to_quarantine
     } else if @was_quarantined[customer] {
       @overruns_since_release[customer] = 0
       @seen.add("release")
     }
 
     @was_quarantined[customer] = is_quarantined
+    expect @has_a_way_past_anyone(customer)
   }
+}
+
+// Whether no one other customer has jobs on all of this one's workers.
+fn World.has_a_way_past_anyone(self, customer: Int) -> Bool {
+  shard = @real.shard(customer) else panic("it was added")
+  first = @busy.get(shard[0])?.customer else return true
+  first == customer or shard.any(worker => @busy.get(worker)?.customer != first)
 }
 
 // Lets every worker come back, and every held job expire.
 fn World.wind_down(edit self) {
   for _ in 0..100 {
-    for worker in 0..@real.config.total_workers() {
+    for worker in copy @in_use {
       @start(worker)
       @finish(worker)
+      @read_outcomes()
       @audit()
     }
 
@@ -128,17 +196,16 @@ fn World.wind_down(edit self) {
   expect @settled.size == @owners.size
 }
 
-// Returns the kinds of event that the history had.
-fn run_history(seed: Int) -> Set<Text> {
-  var rng = random.new(seed)
-  shard_size = rng.between(1, 3)
-  config = Config {
-    workers: rng.between(5, 7),
+fn random_config(edit rng: random.Rng, seed: Int) -> Config {
+  shard_size = rng.between(1, 6)
+  Config {
+    workers: if rng.below(2) == 0 { shard_size + rng.between(2, 5) } else { 252 },
     lane_workers: rng.between(1, 2),
     shard_size,
     max_overlap: shard_size - 1,
     seed,
     queue_capacity: rng.between(1, 5),
+    outcome_capacity: rng.between(1, 4),
     overruns_to_quarantine: rng.between(1, 3),
     overrun_window: 1s * rng.between(1, 8),
     hold_capacity: rng.between(1, 6),
@@ -146,17 +213,38 @@ fn run_history(seed: Int) -> Set<Text> {
     trial_interval: 500ms,
     trials_to_release: rng.between(1, 3),
   }
+}
 
-  var world = World(config)
-  for _ in 0..600 {
-    match rng.below(20) {
-      0..=4 => world.submit(rng.below(customers + 1))
-      5..=10 => world.start(rng.below(config.total_workers()))
-      11..=15 => world.finish(rng.below(config.total_workers()))
-      16..=17 => world.wait(500ms)
-      else => world.tick()
+// Returns the kinds of event that the history had.
+fn run_history(seed: Int) -> Set<Text> {
+  var rng = random.new(seed)
+  config = random_config(edit rng, seed)
+  var world = World(config), is_reading = true
+
+  // Named shards come from a few workers, so that they overlap even in a large pool.
+  everyone = List.filled_by(config.workers, number => Worker(number))
+  favorites = rng.sample(everyone, min(config.shard_size + 3, config.workers))
+  for _ in 0..3 { world.add_customer(rng.sample(favorites, config.shard_size)) }
+
+  // About two histories in three are closed, canceled or both before their end.
+  closes_at = rng.between(history_length / 2, history_length * 3 / 2)
+  cancels_at = rng.between(history_length / 2, history_length * 2)
+  for step in 0..history_length {
+    worker = world.in_use[rng.below(world.in_use.size)]
+    match rng.below(100) {
+      0..=24 => world.submit(rng.below(world.customers + 1))
+      25..=53 => world.start(worker)
+      54..=77 => world.finish(worker)
+      78..=87 => world.wait(500ms)
+      88..=95 => world.tick()
+      96..=97 => world.tick(spared: [worker])
+      98 => world.add_customer(rng.sample(favorites, config.shard_size))
+      else => world.add_customer(none)
     }
 
+    if step == closes_at or step == cancels_at { world.close(step == cancels_at) }
+    if rng.below(if is_reading { 60 } else { 15 }) == 0 { is_reading = not is_reading }
+    if is_reading { world.read_outcomes(by_trading: step % 2 == 0) }
     world.audit()
   }
 
@@ -166,11 +254,12 @@ fn run_history(seed: Int) -> Set<Text> {
 
 test "any history keeps the rules, and agrees with the model" (seed: Int) { _ = run_history(seed) }
 
-test "the histories reach a release, and each way for a job to find no place" {
+test "the histories reach each kind of pool and event, and each way for a job to find no place" {
   var seen = Set<Text>()
-  for seed in 0..20 { seen.add_all(run_history(seed)) }
-  expect seen.has("release")
-  for reason in Rejection.all {
-    expect seen.has(reason.name) or reason is :outcomes_unread | :closed
-  }
+  for seed in 0..40 { seen.add_all(run_history(seed)) }
+  for reason in Rejection.all { expect seen.has(reason.name) }
+  for size in 1..=6 { expect seen.has("a shard of {size}") }
+  for word in 0..4 { expect seen.has("a worker in word {word}") }
+  expect seen.has("release") and seen.has("a customer added midway")
+  expect seen.has("a close that rejects") and seen.has("a cancel that rejects")
 }
