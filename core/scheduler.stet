@@ -58,9 +58,7 @@ pub fn Scheduler.assign(edit self, customer: Customer, shard: [Worker]) fails Re
 }
 
 // Returns a customer's workers, in rising order.
-pub fn Scheduler.shard(self, customer: Customer) -> List<Worker>? {
-  (try @shards.get(customer)).list()
-}
+pub fn Scheduler.shard(self, customer: Customer) -> List<Worker>? { @shards.get(customer) }
 
 pub fn Scheduler.is_quarantined(self, customer: Customer) -> Bool { @lane.has(customer) }
 
@@ -263,10 +261,10 @@ fn Scheduler.expire_held_jobs(edit self, now: MonotonicTime) {
   @reject(expired, :held_too_long)
 
   // Held jobs often expire anyway, so it's someone else's doing only if no trial can run.
-  lane_workers = List.filled_by(@config.lane_workers, i => Worker(@config.workers + i))
+  lane_workers = List.filled_by(@config.lane_workers, i => u8(@config.workers + i))
   if lane_workers.all(worker => @workers.is_stalled(worker)) {
     for ticket in expired {
-      @blame_rejection(ticket.customer, WorkerSet.from_list(lane_workers))
+      blame_rejection(edit @incidents, @workers, ticket.customer, lane_workers)
     }
   }
 }
@@ -300,7 +298,7 @@ fn Scheduler.place(edit self, take ticket: Ticket<Job>, now: MonotonicTime) fail
   (worker, load) = @workers.least_busy(shard)
   is_stalled = @workers.is_stalled(worker)
   if is_stalled or load >= @config.queue_capacity {
-    @blame_rejection(ticket.customer, @shards.shard_at(seat))
+    blame_rejection(edit @incidents, @workers, ticket.customer, shard)
     fail if is_stalled { Rejection.shard_stalled } else { Rejection.queues_full }
   }
 
@@ -337,8 +335,13 @@ fn Scheduler.has_open_incident(self, culprit: Customer, now: MonotonicTime) -> B
 }
 
 // Puts a rejection down to whoever is stalling the workers that the job could have used.
-fn Scheduler.blame_rejection(edit self, customer: Customer, usable: WorkerSet) {
-  for culprit in @workers.culprits(usable) { @incidents[culprit].add_rejection(customer) }
+fn blame_rejection<Job: Owned>(
+  edit incidents: Map<Customer, Incident>,
+  crew: Workers<Job>,
+  customer: Customer,
+  usable: [u8],
+) {
+  for culprit in crew.culprits(usable) { incidents[culprit].add_rejection(customer) }
 }
 
 // Counts an overrun against its customer. This is the only way into quarantine.

@@ -1,10 +1,8 @@
 // The record of which workers each customer has. A customer's set of workers is its shard.
 
 import ./config { Config }
-import ./worker_set { Worker, WorkerSet }
-
-const row_words = 8
-const block_size = 64 * row_words
+import ./rows { Row, block_size, empty_row, is_set }
+import ./worker_set { Worker, WorkerSet, is_rising }
 
 // The caller's own number for a customer.
 pub type Customer = Int
@@ -34,28 +32,44 @@ pub Refusal is Shown {
 // A customer's seat is its position in the order that they were added.
 pub type Seat = Int
 
-// One bit for each of the customers in a block of seats.
-type Row = [u64; row_words]
-
 pub type Shards {
   pub readonly config: Config,
   customers: Map<Customer, Seat> = Map(),
+
+  // Each seat's workers. Only proofs use this, and the claims tie the fields below to it.
+  shards: ProofOnly<List<List<Worker>>> = proof_only([]),
 
   // Each seat's `shard_size` workers, in rising order.
   members: List<u8> = [],
 
   // The same facts the other way around. For each block of seats there's a row for each worker,
   // which says who has that worker, so a shard is compared with a whole block at once.
-  rows: List<Row> = [],
+  blocks: List<List<Row>> = [],
 
   // How many customers each worker has, and all of those customers' workers.
-  pub readonly crowding: List<Int>,
+  pub readonly crowding: List<Size>,
   pub readonly neighbors: List<WorkerSet>,
 }
+  where 0 <= config.max_overlap < config.shard_size <= config.workers < 256,
+    crowding.size == config.workers,
+    neighbors.size == config.workers
+  claim @shards.size == @customers.size
+  claim every shard in @shards { is_shard(shard, @config) }
+
+  // No two customers share more workers than the overlap limit.
+  claim every later in 0..@shards.size {
+    every earlier in 0..later {
+      overlap(@shards[later], @shards[earlier]) <= @config.max_overlap
+    }
+  }
+
+  claim members_match(@members, @shards, @config.shard_size)
+  claim blocks_match(@blocks, @shards, @config.workers)
 
 pub fn Shards.new(config: Config) -> Shards {
   require 0 <= config.max_overlap < config.shard_size <= config.workers < 256
-  claim result.is_valid()
+  claim result.config == config
+  claim every customer: Customer { result.of(customer).is_empty() }
 
   Shards {
     config,
@@ -64,55 +78,59 @@ pub fn Shards.new(config: Config) -> Shards {
   }
 }
 
-pub fn Shards.size(self) -> Int { @customers.size }
+pub fn Shards.size(self) -> Size { @customers.size }
 
 pub fn Shards.seat(self, customer: Customer) -> Seat? { @customers.position(customer) }
 
-pub fn Shards.customer_at(self, seat: Seat) -> Customer { @customers.key_at(seat) }
+pub fn Shards.customer_at(self, seat: Seat) -> Customer {
+  require 0 <= seat < @size()
+
+  @customers.key_at(seat)
+}
 
 pub fn Shards.workers_at(self, seat: Seat) -> [u8] {
+  require 0 <= seat < @size()
+  claim result == @shards[seat]
+
   @members[seat * @config.shard_size..][..@config.shard_size]
 }
 
-pub fn Shards.shard_at(self, seat: Seat) -> WorkerSet {
-  var shard = WorkerSet()
-  for worker in @workers_at(seat) { shard.add(worker) }
-  shard
+// Returns a customer's workers, in rising order.
+pub fn Shards.get(self, customer: Customer) -> List<Worker>? {
+  claim if result is some(workers) {
+    workers == @of(customer) and is_shard(workers, @config)
+  } else {
+    @of(customer).is_empty()
+  }
+
+  @workers_at(try @seat(customer)).map(worker => Worker(worker))
 }
 
-pub fn Shards.get(self, customer: Customer) -> WorkerSet? { @shard_at(try @seat(customer)) }
+// A customer's workers, of which a stranger has none.
+pub spec fn Shards.of(self, customer: Customer) -> [Int] {
+  if @customers.position(customer) is some(seat) { @shards[seat] } else { [] }
+}
 
 pub fn Shards.assign(edit self, customer: Customer, shard: WorkerSet) fails Refusal {
-  spec was_valid = (old self).is_valid()
-
+  claim @config == old @config
   claim if fails { identical(self, old self) }
   claim if succeeds {
-    shard.count() == @config.shard_size
-      and @customers.has(customer)
-      and not (old @customers).has(customer)
+    (old self).of(customer).is_empty()
+      and every worker: Worker { @of(customer).has(worker) == shard.has(worker) }
   }
 
-  tested claim if was_valid { @is_valid() }
-  tested claim if was_valid and succeeds { @get(customer) == shard }
-  tested claim if was_valid {
-    every other, _ in old @customers { @get(other) == (old self).get(other) }
-  }
+  claim every other: Customer { other == customer or @of(other) == (old self).of(other) }
 
-  // The new shard is within the overlap limit of every other.
-  tested claim if was_valid and succeeds {
-    every other, _ in old @customers {
-      @get(other) is some(theirs) and shard.overlap(theirs) <= @config.max_overlap
-    }
-  }
-
-  // An overlap is only given as the reason when there is one.
-  tested claim if was_valid and fails :overlaps(other) {
-    @get(other) is some(theirs) and shard.overlap(theirs) > @config.max_overlap
-  }
+  // Each refusal gives a true reason.
+  claim fails :already_assigned == not (old self).of(customer).is_empty()
+  claim if fails :wrong_size { shard.list().size != @config.shard_size }
+  claim if fails :no_such_worker(worker) { shard.has(worker) and worker >= @config.workers }
+  claim if fails :overlaps(other) { overlap(shard.list(), @of(other)) > @config.max_overlap }
+  claim never fails :no_shard_left | :search_limit_reached
 
   if @customers.has(customer) { fail :already_assigned }
-  if shard.count() != @config.shard_size { fail :wrong_size }
   workers = shard.list()
+  if workers.size != @config.shard_size { fail :wrong_size }
   for worker in workers {
     if worker >= @config.workers { fail :no_such_worker(worker) }
   }
@@ -125,13 +143,19 @@ pub fn Shards.assign(edit self, customer: Customer, shard: WorkerSet) fails Refu
 }
 
 // Returns the seats of the customers that have at least this many of these workers, in rising
-// order. With `including`, they have to have that one. None of the workers may be the lane's.
+// order. With `including`, they have to have that one.
 pub fn Shards.sharing(
   self,
   workers: [Worker],
   at_least: Int,
   including: Worker? = none,
 ) -> List<Seat> {
+  require 1 <= at_least <= 256
+  require are_assignable(workers, including, @config)
+  claim every seat: Seat {
+    result.has(seat) == @shares(seat, workers, at_least, including)
+  }
+
   if at_least <= 4 {
     count_shared<2>(self, workers, at_least, including)
   } else {
@@ -139,8 +163,6 @@ pub fn Shards.sharing(
   }
 }
 
-// Each customer has a binary counter, with one bit in each of `width` rows. It starts `at_least`
-// short of overflowing, so a carry out of the top marks a customer that has enough.
 simd fn count_shared<width>(
   taken: Shards,
   workers: [Worker],
@@ -148,77 +170,180 @@ simd fn count_shared<width>(
   including: Worker?,
 ) -> List<Seat> {
   require 1 <= at_least <= 1 << width
-
-  var start = [[u64(0); row_words]; width], seats = List<Seat>()
-  for digit in 0..width {
-    if (((1 << width) - at_least) >> digit) & 1 == 1 { start[digit] = [~u64(0); row_words] }
+  proved require are_assignable(workers, including, taken.config)
+  claim every seat: Seat {
+    result.has(seat) == taken.shares(seat, workers, at_least, including)
   }
 
-  for block in 0..taken.rows.size / taken.config.workers {
-    rows = taken.rows[block * taken.config.workers..][..taken.config.workers]
-    var digits = copy start, found = [u64(0); row_words]
-    for worker in workers {
-      var carry = rows[worker]
-      for digit in 0..width {
-        bits = digits[digit]
-        for k in 0..row_words { digits[digit][k] = bits[k] ^ carry[k] }
-        for k in 0..row_words { carry[k] &= bits[k] }
-      }
-
-      for k in 0..row_words { found[k] |= carry[k] }
+  var seats = List<Seat>()
+  for number, block in taken.blocks {
+    invariant every seat: Seat {
+      seats.has(seat)
+        == (seat < number * block_size and taken.shares(seat, workers, at_least, including))
     }
 
-    if including is some(worker) {
-      for k in 0..row_words { found[k] &= rows[worker][k] }
+    var found = rows.set_in_at_least<width>(block, workers, at_least)
+    if including is some(worker) { rows.intersect(edit found, block[worker]) }
+    prove every place in 0..block_size {
+      is_set(found, place)
+        == taken.shares(number * block_size + place, workers, at_least, including)
+    } by {
+      tally_is_overlap(taken, number, place, workers)
     }
 
-    // Few words have a customer, and a branch for each word would often be mispredicted.
-    var words: u32 = 0
-    for k in 0..row_words {
-      words |= if found[k] != 0 { u32(1) << k } else { 0 }
-    }
-
-    while words != 0 {
-      k = words.trailing_zeros()
-      seats.push(block * block_size + k * 64 + found[k].trailing_zeros())
-      found[k] &= found[k] - 1
-      words &= words - u32(found[k] == 0)
-    }
+    rows.push_places(edit seats, found, number * block_size)
   }
 
   seats
 }
 
 fn Shards.add(edit self, customer: Customer, workers: [Worker]) {
+  proved require not @customers.has(customer) and is_shard(workers, @config)
+  proved require every other in @shards { overlap(workers, other) <= @config.max_overlap }
+  claim @config == old @config and @of(customer) == workers
+  claim every other: Customer { other == customer or @of(other) == (old self).of(other) }
+
   seat = @customers.size
-  if seat % block_size == 0 { @rows.grow_by(@config.workers, [0; row_words]) }
+  add_members(edit @members, workers, @shards)
+  add_to_blocks(edit @blocks, workers, seat, @config.workers, @shards)
   shard = WorkerSet.from_list(workers)
   for worker in workers {
     @neighbors[worker].add_all(shard)
-    @members.push(u8(worker))
-    @rows[seat / block_size * @config.workers + worker][seat / 64 % row_words] |= u64(1)
-      << (seat % 64)
     @crowding[worker] += 1
   }
 
   @customers[customer] = seat
+  @shards = proof_only(@shards + [workers])
 }
 
-// Whether `members`, `rows` and `crowding` describe the same shards, each of the full size.
-spec fn Shards.is_valid(self) -> Bool {
-  0 <= @config.max_overlap < @config.shard_size <= @config.workers < 256
-    and @members.size == @customers.size * @config.shard_size
-    and @members.all(worker => worker < @config.workers)
-    and @rows.size == @customers.size.ceil_div(block_size) * @config.workers
-    and @crowding.size == @config.workers
-    and @crowding.sum() == @members.size
-    and @rows.sum(row => row.sum(word => word.count_ones())) == @members.size
-    and every seat in 0..@customers.size {
-      @customers.value_at(seat) == seat
-        and @shard_at(seat).count() == @config.shard_size
-        and every worker in @workers_at(seat) {
-          row = @rows[seat / block_size * @config.workers + worker]
-          (row[seat / 64 % row_words] >> (seat % 64)) & 1 == 1
-        }
+fn add_members(edit members: List<u8>, workers: [Worker], shards: ProofOnly<List<List<Worker>>>) {
+  proved require members_match(members, shards, workers.size)
+  claim members_match(members, shards + [workers], workers.size)
+
+  for done, worker in workers {
+    invariant members == old members + workers[..done]
+
+    members.push(u8(worker))
+  }
+
+  prove every seat in 0..shards.size {
+    members[seat * workers.size..seat * workers.size + workers.size] == shards[seat]
+  }
+
+  prove members[shards.size * workers.size..] == workers
+}
+
+fn add_to_blocks(
+  edit blocks: List<List<Row>>,
+  workers: [Worker],
+  seat: Size,
+  count: Size,
+  shards: ProofOnly<List<List<Worker>>>,
+) {
+  proved require blocks_match(blocks, shards, count) and seat == shards.size
+  proved require every worker in workers { worker < count }
+  claim blocks_match(blocks, shards + [workers], count)
+
+  if seat % block_size == 0 { blocks.push(List.filled(count, empty_row)) }
+  mark(edit blocks[seat / block_size], workers, seat % block_size)
+}
+
+fn mark(edit block: [Row], workers: [Worker], place: Int) {
+  require 0 <= place < block_size
+  proved require every worker in workers { worker < block.size }
+  claim is_marked(block, old block, workers, place)
+
+  for done, worker in workers {
+    invariant is_marked(block, old block, workers[..done], place)
+
+    rows.set(edit block[worker], place)
+  }
+}
+
+// How many of one shard's workers the other has too.
+pub spec fn overlap(one: [Int], other: [Int]) -> Int { one.count(worker => other.has(worker)) }
+
+// Whether these are `shard_size` different workers, none of which is the lane's.
+pub spec fn is_shard(workers: [Int], config: Config) -> Bool {
+  workers.size == config.shard_size
+    and is_rising(workers)
+    and every worker in workers { 0 <= worker < config.workers }
+}
+
+pub fn are_assignable(workers: [Worker], including: Worker?, config: Config) -> Bool {
+  workers.all(worker => worker < config.workers) and (including else 0) < config.workers
+}
+
+pub spec fn Shards.shares(
+  self,
+  seat: Int,
+  workers: [Int],
+  at_least: Int,
+  including: Worker?,
+) -> Bool {
+  0 <= seat < @shards.size
+    and overlap(workers, @shards[seat]) >= at_least
+    and if including is some(worker) { @shards[seat].has(worker) }
+}
+
+spec fn members_match(members: [u8], shards: [List<Int>], size: Int) -> Bool {
+  members.size == shards.size * size and every seat, shard in shards {
+    0 <= seat * size <= seat * size + size <= members.size
+      and members[seat * size..seat * size + size] == shard
+  }
+}
+
+spec fn blocks_match(blocks: [List<Row>], shards: [List<Int>], count: Int) -> Bool {
+  blocks.size == (shards.size + block_size - 1) / block_size and every number, block in blocks {
+    block.size == count and every worker, row in block {
+      every place in 0..block_size {
+        seat = number * block_size + place
+        is_set(row, place) == (seat < shards.size and shards[seat].has(worker))
+      }
     }
+  }
+}
+
+// Whether the only change to a block is that these workers' rows have this place set.
+spec fn is_marked(block: [Row], before: [Row], workers: [Int], place: Int) -> Bool {
+  block.size == before.size and every worker, row in block {
+    every other in 0..block_size {
+      is_set(row, other)
+        == (is_set(before[worker], other) or other == place and workers.has(worker))
+    }
+  }
+}
+
+// The overlap limit holds for any two customers, in either order.
+pub proof fn keeps_overlap_limit(taken: Shards, one: Customer, other: Customer) {
+  require one != other
+  claim overlap(taken.of(one), taken.of(other)) <= taken.config.max_overlap
+
+  overlap_is_symmetric(taken.of(one), taken.of(other))
+}
+
+proof fn overlap_is_symmetric(one: [Int], other: [Int]) {
+  require is_rising(one), is_rising(other)
+  claim overlap(one, other) == overlap(other, one)
+
+  if one.last() is some(last) {
+    overlap_is_symmetric(one[..one.size - 1], other)
+    one_more_worker(other, one[..one.size - 1], last)
+    prove one == one[..one.size - 1] + [last]
+  }
+}
+
+proof fn one_more_worker(one: [Int], other: [Int], worker: Int) {
+  require is_rising(one), not other.has(worker)
+  claim overlap(one, other + [worker]) == overlap(one, other) + Int(one.has(worker))
+
+  if one.size > 0 { one_more_worker(one[..one.size - 1], other, worker) }
+}
+
+proof fn tally_is_overlap(taken: Shards, number: Int, place: Int, workers: [Int]) {
+  require 0 <= number < taken.blocks.size, 0 <= place < block_size
+
+  spec seat = number * block_size + place
+  claim rows.tally(taken.blocks[number], workers, place)
+    == if seat < taken.shards.size { overlap(workers, taken.shards[seat]) } else { 0 }
 }

@@ -6,9 +6,15 @@ pub type Worker = Int where 0 <= it < 256
 
 pub type WorkerSet { words: [u64; 4] = [0; 4] }
 
-pub fn WorkerSet.new() -> WorkerSet { WorkerSet {} }
+pub fn WorkerSet.new() -> WorkerSet {
+  claim every worker: Worker { not result.has(worker) }
+
+  WorkerSet {}
+}
 
 pub fn WorkerSet.from_list(workers: [Worker]) -> WorkerSet {
+  claim every worker: Worker { result.has(worker) == workers.has(worker) }
+
   var set = WorkerSet()
   for worker in workers { set.add(worker) }
   set
@@ -24,7 +30,11 @@ pub fn WorkerSet.below(end: Worker) -> WorkerSet {
 
 pub fn WorkerSet.has(self, worker: Worker) -> Bool { @words[worker / 64] & bit(worker) != 0 }
 
-pub fn WorkerSet.add(edit self, worker: Worker) { @words[worker / 64] |= bit(worker) }
+pub fn WorkerSet.add(edit self, worker: Worker) {
+  claim every other: Worker { @has(other) == (other == worker or (old self).has(other)) }
+
+  @words[worker / 64] |= bit(worker)
+}
 
 // This takes no branch, for a condition that's hard to predict.
 pub fn WorkerSet.add_if(edit self, condition: Bool, worker: Worker) {
@@ -53,8 +63,14 @@ pub fn WorkerSet.overlap(self, other: WorkerSet) -> Int {
 
 // Removes and returns the worker with the lowest number.
 pub fn WorkerSet.pop(edit self) -> Worker? {
+  claim every other: Worker { (old self).has(other) == (@has(other) or result == other) }
+  claim every other: Worker {
+    if @has(other) { result is some(lowest) and lowest < other }
+  }
+
   for i, edit word in @words {
     if word == 0 { continue }
+    proof lowest_bit(word)
     worker = i * 64 + word.trailing_zeros()
     word &= word - 1
     return worker
@@ -63,22 +79,41 @@ pub fn WorkerSet.pop(edit self) -> Worker? {
   none
 }
 
-// Visits the workers in rising order.
-pub inline fn WorkerSet.each(self, visit: fn(Worker)) {
-  for i in 0..4 {
-    var rest = @words[i]
-    while rest != 0 {
-      visit(i * 64 + rest.trailing_zeros())
-      rest &= rest - 1
-    }
-  }
-}
-
 // Returns the workers in rising order.
 pub fn WorkerSet.list(self) -> List<Worker> {
-  var workers = List<Worker>()
-  @each(worker => workers.push(worker))
+  claim is_rising(result)
+  claim every worker: Worker { result.has(worker) == @has(worker) }
+
+  var workers = List<Worker>(), rest = copy self
+  loop {
+    invariant is_rising(workers)
+    invariant every worker: Worker { @has(worker) == (workers.has(worker) or rest.has(worker)) }
+    invariant every worker: Worker {
+      if rest.has(worker) { workers.all(taken => taken < worker) }
+    }
+
+    workers.push(rest.pop() else break)
+  }
+
   workers
 }
 
 fn bit(worker: Worker) -> u64 { u64(1) << (worker % 64) }
+
+pub spec fn is_rising(workers: [Int]) -> Bool {
+  every j in 0..workers.size {
+    every i in 0..j { workers[i] < workers[j] }
+  }
+}
+
+// Describes the step of a loop that takes a word's bits from the lowest up.
+pub proof fn lowest_bit(word: u64) {
+  require word != 0
+
+  spec low = word.trailing_zeros()
+  claim low < 64 and has_bit(word, low)
+  claim every j in 0..low { not has_bit(word, j) }
+  claim every j in 0..64 {
+    has_bit(word & (word - 1), j) == (has_bit(word, j) and j != low)
+  }
+}

@@ -40,9 +40,12 @@ pub fn Workers.has_queue(self, worker: Worker) -> Bool { not @slots[worker].queu
 pub fn Workers.is_stalled(self, worker: Worker) -> Bool { @loads[worker] == stalled_load }
 
 // Returns the customers whose jobs are stalling any of these workers, once each.
-pub fn Workers.culprits(self, members: WorkerSet) -> List<Customer> {
+pub fn Workers.culprits(self, members: [u8]) -> List<Customer> {
   var found = List<Customer>()
-  members.each(worker => if @activity(worker) is :stalled(culprit) { found.push_unique(culprit) })
+  for worker in members {
+    if @activity(worker) is :stalled(culprit) { found.push_unique(culprit) }
+  }
+
   found
 }
 
@@ -98,9 +101,9 @@ pub fn Workers.take_queue(edit self, worker: Worker) -> List<Ticket<Job>> {
 }
 
 // Removes one customer's jobs from its shard's queues, and returns them oldest first.
-pub fn Workers.withdraw(edit self, customer: Customer, shard: WorkerSet) -> List<Ticket<Job>> {
+pub fn Workers.withdraw(edit self, customer: Customer, shard: [Worker]) -> List<Ticket<Job>> {
   var withdrawn = List<Ticket<Job>>()
-  for worker in shard.list() {
+  for worker in shard {
     for ticket in take @take_queue(worker) {
       if ticket.customer == customer { withdrawn.push(ticket) } else { @enqueue(worker, ticket) }
     }
