@@ -57,6 +57,8 @@ pub BadConfig is Shown {
 pub fn Config.total_workers(self) -> Int { @workers + @lane_workers }
 
 pub fn Config.check(self) fails BadConfig {
+  claim if succeeds { @has_valid_sizes() }
+
   check_range("workers", @workers, 1, max_workers - 1)
   check_range("lane_workers", @lane_workers, 1, max_workers - @workers)
   check_range("shard_size", @shard_size, 1, @workers)
@@ -75,6 +77,11 @@ pub fn Config.check(self) fails BadConfig {
   check_at_least("trials_to_release", @trials_to_release, 1)
   check_positive("check_interval", @check_interval)
   check_positive("stop_after", @stop_after)
+}
+
+pub fn Config.has_valid_sizes(self) -> Bool {
+  0 <= @max_overlap < @shard_size <= @workers < max_workers
+    and 1 <= @lane_workers <= max_workers - @workers
 }
 
 fn check_range(setting: Str, value: Int, low: Int, high: Int) {

@@ -5,6 +5,9 @@ import ./config { Config }
 import ./jobs { Rejection, Ticket }
 import ./shards { Customer }
 
+// A suspect is on trial from when a job of its is given to the lane until that worker comes back.
+pub spec type Standing = free | waiting | on_trial
+
 type Held<Job: Owned> { ticket: Ticket<Job>, expires: MonotonicTime }
 
 type Suspect<Job: Owned> {
@@ -16,18 +19,33 @@ type Suspect<Job: Owned> {
 }
 
 pub type Lane<Job: Owned> { config: Config, suspects: Map<Customer, Suspect<Job>> = Map() }
+  claim every customer, suspect in @suspects { suspect.holds_only(customer) }
+  claim every pub method except [admit, begin_trial, end_trial, release] {
+    every other: Customer { @standing(other) == (old self).standing(other) }
+  }
 
-pub fn Lane.new(config: Config) -> Lane<Job> { Lane { config } }
+pub fn Lane.new(config: Config) -> Lane<Job> {
+  claim every customer: Customer { result.standing(customer) is :free }
 
-pub fn Lane.has(self, customer: Customer) -> Bool { @suspects.has(customer) }
+  Lane { config }
+}
+
+pub fn Lane.has(self, customer: Customer) -> Bool {
+  claim result == (@standing(customer) is not :free)
+
+  @suspects.has(customer)
+}
 
 pub fn Lane.admit(edit self, customer: Customer, now: MonotonicTime) {
-  require not @has(customer)
+  proved require not @has(customer)
+  claim @moves_only(old self, customer, :waiting)
 
   @suspects[customer] = Suspect<Job> { next_trial: now + @config.trial_interval }
 }
 
 pub fn Lane.hold(edit self, take ticket: Ticket<Job>, now: MonotonicTime) fails Rejection {
+  proved require @has(ticket.customer)
+
   edit suspect = @suspects[ticket.customer]
   if suspect.held.size >= @config.hold_capacity { fail :quarantine_full }
   suspect.held.push_back(Held { ticket, expires: now + @config.hold_limit })
@@ -54,6 +72,13 @@ pub fn Lane.take_all(edit self) -> List<Ticket<Job>> {
 
 // Returns a job of the suspect whose trial has been due for longest, if any is.
 pub fn Lane.begin_trial(edit self, now: MonotonicTime) -> Ticket<Job>? {
+  claim if result is some(trial) {
+    (old self).standing(trial.customer) is :waiting
+      and @moves_only(old self, trial.customer, :on_trial)
+  } else {
+    identical(self, old self)
+  }
+
   ready = @suspects.filter_map((customer, suspect) => {
     due = try suspect.next_trial
     if due <= now and not suspect.held.is_empty() { some((due, customer)) } else { none }
@@ -67,6 +92,9 @@ pub fn Lane.begin_trial(edit self, now: MonotonicTime) -> Ticket<Job>? {
 
 // Records that a trial's worker has come back, and returns whether the suspect is now cleared.
 pub fn Lane.end_trial(edit self, customer: Customer, has_passed: Bool, now: MonotonicTime) -> Bool {
+  proved require @has(customer)
+  claim @moves_only(old self, customer, :waiting)
+
   edit suspect = @suspects[customer]
   suspect.next_trial = now + @config.trial_interval
   suspect.passes = if has_passed { suspect.passes + 1 } else { 0 }
@@ -75,17 +103,47 @@ pub fn Lane.end_trial(edit self, customer: Customer, has_passed: Bool, now: Mono
 
 // Lets a suspect go, and returns the jobs that were held for it.
 pub fn Lane.release(edit self, customer: Customer) -> List<Ticket<Job>> {
+  proved require @has(customer)
+  claim @moves_only(old self, customer, :free)
+
   var suspect = @suspects.swap_remove(customer) else panic("only a suspect is released")
   suspect.take_all()
 }
 
 fn Suspect.take_all(edit self) -> List<Ticket<Job>> {
+  claim identical(result, (old self).tickets()) and @tickets().is_empty()
+
   var tickets = List<Ticket<Job>>()
-  while not @held.is_empty() { tickets.push(@take_oldest()) }
+  while not @held.is_empty() {
+    invariant identical(tickets + @tickets(), (old self).tickets())
+
+    tickets.push(@take_oldest())
+  }
+
   tickets
 }
 
 fn Suspect.take_oldest(edit self) -> Ticket<Job> {
+  proved require not @held.is_empty()
+  claim identical([result] + @tickets(), (old self).tickets())
+
   oldest = @held.pop_front() else panic("the caller has checked that a job is held")
   take oldest.ticket
+}
+
+pub spec fn Lane.standing(self, customer: Customer) -> Standing {
+  suspect = @suspects.get(customer) else return :free
+  if suspect.next_trial is none { :on_trial } else { :waiting }
+}
+
+pub spec fn Lane.moves_only(self, before: Lane<Job>, customer: Customer, to: Standing) -> Bool {
+  every other: Customer {
+    @standing(other) == if other == customer { to } else { before.standing(other) }
+  }
+}
+
+spec fn Suspect.tickets(self) -> [Ticket<Job>] { @held.items().map(held => held.ticket) }
+
+spec fn Suspect.holds_only(self, customer: Customer) -> Bool {
+  every ticket in @tickets() { ticket.customer == customer }
 }

@@ -13,9 +13,13 @@ type Entry { customer: Customer = 0, route: Route? = none }
 // 2^64 divided by the golden ratio, which spreads out numbers that follow a pattern.
 const scatter: u64 = 0x9e37_79b9_7f4a_7c15
 
-pub type Routes { entries: List<Entry> = [Entry {}] }
+pub type Routes { entries: List<Entry> = [Entry {}] } where entries.size > 0
 
-pub fn Routes.new() -> Routes { Routes {} }
+pub fn Routes.new() -> Routes {
+  claim every customer: Customer { result.get(customer) is none }
+
+  Routes {}
+}
 
 pub inline fn Routes.get(self, customer: Customer) -> Route? {
   entry = @entries[@position(customer)]
@@ -25,6 +29,11 @@ pub inline fn Routes.get(self, customer: Customer) -> Route? {
 // Does nothing if the shard is too large for a Route.
 pub fn Routes.remember(edit self, customer: Customer, shard: [u8], customers: Size) {
   require shard.size > 0
+  claim every other: Customer {
+    if @get(other) is some(route) {
+      route == (old self).get(other) or other == customer and is_route_of(route, shard)
+    }
+  }
 
   if shard.size > route_size { return }
   if @entries.size < customers { @entries = List.filled(2 * customers, Entry {}) }
@@ -33,8 +42,21 @@ pub fn Routes.remember(edit self, customer: Customer, shard: [u8], customers: Si
   @entries[@position(customer)] = Entry { customer, route }
 }
 
-pub fn Routes.forget(edit self, customer: Customer) { @entries[@position(customer)] = Entry {} }
+pub fn Routes.forget(edit self, customer: Customer) {
+  claim every other: Customer {
+    if @get(other) is some(route) { other != customer and route == (old self).get(other) }
+  }
+
+  @entries[@position(customer)] = Entry {}
+}
+
+// Whether a route has all of a shard's workers, and no others.
+pub spec fn is_route_of(route: Route, shard: [Int]) -> Bool {
+  (every worker in route { shard.has(worker) }) and every worker in shard { route.has(worker) }
+}
 
 inline fn Routes.position(self, customer: Customer) -> Int {
+  claim 0 <= result < @entries.size
+
   Int((u64.wrap(customer) *% scatter).mul_high(u64(@entries.size)))
 }

@@ -6,9 +6,9 @@ import ./fifo { Fifo }
 import ./incidents { Incident, Report }
 import ./jobs { Fate, JobId, Outcome, Rejection, Ticket }
 import ./lane { Lane }
-import ./routes { Routes }
+import ./routes { Routes, is_route_of }
 import ./search { find_shard }
-import ./shards { Customer, Refusal, Shards }
+import ./shards { Customer, Refusal, Shards, keeps_overlap_limit, overlap }
 import ./strikes { Strikes }
 import ./worker_set { Worker, WorkerSet }
 import ./workers { Activity, Run, Workers }
@@ -17,8 +17,6 @@ import ./workers { Activity, Run, Workers }
 pub unique type Scheduler<Job: Owned, Output: Owned> {
   pub readonly config: Config,
   shards: Shards,
-
-  // This never has a customer that's in quarantine.
   routes: Routes = Routes(),
   workers: Workers<Job>,
   lane: Lane<Job>,
@@ -30,13 +28,72 @@ pub unique type Scheduler<Job: Owned, Output: Owned> {
 
   // How many accepted jobs have no outcome yet.
   pub readonly unsettled: Size = 0,
-}
+} where config.has_valid_sizes()
+  claim @shards.config == @config
+
+  // The cache has only a customer's true shard, and never a suspect's.
+  claim every customer: Customer {
+    if @routes.get(customer) is some(route) {
+      is_route_of(route, @shards.of(customer)) and not @lane.has(customer)
+    }
+  }
+
+  // Outside the lane, a job is only ever on one of its customer's workers, and no suspect's waits.
+  claim every worker: Worker {
+    every customer: Customer {
+      if worker < @config.workers and @workers.serves(worker, customer) {
+        @shards.of(customer).has(worker)
+          and not (@lane.has(customer) and @workers.has_queued(worker, customer))
+      }
+    }
+  }
+
+  // The lane has only the trials of suspects, one to a worker and one for each suspect.
+  claim every worker: Worker { worker < @config.workers or @workers.job_count(worker) <= 1 }
+  claim every worker: Worker {
+    every customer: Customer {
+      if worker >= @config.workers and @workers.serves(worker, customer) {
+        worker < @config.total_workers()
+          and @lane.standing(customer) is :on_trial
+          and every other: Worker {
+            other < @config.workers or other == worker or not @workers.serves(other, customer)
+          }
+      }
+    }
+  }
+
+  // The settings never change, and nor does a shard once it's given.
+  claim every pub method {
+    @config == old @config and every other: Customer {
+      (old @shards).of(other).is_empty() or @shards.of(other) == (old @shards).of(other)
+    }
+  }
+
   // Only the two calls that can see an overrun change who's in quarantine. Each has its own claim.
-  claim every pub method except [finish, tick] {
+  claim every method except [
+    finish,
+    tick,
+    finish_late,
+    end_any_trial,
+    stall_workers,
+    strike,
+    release,
+  ] {
     every other: Customer { @is_quarantined(other) == (old self).is_quarantined(other) }
   }
 
+  // Only those two and `start` change the record of whose job is running, and since when.
+  claim every method except [start, finish, tick, stall_workers] {
+    every worker: Worker { @workers.doing(worker) == (old @workers).doing(worker) }
+  }
+
 pub fn Scheduler.new(config: Config = Config {}) -> Scheduler<Job, Output> fails BadConfig {
+  claim if succeeds {
+    result.config == config
+      and (every customer: Customer { not result.is_quarantined(customer) })
+      and every worker: Worker { result.workers.doing(worker) is :idle }
+  }
+
   config.check()
   Scheduler {
     config,
@@ -48,17 +105,48 @@ pub fn Scheduler.new(config: Config = Config {}) -> Scheduler<Job, Output> fails
 
 // Chooses a shard for a new customer.
 pub fn Scheduler.add_customer(edit self, customer: Customer) fails Refusal {
+  claim if succeeds {
+    (old self).shard(customer) is none and @shard(customer) is not none
+  }
+
+  claim if fails { identical(self, old self) }
+  claim every other: Customer {
+    other == customer or @shards.of(other) == (old @shards).of(other)
+  }
+
   if @shards.seat(customer) is not none { fail :already_assigned }
   @shards.assign(customer, find_shard(@shards, customer))
 }
 
 // Gives a new customer the workers that you name, such as those that it had before a restart.
 pub fn Scheduler.assign(edit self, customer: Customer, shard: [Worker]) fails Refusal {
+  claim if succeeds {
+    (old self).shard(customer) is none
+      and every worker: Worker { @shards.of(customer).has(worker) == shard.has(worker) }
+  }
+
+  claim if fails { identical(self, old self) }
+  claim every other: Customer {
+    other == customer or @shards.of(other) == (old @shards).of(other)
+  }
+
+  claim if fails :overlaps(other) {
+    overlap(WorkerSet.from_list(shard).list(), @shards.of(other)) > @config.max_overlap
+  }
+
   @shards.assign(customer, WorkerSet.from_list(shard))
 }
 
 // Returns a customer's workers, in rising order.
-pub fn Scheduler.shard(self, customer: Customer) -> List<Worker>? { @shards.get(customer) }
+pub fn Scheduler.shard(self, customer: Customer) -> List<Worker>? {
+  claim if result is some(workers) {
+    workers == @shards.of(customer) and workers.size == @config.shard_size
+  } else {
+    @shards.of(customer).is_empty()
+  }
+
+  @shards.get(customer)
+}
 
 pub fn Scheduler.is_quarantined(self, customer: Customer) -> Bool { @lane.has(customer) }
 
@@ -76,6 +164,15 @@ pub inline fn Scheduler.submit_by(
   take job: Job,
   clock: fn() -> MonotonicTime,
 ) -> JobId fails Rejection {
+  spec was_open = not old @is_closed and (old self).unread_outcomes() < old @config.outcome_capacity
+
+  // Outside quarantine, a job is accepted just when there's room, and goes to the least busy
+  // worker.
+  claim if not @is_quarantined(customer) {
+    succeeds == (was_open and (old self).has_room_for(customer))
+      and if succeeds { @has_queued_well(old self, result, customer) }
+  }
+
   if @is_closed { fail :closed }
   if @outcomes.size() >= @config.outcome_capacity { fail :outcomes_unread }
   id = @next_id
@@ -98,6 +195,27 @@ pub fn Scheduler.next_to_wake(edit self) -> Worker? { @workers.next_to_wake() }
 // Hands a worker its next job, or returns none if it has none or hasn't finished its last. A worker
 // that the pool hasn't got never has one.
 pub fn Scheduler.start(edit self, worker: Worker, now: MonotonicTime) -> Ticket<Job>? {
+  // Outside quarantine a job runs only on its customer's workers, and inside it only in the lane.
+  claim if result is some(ticket) {
+    if @is_quarantined(ticket.customer) {
+      @config.workers <= worker < @config.total_workers()
+    } else {
+      @shards.of(ticket.customer).has(worker)
+    }
+  }
+
+  // An idle worker is never refused a job that's queued for it.
+  claim (result is not none) == (not (old self).is_busy(worker) and (old self).has_queue(worker))
+
+  // The job is recorded as its own customer's, from now.
+  claim @workers.changes_only(old @workers, worker)
+  claim @workers.doing(worker)
+    == if result is some(ticket) {
+      :running(Run { id: ticket.id, customer: ticket.customer, started: now })
+    } else {
+      (old @workers).doing(worker)
+    }
+
   @workers.start(worker, now)
 }
 
@@ -122,6 +240,10 @@ pub inline fn Scheduler.finish(edit self, worker: Worker, take output: Output, n
     }
   }
 
+  claim every other: Worker {
+    @workers.doing(other) == if other == worker { :idle } else { (old @workers).doing(other) }
+  }
+
   activity = @workers.finish(worker)
   if activity is :running(run) and not @has_overrun(run, now) {
     @settle(run.id, run.customer, :completed(output))
@@ -139,11 +261,13 @@ pub inline fn Scheduler.finish(edit self, worker: Worker, take output: Output, n
 pub fn Scheduler.tick(edit self, now: MonotonicTime, spared: [Worker] = []) {
   claim every other: Customer {
     if @is_quarantined(other) and not (old self).is_quarantined(other) {
-      any worker in 0..256 {
+      any worker: Worker {
         (old self).is_overrunning(other, worker, now) and not spared.has(worker)
       }
     }
   }
+
+  claim @only_stalls(old self)
 
   @stall_workers(@overdue_runs(now, spared), now)
   @expire_held_jobs(now)
@@ -190,6 +314,7 @@ pub fn Scheduler.cancel(edit self) {
 pub fn Scheduler.is_drained(self) -> Bool { @is_closed and @unsettled == 0 }
 
 fn Scheduler.finish_late(edit self, worker: Worker, activity: Activity, now: MonotonicTime) {
+  proved require if activity.customer() is some(customer) { @has_come_back(worker, customer) }
   claim every other: Customer {
     if @lane.has(other) and not (old @lane).has(other) {
       activity is :running(run) and run.customer == other
@@ -216,6 +341,11 @@ inline fn Scheduler.end_any_trial(
   has_passed: Bool,
   now: MonotonicTime,
 ) {
+  proved require @has_come_back(worker, customer)
+  claim every other: Customer {
+    if @lane.has(other) { (old @lane).has(other) }
+  }
+
   is_trial = worker >= @config.workers
   if is_trial and @lane.end_trial(customer, has_passed, now) { @release(customer, now) }
 }
@@ -225,8 +355,12 @@ fn Scheduler.overdue_runs(self, now: MonotonicTime, spared: [Worker]) -> List<(W
     @is_overrunning(found.1.customer, found.0, now) and not spared.has(found.0)
   }
 
+  claim @are_running(result)
+
   var overdue = List<(Worker, Run)>()
   for worker in 0..@config.total_workers() {
+    invariant @are_running(overdue) and every found in overdue { found.0 < worker }
+
     if @workers.activity(worker) is :running(run)
         and @has_overrun(run, now)
         and not spared.has(worker) {
@@ -238,6 +372,8 @@ fn Scheduler.overdue_runs(self, now: MonotonicTime, spared: [Worker]) -> List<(W
 }
 
 fn Scheduler.stall_workers(edit self, overdue: [(Worker, Run)], now: MonotonicTime) {
+  proved require @are_running(overdue)
+  claim @only_stalls(old self)
   claim every other: Customer {
     if @lane.has(other) and not (old @lane).has(other) {
       any found in overdue { found.1.customer == other }
@@ -245,7 +381,9 @@ fn Scheduler.stall_workers(edit self, overdue: [(Worker, Run)], now: MonotonicTi
   }
 
   // They're all stalled before any job is moved, so that none is moved onto another of them.
-  for (worker, run) in overdue {
+  for done, (worker, run) in overdue {
+    invariant @only_stalls(old self) and @are_running(overdue[done..])
+
     @record_overrun(worker, run, now)
     @workers.stall(worker, run.customer)
   }
@@ -255,8 +393,6 @@ fn Scheduler.stall_workers(edit self, overdue: [(Worker, Run)], now: MonotonicTi
 }
 
 fn Scheduler.expire_held_jobs(edit self, now: MonotonicTime) {
-  claim every other: Customer { @lane.has(other) == (old @lane).has(other) }
-
   expired = @lane.take_expired(now)
   @reject(expired, :held_too_long)
 
@@ -270,8 +406,6 @@ fn Scheduler.expire_held_jobs(edit self, now: MonotonicTime) {
 }
 
 fn Scheduler.begin_trials(edit self, now: MonotonicTime) {
-  claim every other: Customer { @lane.has(other) == (old @lane).has(other) }
-
   for worker in @config.workers..@config.total_workers() {
     if @workers.load(worker) > 0 { continue }
     trial = @lane.begin_trial(now) else return
@@ -281,12 +415,19 @@ fn Scheduler.begin_trials(edit self, now: MonotonicTime) {
 
 // Returns the worker that `place` would choose, if the customer's route is at hand and has room.
 inline fn Scheduler.quick_choice(self, customer: Customer) -> Worker? {
+  claim if result is some(worker) { @is_best_for(worker, customer) and not @lane.has(customer) }
+
   (worker, load) = @workers.least_busy(try @routes.get(customer))
   if load < @config.queue_capacity and not @workers.is_stalled(worker) { worker } else { none }
 }
 
 // Queues, holds or rejects a job that's new or is being moved.
 fn Scheduler.place(edit self, take ticket: Ticket<Job>, now: MonotonicTime) fails Rejection {
+  claim if not @lane.has(ticket.customer) {
+    succeeds == (old self).has_room_for(ticket.customer)
+      and if succeeds { @has_queued_well(old self, ticket.id, ticket.customer) }
+  }
+
   if @lane.has(ticket.customer) {
     if @is_closed { fail :closed }
     return @lane.hold(ticket, now)
@@ -306,8 +447,6 @@ fn Scheduler.place(edit self, take ticket: Ticket<Job>, now: MonotonicTime) fail
 }
 
 fn Scheduler.move_jobs(edit self, take tickets: List<Ticket<Job>>, now: MonotonicTime) {
-  claim every other: Customer { @lane.has(other) == (old @lane).has(other) }
-
   for ticket in take tickets {
     (id, customer) = (ticket.id, ticket.customer)
     @place(ticket, now) catch reason { @settle(id, customer, :rejected(reason)) }
@@ -350,6 +489,8 @@ fn Scheduler.strike(edit self, culprit: Customer, now: MonotonicTime) {
     other == culprit or @lane.has(other) == (old @lane).has(other)
   }
 
+  claim if (old @lane).has(culprit) { identical(self, old self) }
+
   if @lane.has(culprit) or not @strikes.add(culprit, now, @config) { return }
   @lane.admit(culprit, now)
   @routes.forget(culprit)
@@ -358,6 +499,11 @@ fn Scheduler.strike(edit self, culprit: Customer, now: MonotonicTime) {
 }
 
 fn Scheduler.release(edit self, customer: Customer, now: MonotonicTime) {
+  proved require @lane.standing(customer) is :waiting
+  claim every other: Customer {
+    if @lane.has(other) { (old @lane).has(other) }
+  }
+
   @strikes.forgive(customer)
   @move_jobs(@lane.release(customer), now)
 }
@@ -375,10 +521,79 @@ inline fn Scheduler.settle(edit self, id: JobId, customer: Customer, take fate: 
 spec fn Scheduler.is_overrunning(
   self,
   customer: Customer,
-  worker: Int,
+  worker: Worker,
   now: MonotonicTime,
 ) -> Bool {
-  @workers.running(worker) is some(run)
+  @workers.doing(worker) is :running(run)
     and run.customer == customer
     and now - run.started > @config.time_limit
+}
+
+spec fn Scheduler.has_room(self, worker: Worker) -> Bool {
+  @workers.doing(worker) is not :stalled(_) and @workers.job_count(worker) < @config.queue_capacity
+}
+
+spec fn Scheduler.has_room_for(self, customer: Customer) -> Bool {
+  any worker: Worker { @shards.of(customer).has(worker) and @has_room(worker) }
+}
+
+// Whether this is a worker of the customer's that has room, and no other that has is less busy.
+spec fn Scheduler.is_best_for(self, worker: Worker, customer: Customer) -> Bool {
+  @shards.of(customer).has(worker) and @has_room(worker) and every other: Worker {
+    if @shards.of(customer).has(other) and @has_room(other) {
+      @workers.job_count(worker) <= @workers.job_count(other)
+    }
+  }
+}
+
+// Whether this job is now last in the queue of a worker that was best for it.
+spec fn Scheduler.has_queued_well(
+  self,
+  before: Scheduler<Job, Output>,
+  id: JobId,
+  customer: Customer,
+) -> Bool {
+  any worker: Worker {
+    before.is_best_for(worker, customer)
+      and @workers.queue(worker).last() is some(ticket)
+      and ticket.id == id
+      and ticket.customer == customer
+  }
+}
+
+// Whether these are different workers, each of which is running that job.
+spec fn Scheduler.are_running(self, runs: [(Worker, Run)]) -> Bool {
+  every at, (worker, run) in runs {
+    @workers.doing(worker) == :running(run) and every earlier in 0..at { runs[earlier].0 != worker }
+  }
+}
+
+// Whether the only change in what workers are doing is that some are stalled by the job they had.
+spec fn Scheduler.only_stalls(self, before: Scheduler<Job, Output>) -> Bool {
+  every worker: Worker {
+    @workers.doing(worker) == before.workers.doing(worker)
+      or before.workers.doing(worker) is :running(run)
+        and @workers.doing(worker) == :stalled(run.customer)
+  }
+}
+
+// If this is the lane's worker, whether the customer is on trial and yet no longer has it.
+spec fn Scheduler.has_come_back(self, worker: Worker, customer: Customer) -> Bool {
+  if worker >= @config.workers {
+    @lane.standing(customer) is :on_trial and every other: Worker {
+      other < @config.workers or not @workers.serves(other, customer)
+    }
+  }
+}
+
+// No other customer shares more of my workers than the overlap limit. So whatever its jobs do, I
+// have a worker that none of them is running on or queued for.
+pub proof fn Scheduler.leaves_a_way_through(self, me: Customer, other: Customer) {
+  require me != other, not @shards.of(me).is_empty()
+  claim overlap(@shards.of(me), @shards.of(other)) <= @config.max_overlap
+  claim any worker: Worker {
+    @shards.of(me).has(worker) and not @workers.serves(worker, other)
+  }
+
+  keeps_overlap_limit(@shards, me, other)
 }

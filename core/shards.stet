@@ -108,6 +108,8 @@ pub fn Shards.get(self, customer: Customer) -> List<Worker>? {
 
 // A customer's workers, of which a stranger has none.
 pub spec fn Shards.of(self, customer: Customer) -> [Int] {
+  claim result.is_empty() or is_shard(result, @config)
+
   if @customers.position(customer) is some(seat) { @shards[seat] } else { [] }
 }
 

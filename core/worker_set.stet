@@ -28,7 +28,11 @@ pub fn WorkerSet.below(end: Worker) -> WorkerSet {
   set
 }
 
-pub fn WorkerSet.has(self, worker: Worker) -> Bool { @words[worker / 64] & bit(worker) != 0 }
+pub fn WorkerSet.has(self, worker: Worker) -> Bool {
+  claim result == has_bit(@words[worker / 64], worker % 64)
+
+  @words[worker / 64] & bit(worker) != 0
+}
 
 pub fn WorkerSet.add(edit self, worker: Worker) {
   claim every other: Worker { @has(other) == (other == worker or (old self).has(other)) }

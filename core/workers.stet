@@ -6,7 +6,7 @@ import ./shards { Customer }
 import ./worker_set { Worker, WorkerSet }
 
 // A stalled worker counts as having more jobs than any memory could hold, so it's chosen last.
-const stalled_load = 1 << 48
+const stalled_load = 1 << 50
 
 type Load = Int where 0 <= it <= stalled_load
 
@@ -28,19 +28,39 @@ pub type Workers<Job: Owned> {
   // Idle workers that have been given a job, and haven't been told.
   to_wake: WorkerSet = WorkerSet(),
 } where slots.size == 256
+  claim every worker, slot in @slots { @loads[worker] == load_of(slot) }
 
-pub fn Workers.new() -> Workers<Job> { Workers { slots: List.filled_by(256, _ => Slot<Job> {}) } }
+pub fn Workers.new() -> Workers<Job> {
+  claim every worker: Worker {
+    result.queue(worker).is_empty() and result.doing(worker) is :idle
+  }
+
+  Workers { slots: List.filled_by(256, _ => Slot<Job> {}) }
+}
 
 pub fn Workers.activity(self, worker: Worker) -> Activity { @slots[worker].activity }
 
-pub fn Workers.load(self, worker: Worker) -> Int { @loads[worker] }
+pub fn Workers.load(self, worker: Worker) -> Int {
+  claim @doing(worker) is :stalled(_) or result == @job_count(worker)
+  claim (result == 0) == (@job_count(worker) == 0)
+
+  @loads[worker]
+}
 
 pub fn Workers.has_queue(self, worker: Worker) -> Bool { not @slots[worker].queue.is_empty() }
 
-pub fn Workers.is_stalled(self, worker: Worker) -> Bool { @loads[worker] == stalled_load }
+pub fn Workers.is_stalled(self, worker: Worker) -> Bool {
+  claim result == (@doing(worker) is :stalled(_))
+
+  @loads[worker] == stalled_load
+}
 
 // Returns the customers whose jobs are stalling any of these workers, once each.
 pub fn Workers.culprits(self, members: [u8]) -> List<Customer> {
+  claim every culprit in result {
+    any worker in members { @doing(worker) == :stalled(culprit) }
+  }
+
   var found = List<Customer>()
   for worker in members {
     if @activity(worker) is :stalled(culprit) { found.push_unique(culprit) }
@@ -57,17 +77,29 @@ pub fn Workers.waiting(self, worker: Worker) -> List<Customer> {
 // Returns the member with the fewest jobs, and how many it has. The lowest number wins a tie.
 pub inline fn Workers.least_busy(self, members: [u8]) -> (Worker, Int) {
   require members.size > 0
+  claim members.any(member => member == result.0) and result.1 == @load(result.0)
+  claim every member in members { result.1 <= @load(member) }
 
   // With the load above the worker's number in one word, a `min` decides without a branch.
   var best = Int.max_value()
-  for worker in members { best = min(best, @loads[worker] * 256 + worker) }
+  for done, worker in members {
+    invariant done == 0 and best == Int.max_value()
+      or members[..done].any(member => best == @loads[member] * 256 + member)
+    invariant members[..done].all(member => best <= @loads[member] * 256 + member)
+
+    best = min(best, @loads[worker] * 256 + worker)
+  }
+
   (best & 255, best >> 8)
 }
 
 pub inline fn Workers.enqueue(edit self, worker: Worker, take ticket: Ticket<Job>) {
+  claim @changes_only(old self, worker) and @doing(worker) == (old self).doing(worker)
+  claim identical(@queue(worker), (old self).queue(worker) + [ticket])
+
   @slots[worker].queue.push(ticket)
   @to_wake.add_if(@loads[worker] == 0, worker)
-  if not @is_stalled(worker) { @loads[worker] += 1 }
+  if @loads[worker] != stalled_load { @loads[worker] += 1 }
 }
 
 pub fn Workers.next_to_wake(edit self) -> Worker? { @to_wake.pop() }
@@ -80,6 +112,17 @@ pub fn Workers.remind_idle(edit self) {
 }
 
 pub fn Workers.start(edit self, worker: Worker, now: MonotonicTime) -> Ticket<Job>? {
+  spec was_ready = (old self).doing(worker) is :idle and not (old self).queue(worker).is_empty()
+
+  claim @changes_only(old self, worker) and (result is not none) == was_ready
+  claim if result is some(ticket) {
+    identical([ticket] + @queue(worker), (old self).queue(worker))
+      and @doing(worker) == :running(Run { id: ticket.id, customer: ticket.customer, started: now })
+  } else {
+    identical(@queue(worker), (old self).queue(worker))
+      and @doing(worker) == (old self).doing(worker)
+  }
+
   edit slot = @slots[worker]
   if slot.activity is not :idle { return none }
   ticket = try slot.queue.pop()
@@ -89,37 +132,120 @@ pub fn Workers.start(edit self, worker: Worker, now: MonotonicTime) -> Ticket<Jo
 }
 
 pub fn Workers.stall(edit self, worker: Worker, culprit: Customer) {
+  claim @changes_only(old self, worker) and @doing(worker) == :stalled(culprit)
+  claim identical(@queue(worker), (old self).queue(worker))
+
   @slots[worker].activity = :stalled(culprit)
   @loads[worker] = stalled_load
 }
 
 // Empties a worker's queue, and returns its jobs in order.
 pub fn Workers.take_queue(edit self, worker: Worker) -> List<Ticket<Job>> {
+  claim @changes_only(old self, worker) and @doing(worker) == (old self).doing(worker)
+  claim identical(result, (old self).queue(worker)) and @queue(worker).is_empty()
+
   tickets = @slots[worker].queue.take_all()
-  if not @is_stalled(worker) { @loads[worker] -= tickets.size }
+  if @loads[worker] != stalled_load { @loads[worker] -= tickets.size }
   tickets
 }
 
 // Removes one customer's jobs from its shard's queues, and returns them oldest first.
 pub fn Workers.withdraw(edit self, customer: Customer, shard: [Worker]) -> List<Ticket<Job>> {
+  claim @has_withdrawn(old self, customer, shard)
+
   var withdrawn = List<Ticket<Job>>()
-  for worker in shard {
-    for ticket in take @take_queue(worker) {
-      if ticket.customer == customer { withdrawn.push(ticket) } else { @enqueue(worker, ticket) }
-    }
+  for done, worker in shard {
+    invariant @has_withdrawn(old self, customer, shard[..done])
+
+    withdrawn.append(@withdraw_from(worker, customer))
   }
 
   withdrawn.sort_by(ticket => ticket.id)
   withdrawn
 }
 
+fn Workers.withdraw_from(edit self, worker: Worker, customer: Customer) -> List<Ticket<Job>> {
+  spec before = (old self).queue(worker)
+
+  claim @changes_only(old self, worker) and @doing(worker) == (old self).doing(worker)
+  claim identical(@queue(worker), before.filter(ticket => ticket.customer != customer))
+  claim identical(result, before.filter(ticket => ticket.customer == customer))
+
+  var withdrawn = List<Ticket<Job>>()
+  for done, ticket in take @take_queue(worker) {
+    invariant @changes_only(old self, worker) and @doing(worker) == (old self).doing(worker)
+    invariant identical(@queue(worker), before[..done].filter(other => other.customer != customer))
+    invariant identical(withdrawn, before[..done].filter(other => other.customer == customer))
+
+    if ticket.customer == customer { withdrawn.push(ticket) } else { @enqueue(worker, ticket) }
+  }
+
+  withdrawn
+}
+
 // Makes a worker idle, and returns what it had been doing.
 pub fn Workers.finish(edit self, worker: Worker) -> Activity {
+  claim @changes_only(old self, worker) and result == (old self).doing(worker)
+  claim identical(@queue(worker), (old self).queue(worker)) and @doing(worker) is :idle
+
   edit slot = @slots[worker]
   @loads[worker] = slot.queue.size()
   replace(edit slot.activity, :idle)
 }
 
-pub spec fn Workers.running(self, worker: Int) -> Run? {
-  if @slots.get(worker) is some(slot) and slot.activity is :running(run) { run } else { none }
+pub spec fn Workers.doing(self, worker: Worker) -> Activity { @slots[worker].activity }
+
+pub spec fn Workers.queue(self, worker: Worker) -> [Ticket<Job>] { @slots[worker].queue.contents() }
+
+pub spec fn Workers.job_count(self, worker: Worker) -> Int {
+  @queue(worker).size + Int(@doing(worker) is not :idle)
+}
+
+pub spec fn Workers.has_queued(self, worker: Worker, customer: Customer) -> Bool {
+  any ticket in @queue(worker) { ticket.customer == customer }
+}
+
+pub spec fn Activity.customer(self) -> Customer? {
+  match self {
+    :idle => none
+    :running(run) => run.customer
+    :stalled(culprit) => culprit
+  }
+}
+
+// Whether a worker has a job of this customer's queued, or has started one and hasn't come back.
+pub spec fn Workers.serves(self, worker: Worker, customer: Customer) -> Bool {
+  @has_queued(worker, customer) or @doing(worker).customer() == customer
+}
+
+pub spec fn Workers.changes_only(self, before: Workers<Job>, worker: Worker) -> Bool {
+  every other: Worker {
+    other == worker
+      or @doing(other) == before.doing(other) and identical(@queue(other), before.queue(other))
+  }
+}
+
+// Whether the only change is that this customer's jobs have left these workers' queues.
+pub spec fn Workers.has_withdrawn(
+  self,
+  before: Workers<Job>,
+  customer: Customer,
+  shard: [Int],
+) -> Bool {
+  every worker: Worker {
+    @doing(worker) == before.doing(worker)
+      and @queue(worker).size <= before.queue(worker).size
+      and every other: Customer {
+        @has_queued(worker, other)
+          == (before.has_queued(worker, other) and not (other == customer and shard.has(worker)))
+      }
+  }
+}
+
+spec fn load_of<Job: Owned>(slot: Slot<Job>) -> Int {
+  match slot.activity {
+    :idle => slot.queue.contents().size
+    :running(_) => slot.queue.contents().size + 1
+    :stalled(_) => stalled_load
+  }
 }
