@@ -39,3 +39,14 @@ pub type Fate<Output: Owned> = completed(Output) | rejected(Rejection) | stuck(W
 
 // Each accepted job gets exactly one of these.
 pub data Outcome<Output: Owned> { id: JobId, customer: Customer, fate: Fate<Output> }
+
+// Which jobs a proof is counting.
+pub spec type Selection = all_jobs | one_job(JobId, Customer)
+
+pub spec fn Selection.has(self, id: JobId, customer: Customer) -> Bool {
+  self is :all_jobs or self == :one_job(id, customer)
+}
+
+pub spec fn Selection.among<Job: Owned>(self, tickets: [Ticket<Job>]) -> Int {
+  tickets.count(ticket => @has(ticket.id, ticket.customer))
+}

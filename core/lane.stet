@@ -2,7 +2,7 @@
 // then its oldest is run as a trial. A newer one could clear it while bad jobs were still held.
 
 import ./config { Config }
-import ./jobs { Rejection, Ticket }
+import ./jobs { Rejection, Selection, Ticket }
 import ./shards { Customer }
 
 // A suspect is on trial from when a job of its is given to the lane until that worker comes back.
@@ -26,6 +26,7 @@ pub type Lane<Job: Owned> { config: Config, suspects: Map<Customer, Suspect<Job>
 
 pub fn Lane.new(config: Config) -> Lane<Job> {
   claim every customer: Customer { result.standing(customer) is :free }
+  claim every jobs: Selection { result.pending(jobs) == 0 }
 
   Lane { config }
 }
@@ -38,13 +39,16 @@ pub fn Lane.has(self, customer: Customer) -> Bool {
 
 pub fn Lane.admit(edit self, customer: Customer, now: MonotonicTime) {
   proved require not @has(customer)
-  claim @moves_only(old self, customer, :waiting)
+  claim @moves_only(old self, customer, :waiting) and @has_given_up(old self, [])
 
   @suspects[customer] = Suspect<Job> { next_trial: now + @config.trial_interval }
 }
 
 pub fn Lane.hold(edit self, take ticket: Ticket<Job>, now: MonotonicTime) fails Rejection {
   proved require @has(ticket.customer)
+  claim every jobs: Selection {
+    @pending(jobs) == (old self).pending(jobs) + if succeeds { jobs.among([ticket]) } else { 0 }
+  }
 
   edit suspect = @suspects[ticket.customer]
   if suspect.held.size >= @config.hold_capacity { fail :quarantine_full }
@@ -53,18 +57,17 @@ pub fn Lane.hold(edit self, take ticket: Ticket<Job>, now: MonotonicTime) fails 
 
 // Removes and returns the jobs that have been held for too long.
 pub fn Lane.take_expired(edit self, now: MonotonicTime) -> List<Ticket<Job>> {
-  var expired = List<Ticket<Job>>()
-  for _, edit suspect in @suspects {
-    while suspect.held.first() is some(oldest) and oldest.expires < now {
-      expired.push(suspect.take_oldest())
-    }
-  }
+  claim @has_given_up(old self, result)
 
+  var expired = List<Ticket<Job>>()
+  for _, edit suspect in @suspects { expired.append(suspect.take_expired(now)) }
   expired
 }
 
 // Removes and returns every held job. The suspects stay in quarantine.
 pub fn Lane.take_all(edit self) -> List<Ticket<Job>> {
+  claim @has_given_up(old self, result)
+
   var tickets = List<Ticket<Job>>()
   for _, edit suspect in @suspects { tickets.append(suspect.take_all()) }
   tickets
@@ -75,6 +78,7 @@ pub fn Lane.begin_trial(edit self, now: MonotonicTime) -> Ticket<Job>? {
   claim if result is some(trial) {
     (old self).standing(trial.customer) is :waiting
       and @moves_only(old self, trial.customer, :on_trial)
+      and @has_given_up(old self, [trial])
   } else {
     identical(self, old self)
   }
@@ -93,7 +97,7 @@ pub fn Lane.begin_trial(edit self, now: MonotonicTime) -> Ticket<Job>? {
 // Records that a trial's worker has come back, and returns whether the suspect is now cleared.
 pub fn Lane.end_trial(edit self, customer: Customer, has_passed: Bool, now: MonotonicTime) -> Bool {
   proved require @has(customer)
-  claim @moves_only(old self, customer, :waiting)
+  claim @moves_only(old self, customer, :waiting) and @has_given_up(old self, [])
 
   edit suspect = @suspects[customer]
   suspect.next_trial = now + @config.trial_interval
@@ -104,10 +108,23 @@ pub fn Lane.end_trial(edit self, customer: Customer, has_passed: Bool, now: Mono
 // Lets a suspect go, and returns the jobs that were held for it.
 pub fn Lane.release(edit self, customer: Customer) -> List<Ticket<Job>> {
   proved require @has(customer)
-  claim @moves_only(old self, customer, :free)
+  claim @moves_only(old self, customer, :free) and @has_given_up(old self, result)
 
   var suspect = @suspects.swap_remove(customer) else panic("only a suspect is released")
   suspect.take_all()
+}
+
+fn Suspect.take_expired(edit self, now: MonotonicTime) -> List<Ticket<Job>> {
+  claim identical(result + @tickets(), (old self).tickets())
+
+  var expired = List<Ticket<Job>>()
+  while @held.first() is some(oldest) and oldest.expires < now {
+    invariant identical(expired + @tickets(), (old self).tickets())
+
+    expired.push(@take_oldest())
+  }
+
+  expired
 }
 
 fn Suspect.take_all(edit self) -> List<Ticket<Job>> {
@@ -140,6 +157,21 @@ pub spec fn Lane.moves_only(self, before: Lane<Job>, customer: Customer, to: Sta
   every other: Customer {
     @standing(other) == if other == customer { to } else { before.standing(other) }
   }
+}
+
+// How many of these jobs are held.
+pub spec fn Lane.pending(self, jobs: Selection) -> Int {
+  opaque
+
+  @suspects.entry_list().sum(entry => jobs.among(entry.value.tickets()))
+}
+
+pub spec fn Lane.has_given_up(self, before: Lane<Job>, tickets: [Ticket<Job>]) -> Bool {
+  every jobs: Selection { @pending(jobs) + jobs.among(tickets) == before.pending(jobs) }
+}
+
+pub proof fn Lane.pending_is_bounded(self, jobs: Selection) {
+  claim 0 <= @pending(jobs) <= @pending(:all_jobs)
 }
 
 spec fn Suspect.tickets(self) -> [Ticket<Job>] { @held.items().map(held => held.ticket) }

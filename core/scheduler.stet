@@ -1,10 +1,12 @@
 // Makes all of the pool's decisions. It has no threads, locks or clock of its own, so the calls
 // that depend on the time are given it.
 
+part scheduler_rules
+
 import ./config { BadConfig, Config }
 import ./fifo { Fifo }
 import ./incidents { Incident, Report }
-import ./jobs { Fate, JobId, Outcome, Rejection, Ticket }
+import ./jobs { Fate, JobId, Outcome, Rejection, Selection, Ticket }
 import ./lane { Lane }
 import ./routes { Routes, is_route_of }
 import ./search { find_shard }
@@ -28,8 +30,32 @@ pub unique type Scheduler<Job: Owned, Output: Owned> {
 
   // How many accepted jobs have no outcome yet.
   pub readonly unsettled: Size = 0,
+
+  // Only proofs use these: the customer of each job that was accepted, and every outcome taken.
+  owners: ProofOnly<List<Customer>> = proof_only([]),
+  taken: ProofOnly<List<Outcome<Output>>> = proof_only([]),
 } where config.has_valid_sizes()
   claim @shards.config == @config
+  claim @owners.size == @next_id and @unsettled == @next_id - @history().size
+
+  // Each accepted job is queued, running or held, or else has an outcome. It's a claim on calls,
+  // and not on the type, since a helper can have jobs in hand.
+  claim every pub method {
+    if (old self).is_balanced() { @is_balanced() }
+  }
+  claim every method except [
+    submit,
+    submit_by,
+    place,
+    move_jobs,
+    finish_late,
+    record_overrun,
+    reject,
+    settle,
+  ] { @has_gained(old self, []) }
+
+  claim every pub method except [submit, submit_by] { @owners == old @owners }
+  claim every pub method except [next_outcome, trade_outcomes] { identical(@taken, old @taken) }
 
   // The cache has only a customer's true shard, and never a suspect's.
   claim every customer: Customer {
@@ -90,6 +116,7 @@ pub unique type Scheduler<Job: Owned, Output: Owned> {
 pub fn Scheduler.new(config: Config = Config {}) -> Scheduler<Job, Output> fails BadConfig {
   claim if succeeds {
     result.config == config
+      and result.is_balanced()
       and (every customer: Customer { not result.is_quarantined(customer) })
       and every worker: Worker { result.workers.doing(worker) is :idle }
   }
@@ -154,6 +181,12 @@ pub fn Scheduler.is_quarantined(self, customer: Customer) -> Bool { @lane.has(cu
 // quarantine. If this fails, the job has no id, and won't have an Outcome.
 pub fn Scheduler.submit(edit self, customer: Customer, take job: Job, now: MonotonicTime) -> JobId
     fails Rejection {
+  claim if succeeds {
+    result == old @owners.size and @owners == old @owners + [customer]
+  } else {
+    @owners == old @owners
+  }
+
   @submit_by(customer, job, () => now)
 }
 
@@ -173,6 +206,12 @@ pub inline fn Scheduler.submit_by(
       and if succeeds { @has_queued_well(old self, result, customer) }
   }
 
+  claim if succeeds {
+    result == old @owners.size and @owners == old @owners + [customer]
+  } else {
+    @owners == old @owners
+  }
+
   if @is_closed { fail :closed }
   if @outcomes.size() >= @config.outcome_capacity { fail :outcomes_unread }
   id = @next_id
@@ -184,6 +223,7 @@ pub inline fn Scheduler.submit_by(
 
   @next_id += 1
   @unsettled += 1
+  @owners = proof_only(@owners + [customer])
   id
 }
 
@@ -276,12 +316,25 @@ pub fn Scheduler.tick(edit self, now: MonotonicTime, spared: [Worker] = []) {
 }
 
 // Removes and returns the oldest outcome. They're kept until you take them.
-pub fn Scheduler.next_outcome(edit self) -> Outcome<Output>? { @outcomes.pop() }
+pub fn Scheduler.next_outcome(edit self) -> Outcome<Output>? {
+  claim identical(@history(), (old self).history())
+  claim if result is some(outcome) {
+    identical(@taken, old @taken + [outcome])
+  } else {
+    identical(@taken, old @taken) and identical(@taken, @history())
+  }
+
+  @taken = proof_only(@taken + @outcomes.contents().first_items(1))
+  @outcomes.pop()
+}
 
 // Takes all of the outcomes at once, in exchange for an empty queue whose memory is used again.
 pub fn Scheduler.trade_outcomes(edit self, edit empty: Fifo<Outcome<Output>>) {
   require empty.is_empty()
+  claim identical(@history(), (old self).history()) and identical(@taken, @history())
+  claim identical(@taken, old @taken + empty.contents())
 
+  @taken = proof_only(@history())
   swap(edit @outcomes, edit empty)
 }
 
@@ -315,6 +368,10 @@ pub fn Scheduler.is_drained(self) -> Bool { @is_closed and @unsettled == 0 }
 
 fn Scheduler.finish_late(edit self, worker: Worker, activity: Activity, now: MonotonicTime) {
   proved require if activity.customer() is some(customer) { @has_come_back(worker, customer) }
+  claim every jobs: Selection {
+    @found(jobs) == (old self).found(jobs) + activity.pending(jobs)
+  }
+
   claim every other: Customer {
     if @lane.has(other) and not (old @lane).has(other) {
       activity is :running(run) and run.customer == other
@@ -383,6 +440,7 @@ fn Scheduler.stall_workers(edit self, overdue: [(Worker, Run)], now: MonotonicTi
   // They're all stalled before any job is moved, so that none is moved onto another of them.
   for done, (worker, run) in overdue {
     invariant @only_stalls(old self) and @are_running(overdue[done..])
+    invariant @has_gained(old self, [])
 
     @record_overrun(worker, run, now)
     @workers.stall(worker, run.customer)
@@ -428,6 +486,8 @@ fn Scheduler.place(edit self, take ticket: Ticket<Job>, now: MonotonicTime) fail
       and if succeeds { @has_queued_well(old self, ticket.id, ticket.customer) }
   }
 
+  claim if succeeds { @has_gained(old self, [ticket]) } else { @has_gained(old self, []) }
+
   if @lane.has(ticket.customer) {
     if @is_closed { fail :closed }
     return @lane.hold(ticket, now)
@@ -447,7 +507,11 @@ fn Scheduler.place(edit self, take ticket: Ticket<Job>, now: MonotonicTime) fail
 }
 
 fn Scheduler.move_jobs(edit self, take tickets: List<Ticket<Job>>, now: MonotonicTime) {
-  for ticket in take tickets {
+  claim @has_gained(old self, tickets)
+
+  for done, ticket in take tickets {
+    invariant @has_gained(old self, (old tickets)[..done])
+
     (id, customer) = (ticket.id, ticket.customer)
     @place(ticket, now) catch reason { @settle(id, customer, :rejected(reason)) }
   }
@@ -458,6 +522,8 @@ fn Scheduler.has_overrun(self, run: Run, now: MonotonicTime) -> Bool {
 }
 
 fn Scheduler.record_overrun(edit self, worker: Worker, run: Run, now: MonotonicTime) {
+  claim @has_found(old self, run.id, run.customer)
+
   @settle(run.id, run.customer, :stuck(worker))
   if not @has_open_incident(run.customer, now) {
     @incidents[run.customer] = Incident(run.customer, now)
@@ -509,91 +575,18 @@ fn Scheduler.release(edit self, customer: Customer, now: MonotonicTime) {
 }
 
 fn Scheduler.reject(edit self, tickets: [Ticket<Job>], reason: Rejection) {
-  for ticket in tickets { @settle(ticket.id, ticket.customer, :rejected(reason)) }
+  claim @has_gained(old self, tickets)
+
+  for done, ticket in tickets {
+    invariant @has_gained(old self, tickets[..done])
+
+    @settle(ticket.id, ticket.customer, :rejected(reason))
+  }
 }
 
 inline fn Scheduler.settle(edit self, id: JobId, customer: Customer, take fate: Fate<Output>) {
+  claim @has_found(old self, id, customer)
+
   @outcomes.push(Outcome { id, customer, fate })
   @unsettled -= 1
-}
-
-// Whether the worker is running a job of this customer's, and has been for longer than the limit.
-spec fn Scheduler.is_overrunning(
-  self,
-  customer: Customer,
-  worker: Worker,
-  now: MonotonicTime,
-) -> Bool {
-  @workers.doing(worker) is :running(run)
-    and run.customer == customer
-    and now - run.started > @config.time_limit
-}
-
-spec fn Scheduler.has_room(self, worker: Worker) -> Bool {
-  @workers.doing(worker) is not :stalled(_) and @workers.job_count(worker) < @config.queue_capacity
-}
-
-spec fn Scheduler.has_room_for(self, customer: Customer) -> Bool {
-  any worker: Worker { @shards.of(customer).has(worker) and @has_room(worker) }
-}
-
-// Whether this is a worker of the customer's that has room, and no other that has is less busy.
-spec fn Scheduler.is_best_for(self, worker: Worker, customer: Customer) -> Bool {
-  @shards.of(customer).has(worker) and @has_room(worker) and every other: Worker {
-    if @shards.of(customer).has(other) and @has_room(other) {
-      @workers.job_count(worker) <= @workers.job_count(other)
-    }
-  }
-}
-
-// Whether this job is now last in the queue of a worker that was best for it.
-spec fn Scheduler.has_queued_well(
-  self,
-  before: Scheduler<Job, Output>,
-  id: JobId,
-  customer: Customer,
-) -> Bool {
-  any worker: Worker {
-    before.is_best_for(worker, customer)
-      and @workers.queue(worker).last() is some(ticket)
-      and ticket.id == id
-      and ticket.customer == customer
-  }
-}
-
-// Whether these are different workers, each of which is running that job.
-spec fn Scheduler.are_running(self, runs: [(Worker, Run)]) -> Bool {
-  every at, (worker, run) in runs {
-    @workers.doing(worker) == :running(run) and every earlier in 0..at { runs[earlier].0 != worker }
-  }
-}
-
-// Whether the only change in what workers are doing is that some are stalled by the job they had.
-spec fn Scheduler.only_stalls(self, before: Scheduler<Job, Output>) -> Bool {
-  every worker: Worker {
-    @workers.doing(worker) == before.workers.doing(worker)
-      or before.workers.doing(worker) is :running(run)
-        and @workers.doing(worker) == :stalled(run.customer)
-  }
-}
-
-// If this is the lane's worker, whether the customer is on trial and yet no longer has it.
-spec fn Scheduler.has_come_back(self, worker: Worker, customer: Customer) -> Bool {
-  if worker >= @config.workers {
-    @lane.standing(customer) is :on_trial and every other: Worker {
-      other < @config.workers or not @workers.serves(other, customer)
-    }
-  }
-}
-
-// No other customer shares more of my workers than the overlap limit. So whatever its jobs do, I
-// have a worker that none of them is running on or queued for.
-pub proof fn Scheduler.leaves_a_way_through(self, me: Customer, other: Customer) {
-  require me != other, not @shards.of(me).is_empty()
-  claim overlap(@shards.of(me), @shards.of(other)) <= @config.max_overlap
-  claim any worker: Worker {
-    @shards.of(me).has(worker) and not @workers.serves(worker, other)
-  }
-
-  keeps_overlap_limit(@shards, me, other)
 }

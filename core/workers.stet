@@ -1,7 +1,7 @@
 // Each worker's queue, and what it's doing now.
 
 import ./fifo { Fifo }
-import ./jobs { JobId, Ticket }
+import ./jobs { JobId, Selection, Ticket }
 import ./shards { Customer }
 import ./worker_set { Worker, WorkerSet }
 
@@ -29,11 +29,16 @@ pub type Workers<Job: Owned> {
   to_wake: WorkerSet = WorkerSet(),
 } where slots.size == 256
   claim every worker, slot in @slots { @loads[worker] == load_of(slot) }
+  claim every pub method except [enqueue, stall, take_queue, withdraw, finish] {
+    every jobs: Selection { @pending(jobs) == (old self).pending(jobs) }
+  }
 
 pub fn Workers.new() -> Workers<Job> {
   claim every worker: Worker {
     result.queue(worker).is_empty() and result.doing(worker) is :idle
   }
+
+  claim every jobs: Selection { result.pending(jobs) == 0 }
 
   Workers { slots: List.filled_by(256, _ => Slot<Job> {}) }
 }
@@ -96,6 +101,9 @@ pub inline fn Workers.least_busy(self, members: [u8]) -> (Worker, Int) {
 pub inline fn Workers.enqueue(edit self, worker: Worker, take ticket: Ticket<Job>) {
   claim @changes_only(old self, worker) and @doing(worker) == (old self).doing(worker)
   claim identical(@queue(worker), (old self).queue(worker) + [ticket])
+  claim every jobs: Selection {
+    @pending(jobs) == (old self).pending(jobs) + jobs.among([ticket])
+  }
 
   @slots[worker].queue.push(ticket)
   @to_wake.add_if(@loads[worker] == 0, worker)
@@ -134,6 +142,9 @@ pub fn Workers.start(edit self, worker: Worker, now: MonotonicTime) -> Ticket<Jo
 pub fn Workers.stall(edit self, worker: Worker, culprit: Customer) {
   claim @changes_only(old self, worker) and @doing(worker) == :stalled(culprit)
   claim identical(@queue(worker), (old self).queue(worker))
+  claim every jobs: Selection {
+    @pending(jobs) + (old self).doing(worker).pending(jobs) == (old self).pending(jobs)
+  }
 
   @slots[worker].activity = :stalled(culprit)
   @loads[worker] = stalled_load
@@ -143,6 +154,7 @@ pub fn Workers.stall(edit self, worker: Worker, culprit: Customer) {
 pub fn Workers.take_queue(edit self, worker: Worker) -> List<Ticket<Job>> {
   claim @changes_only(old self, worker) and @doing(worker) == (old self).doing(worker)
   claim identical(result, (old self).queue(worker)) and @queue(worker).is_empty()
+  claim @has_given_up(old self, result)
 
   tickets = @slots[worker].queue.take_all()
   if @loads[worker] != stalled_load { @loads[worker] -= tickets.size }
@@ -152,10 +164,12 @@ pub fn Workers.take_queue(edit self, worker: Worker) -> List<Ticket<Job>> {
 // Removes one customer's jobs from its shard's queues, and returns them oldest first.
 pub fn Workers.withdraw(edit self, customer: Customer, shard: [Worker]) -> List<Ticket<Job>> {
   claim @has_withdrawn(old self, customer, shard)
+  claim @has_given_up(old self, result)
 
   var withdrawn = List<Ticket<Job>>()
   for done, worker in shard {
     invariant @has_withdrawn(old self, customer, shard[..done])
+    invariant @has_given_up(old self, withdrawn)
 
     withdrawn.append(@withdraw_from(worker, customer))
   }
@@ -170,12 +184,14 @@ fn Workers.withdraw_from(edit self, worker: Worker, customer: Customer) -> List<
   claim @changes_only(old self, worker) and @doing(worker) == (old self).doing(worker)
   claim identical(@queue(worker), before.filter(ticket => ticket.customer != customer))
   claim identical(result, before.filter(ticket => ticket.customer == customer))
+  claim @has_given_up(old self, result)
 
   var withdrawn = List<Ticket<Job>>()
   for done, ticket in take @take_queue(worker) {
     invariant @changes_only(old self, worker) and @doing(worker) == (old self).doing(worker)
     invariant identical(@queue(worker), before[..done].filter(other => other.customer != customer))
     invariant identical(withdrawn, before[..done].filter(other => other.customer == customer))
+    invariant @has_given_up(old self, withdrawn + before[done..])
 
     if ticket.customer == customer { withdrawn.push(ticket) } else { @enqueue(worker, ticket) }
   }
@@ -187,6 +203,9 @@ fn Workers.withdraw_from(edit self, worker: Worker, customer: Customer) -> List<
 pub fn Workers.finish(edit self, worker: Worker) -> Activity {
   claim @changes_only(old self, worker) and result == (old self).doing(worker)
   claim identical(@queue(worker), (old self).queue(worker)) and @doing(worker) is :idle
+  claim every jobs: Selection {
+    @pending(jobs) + result.pending(jobs) == (old self).pending(jobs)
+  }
 
   edit slot = @slots[worker]
   @loads[worker] = slot.queue.size()
@@ -240,6 +259,26 @@ pub spec fn Workers.has_withdrawn(
           == (before.has_queued(worker, other) and not (other == customer and shard.has(worker)))
       }
   }
+}
+
+// How many of these jobs are queued or running. One that's been reported as stuck isn't counted.
+pub spec fn Workers.pending(self, jobs: Selection) -> Int {
+  opaque
+
+  @slots.sum(slot => jobs.among(slot.queue.contents()) + slot.activity.pending(jobs))
+}
+
+pub spec fn Activity.pending(self, jobs: Selection) -> Int {
+  Int(self is :running(run) and jobs.has(run.id, run.customer))
+}
+
+pub spec fn Workers.has_given_up(self, before: Workers<Job>, tickets: [Ticket<Job>]) -> Bool {
+  every jobs: Selection { @pending(jobs) + jobs.among(tickets) == before.pending(jobs) }
+}
+
+pub proof fn Workers.pending_is_bounded(self, jobs: Selection) {
+  claim 0 <= @pending(jobs) <= @pending(:all_jobs)
+  claim every worker: Worker { @doing(worker).pending(jobs) <= @pending(jobs) }
 }
 
 spec fn load_of<Job: Owned>(slot: Slot<Job>) -> Int {
