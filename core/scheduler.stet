@@ -95,7 +95,8 @@ pub unique type Scheduler<Job: Owned, Output: Owned> {
     }
   }
 
-  // Only the two calls that can see an overrun change who's in quarantine. Each has its own claim.
+  // Only the two calls that can see an overrun give strikes or change who's in quarantine. Each has
+  // its own claim.
   claim every method except [
     finish,
     tick,
@@ -105,7 +106,7 @@ pub unique type Scheduler<Job: Owned, Output: Owned> {
     strike,
     release,
   ] {
-    every other: Customer { @is_quarantined(other) == (old self).is_quarantined(other) }
+    every other: Customer { @judges_alike(old self, other) }
   }
 
   // Only those two and `start` change the record of whose job is running, and since when.
@@ -117,7 +118,9 @@ pub fn Scheduler.new(config: Config = Config {}) -> Scheduler<Job, Output> fails
   claim if succeeds {
     result.config == config
       and result.is_balanced()
-      and (every customer: Customer { not result.is_quarantined(customer) })
+      and (every customer: Customer {
+        not result.is_quarantined(customer) and result.strikes.of(customer).is_empty()
+      })
       and every worker: Worker { result.workers.doing(worker) is :idle }
   }
 
@@ -275,9 +278,7 @@ pub fn Scheduler.has_queue(self, worker: Worker) -> Bool { @workers.has_queue(wo
 // no job.
 pub inline fn Scheduler.finish(edit self, worker: Worker, take output: Output, now: MonotonicTime) {
   claim every other: Customer {
-    if @is_quarantined(other) and not (old self).is_quarantined(other) {
-      (old self).is_overrunning(other, worker, now)
-    }
+    if @has_blamed(old self, other) { (old self).is_overrunning(other, worker, now) }
   }
 
   claim every other: Worker {
@@ -300,14 +301,22 @@ pub inline fn Scheduler.finish(edit self, worker: Worker, take output: Output, n
 // yet. Those jobs are left for `finish` or a later tick to judge.
 pub fn Scheduler.tick(edit self, now: MonotonicTime, spared: [Worker] = []) {
   claim every other: Customer {
-    if @is_quarantined(other) and not (old self).is_quarantined(other) {
+    if @has_blamed(old self, other) {
       any worker: Worker {
         (old self).is_overrunning(other, worker, now) and not spared.has(worker)
       }
     }
   }
 
-  claim @only_stalls(old self)
+  // Just the jobs that have overrun, and aren't spared, stall their workers.
+  claim every worker: Worker {
+    @workers.doing(worker)
+      == if (old self).overdue_run(worker, now, spared) is some(run) {
+        :stalled(run.customer)
+      } else {
+        (old @workers).doing(worker)
+      }
+  }
 
   @stall_workers(@overdue_runs(now, spared), now)
   @expire_held_jobs(now)
@@ -373,9 +382,7 @@ fn Scheduler.finish_late(edit self, worker: Worker, activity: Activity, now: Mon
   }
 
   claim every other: Customer {
-    if @lane.has(other) and not (old @lane).has(other) {
-      activity is :running(run) and run.customer == other
-    }
+    if @has_blamed(old self, other) { activity is :running(run) and run.customer == other }
   }
 
   culprit = match activity {
@@ -399,9 +406,7 @@ inline fn Scheduler.end_any_trial(
   now: MonotonicTime,
 ) {
   proved require @has_come_back(worker, customer)
-  claim every other: Customer {
-    if @lane.has(other) { (old @lane).has(other) }
-  }
+  claim every other: Customer { not @has_blamed(old self, other) }
 
   is_trial = worker >= @config.workers
   if is_trial and @lane.end_trial(customer, has_passed, now) { @release(customer, now) }
@@ -413,10 +418,23 @@ fn Scheduler.overdue_runs(self, now: MonotonicTime, spared: [Worker]) -> List<(W
   }
 
   claim @are_running(result)
+  claim every worker: Worker {
+    result.any(found => found.0 == worker) == (@overdue_run(worker, now, spared) is not none)
+  }
+
+  prove every worker: Worker {
+    if @workers.doing(worker) is :running(run) {
+      @workers.serves(worker, run.customer) and worker < @config.total_workers()
+    }
+  }
 
   var overdue = List<(Worker, Run)>()
   for worker in 0..@config.total_workers() {
     invariant @are_running(overdue) and every found in overdue { found.0 < worker }
+    invariant every other: Worker {
+      overdue.any(found => found.0 == other)
+        == (other < worker and @overdue_run(other, now, spared) is not none)
+    }
 
     if @workers.activity(worker) is :running(run)
         and @has_overrun(run, now)
@@ -430,16 +448,16 @@ fn Scheduler.overdue_runs(self, now: MonotonicTime, spared: [Worker]) -> List<(W
 
 fn Scheduler.stall_workers(edit self, overdue: [(Worker, Run)], now: MonotonicTime) {
   proved require @are_running(overdue)
-  claim @only_stalls(old self)
+  claim @has_stalled(old self, overdue)
   claim every other: Customer {
-    if @lane.has(other) and not (old @lane).has(other) {
+    if @has_blamed(old self, other) {
       any found in overdue { found.1.customer == other }
     }
   }
 
   // They're all stalled before any job is moved, so that none is moved onto another of them.
   for done, (worker, run) in overdue {
-    invariant @only_stalls(old self) and @are_running(overdue[done..])
+    invariant @has_stalled(old self, overdue[..done]) and @are_running(overdue[done..])
     invariant @has_gained(old self, [])
 
     @record_overrun(worker, run, now)
@@ -551,11 +569,13 @@ fn blame_rejection<Job: Owned>(
 
 // Counts an overrun against its customer. This is the only way into quarantine.
 fn Scheduler.strike(edit self, culprit: Customer, now: MonotonicTime) {
-  claim every other: Customer {
-    other == culprit or @lane.has(other) == (old @lane).has(other)
-  }
+  claim every other: Customer { other == culprit or @judges_alike(old self, other) }
 
   claim if (old @lane).has(culprit) { identical(self, old self) }
+  claim if not (old @lane).has(culprit) {
+    @lane.has(culprit)
+      == ((old @strikes).recent(culprit, now, @config).size + 1 >= @config.overruns_to_quarantine)
+  }
 
   if @lane.has(culprit) or not @strikes.add(culprit, now, @config) { return }
   @lane.admit(culprit, now)
@@ -566,9 +586,7 @@ fn Scheduler.strike(edit self, culprit: Customer, now: MonotonicTime) {
 
 fn Scheduler.release(edit self, customer: Customer, now: MonotonicTime) {
   proved require @lane.standing(customer) is :waiting
-  claim every other: Customer {
-    if @lane.has(other) { (old @lane).has(other) }
-  }
+  claim every other: Customer { not @has_blamed(old self, other) }
 
   @strikes.forgive(customer)
   @move_jobs(@lane.release(customer), now)

@@ -14,6 +14,17 @@ spec fn Scheduler.is_overrunning(
     and now - run.started > @config.time_limit
 }
 
+// Whether a customer has been put in quarantine, or given a strike that counts toward that.
+spec fn Scheduler.has_blamed(self, before: Scheduler<Job, Output>, customer: Customer) -> Bool {
+  @lane.has(customer) and not before.lane.has(customer)
+    or not @strikes.of(customer).is_empty() and @strikes.of(customer) != before.strikes.of(customer)
+}
+
+spec fn Scheduler.judges_alike(self, before: Scheduler<Job, Output>, customer: Customer) -> Bool {
+  @lane.has(customer) == before.lane.has(customer)
+    and @strikes.of(customer) == before.strikes.of(customer)
+}
+
 spec fn Scheduler.has_room(self, worker: Worker) -> Bool {
   @workers.doing(worker) is not :stalled(_) and @workers.job_count(worker) < @config.queue_capacity
 }
@@ -53,13 +64,17 @@ spec fn Scheduler.are_running(self, runs: [(Worker, Run)]) -> Bool {
   }
 }
 
-// Whether the only change in what workers are doing is that some are stalled by the job they had.
-spec fn Scheduler.only_stalls(self, before: Scheduler<Job, Output>) -> Bool {
-  every worker: Worker {
-    @workers.doing(worker) == before.workers.doing(worker)
-      or before.workers.doing(worker) is :running(run)
-        and @workers.doing(worker) == :stalled(run.customer)
-  }
+spec fn Scheduler.overdue_run(self, worker: Worker, now: MonotonicTime, spared: [Worker]) -> Run? {
+  :running(run) = @workers.doing(worker) else return none
+  if @is_overrunning(run.customer, worker, now) and not spared.has(worker) { run } else { none }
+}
+
+// Whether the only change in what workers are doing is that these are stalled by the jobs they had.
+spec fn Scheduler.has_stalled(self, before: Scheduler<Job, Output>, runs: [(Worker, Run)]) -> Bool {
+  (every (worker, run) in runs { @workers.doing(worker) == :stalled(run.customer) })
+    and every worker: Worker {
+      runs.any(found => found.0 == worker) or @workers.doing(worker) == before.workers.doing(worker)
+    }
 }
 
 // If this is the lane's worker, whether the customer is on trial and yet no longer has it.
