@@ -6,6 +6,9 @@
 
 pub module
 
+// A panic under the pool's lock would end the program, and so hit every customer.
+must only panic explicitly
+
 import tasks
 import ./core/config
 import ./core/fifo
@@ -79,12 +82,12 @@ pub port type Pool<Job: Owned, Output: Owned> {
   // Quick jobs that have run, for the reader to drop. If the workers dropped them, each thread
   // would keep a cache of freed memory that it has no use for.
   spent: List<Job> = [],
-}
+} where has_work.size == 256
 
 pub fn Pool.new(config: Config = Config {}) -> Pool<Job, Output> fails BadConfig uses tasks {
   Pool {
     state: Scheduler<Job, Ending<Output>>.new(config),
-    has_work: List.filled_by(config.total_workers(), _ => tasks.Notify.new()),
+    has_work: List.filled_by(256, _ => tasks.Notify.new()),
     has_outcomes: tasks.Notify.new(),
     needs_watching: tasks.Notify.new(),
   }
@@ -146,7 +149,7 @@ pub fn run<Job: Owned, Output: Copy + Owned, R: Owned, E: Copy>(
   body: concurrent fn() -> R fails E,
 ) -> R fails E uses Clock.monotonic, tasks {
   (_, answer, _) = tasks.all(
-    () => threads(first_worker_thread + pool.config().total_workers()),
+    () => threads(first_worker_thread + pool.worker_count()),
     () => {
       answer = body()
       wake(pool.close())
@@ -172,7 +175,7 @@ pub fn serve<Job: Owned, Output: Copy + Owned>(
   config = pool.config()
   if thread == watchdog_thread {
     keep_watch(pool, config.check_interval)
-  } else if first_worker_thread <= thread < first_worker_thread + config.total_workers() {
+  } else if first_worker_thread <= thread < first_worker_thread + pool.worker_count() {
     run_jobs(pool, thread - first_worker_thread, config, work)
   }
 }
@@ -291,6 +294,8 @@ fn settle_the_rest<Job: Owned, Output: Owned>(
 
 internal fn Pool.config(self) -> Config { @state.config }
 
+internal fn Pool.worker_count(self) -> Worker { @state.config.total_workers() }
+
 internal fn Pool.work_signal(self, worker: Worker) -> tasks.Notify { @has_work[worker] }
 
 internal fn Pool.outcome_signal(self) -> tasks.Notify { @has_outcomes }
@@ -356,6 +361,7 @@ internal fn Pool.take_outcomes(
   edit outcomes: Outcomes<Ending<Output>>,
   edit spent: List<Job>,
 ) -> tasks.Next<()>? {
+  if not outcomes.is_empty() { return :ok(()) }
   if not replace(edit @is_reader_due, false) and not @state.is_drained() { return none }
   @state.trade_outcomes(edit outcomes)
   swap(edit spent, edit @spent)

@@ -47,6 +47,12 @@ pub data Config {
   stop_after: Duration = 10s,
 }
 
+// What the rest of the package relies on, of all that `check` tests.
+internal type Checked = Config
+  where 0 <= it.max_overlap < it.shard_size <= it.workers,
+    0 < it.lane_workers,
+    it.workers + it.lane_workers <= max_workers
+
 // Names a setting that's out of range, and says what it has to be.
 pub data BadConfig { setting: Text, must_be: Text }
 
@@ -54,10 +60,23 @@ pub BadConfig is Shown {
   fn text(self) -> Text { "{@setting} must be {@must_be}" }
 }
 
-pub fn Config.total_workers(self) -> Int { @workers + @lane_workers }
+pub fn Config.total_workers(self) -> Int {
+  require Int.min_value() <= @workers + @lane_workers <= Int.max_value()
+
+  @workers + @lane_workers
+}
+
+internal fn Config.checked(self) -> Checked fails BadConfig {
+  claim if succeeds { result == self }
+
+  @check()
+  self
+}
 
 pub fn Config.check(self) fails BadConfig {
-  claim if succeeds { @has_valid_sizes() }
+  claim if succeeds {
+    0 <= @max_overlap < @shard_size <= @workers < @workers + @lane_workers <= max_workers
+  }
 
   check_range("workers", @workers, 1, max_workers - 1)
   check_range("lane_workers", @lane_workers, 1, max_workers - @workers)
@@ -77,11 +96,6 @@ pub fn Config.check(self) fails BadConfig {
   check_at_least("trials_to_release", @trials_to_release, 1)
   check_positive("check_interval", @check_interval)
   check_positive("stop_after", @stop_after)
-}
-
-pub fn Config.has_valid_sizes(self) -> Bool {
-  0 <= @max_overlap < @shard_size <= @workers < max_workers
-    and 1 <= @lane_workers <= max_workers - @workers
 }
 
 fn check_range(setting: Str, value: Int, low: Int, high: Int) {

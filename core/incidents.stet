@@ -26,12 +26,12 @@ pub data Affected {
   customer: Customer,
 
   // How many of its workers the culprit overran on, and how many nobody is stalling now.
-  workers_hit: Int,
+  workers_hit: Size,
   workers_left: Int,
 
   // How often a job of its was queued behind an overrun, or was rejected during a stall.
-  jobs_delayed: Int,
-  jobs_rejected: Int,
+  jobs_delayed: Size,
+  jobs_rejected: Size,
 }
 
 pub Report is Shown {
@@ -55,7 +55,7 @@ pub Report is Shown {
   }
 }
 
-type Harm { delayed: Int = 0, rejected: Int = 0 }
+type Harm { delayed: Size = 0, rejected: Size = 0 }
 
 // The running record that a Report is made from.
 pub type Incident {
@@ -130,6 +130,8 @@ fn Incident.row<Job: Owned>(
   seat: Seat,
   harm: Harm,
 ) -> Affected {
+  require 0 <= seat < assigned.size()
+
   var workers_hit = 0, workers_left = 0
   for worker in assigned.workers_at(seat) {
     workers_hit += Int(@workers_hit.has(worker))

@@ -101,7 +101,7 @@ pub fn Lane.end_trial(edit self, customer: Customer, has_passed: Bool, now: Mono
 
   edit suspect = @suspects[customer]
   suspect.next_trial = now + @config.trial_interval
-  suspect.passes = if has_passed { suspect.passes + 1 } else { 0 }
+  if has_passed { suspect.passes += 1 } else { suspect.passes = 0 }
   suspect.passes >= @config.trials_to_release
 }
 
@@ -110,7 +110,7 @@ pub fn Lane.release(edit self, customer: Customer) -> List<Ticket<Job>> {
   proved require @has(customer)
   claim @moves_only(old self, customer, :free) and @has_given_up(old self, result)
 
-  var suspect = @suspects.swap_remove(customer) else panic("only a suspect is released")
+  var suspect = @suspects.swap_remove(customer) else never
   suspect.take_all()
 }
 
@@ -144,7 +144,7 @@ fn Suspect.take_oldest(edit self) -> Ticket<Job> {
   proved require not @held.is_empty()
   claim identical([result] + @tickets(), (old self).tickets())
 
-  oldest = @held.pop_front() else panic("the caller has checked that a job is held")
+  oldest = @held.pop_front() else never
   take oldest.ticket
 }
 

@@ -19,6 +19,10 @@ const jobs_per_microsecond = 2
 // About how many of the latest jobs are averaged.
 const sample_size = 512
 
+const slowest_sample = sample_size * patience.micros() * 1000
+
+type SampleTime = Int where 0 <= it <= slowest_sample
+
 pub type Relay {
   line: Deque<Worker> = Deque(),
   in_line: WorkerSet = WorkerSet(),
@@ -28,7 +32,7 @@ pub type Relay {
   heard_from: WorkerSet = WorkerSet(),
 
   // The nanoseconds that the sample's jobs took in all. Jobs count as slow until they prove short.
-  sample_time: Int = sample_size * nanoseconds(patience),
+  sample_time: SampleTime = slowest_sample,
 }
 
 pub fn Relay.new() -> Relay { Relay {} }
@@ -63,7 +67,7 @@ pub fn Relay.end_turn(edit self, worker: Worker) { @awake.remove(worker) }
 
 // A job holds up the line only until the watchdog notices, so a longer one counts for no more.
 pub fn Relay.record_job(edit self, time: Duration) {
-  @sample_time += nanoseconds(min(time, patience)) - @sample_time / sample_size
+  @sample_time += time.clamp(0s, patience).micros() * 1000 - @sample_time / sample_size
 }
 
 // Gives up on the workers that have been silent since the last look. Each counts as a slow job too,
@@ -79,5 +83,3 @@ pub fn Relay.look(edit self) {
 fn Relay.most_awake(self) -> Int {
   fewest_awake + @sample_time * jobs_per_microsecond / (sample_size * 1000)
 }
-
-fn nanoseconds(time: Duration) -> Int { time.micros() * 1000 }

@@ -34,7 +34,7 @@ pub unique type Scheduler<Job: Owned, Output: Owned> {
   // Only proofs use these: the customer of each job that was accepted, and every outcome taken.
   owners: ProofOnly<List<Customer>> = proof_only([]),
   taken: ProofOnly<List<Outcome<Output>>> = proof_only([]),
-} where config.has_valid_sizes()
+} where 0 < config.workers < config.workers + config.lane_workers < 256
   claim @shards.config == @config
   claim @owners.size == @next_id and @unsettled == @next_id - @history().size
 
@@ -88,6 +88,10 @@ pub unique type Scheduler<Job: Owned, Output: Owned> {
     }
   }
 
+  claim every worker: Worker {
+    if @workers.doing(worker) is :stalled(culprit) { @incidents.has(culprit) }
+  }
+
   // The settings never change, and nor does a shard once it's given.
   claim every pub method {
     @config == old @config and every other: Customer {
@@ -124,10 +128,10 @@ pub fn Scheduler.new(config: Config = Config {}) -> Scheduler<Job, Output> fails
       and every worker: Worker { result.workers.doing(worker) is :idle }
   }
 
-  config.check()
+  checked = config.checked()
   Scheduler {
-    config,
-    shards: Shards(config),
+    config: checked,
+    shards: Shards(checked),
     workers: Workers<Job>.new(),
     lane: Lane<Job>.new(config),
   }
@@ -540,7 +544,7 @@ fn Scheduler.has_overrun(self, run: Run, now: MonotonicTime) -> Bool {
 }
 
 fn Scheduler.record_overrun(edit self, worker: Worker, run: Run, now: MonotonicTime) {
-  claim @has_found(old self, run.id, run.customer)
+  claim @has_found(old self, run.id, run.customer) and @incidents.has(run.customer)
 
   @settle(run.id, run.customer, :stuck(worker))
   if not @has_open_incident(run.customer, now) {
@@ -564,11 +568,18 @@ fn blame_rejection<Job: Owned>(
   customer: Customer,
   usable: [u8],
 ) {
+  proved require every worker: Worker {
+    if crew.doing(worker) is :stalled(culprit) { incidents.has(culprit) }
+  }
+
+  claim every other: Customer { incidents.has(other) == (old incidents).has(other) }
+
   for culprit in crew.culprits(usable) { incidents[culprit].add_rejection(customer) }
 }
 
 // Counts an overrun against its customer. This is the only way into quarantine.
 fn Scheduler.strike(edit self, culprit: Customer, now: MonotonicTime) {
+  proved require @lane.has(culprit) or not @shards.of(culprit).is_empty()
   claim every other: Customer { other == culprit or @judges_alike(old self, other) }
 
   claim if (old @lane).has(culprit) { identical(self, old self) }
@@ -580,7 +591,7 @@ fn Scheduler.strike(edit self, culprit: Customer, now: MonotonicTime) {
   if @lane.has(culprit) or not @strikes.add(culprit, now, @config) { return }
   @lane.admit(culprit, now)
   @routes.forget(culprit)
-  shard = @shards.get(culprit) else panic("a customer that has run a job has a shard")
+  shard = @shards.get(culprit) else never
   @move_jobs(@workers.withdraw(culprit, shard), now)
 }
 
@@ -606,5 +617,5 @@ inline fn Scheduler.settle(edit self, id: JobId, customer: Customer, take fate: 
   claim @has_found(old self, id, customer)
 
   @outcomes.push(Outcome { id, customer, fate })
-  @unsettled -= 1
+  @unsettled = Size.of(@unsettled - 1) else panic("only an unsettled job is settled")
 }

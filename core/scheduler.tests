@@ -311,3 +311,26 @@ test "a long report names the worst hit first" {
       and 2 more
     """
 }
+
+test "the largest settings and the furthest times overflow nothing" {
+  most = Int.max_value()
+  var pool = example(Config {
+    ..small,
+    search_limit: most,
+    queue_capacity: most,
+    outcome_capacity: most,
+    hold_capacity: most,
+    overruns_to_quarantine: 1,
+    overrun_window: forever,
+    hold_limit: forever,
+    trial_interval: forever,
+  })
+
+  last = MonotonicTime.distant_future()
+  pool.add_customer(each(Int.min_value(), most))
+  for _ in 0..2 { _ = pool.submit(ann, "hang", at(0s)) }
+  _ = pool.start(0, at(0s))
+  for _ in 0..2 { pool.tick(last) }
+  pool.finish(0, "late", last)
+  expect fates(edit pool) == [(0, :stuck(0))] and pool.is_quarantined(ann) and pool.unsettled == 1
+}

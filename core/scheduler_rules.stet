@@ -77,12 +77,14 @@ spec fn Scheduler.has_stalled(self, before: Scheduler<Job, Output>, runs: [(Work
     }
 }
 
-// If this is the lane's worker, whether the customer is on trial and yet no longer has it.
+// Whether this is as it should be when a worker has just come back from this customer's job.
 spec fn Scheduler.has_come_back(self, worker: Worker, customer: Customer) -> Bool {
   if worker >= @config.workers {
     @lane.standing(customer) is :on_trial and every other: Worker {
       other < @config.workers or not @workers.serves(other, customer)
     }
+  } else {
+    @shards.of(customer).has(worker)
   }
 }
 

@@ -153,7 +153,7 @@ pub fn Shards.sharing(
   including: Worker? = none,
 ) -> List<Seat> {
   require 1 <= at_least <= 256
-  require are_assignable(workers, including, @config)
+  proved require are_assignable(workers, including, @config)
   claim every seat: Seat {
     result.has(seat) == @shares(seat, workers, at_least, including)
   }
@@ -272,7 +272,7 @@ pub spec fn is_shard(workers: [Int], config: Config) -> Bool {
     and every worker in workers { 0 <= worker < config.workers }
 }
 
-pub fn are_assignable(workers: [Worker], including: Worker?, config: Config) -> Bool {
+pub spec fn are_assignable(workers: [Int], including: Worker?, config: Config) -> Bool {
   workers.all(worker => worker < config.workers) and (including else 0) < config.workers
 }
 
