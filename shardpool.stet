@@ -125,7 +125,9 @@ pub fn submit<Job: Owned, Output: Owned>(
 pub fn Pool.unsettled(self) -> Size { @state.unsettled }
 
 // Returns every customer that has had an overrun.
-pub fn Pool.culprits(self) -> List<Customer> { @state.culprits() }
+pub fn Pool.culprits(edit self) -> List<Customer> uses Clock.monotonic {
+  @slow_call((edit state) => state.culprits())
+}
 
 // Says who was affected by a customer's latest spell of overruns, if it has had any.
 pub fn Pool.report(edit self, culprit: Customer) -> Report? uses Clock.monotonic {
@@ -211,7 +213,7 @@ fn run_jobs<Job: Owned, Output: Copy + Owned>(
 ) {
   has_work = pool.work_signal(worker)
   deadline = longest_turn + config.time_limit + config.stop_after
-  loop {
+  while not tasks.is_canceled() {
     // This unit's end tells the watchdog that the turn is over, with no need of the lock.
     ending = tasks.isolated(() => {
       unit = tasks.current_unit()
@@ -409,7 +411,7 @@ internal fn Pool.cancel(edit self) -> Outcomes<Ending<Output>> uses Clock.monoto
   outcomes
 }
 
-// Every call whose time grows with the number of customers or jobs has to be made through this.
+// Makes a call whose time grows with the number of customers or jobs, and keeps count of that time.
 inline fn Pool.slow_call<Job: Owned, Output: Owned, R: Owned, E>(
   edit self,
   call: fn(edit Scheduler<Job, Ending<Output>>) -> R fails E,

@@ -308,7 +308,15 @@ test "a job whose turn has ended is judged by when it returned, and not by the w
   expect unread.pop()?.fate == if length == 1s { :completed(:returned(0)) } else { :stuck(0) }
 }
 
-type SlowCall = accepted_customer | refused_customer | assignment | report | tick | close
+type SlowCall =
+  | accepted_customer
+  | refused_customer
+  | assignment
+  | report
+  | culprits
+  | tick
+  | close
+  | cancel
 
 // Makes a call that seems to hold the lock for this long.
 fn hold_the_lock(call: SlowCall, time: Duration) {
@@ -320,8 +328,10 @@ fn hold_the_lock(call: SlowCall, time: Duration) {
     :refused_customer => expect Jobs.add_customer(0) fails :already_assigned
     :assignment => Jobs.assign(3, [2, 3])
     :report => _ = Jobs.report(0)
+    :culprits => _ = Jobs.culprits()
     :tick => Jobs.tick()
     :close => _ = Jobs.close()
+    :cancel => _ = Jobs.cancel()
   }
 }
 
