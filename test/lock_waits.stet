@@ -7,8 +7,8 @@ import shardpool { Config, Ending, Outcome, Pool, Ticket, Worker }
 import tasks
 
 // The limit leaves room for a busy machine, which can hold up a job itself.
-const time_limit = 500ms
-const lock_held_for = 1500ms
+const time_limit = 2s
+const lock_held_for = 4s
 
 // These two have half of the workers each, so any third shard shares too many with one of them.
 const innocent = 0
@@ -82,7 +82,7 @@ fn main() {
   config = Config {
     shard_size: 32,
     max_overlap: 15,
-    search_limit: 100_000,  // Scripts aren't optimized, so this takes about a second.
+    search_limit: 200_000,  // Scripts aren't optimized, so this takes over two seconds.
     queue_capacity: 20_000,
     time_limit,
     check_interval: 1ms,
