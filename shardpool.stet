@@ -6,9 +6,6 @@
 
 pub module
 
-// A panic under the pool's lock would end the program, and so hit every customer.
-must only panic explicitly
-
 import tasks
 import ./core/config
 import ./core/fifo

@@ -37,14 +37,14 @@ pub fn Lane.has(self, customer: Customer) -> Bool {
   @suspects.has(customer)
 }
 
-pub fn Lane.admit(edit self, customer: Customer, now: MonotonicTime) {
+internal fn Lane.admit(edit self, customer: Customer, now: MonotonicTime) {
   proved require not @has(customer)
   claim @moves_only(old self, customer, :waiting) and @has_given_up(old self, [])
 
   @suspects[customer] = Suspect<Job> { next_trial: now + @config.trial_interval }
 }
 
-pub fn Lane.hold(edit self, take ticket: Ticket<Job>, now: MonotonicTime) fails Rejection {
+internal fn Lane.hold(edit self, take ticket: Ticket<Job>, now: MonotonicTime) fails Rejection {
   proved require @has(ticket.customer)
   claim every jobs: Selection {
     @pending(jobs) == (old self).pending(jobs) + if succeeds { jobs.among([ticket]) } else { 0 }
@@ -95,7 +95,12 @@ pub fn Lane.begin_trial(edit self, now: MonotonicTime) -> Ticket<Job>? {
 }
 
 // Records that a trial's worker has come back, and returns whether the suspect is now cleared.
-pub fn Lane.end_trial(edit self, customer: Customer, has_passed: Bool, now: MonotonicTime) -> Bool {
+internal fn Lane.end_trial(
+  edit self,
+  customer: Customer,
+  has_passed: Bool,
+  now: MonotonicTime,
+) -> Bool {
   proved require @has(customer)
   claim @moves_only(old self, customer, :waiting) and @has_given_up(old self, [])
 
@@ -106,7 +111,7 @@ pub fn Lane.end_trial(edit self, customer: Customer, has_passed: Bool, now: Mono
 }
 
 // Lets a suspect go, and returns the jobs that were held for it.
-pub fn Lane.release(edit self, customer: Customer) -> List<Ticket<Job>> {
+internal fn Lane.release(edit self, customer: Customer) -> List<Ticket<Job>> {
   proved require @has(customer)
   claim @moves_only(old self, customer, :free) and @has_given_up(old self, result)
 

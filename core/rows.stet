@@ -56,7 +56,7 @@ inline fn toggle(edit row: Row, other: Row) {
 //
 // Each place has a binary counter, with one bit in each of `width` rows. It starts `at_least` short
 // of overflowing, so a carry out of the top marks a place that has enough.
-pub inline fn set_in_at_least<width>(rows: [Row], workers: [Worker], at_least: Int) -> Row {
+internal inline fn set_in_at_least<width>(rows: [Row], workers: [Worker], at_least: Int) -> Row {
   require 1 <= at_least <= 1 << width
   proved require every worker in workers { worker < rows.size }
   claim every place in 0..block_size {
@@ -112,7 +112,9 @@ spec fn counter(digits: [Row], place: Int) -> Int {
   counter(digits[..digits.size - 1], place) + weight(top, place, digits.size - 1)
 }
 
-spec fn weight(row: Row, place: Int, digit: Size) -> Int {
+spec fn weight(row: Row, place: Int, digit: Int) -> Int {
+  require digit >= 0
+
   if is_set(row, place) { 1 << digit } else { 0 }
 }
 

@@ -146,7 +146,7 @@ pub fn Shards.assign(edit self, customer: Customer, shard: WorkerSet) fails Refu
 
 // Returns the seats of the customers that have at least this many of these workers, in rising
 // order. With `including`, they have to have that one.
-pub fn Shards.sharing(
+internal fn Shards.sharing(
   self,
   workers: [Worker],
   at_least: Int,
