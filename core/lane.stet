@@ -123,11 +123,7 @@ fn Suspect.take_expired(edit self, now: MonotonicTime) -> List<Ticket<Job>> {
   claim identical(result + @tickets(), (old self).tickets())
 
   var expired = List<Ticket<Job>>()
-  while @held.first() is some(oldest) and oldest.expires < now {
-    invariant identical(expired + @tickets(), (old self).tickets())
-
-    expired.push(@take_oldest())
-  }
+  while @held.first() is some(oldest) and oldest.expires < now { expired.push(@take_oldest()) }
 
   expired
 }

@@ -1,6 +1,6 @@
 // Counts how many of some workers each customer has, for a whole block of customers at once.
 
-import ./worker_set { Worker, lowest_bit }
+import ./worker_set { Worker }
 
 const row_words = 8
 pub const block_size = 64 * row_words
@@ -143,7 +143,6 @@ inline fn increment<width>(edit digits: [Row; width], row: Row) -> Row {
 
   var carry = copy row
   for digit in 0..width {
-    invariant every later in digit..width { digits[later] == (old digits)[later] }
     invariant every place in 0..block_size {
       counter(digits[..digit], place) + weight(carry, place, digit)
         == counter((old digits)[..digit], place) + weight(row, place, 0)
@@ -155,4 +154,16 @@ inline fn increment<width>(edit digits: [Row; width], row: Row) -> Row {
   }
 
   carry
+}
+
+// Describes the step of a loop that takes a word's bits from the lowest up.
+proof fn lowest_bit(word: u64) {
+  require word != 0
+
+  spec low = word.trailing_zeros()
+  claim low < 64 and has_bit(word, low)
+  claim every j in 0..low { not has_bit(word, j) }
+  claim every j in 0..64 {
+    has_bit(word & (word - 1), j) == (has_bit(word, j) and j != low)
+  }
 }

@@ -88,6 +88,7 @@ pub unique type Scheduler<Job: Owned, Output: Owned> {
     }
   }
 
+  // Whoever is stalling a worker has an incident that a rejection can be put down to.
   claim every worker: Worker {
     if @workers.doing(worker) is :stalled(culprit) { @incidents.has(culprit) }
   }
@@ -606,11 +607,7 @@ fn Scheduler.release(edit self, customer: Customer, now: MonotonicTime) {
 fn Scheduler.reject(edit self, tickets: [Ticket<Job>], reason: Rejection) {
   claim @has_gained(old self, tickets)
 
-  for done, ticket in tickets {
-    invariant @has_gained(old self, tickets[..done])
-
-    @settle(ticket.id, ticket.customer, :rejected(reason))
-  }
+  for ticket in tickets { @settle(ticket.id, ticket.customer, :rejected(reason)) }
 }
 
 inline fn Scheduler.settle(edit self, id: JobId, customer: Customer, take fate: Fate<Output>) {

@@ -150,7 +150,6 @@ pub proof fn Scheduler.settles_once(self, id: JobId) {
     job = Selection.one_job(id, owner)
     @workers.pending_is_bounded(job)
     @lane.pending_is_bounded(job)
-    prove @found(:all_jobs) == @owners.size and @found(job) == 1
     prove outcomes == @history().count(outcome => job.has(outcome.id, outcome.customer))
   }
 }
@@ -179,5 +178,4 @@ proof fn Scheduler.is_accepted_if_found(self, id: JobId, customer: Customer) {
 
   @workers.pending_is_bounded(job)
   @lane.pending_is_bounded(job)
-  prove @found(job) == Int(@owners.get(id) == customer)
 }

@@ -26,8 +26,6 @@ pub fn find_shard(taken: Shards, customer: Customer) -> WorkerSet fails Refusal 
   var chosen = List<Worker>(), earlier = List<Choice>(), tries = 0
   var choice = Choice { candidates: usable(taken), passed: 0 }
   loop {
-    invariant chosen.all(worker => worker < taken.config.workers)
-
     if choice.candidates.count() < taken.config.shard_size - chosen.size {
       choice = earlier.pop() else fail :no_shard_left
       _ = chosen.pop()

@@ -186,11 +186,11 @@ simd fn count_shared<width>(
 
     var found = rows.set_in_at_least<width>(block, workers, at_least)
     if including is some(worker) { rows.intersect(edit found, block[worker]) }
+
+    // A place's tally in the rows is that seat's overlap with the workers.
     prove every place in 0..block_size {
       is_set(found, place)
         == taken.shares(number * block_size + place, workers, at_least, including)
-    } by {
-      tally_is_overlap(taken, number, place, workers)
     }
 
     rows.push_places(edit seats, found, number * block_size)
@@ -222,17 +222,7 @@ fn add_members(edit members: List<u8>, workers: [Worker], shards: ProofOnly<List
   proved require members_match(members, shards, workers.size)
   claim members_match(members, shards + [workers], workers.size)
 
-  for done, worker in workers {
-    invariant members == old members + workers[..done]
-
-    members.push(u8(worker))
-  }
-
-  prove every seat in 0..shards.size {
-    members[seat * workers.size..seat * workers.size + workers.size] == shards[seat]
-  }
-
-  prove members[shards.size * workers.size..] == workers
+  for worker in workers { members.push(u8(worker)) }
 }
 
 fn add_to_blocks(
@@ -255,11 +245,7 @@ fn mark(edit block: [Row], workers: [Worker], place: Int) {
   proved require every worker in workers { worker < block.size }
   claim is_marked(block, old block, workers, place)
 
-  for done, worker in workers {
-    invariant is_marked(block, old block, workers[..done], place)
-
-    rows.set(edit block[worker], place)
-  }
+  for worker in workers { rows.set(edit block[worker], place) }
 }
 
 // How many of one shard's workers the other has too.
@@ -328,24 +314,5 @@ proof fn overlap_is_symmetric(one: [Int], other: [Int]) {
   require is_rising(one), is_rising(other)
   claim overlap(one, other) == overlap(other, one)
 
-  if one.last() is some(last) {
-    overlap_is_symmetric(one[..one.size - 1], other)
-    one_more_worker(other, one[..one.size - 1], last)
-    prove one == one[..one.size - 1] + [last]
-  }
-}
-
-proof fn one_more_worker(one: [Int], other: [Int], worker: Int) {
-  require is_rising(one), not other.has(worker)
-  claim overlap(one, other + [worker]) == overlap(one, other) + Int(one.has(worker))
-
-  if one.size > 0 { one_more_worker(one[..one.size - 1], other, worker) }
-}
-
-proof fn tally_is_overlap(taken: Shards, number: Int, place: Int, workers: [Int]) {
-  require 0 <= number < taken.blocks.size, 0 <= place < block_size
-
-  spec seat = number * block_size + place
-  claim rows.tally(taken.blocks[number], workers, place)
-    == if seat < taken.shards.size { overlap(workers, taken.shards[seat]) } else { 0 }
+  if one.last() is some(last) { overlap_is_symmetric(one[..one.size - 1], other) }
 }

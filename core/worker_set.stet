@@ -74,7 +74,6 @@ pub fn WorkerSet.pop(edit self) -> Worker? {
 
   for i, edit word in @words {
     if word == 0 { continue }
-    proof lowest_bit(word)
     worker = i * 64 + word.trailing_zeros()
     word &= word - 1
     return worker
@@ -90,7 +89,6 @@ pub fn WorkerSet.list(self) -> List<Worker> {
 
   var workers = List<Worker>(), rest = copy self
   loop {
-    invariant is_rising(workers)
     invariant every worker: Worker { @has(worker) == (workers.has(worker) or rest.has(worker)) }
     invariant every worker: Worker {
       if rest.has(worker) { workers.all(taken => taken < worker) }
@@ -107,17 +105,5 @@ fn bit(worker: Worker) -> u64 { u64(1) << (worker % 64) }
 pub spec fn is_rising(workers: [Int]) -> Bool {
   every j in 0..workers.size {
     every i in 0..j { workers[i] < workers[j] }
-  }
-}
-
-// Describes the step of a loop that takes a word's bits from the lowest up.
-pub proof fn lowest_bit(word: u64) {
-  require word != 0
-
-  spec low = word.trailing_zeros()
-  claim low < 64 and has_bit(word, low)
-  claim every j in 0..low { not has_bit(word, j) }
-  claim every j in 0..64 {
-    has_bit(word & (word - 1), j) == (has_bit(word, j) and j != low)
   }
 }

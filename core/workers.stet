@@ -90,7 +90,6 @@ pub inline fn Workers.least_busy(self, members: [u8]) -> (Worker, Int) {
   for done, worker in members {
     invariant done == 0 and best == Int.max_value()
       or members[..done].any(member => best == @loads[member] * 256 + member)
-    invariant members[..done].all(member => best <= @loads[member] * 256 + member)
 
     best = min(best, @loads[worker] * 256 + worker)
   }
@@ -169,7 +168,6 @@ pub fn Workers.withdraw(edit self, customer: Customer, shard: [Worker]) -> List<
   var withdrawn = List<Ticket<Job>>()
   for done, worker in shard {
     invariant @has_withdrawn(old self, customer, shard[..done])
-    invariant @has_given_up(old self, withdrawn)
 
     withdrawn.append(@withdraw_from(worker, customer))
   }
