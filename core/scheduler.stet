@@ -165,6 +165,11 @@ pub fn Scheduler.assign(edit self, customer: Customer, shard: [Worker]) fails Re
     other == customer or @shards.of(other) == (old @shards).of(other)
   }
 
+  // Each refusal gives a true reason.
+  claim if fails :already_assigned { not @shards.of(customer).is_empty() }
+  claim if fails :wrong_size { WorkerSet.from_list(shard).list().size != @config.shard_size }
+  claim if fails :no_such_worker(worker) { shard.has(worker) and worker >= @config.workers }
+  claim never fails :no_shard_left | :search_limit_reached
   claim if fails :overlaps(other) {
     overlap(WorkerSet.from_list(shard).list(), @shards.of(other)) > @config.max_overlap
   }
