@@ -5,17 +5,19 @@
 - **How many overruns make a culprit?** SPEC.md gives no numbers, for this or anything else, so each is a setting.
 - **Can a customer leave, or change its workers?** SPEC.md doesn't say so, and it can't. An assignment lasts as long as the pool.
 - **Can an operator release a suspect by hand?** No, only trials do. So a suspect whose trial can never be stopped stays in quarantine, and its held jobs expire.
+- **Should a hanging job be reported on time while slow calls hog the Pool's lock?** It isn't. The watchdog can't always tell it from a finished job whose worker is waiting, and blaming the wrong customer is worse than being late.
 
 ## Rules that must always hold
 1. Unless I'm in quarantine, my jobs run only on my own workers.
 2. No other customer shares more of my workers than the overlap limit.
-3. Only my own overruns can put me in quarantine.
+3. Only my own overruns can put me in quarantine, and a wait for the pool's lock isn't one.
 4. Each of my jobs is completed, rejected or reported as stuck, exactly once.
 5. One other customer's hanging jobs never take all of my workers.
 6. A customer in quarantine starts nothing on anyone's workers, and holds at most one of the lane's.
 
 ## Other rules
 - The overlap limit has to be less than the shard size. A pool has at most 254 workers, counting the lane's, since a program can have 256 threads.
+- A worker that the pool hasn't got is idle and is given no job, and a thread that `run` didn't ask for has nothing to do. Calling `Scheduler.finish` for an idle worker panics.
 - A tie for least busy goes to the lowest-numbered worker. A stalled worker gets no jobs until it comes back.
 - A job that takes exactly its time limit hasn't overrun. One that takes longer is stuck even if it then finishes, and its output is dropped.
 - In a Pool, a job's time runs from when its worker takes it until it returns, and leaves out the worker's waits for the pool's lock. Calls that the job itself makes to the pool do count. A job that hangs is reported later by however long `add_customer`, `assign`, `report`, `culprits`, closing and the watchdog's ticks have held the lock since it started.

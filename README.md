@@ -67,19 +67,44 @@ The demo takes one bad customer among 5,000 through quarantine and out again:
 | Adding a customer | 3 µs | 3 µs |
 | Making a report | 0.25 ms | 0.1 ms |
 
+The Pool's rows are from before it kept track of waits for its lock, which costs about 5%.
+
 A Pool has one lock, which is what limits it with tiny jobs. So while jobs are tiny it keeps only a few workers awake, and the rest wait in line, which adds up to a few milliseconds to a job's time in its queue ([core/relay.stet](core/relay.stet)). When the shards have nearly run out, `add_customer` can hold the lock for about 10 ms, unless you lower `search_limit`.
 
 ## What's proved
 
-For calls that don't panic:
-- An assignment that's refused changes nothing. One that's accepted is for a new customer, and names the full number of workers. Counting them is only tested.
-- A customer enters quarantine only at a moment when a job that's recorded as its own has run past the time limit. Making that record, and counting its earlier overruns, are only tested.
+These are about the Scheduler, which makes all of a Pool's decisions, and about the tuned code that really runs. They hold after any calls that don't panic.
+
+- **The overlap limit.** No two customers share more workers than the limit. A customer gets the shard that it names, with `shard_size` different workers, and nobody's shard changes afterward. A refusal changes nothing. A named shard is refused only for a reason that's true, so `overlaps` names a real overlap.
+- **Where jobs run.** Outside quarantine, a job starts only on one of its customer's workers. The cache of routes has only true shards, and never a suspect's. A suspect starts jobs only in the lane, and has at most one of its workers.
+- **A way through.** Whatever one other customer submits, you have a worker on which none of its jobs is running or queued.
+- **Dispatch.** Outside quarantine, a job is accepted just when the pool is open, `outcome_capacity` isn't reached and one of its workers has room. It goes to the least busy of those. That's proved of `submit_by`, which `submit` and the Pool call.
+- **Quarantine.** A customer gets a strike, or enters quarantine, only at a moment when a job that it submitted has run past the time limit. That goes by the times that `start`, `finish` and `tick` are given. A tick stalls the worker of every such job that it isn't told to spare, and no other.
+- **Exactly one outcome.** An accepted job is always in just one place: queued, running, held, or settled under its own customer's name. So it never has two outcomes, and each has one once `unsettled` is 0. No other id has any.
+
+The claims are on the types in [core/shards.stet](core/shards.stet) and [core/scheduler.stet](core/scheduler.stet), and what follows from them is in [core/scheduler_rules.stet](core/scheduler_rules.stet). They're proved for the job types that this repository's programs use, and take the word of Stet's own libraries.
 
 ## What's only tested
 
-- No two customers share more workers than the overlap limit. Each keeps the shard that it was given, whoever is added later. Shards and refusals are compared with those of a plain search and a plain check.
-- Outside quarantine, a job runs only on its customer's workers, and goes to the least busy. Each job has exactly one outcome. A suspect holds at most one lane worker. Random histories check these, and compare the scheduler and its reports with a plain model.
-- That a culprit does get quarantined, and is released after its trials, is tested in the same way.
-- The Pool is tested in simulations that reorder and cancel its tasks, and on up to 256 real threads with jobs that spin and panic.
+- Which outcome a job gets, that it starts at most once, that it ends at all, and that it carries the value that was submitted. So are ties for least busy, holding, trials, release and reports. Random histories check these, and compare the Scheduler with a plain model. They close and cancel, leave outcomes unread, add customers midway, and use shards of up to 6 among 252 workers.
+- That `add_customer` finds a shard when there is one, and spreads customers evenly. It's compared with a plain search.
+- All that the Pool adds: giving each job to the right thread, passing each outcome to `on_outcome` once, and the times that it gives the Scheduler. It's tested in simulations that reorder and cancel its tasks, and on up to 256 real threads with jobs that spin and panic.
+- That a Pool doesn't charge a job for its worker's wait for the lock. It's tested for each slow call, and on real threads with the lock held for seconds.
 
-Some indexes and sums are checked at run time.
+That last rule has one gap. After a job of 20 µs or less, the watchdog can't tell a waiting worker from a hanging job, so it leaves out the time that slow calls held the lock ([core/lock_waits.stet](core/lock_waits.stet)). Such a job would still be charged if quick calls alone kept its worker from the lock for a whole `time_limit`, as they might if the machine stopped the thread that held it.
+
+## What's checked at run time
+
+A panic under a Pool's lock ends the program. [test/no_panics.stet](test/no_panics.stet) has it proved that no index, sum or conversion in the package can fail, apart from these checks.
+
+| The check | Who could fail it |
+|-|-|
+| `Scheduler.finish` is for a worker that has a job | A caller of the Scheduler. A Pool's own calls are only tested |
+| `Scheduler.trade_outcomes` is given an empty queue, and `Config.total_workers` fits in an Int | A caller of those two |
+| A job that's settled was unsettled | A bug here |
+| A report names only customers that have shards | A bug here |
+| The search for a shard has a candidate when it takes one | A bug here |
+| A turn returns its last job's ending | A bug here |
+| Eight counts, such as job ids and overruns, don't overflow | Nobody, short of 2^56 calls |
+
+Loops aren't proved to end, and nothing guards against running out of memory.
