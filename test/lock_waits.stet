@@ -1,6 +1,6 @@
-// Holds a pool's lock with hopeless searches for a shard while short jobs run. A worker then waits
-// far longer than the time limit to say that its job is over, and none of that may count against
-// the job.
+// Holds a pool's lock while short jobs run, with hopeless searches for a shard and with refused
+// uploads that are slow to free. A worker then waits far longer than the time limit to say that its
+// job is over, and none of that may count against the job.
 
 import cores
 import shardpool { Config, Ending, Outcome, Pool, Ticket, Worker }
@@ -16,7 +16,10 @@ const culprit = 1
 const newcomer = 2
 
 // A quick job is finished within its worker's turn, and a short one after it.
-type Work = quick | short | hang
+type Work = quick | short | hang | upload(Bulky)
+
+// Stands in for a value that has many millions of parts.
+unique type Bulky { time_to_free: Duration } cleanup spin_for(time_to_free)
 
 locked port Jobs = Pool<Work, Worker>
 locked port Sent = Count { add, total }
@@ -28,17 +31,19 @@ fn Count.add(edit self) { @jobs += 1 }
 
 fn Count.total(self) -> Int { @jobs }
 
-fn submit(customer: Int, work: Work) {
+fn submit(customer: Int, take work: Work) {
   _ = shardpool.submit(Jobs, customer, work) catch _ { panic("a job wasn't accepted") }
   Sent.add()
 }
 
+fn spin_for(time: Duration) {
+  began = Clock.monotonic()
+  while Clock.monotonic() - began < time {}
+}
+
 fn perform(worker: Worker, ticket: Ticket<Work>) -> Worker {
   match ticket.job {
-    :quick => {
-      began = Clock.monotonic()
-      while Clock.monotonic() - began < 10us {}
-    }
+    :quick | :upload(_) => spin_for(10us)
     :short => _ = tasks.sleep(20ms)
     :hang => _ = tasks.sleep(forever)
   }
@@ -66,10 +71,18 @@ fn hold_the_lock() {
   }
 }
 
+fn have_an_upload_refused() {
+  _ = shardpool.submit(Jobs, newcomer, :upload(Bulky { time_to_free: lock_held_for })) catch _ {}
+}
+
 fn play() {
-  for (work, count) in [(Work.short, 64), (:quick, 20_000), (:quick, 20_000)] {
-    for _ in 0..count { submit(innocent, work) }
-    hold_the_lock()
+  for _ in 0..64 { submit(innocent, :short) }
+  hold_the_lock()
+  wait_for_outcomes()
+
+  for round in 0..5 {
+    for _ in 0..20_000 { submit(innocent, :quick) }
+    if round < 2 { hold_the_lock() } else { have_an_upload_refused() }
     wait_for_outcomes()
   }
 
