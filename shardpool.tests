@@ -366,3 +366,42 @@ test "a job's time starts when its worker has the lock, whoever had it before" {
   now = Clock.monotonic()
   expect Jobs.carry_on(0, none, 0, first.time, now).0?.time == now
 }
+
+type Millis = Int where 0 <= it <= 3000
+
+// Keeps each of the watchdog's calls waiting for the lock, for the next of these times.
+shared type Contended { waits: List<Millis> }
+
+Contended is Jobs {
+  forward add_customer, assign, shard, is_quarantined, unsettled, culprits, report, config
+  forward worker_count, work_signal, outcome_signal, watch_signal, accept, start, carry_on
+  forward end_turn, take_outcomes, close, cancel
+
+  fn tick(edit self) {
+    sim.block_core(1ms * (@waits.pop() else 0))
+    Jobs.tick()
+  }
+
+  fn look(edit self) -> Look {
+    sim.block_core(1ms * (@waits.pop() else 0))
+    Jobs.look()
+  }
+}
+
+// The worker never comes back, so to the watchdog it's either waiting for the lock or hanging.
+test "whoever holds the lock, a job is charged just for the time that it may have been free" (
+  waits: [Millis; 8],
+) with Jobs = with_room() {
+  sim.set_max_delay(0ms)
+  _ = submit(Jobs, 0, :quick)
+  _ = Jobs.start(0, tasks.current_unit())
+  began = Clock.monotonic()
+  with Jobs = Contended { waits: copy waits[..] } {
+    tasks.cancel_when(
+      () => while Jobs.culprits().is_empty() and tasks.sleep(1ms) is :woke {},
+      () => keep_watch(Jobs, 10ms),
+    )
+  }
+
+  expect 1s < Clock.monotonic() - began - 1ms * waits.sum() <= 1s + 11ms
+}
