@@ -173,7 +173,7 @@ pub fn serve<Job: Owned, Output: Copy + Owned>(
 ) uses Clock.monotonic, tasks {
   config = pool.config()
   if thread == watchdog_thread {
-    keep_watch(pool, config.check_interval)
+    keep_watch(pool, config)
   } else if first_worker_thread <= thread < first_worker_thread + pool.worker_count() {
     run_jobs(pool, thread - first_worker_thread, config, work)
   }
@@ -185,20 +185,25 @@ fn wake(sleepers: [tasks.Notify]) {
   for signal in sleepers { signal.wake_all() }
 }
 
-fn keep_watch<Job: Owned, Output: Owned>(pool: port Pool<Job, Output>, interval: Duration) {
+fn keep_watch<Job: Owned, Output: Owned>(pool: port Pool<Job, Output>, config: Config) {
   needs_watching = pool.watch_signal()
+  interval = config.check_interval
+
+  // It can't know who has the lock while it sleeps, so a sleep mustn't use up a job's time.
+  longest_sleep = max(patience, config.time_limit / 4)
   var next_tick = Clock.monotonic() + interval
   while not tasks.is_canceled() {
     now = Clock.monotonic()
     if now >= next_tick {
-      pool.tick()
+      pool.tick(now)
       next_tick = now + interval
     }
 
-    look = pool.look()
+    look = pool.look(Clock.monotonic())
     wake(look.sleepers)
     if look.is_drained { return }
-    _ = needs_watching.wait(if look.has_line { min(patience, interval) } else { next_tick - now })
+    next_look = if look.has_line { patience } else { longest_sleep }
+    _ = needs_watching.wait(min(next_look, next_tick - now))
   }
 }
 
@@ -367,9 +372,11 @@ internal fn Pool.take_outcomes(
   if not outcomes.is_empty() { :ok(()) } else if @state.is_drained() { :done } else { none }
 }
 
-// The `look` that follows this wakes whoever it has given something to do.
-internal fn Pool.tick(edit self) uses Clock.monotonic, tasks {
+// The `look` that follows this wakes whoever it has given something to do. Both are told when the
+// watchdog asked for the lock.
+internal fn Pool.tick(edit self, asked: MonotonicTime) uses Clock.monotonic, tasks {
   now = Clock.monotonic()
+  @lock_waits.add_watchdog_wait(now - asked)
   var spared = List<Worker>()
   for worker in 0..@state.config.total_workers() {
     excess = now - (@state.running_since(worker) else continue) - @state.config.time_limit
@@ -379,7 +386,8 @@ internal fn Pool.tick(edit self) uses Clock.monotonic, tasks {
   @slow_call((edit state) => state.tick(now, spared))
 }
 
-internal fn Pool.look(edit self) -> Look {
+internal fn Pool.look(edit self, asked: MonotonicTime) -> Look uses Clock.monotonic {
+  @lock_waits.add_watchdog_wait(Clock.monotonic() - asked)
   @relay.look()
   @is_watched = true
   var sleepers = @sleepers()

@@ -247,7 +247,7 @@ fn after_short_jobs() -> Pool<Work, Worker> {
   pool
 }
 
-// The watchdog's first tick, which would make up for a lost wake, is at 500 ms.
+// The watchdog, which would make up for a lost wake, sleeps for 250 ms unless it's called.
 test "customers that submit at once lose no wake while workers wait in line"
     with Jobs = after_short_jobs() {
   simulate(only: [], () => run(Jobs, start_threads, record, () => {
@@ -281,7 +281,7 @@ test "a worker that was kept waiting for the lock starts no job that its turn ha
   sim.set_max_delay(0ms)
   queue_on_first_worker([:quick, :quick])
   :ok(first) = Jobs.start(0, tasks.current_unit()) else panic("it has a job")
-  Jobs.tick()
+  Jobs.tick(Clock.monotonic())
   _ = tasks.sleep(1ms)
   expect Jobs.carry_on(0, none, 0, first.time, first.time).0 is none
   expect Jobs.unsettled() == 3
@@ -299,7 +299,7 @@ test "a job whose turn has ended is judged by when it returned, and not by the w
   _ = submit(Jobs, 0, :slow)
   started = start_and_return()
   _ = tasks.sleep(5s)
-  Jobs.tick()
+  Jobs.tick(Clock.monotonic())
   expect Jobs.culprits() == []
 
   length = each(1s, 1s + 1us)
@@ -329,7 +329,7 @@ fn hold_the_lock(call: SlowCall, time: Duration) {
     :assignment => Jobs.assign(3, [2, 3])
     :report => _ = Jobs.report(0)
     :culprits => _ = Jobs.culprits()
-    :tick => Jobs.tick()
+    :tick => Jobs.tick(began)
     :close => _ = Jobs.close()
     :cancel => _ = Jobs.cancel()
   }
@@ -350,10 +350,22 @@ test "a job isn't charged for the slow calls that are made while it runs, and is
   hold_the_lock(each(SlowCall.all), 5s)
 
   _ = tasks.sleep(1s)
-  Jobs.tick()
+  Jobs.tick(Clock.monotonic())
   expect Jobs.culprits() == []
   _ = tasks.sleep(1ms)
-  Jobs.tick()
+  Jobs.tick(Clock.monotonic())
+  expect Jobs.culprits() == [0]
+}
+
+test "a slow call that keeps the watchdog waiting is counted once" with Jobs = with_room() {
+  sim.set_max_delay(0ms)
+  _ = submit(Jobs, 0, :quick)
+  _ = Jobs.start(0, tasks.current_unit())
+  asked = Clock.monotonic()
+  hold_the_lock(:report, 5s)
+  Jobs.tick(asked)
+  _ = tasks.sleep(1s + 1ms)
+  Jobs.tick(Clock.monotonic())
   expect Jobs.culprits() == [0]
 }
 
@@ -377,14 +389,14 @@ Contended is Jobs {
   forward worker_count, work_signal, outcome_signal, watch_signal, accept, start, carry_on
   forward end_turn, take_outcomes, close, cancel
 
-  fn tick(edit self) {
+  fn tick(edit self, asked: MonotonicTime) {
     sim.block_core(1ms * (@waits.pop() else 0))
-    Jobs.tick()
+    Jobs.tick(asked)
   }
 
-  fn look(edit self) -> Look {
+  fn look(edit self, asked: MonotonicTime) -> Look {
     sim.block_core(1ms * (@waits.pop() else 0))
-    Jobs.look()
+    Jobs.look(asked)
   }
 }
 
@@ -399,9 +411,25 @@ test "whoever holds the lock, a job is charged just for the time that it may hav
   with Jobs = Contended { waits: copy waits[..] } {
     tasks.cancel_when(
       () => while Jobs.culprits().is_empty() and tasks.sleep(1ms) is :woke {},
-      () => keep_watch(Jobs, 10ms),
+      () => keep_watch(Jobs, Config {}),
     )
   }
 
   expect 1s < Clock.monotonic() - began - 1ms * waits.sum() <= 1s + 11ms
+}
+
+test "a hold that begins while the watchdog sleeps is seen, however seldom it ticks"
+    with Jobs = with_room() {
+  sim.set_max_delay(0ms)
+  _ = submit(Jobs, 0, :quick)
+  _ = Jobs.start(0, tasks.current_unit())
+  check_interval = each(10ms, 1s, 2s)
+  with Jobs = Contended { waits: [3000, 0] } {
+    tasks.cancel_when(
+      () => while not Jobs.waits.is_empty() and tasks.sleep(1ms) is :woke {},
+      () => keep_watch(Jobs, Config { check_interval }),
+    )
+  }
+
+  expect Jobs.culprits() == []
 }

@@ -11,9 +11,11 @@ pub type LockWaits {
   // The unit of work that each worker's latest turn is in.
   turns: [tasks.UnitId?; 256] = [none; 256],
 
-  // How long slow calls have held the lock in all, and what that was when each worker's job began.
+  // How long the lock is known to have been held in all, and what that was when each worker's job
+  // began, and when the watchdog last got the lock.
   held: Duration = 0s,
   held_before_job: [Duration; 256] = [0s; 256],
+  held_before_watchdog: Duration = 0s,
 }
 
 pub fn LockWaits.new() -> LockWaits { LockWaits {} }
@@ -24,10 +26,17 @@ pub fn LockWaits.begin_job(edit self, worker: Worker) { @held_before_job[worker]
 
 pub fn LockWaits.add_slow_call(edit self, time: Duration) { @held += time }
 
+// This covers what no method can time, such as copying or freeing a large value, or a stopped
+// thread. The wait may have been for the slow calls since its last, so those aren't counted twice.
+pub fn LockWaits.add_watchdog_wait(edit self, time: Duration) {
+  @held = max(@held, @held_before_watchdog + time)
+  @held_before_watchdog = @held
+}
+
 // Whether a job that's this far past its time limit may have returned within it. If it was late
 // after all, that's found when its worker gets the lock and says when it returned.
 pub fn LockWaits.may_explain(self, worker: Worker, excess: Duration) -> Bool {
   // A turn ends before its worker waits for the lock, except after a quick job. That wait can't be
-  // told from a job that hangs, so no job is charged for the time that slow calls have taken.
+  // told from a job that hangs, so no job is charged for time when the lock was known to be held.
   (@turns[worker] is some(unit) and unit.has_ended()) or excess <= @held - @held_before_job[worker]
 }
