@@ -20,7 +20,7 @@
 - A worker that the pool hasn't got is idle and is given no job, and a thread that `run` didn't ask for has nothing to do. Calling `Scheduler.finish` for an idle worker panics.
 - A tie for least busy goes to the lowest-numbered worker. A stalled worker gets no jobs until it comes back.
 - A job that takes exactly its time limit hasn't overrun. One that takes longer is stuck even if it then finishes, and its output is dropped.
-- In a Pool, a job's time runs from when its worker takes it until it returns, and leaves out the worker's waits for the pool's lock. Calls that the job itself makes to the pool do count. A job that hangs is reported later by however long the lock is known to have been held since it started. That's the time of `add_customer`, `assign`, `report`, `culprits`, closing and ticks, and any other time that the watchdog waited for it.
+- In a Pool, a job's time runs from when its worker takes it until it returns, and leaves out the worker's waits for the pool's lock. Calls that the job itself makes to the pool do count, and so may copying and freeing its own value and output. A job that hangs is reported later by however long the lock is known to have been held since it started. That's the time of `add_customer`, `assign`, `report`, `culprits`, closing and ticks, and any other time that the watchdog waited for it.
 - A job that panics or is canceled within its time limit counts as completed, with the reason in place of an output. That isn't an overrun.
 - A job that's moved goes to the back of its new queue. It's rejected if all of its customer's workers are stalled or full. A customer's jobs may finish in any order.
 - Quarantine takes a customer's queued jobs with it, and rejects the newest if they don't all fit. Its running jobs carry on, and don't count as trials.

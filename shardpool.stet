@@ -217,7 +217,7 @@ fn run_jobs<Job: Owned, Output: Copy + Owned>(
   deadline = longest_turn + config.time_limit + config.stop_after
   while not tasks.is_canceled() {
     // This unit's end tells the watchdog that the turn is over, with no need of the lock.
-    ending = tasks.isolated(() => {
+    (ending, ended) = tasks.isolated(() => {
       unit = tasks.current_unit()
       :ok(:ok(first)) = has_work.wait_for_item(() => pool.start(worker, unit))
         else fail NoMoreWork {}
@@ -225,12 +225,11 @@ fn run_jobs<Job: Owned, Output: Copy + Owned>(
     }) catch e {
       match e {
         NoMoreWork(_) => return
-        tasks.StopReport(stop) => :stopped(stop.reason)
+        tasks.StopReport(stop) => (:stopped(stop.reason), Clock.monotonic())
       }
     }
 
-    // The clock is read out here, so that waiting for the lock doesn't count against the job.
-    wake(pool.end_turn(worker, ending, Clock.monotonic()))
+    wake(pool.end_turn(worker, ending, ended))
   }
 }
 
@@ -256,18 +255,22 @@ fn run_turn<Job: Owned, Output: Owned>(
 }
 
 // Runs a turn so that it ends by the deadline, and so that a panic ends only the job that it's in.
+// It also returns when the turn ended. Its caller goes on to free the turn's first job and to wait
+// for the lock, and neither may count against the last.
 fn contain<Output: Copy + Owned>(
   deadline: Duration,
   turn: concurrent fn() -> Output?,
-) -> Ending<Output>? {
+) -> (Ending<Output>?, MonotonicTime) {
   limits = tasks.Limits { stop_after_cancel: time_to_unwind }
   attempt = tasks.within(deadline, () => tasks.isolated(limits: limits, turn)) catch stop {
-    return :stopped(stop.reason)
+    return (:stopped(stop.reason), Clock.monotonic())
   }
 
+  ended = Clock.monotonic()
   match take attempt {
-    :whole(output) => :returned(try take output)
-    :cut_short(_) => :stopped(:canceled)
+    :whole(some(output)) => (:returned(output), ended)
+    :whole(none) => (none, ended)
+    :cut_short(_) => (:stopped(:canceled), ended)
   }
 }
 
@@ -319,7 +322,7 @@ internal fn Pool.start(edit self, worker: Worker, unit: tasks.UnitId) -> tasks.N
     uses Clock.monotonic {
   if @state.is_drained() { return :done }
   if @relay.is_in_line(worker) or not @state.has_queue(worker) { return none }
-  @lock_waits.begin_turn(worker, unit)
+  @lock_waits.set_unit(worker, unit)
   :ok(try @start_job(worker, Clock.monotonic()))
 }
 
@@ -332,11 +335,14 @@ internal fn Pool.carry_on(
   take output: Output,
   ended: MonotonicTime,
   turn_began: MonotonicTime,
-) -> (Started<Job>?, tasks.Notify?) uses Clock.monotonic {
+) -> (Started<Job>?, tasks.Notify?) uses Clock.monotonic, tasks {
   // The worker may have waited for the lock since `ended`, and the next job mustn't pay for that.
   time = Clock.monotonic()
   if take spent is some(job) { @spent.push(job) }
   @finish_job(worker, :returned(output), ended)
+
+  // This unit ends before the one that `start` was given, which still has the first job to free.
+  @lock_waits.set_unit(worker, tasks.current_unit())
 
   // The turn's deadline leaves a job its full time only if it starts within `longest_turn`.
   next = if time - turn_began <= longest_turn { @start_job(worker, time) } else { none }

@@ -8,7 +8,7 @@ import tasks
 import ./worker_set { Worker }
 
 pub type LockWaits {
-  // The unit of work that each worker's latest turn is in.
+  // For each worker, a unit of work whose end means that its latest turn is over.
   turns: [tasks.UnitId?; 256] = [none; 256],
 
   // How long the lock is known to have been held in all, and what that was when each worker's job
@@ -20,7 +20,7 @@ pub type LockWaits {
 
 pub fn LockWaits.new() -> LockWaits { LockWaits {} }
 
-pub fn LockWaits.begin_turn(edit self, worker: Worker, unit: tasks.UnitId) { @turns[worker] = unit }
+pub fn LockWaits.set_unit(edit self, worker: Worker, unit: tasks.UnitId) { @turns[worker] = unit }
 
 pub fn LockWaits.begin_job(edit self, worker: Worker) { @held_before_job[worker] = @held }
 
