@@ -244,6 +244,17 @@ test "a report shows who else was affected" {
     and later.affected[0].workers_left == 2
 }
 
+test "a customer that joins is affected only by the stalls that haven't ended" {
+  var pool = with_ann_stalling()
+  pool.finish(0, "late", at(3s))
+  pool.assign(4, [0, 5])
+  pool.assign(5, [1, 5])
+  pool.finish(1, "late", at(4s))
+  pool.assign(6, [1, 3])
+  found = pool.report(ann) else panic("she has overrun")
+  expect found.affected.map(row => row.customer) == [bob, 5] and found.unaffected == 3
+}
+
 test "a report starts afresh after a quiet spell" {
   var pool = example()
   for end in [2s, 100s] { overrun(edit pool, end) }
