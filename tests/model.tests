@@ -11,6 +11,9 @@ data Suspect { customer: Int, passes: Int = 0, resting_since: Duration, is_on_tr
 data Spell {
   last: Duration,
   hits: List<Int> = [],
+
+  // Each customer and worker of its own that it has been kept from.
+  blocked: Set<(Int, Int)> = Set(),
   delayed: List<Int> = [],
   rejected: List<Int> = [],
 }
@@ -34,6 +37,10 @@ pub type Model {
 pub fn Model.new(config: Config) -> Model { Model { config } }
 
 pub fn Model.add_customer(edit self, shard: [Worker]) {
+  for worker in shard {
+    if @staller(worker) is some(culprit) { @spells[culprit].blocked.add((@shards.size, worker)) }
+  }
+
   @shards.push(shard.map(worker => Int(worker)))
 }
 
@@ -139,7 +146,7 @@ pub fn Model.report(self, culprit: Int) -> Report? {
   for customer, shard in @shards {
     row = Affected {
       customer,
-      workers_hit: shard.count(worker => spell.hits.has(worker)),
+      workers_hit: shard.count(worker => spell.blocked.has((customer, worker))),
       workers_left: shard.count(worker => @staller(worker) is none),
       jobs_delayed: spell.delayed.count(other => other == customer),
       jobs_rejected: spell.rejected.count(other => other == customer),
@@ -185,6 +192,9 @@ fn Model.record(edit self, run: Running) {
   spell.last = @now
   spell.hits.push(run.worker)
   spell.delayed.append(behind)
+  for customer, shard in @shards {
+    if shard.has(run.worker) { spell.blocked.add((customer, run.worker)) }
+  }
 }
 
 fn Model.strike(edit self, run: Running) {
