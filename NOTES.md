@@ -31,4 +31,5 @@
 - Closing a pool rejects the jobs that are held in quarantine. A pool can't be opened again.
 - After a cancel, `on_outcome` still gets every outcome, but its own waits may be canceled too.
 - A report covers a culprit's latest spell. An overrun starts a new one if the culprit is out of quarantine, is stalling nothing, and has had no other within `overrun_window`.
+- A customer that's added later is in a report only if it joined while the culprit was stalling one of its workers.
 - A report puts a job that found no room down to each customer that's stalling one of its workers. A held job that expires is put down to others only if they're stalling the whole lane.

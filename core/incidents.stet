@@ -25,7 +25,7 @@ pub data Report {
 pub data Affected {
   customer: Customer,
 
-  // How many of its workers the culprit overran on, and how many nobody is stalling now.
+  // How many of its workers the culprit has kept from it, and how many nobody is stalling now.
   workers_hit: Size,
   workers_left: Int,
 
@@ -64,7 +64,14 @@ pub type Incident {
   pub readonly last_overrun: MonotonicTime,
   workers_hit: WorkerSet = WorkerSet(),
   harm: Map<Customer, Harm> = Map(),
+
+  // How many customers there were when each of those workers last came back.
+  seats_at_return: Map<Worker, Size> = Map(),
 }
+
+// For each worker, how many seats were taken when the culprit last had it. The customers in later
+// seats never missed it.
+type Reach = [Size; 256]
 
 pub fn Incident.new(culprit: Customer, now: MonotonicTime) -> Incident {
   Incident { culprit, last_overrun: now }
@@ -78,6 +85,10 @@ pub fn Incident.add_overrun(edit self, worker: Worker, waiting: [Customer], now:
   for customer in waiting { @harm.get_or_insert(customer, Harm {}).delayed += 1 }
 }
 
+pub fn Incident.add_return(edit self, worker: Worker, seats: Size) {
+  @seats_at_return[worker] = seats
+}
+
 pub fn Incident.add_rejection(edit self, customer: Customer) {
   @harm.get_or_insert(customer, Harm {}).rejected += 1
 }
@@ -88,11 +99,14 @@ pub fn Incident.report<Job: Owned>(
   crew: Workers<Job>,
   is_quarantined: Bool,
 ) -> Report {
-  var affected = List<Affected>()
+  still_stalled = @still_stalled(crew)
+  var reach: Reach = [0; 256], affected = List<Affected>()
+  for worker, seats in @seats_at_return { reach[worker] = seats }
+  for worker in still_stalled { reach[worker] = assigned.size() }
   for customer, harm in @harm {
     if customer == @culprit { continue }
     seat = assigned.seat(customer) else panic("only a customer with a shard has jobs")
-    affected.push(@row(assigned, crew, seat, harm))
+    affected.push(row_for(assigned, crew, reach, seat, harm))
   }
 
   affected.sort_by(row => (-row.jobs_rejected, -row.jobs_delayed, -row.workers_hit, row.customer))
@@ -105,7 +119,8 @@ pub fn Incident.report<Job: Owned>(
   })
 
   seats.sort_by_int(seat => assigned.customer_at(seat))
-  var rest = seats.map(seat => @row(assigned, crew, seat, Harm {}))
+  var rest = seats.map(seat => row_for(assigned, crew, reach, seat, Harm {}))
+  rest.retain(row => row.workers_hit > 0)
   rest.sort_by_int(row => -row.workers_hit)
   affected.append(rest)
   Report {
@@ -113,7 +128,7 @@ pub fn Incident.report<Job: Owned>(
     overruns: @overruns,
     is_quarantined,
     workers_hit: @workers_hit.list(),
-    still_stalled: @still_stalled(crew),
+    still_stalled,
     unaffected: assigned.size() - 1 - affected.size,
     affected,
   }
@@ -123,10 +138,10 @@ pub fn Incident.still_stalled<Job: Owned>(self, crew: Workers<Job>) -> List<Work
   @workers_hit.list().filter(worker => crew.activity(worker) == :stalled(@culprit))
 }
 
-fn Incident.row<Job: Owned>(
-  self,
+fn row_for<Job: Owned>(
   assigned: Shards,
   crew: Workers<Job>,
+  reach: Reach,
   seat: Seat,
   harm: Harm,
 ) -> Affected {
@@ -134,7 +149,7 @@ fn Incident.row<Job: Owned>(
 
   var workers_hit = 0, workers_left = 0
   for worker in assigned.workers_at(seat) {
-    workers_hit += Int(@workers_hit.has(worker))
+    workers_hit += Int(seat < reach[worker])
     workers_left += Int(not crew.is_stalled(worker))
   }
 

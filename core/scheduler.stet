@@ -387,6 +387,7 @@ pub fn Scheduler.is_drained(self) -> Bool { @is_closed and @unsettled == 0 }
 
 fn Scheduler.finish_late(edit self, worker: Worker, activity: Activity, now: MonotonicTime) {
   proved require if activity.customer() is some(customer) { @has_come_back(worker, customer) }
+  proved require if activity is :stalled(culprit) { @incidents.has(culprit) }
   claim every jobs: Selection {
     @found(jobs) == (old self).found(jobs) + activity.pending(jobs)
   }
@@ -405,6 +406,7 @@ fn Scheduler.finish_late(edit self, worker: Worker, activity: Activity, now: Mon
     :stalled(customer) => customer
   }
 
+  @incidents[culprit].add_return(worker, @shards.size())
   @end_any_trial(worker, culprit, false, now)
 }
 
