@@ -170,6 +170,21 @@ test "a cancel rejects queued jobs without waiting for a worker that can't be st
   expect fates(3) == [:stuck(0), :stuck(1), :rejected(:closed)]
 }
 
+test "after a cancel, a job that can't be stopped is reported, and holds back no other's outcome" {
+  sim.set_max_delay(0ms)
+  _ = submit(Jobs, 0, :long_cleanup)
+  _ = submit(Jobs, 1, :hang)
+  _ = tasks.all(
+    () => tasks.limit_waits(100ms, () => run(Jobs, start_threads, record, () => {})),
+    () => {
+      _ = tasks.sleep(200ms)
+      expect fates_after(0) == [(1, :completed(:stopped(:canceled)))]
+      _ = tasks.sleep(2s)
+      expect fates(2) == [:stuck(0), :completed(:stopped(:canceled))]
+    },
+  )
+}
+
 // Gives worker 0 these jobs of customer 0's, which get the even ids. Worker 1's are all quick.
 fn queue_on_first_worker(jobs: [Work]) {
   for work in jobs {
