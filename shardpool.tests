@@ -130,6 +130,25 @@ test "when the body fails, running jobs are stopped and queued ones are rejected
   expect fates(3) == [:completed(:stopped(:canceled)), :stuck(1), :rejected(:closed)]
 }
 
+// Starts one more thread beside the pool's, whose failure cancels them.
+fn start_threads_until(count: Int, time: Duration) {
+  cores.each(count + 1, thread => {
+    if thread < count {
+      serve(Jobs, thread, perform)
+    } else if tasks.sleep(time) is :woke {
+      fail GaveUp {}
+    }
+  }) catch _ {}
+}
+
+test "when the threads are canceled by themselves, so is the pool" {
+  sim.set_max_delay(0ms)
+  for _ in 0..3 { _ = submit(Jobs, 0, :slow) }
+  run(Jobs, count => start_threads_until(count, 100ms), record, () => {})
+  stopped = Fate<Ending<Worker>>.completed(:stopped(:canceled))
+  expect fates(3) == [stopped, stopped, :rejected(:closed)]
+}
+
 test "each job has one outcome, whenever the pool is canceled" {
   for customer in 0..3 {
     for work in [Work.slow, :hang, :quick] { _ = submit(Jobs, customer, work) }
