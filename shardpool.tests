@@ -2,6 +2,7 @@ import cores
 import sim
 
 type Work = quick | slow | hang | long_cleanup | crash
+type Millis = Int where 0 <= it <= 3000
 data GaveUp {}
 
 locked port Jobs = Pool<Work, Worker>
@@ -200,6 +201,44 @@ test "after a cancel, a job that can't be stopped is reported, and holds back no
       expect fates_after(0) == [(1, :completed(:stopped(:canceled)))]
       _ = tasks.sleep(2s)
       expect fates(2) == [:stuck(0), :completed(:stopped(:canceled))]
+    },
+  )
+}
+
+type WayToEnd = deadline | body_fails | threads_canceled
+
+fn run_until(end: Duration, way: WayToEnd) {
+  tasks.limit_waits(
+    if way is :deadline { end } else { forever },
+    () => run(
+      Jobs,
+      count => match way {
+        :deadline | :body_fails => start_threads(count)
+        :threads_canceled => start_threads_until(count, end)
+      },
+      record,
+      () => {
+        if way is :body_fails and tasks.sleep(end) is :woke { fail GaveUp {} }
+        _ = tasks.sleep(1h)
+      },
+    ),
+  ) catch GaveUp {} {}
+}
+
+// A job that starts just before the end is due to be reported within 1.5 s.
+test "however a pool is ended, and whatever is running, every outcome comes soon after" (
+  jobs: [Work; 5],
+  end: Millis,
+  way: WayToEnd,
+) {
+  sim.set_max_delay(0ms)
+  sim.allow_panics(jobs.count(work => work is :crash))
+  for number, work in jobs { _ = submit(Jobs, number % 3, work) }
+  _ = tasks.all(
+    () => run_until(1ms * end, way),
+    () => {
+      _ = tasks.sleep(1ms * end + 2s)
+      _ = fates(jobs.size)
     },
   )
 }
@@ -422,8 +461,6 @@ test "a job's time starts when its worker has the lock, whoever had it before" {
   now = Clock.monotonic()
   expect Jobs.carry_on(0, none, 0, first.time, now).0?.time == now
 }
-
-type Millis = Int where 0 <= it <= 3000
 
 // Keeps each of the watchdog's calls waiting for the lock, for the next of these times.
 shared type Contended { waits: List<Millis> }
