@@ -27,9 +27,11 @@
 - A trial is the suspect's oldest held job, and the suspect that has been due for longest goes first. A failed trial starts its count again, and a release forgets its overruns.
 - While a Pool's jobs average under about 0.1 ms, only some workers are awake at once, and the rest take turns in order. A slow job holds up that line for about half a millisecond, and if all jobs turn slow, every worker is awake within about 5 ms. While there's a line, an outcome may wait about 0.25 ms for `on_outcome`.
 - Jobs of up to 20 µs run back to back in one unit of work, so they can see the same `tasks.current_unit()`. A panic or a stop still ends only the job that it's in. Such a job's value may be dropped on the thread that reads outcomes, or when the last of those jobs ends.
-- A Pool stops a stuck job `stop_after` past its time limit, or up to a millisecond later. One that's in a cleanup or a blocking system call can't be stopped, so its worker stays stalled, and `run` doesn't return, until that ends.
+- A Pool stops a stuck job `stop_after` past its time limit, or up to a millisecond later. That interrupts its waits, and it has 100 ms more to return. One that's in a cleanup or a blocking system call can't be stopped, so its worker stays stalled, and `run` doesn't return, until that ends.
 - Closing a pool rejects the jobs that are held in quarantine. A pool can't be opened again.
-- After a cancel, `on_outcome` still gets every outcome, but its own waits may be canceled too.
+- A cancel of the pool's threads cancels the pool, even if `run` itself isn't canceled.
+- After a cancel, `on_outcome` still gets every outcome, but its own waits may be canceled too. For 5 s, which is all that a package may wait, outcomes come and overruns are reported as usual. Any later ones come when the last job ends.
+- A job hears of a cancel only when it waits. One that just computes goes on until it returns or is stopped for being stuck.
 - A report covers a culprit's latest spell. An overrun starts a new one if the culprit is out of quarantine, is stalling nothing, and has had no other within `overrun_window`.
 - A customer that's added later is in a report only if it joined while the culprit was stalling one of its workers.
 - A report puts a job that found no room down to each customer that's stalling one of its workers. A held job that expires is put down to others only if they're stalling the whole lane.

@@ -134,8 +134,9 @@ pub fn Pool.report(edit self, culprit: Customer) -> Report? uses Clock.monotonic
 // Runs the pool while `body` submits jobs. `body` and `on_outcome` are two tasks on this thread.
 //
 // When `body` returns, the pool closes, and this returns its result once the queued jobs have run.
-// If `body` fails or the caller is canceled, the queued jobs are rejected and the running ones are
-// stopped. Either way, `on_outcome` has then been called once for every accepted job.
+// If `body` fails, or the caller or the threads are canceled, the queued jobs are rejected and the
+// running ones are canceled. Either way, `on_outcome` has then been called once for every accepted
+// job.
 //
 // A package can't start threads unless it's trusted with all of a program's rights. So call this
 // from main's own task, and start them for it:
@@ -156,11 +157,11 @@ pub fn run<Job: Owned, Output: Copy + Owned, R: Owned, E: Copy>(
     },
     () => deliver(pool, on_outcome),
   ) catch failure {
-    settle_the_rest(pool, on_outcome)
+    deliver_the_rest(pool, on_outcome)
     fail failure
   }
 
-  settle_the_rest(pool, on_outcome)
+  deliver_the_rest(pool, on_outcome)
   answer
 }
 
@@ -174,6 +175,11 @@ pub fn serve<Job: Owned, Output: Copy + Owned>(
   config = pool.config()
   if thread == watchdog_thread {
     keep_watch(pool, config)
+    if tasks.is_canceled() {
+      // The cancel may be for these threads alone, and a job that ignores it has to be reported.
+      wake(pool.cancel())
+      as_cleanup(() => keep_watch(pool, config))
+    }
   } else if first_worker_thread <= thread < first_worker_thread + pool.worker_count() {
     run_jobs(pool, thread - first_worker_thread, config, work)
   }
@@ -278,24 +284,36 @@ fn deliver<Job: Owned, Output: Owned>(
   pool: port Pool<Job, Output>,
   on_outcome: concurrent fn(take Outcome<Ending<Output>>),
 ) {
-  has_outcomes = pool.outcome_signal()
   var outcomes = Outcomes<Ending<Output>>.new(), spent = List<Job>()
-  while has_outcomes.wait_for_item(() => pool.take_outcomes(edit outcomes, edit spent))
-      is :ok(:ok(_)) {
+  while wait_for_outcomes(pool, edit outcomes, edit spent) {
     spent.clear()
     while outcomes.pop() is some(outcome) { on_outcome(outcome) }
   }
-
-  // After a cancel, the queued jobs' outcomes shouldn't wait for a worker that can't be stopped.
-  settle_the_rest(pool, on_outcome)
 }
 
-// Does nothing unless the pool was interrupted.
-fn settle_the_rest<Job: Owned, Output: Owned>(
+// Returns false once the pool has drained, or a cancel has left no more time to wait.
+fn wait_for_outcomes<Job: Owned, Output: Owned>(
+  pool: port Pool<Job, Output>,
+  edit outcomes: Outcomes<Ending<Output>>,
+  edit spent: List<Job>,
+) -> Bool {
+  has_outcomes = pool.outcome_signal()
+  if has_outcomes.wait_for_item(() => pool.take_outcomes(edit outcomes, edit spent)) is :ok(next) {
+    return next is :ok(_)
+  }
+
+  // After a cancel, no job's outcome should wait for a worker that can't be stopped.
+  wake(pool.cancel())
+  as_cleanup(() => has_outcomes.wait_for_item(() => pool.take_outcomes(edit outcomes, edit spent)))
+    is :ok(:ok(_))
+}
+
+// Does nothing unless a job outlasted the reader, after a cancel.
+fn deliver_the_rest<Job: Owned, Output: Owned>(
   pool: port Pool<Job, Output>,
   on_outcome: concurrent fn(take Outcome<Ending<Output>>),
 ) {
-  var outcomes = pool.cancel()
+  var outcomes = pool.take_last_outcomes()
   while outcomes.pop() is some(outcome) { on_outcome(outcome) }
 }
 
@@ -413,9 +431,12 @@ internal fn Pool.close(edit self) -> List<tasks.Notify> uses Clock.monotonic {
   @sleepers()
 }
 
-// Returns the outcomes that haven't been read.
-internal fn Pool.cancel(edit self) -> Outcomes<Ending<Output>> uses Clock.monotonic {
+internal fn Pool.cancel(edit self) -> List<tasks.Notify> uses Clock.monotonic {
   @slow_call((edit state) => state.cancel())
+  @sleepers()
+}
+
+internal fn Pool.take_last_outcomes(edit self) -> Outcomes<Ending<Output>> {
   @spent.clear()
   var outcomes = Outcomes<Ending<Output>>.new()
   @state.trade_outcomes(edit outcomes)

@@ -377,7 +377,7 @@ test "a job whose turn has ended is judged by when it returned, and not by the w
 
   length = each(1s, 1s + 1us)
   _ = Jobs.end_turn(0, :returned(0), started + length)
-  var unread = Jobs.cancel()
+  var unread = Jobs.take_last_outcomes()
   expect unread.pop()?.fate == if length == 1s { :completed(:returned(0)) } else { :stuck(0) }
 }
 
@@ -468,7 +468,7 @@ shared type Contended { waits: List<Millis> }
 Contended is Jobs {
   forward add_customer, assign, shard, is_quarantined, unsettled, culprits, report, config
   forward worker_count, work_signal, outcome_signal, watch_signal, accept, start, carry_on
-  forward end_turn, take_outcomes, close, cancel
+  forward end_turn, take_outcomes, close, cancel, take_last_outcomes
 
   fn tick(edit self, asked: MonotonicTime) {
     sim.block_core(1ms * (@waits.pop() else 0))
