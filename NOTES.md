@@ -5,12 +5,14 @@
 - **How many overruns make a culprit?** SPEC.md gives no numbers, for this or anything else, so each is a setting.
 - **Can a customer leave, or change its workers?** SPEC.md doesn't say so, and it can't. An assignment lasts as long as the pool.
 - **Can an operator release a suspect by hand?** No, only trials do. So a suspect whose trial can never be stopped stays in quarantine, and its held jobs expire.
-- **Should a hanging job be reported on time while slow calls hog the Pool's lock?** It isn't. The watchdog can't always tell it from a finished job whose worker is waiting, and blaming the wrong customer is worse than being late.
+- **Should a hanging job be reported on time while slow calls hog the Pool's lock?** It isn't. The watchdog can't always tell it from a finished job whose worker is waiting, and blaming the wrong customer is worse than being late. With `add_customer` failing in a tight loop, a hang isn't reported until it's stopped. Being exact would take a second `locked port` from every caller, or a unit of work for every job, which is slow for tiny ones.
+- **Is it a job's own overrun if it calls the pool, and waits for the lock?** It is, so a job that submits others can be blamed while someone else hogs the lock. Excusing that time would let real overruns off too, since the pool can't tell who waited.
+- **Should `outcome_capacity` be for each customer?** It's shared. So if `on_outcome` falls behind, one customer's flood of quick jobs gets everyone's new jobs rejected.
 
 ## Rules that must always hold
 1. Unless I'm in quarantine, my jobs run only on my own workers.
 2. No other customer shares more of my workers than the overlap limit.
-3. Only my own overruns can put me in quarantine, and a wait for the pool's lock isn't one.
+3. Only my own overruns can put me in quarantine, and my worker's wait for the pool's lock isn't one.
 4. Each of my jobs is completed, rejected or reported as stuck, exactly once.
 5. One other customer's hanging jobs never take all of my workers.
 6. A customer in quarantine starts nothing on anyone's workers, and holds at most one of the lane's.

@@ -71,6 +71,8 @@ The Pool's rows are from before it kept track of waits for its lock, which costs
 
 A Pool has one lock, which is what limits it with tiny jobs. So while jobs are tiny it keeps only a few workers awake, and the rest wait in line, which adds up to a few milliseconds to a job's time in its queue ([core/relay.stet](core/relay.stet)). When the shards have nearly run out, `add_customer` can hold the lock for about 10 ms, unless you lower `search_limit`.
 
+Jobs and outputs are copied under that lock, and rejected jobs are freed under it, so a huge one holds up every customer. Submit a large upload's name or id, and have the job load it.
+
 ## What's proved
 
 These are about the Scheduler, which makes all of a Pool's decisions, and about the tuned code that really runs. They hold after any calls that don't panic.
@@ -88,10 +90,10 @@ The claims are on the types in [core/shards.stet](core/shards.stet) and [core/sc
 
 - Which outcome a job gets, that it starts at most once, that it ends at all, and that it carries the value that was submitted. So are ties for least busy, holding, trials, release and reports. Random histories check these, and compare the Scheduler with a plain model. They close and cancel, leave outcomes unread, add customers midway, and use shards of up to 6 among 252 workers.
 - That `add_customer` finds a shard when there is one, and spreads customers evenly. It's compared with a plain search.
-- All that the Pool adds: giving each job to the right thread, passing each outcome to `on_outcome` once, and the times that it gives the Scheduler. It's tested in simulations that reorder and cancel its tasks, and on up to 256 real threads with jobs that spin and panic.
-- That a Pool doesn't charge a job for its worker's wait for the lock. It's tested for each slow call, and on real threads with the lock held for seconds.
+- All that the Pool adds: giving each job to the right thread, passing each outcome to `on_outcome` once, and the times that it gives the Scheduler. It's tested in simulations that reorder and cancel its tasks, or just its threads, and on up to 256 real threads with jobs that spin and panic.
+- That a Pool doesn't charge a job for its worker's wait for the lock, or for freeing another job's value. It's tested for each slow call, with drawn waits and jobs, and on real threads with the lock held for seconds.
 
-That last rule has one gap. After a job of 20 µs or less, the watchdog can't tell a waiting worker from a hanging job, so it leaves out the time that slow calls held the lock ([core/lock_waits.stet](core/lock_waits.stet)). Such a job would still be charged if quick calls alone kept its worker from the lock for a whole `time_limit`, as they might if the machine stopped the thread that held it.
+That last rule has two gaps. After a job of 20 µs or less, the watchdog can't tell a waiting worker from a hanging job, so it leaves out the time that slow calls held the lock, and its own waits for it ([core/lock_waits.stet](core/lock_waits.stet)). Such a job would still be charged if the watchdog got the lock again and again for a whole `time_limit`, which by default is 100 times, and the worker never did. And a job that calls the pool itself is charged for that call's wait.
 
 ## What's checked at run time
 
