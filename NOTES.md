@@ -1,12 +1,6 @@
 # Notes
 
 ## Open questions
-- **Does the quarantine lane run all of a suspect's jobs, or only trials?** Only trials. The rest wait, since running them all would stall the lane at once, and no other suspect could clear its name.
-- **How many overruns make a culprit?** SPEC.md gives no numbers, for this or anything else, so each is a setting.
-- **Can a customer leave, or change its workers?** SPEC.md doesn't say so, and it can't. An assignment lasts as long as the pool.
-- **Can an operator release a suspect by hand?** No, only trials do. So a suspect whose trial can never be stopped stays in quarantine, and its held jobs expire.
-- **Should a hanging job be reported on time while slow calls hog the Pool's lock?** It isn't. The watchdog can't always tell it from a finished job whose worker is waiting, and blaming the wrong customer is worse than being late. With `add_customer` failing in a tight loop, a hang isn't reported until it's stopped. Being exact would take a second `locked port` from every caller, or a unit of work for every job, which is slow for tiny ones.
-- **Is it a job's own overrun if it calls the pool, and waits for the lock?** It is, so a job that submits others can be blamed while someone else hogs the lock. Excusing that time would let real overruns off too, since the pool can't tell who waited.
 - **Should `outcome_capacity` be for each customer?** It's shared. So if `on_outcome` falls behind, one customer's flood of quick jobs gets everyone's new jobs rejected.
 
 ## Rules that must always hold
@@ -18,11 +12,17 @@
 6. A customer in quarantine starts nothing on anyone's workers, and holds at most one of the lane's.
 
 ## Other rules
+- Where SPEC.md gives no number, as for how many overruns make a culprit, it's a setting.
+- A customer can't leave or change its workers. An assignment lasts as long as the pool.
+- The quarantine lane runs only trials, and a suspect's other jobs wait. Running them all would stall the lane at once, and no other suspect could clear its name.
+- Only trials release a suspect, and an operator can't. So one whose trial can never be stopped stays in quarantine, and its held jobs expire.
 - The overlap limit has to be less than the shard size. A pool has at most 254 workers, counting the lane's, since a program can have 256 threads.
 - A worker that the pool hasn't got is idle and is given no job, and a thread that `run` didn't ask for has nothing to do. Calling `Scheduler.finish` for an idle worker panics.
 - A tie for least busy goes to the lowest-numbered worker. A stalled worker gets no jobs until it comes back.
 - A job that takes exactly its time limit hasn't overrun. One that takes longer is stuck even if it then finishes, and its output is dropped.
-- In a Pool, a job's time runs from when its worker takes it until it returns, and leaves out the worker's waits for the pool's lock. Calls that the job itself makes to the pool do count, and so may copying and freeing its own value and output. A job that hangs is reported later by however long the lock is known to have been held since it started. That's the time of `add_customer`, `assign`, `report`, `culprits`, closing and ticks, and any other time that the watchdog waited for it.
+- In a Pool, a job's time runs from when its worker takes it until it returns, and leaves out the worker's waits for the pool's lock. Copying and freeing its own value and output may count. A job that hangs is reported later by however long the lock is known to have been held since it started. That's the time of `add_customer`, `assign`, `report`, `culprits`, closing and ticks, and any other time that the watchdog waited for it.
+- A hang may be reported late while the Pool's lock is hogged, since blaming the wrong customer is worse. With `add_customer` failing in a tight loop, it isn't reported until it's stopped.
+- A job's own calls to the pool count as its time, with their waits for the lock. So a job that submits others can be blamed while someone else hogs the lock.
 - A job that panics or is canceled within its time limit counts as completed, with the reason in place of an output. That isn't an overrun.
 - A job that's moved goes to the back of its new queue. It's rejected if all of its customer's workers are stalled or full. A customer's jobs may finish in any order.
 - Quarantine takes a customer's queued jobs with it, and rejects the newest if they don't all fit. Its running jobs carry on, and don't count as trials.
