@@ -33,7 +33,7 @@
 - Closing a pool rejects the jobs that are held in quarantine. A pool can't be opened again.
 - A cancel of the pool's threads cancels the pool, even if `run` itself isn't canceled.
 - After a cancel, `on_outcome` still gets every outcome, but its own waits may be canceled too. For 5 s, which is all that a package may wait, outcomes come and overruns are reported as usual. Any later ones come when the last job ends.
-- A job hears of a cancel only when it waits. One that just computes goes on until it returns or is stopped for being stuck.
+- A job that just computes is stopped about 100 ms after a deadline on `run` passes. In a cleanup it runs to the cleanup's end, and is then stopped. After any other cancel, as when `body` fails, it goes on until it waits, returns or is stopped for being stuck.
 - A report covers a culprit's latest spell. An overrun starts a new one if the culprit is out of quarantine, is stalling nothing, and has had no other within `overrun_window`.
 - A customer that's added later is in a report only if it joined while the culprit was stalling one of its workers.
 - A report puts a job that found no room down to each customer that's stalling one of its workers. A held job that expires is put down to others only if they're stalling the whole lane.

@@ -92,4 +92,10 @@ fn main() {
   if late.fates != [:completed(:stopped(:canceled))] or late.time < job_time {
     panic("a cleanup that outlasted the deadline didn't have the cancel as its one outcome")
   }
+
+  // This takes about 205 ms on a quiet machine.
+  stopped = cancel_a_running_job(:compute, :deadline)
+  if stopped.fates != [:completed(:stopped(:canceled))] or stopped.time >= job_time / 2 {
+    panic("a job that computed past the deadline wasn't stopped")
+  }
 }
