@@ -282,6 +282,18 @@ test "jobs are refused while too many outcomes are unread" {
   expect pool.submit(bob, "job", at(2s)) == 1
 }
 
+test "with the default settings, a flood of quick jobs gets only its own customer refused" {
+  var pool = example(Config { shard_size: 2, max_overlap: 1 })
+  for _ in 0..pool.config.outcome_capacity {
+    _ = pool.submit(ann, "quick", at(0s)) catch _ { break }
+    _ = pool.start(0, at(0s))
+    pool.finish(0, "A", at(0s))
+  }
+
+  expect pool.submit(ann, "quick", at(0s)) fails :outcomes_unread
+  expect pool.submit(bob, "job", at(0s)) succeeds
+}
+
 test "closing rejects new and held jobs, and canceling rejects queued ones too" {
   var pool = with_ann_quarantined()
   for customer in [ann, bob, bob] { _ = pool.submit(customer, "job", at(4s)) }
