@@ -26,6 +26,10 @@ pub data Config {
   // New jobs are rejected while this many outcomes are unread, so a slow reader can't fill memory.
   outcome_capacity: Int = 100_000,
 
+  // A customer's new jobs are rejected while this many of its own are, so that it can't use up
+  // `outcome_capacity`. README.md says how far apart the two have to be.
+  outcomes_per_customer: Int = 10_000,
+
   // A job that runs for longer than this has overrun. Its time in a queue doesn't count.
   time_limit: Duration = 1s,
 
@@ -87,6 +91,7 @@ pub fn Config.check(self) fails BadConfig {
   check_at_least("search_limit", @search_limit, @shard_size)
   check_at_least("queue_capacity", @queue_capacity, 1)
   check_at_least("outcome_capacity", @outcome_capacity, 1)
+  check_at_least("outcomes_per_customer", @outcomes_per_customer, 1)
   check_positive("time_limit", @time_limit)
   check_at_least("overruns_to_quarantine", @overruns_to_quarantine, 1)
   check_positive("overrun_window", @overrun_window)

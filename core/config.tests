@@ -19,6 +19,7 @@ test complaint {
   Config { search_limit: 3 }           => "search_limit must be at least 4"
   Config { queue_capacity: 0 }         => "queue_capacity must be at least 1"
   Config { outcome_capacity: 0 }       => "outcome_capacity must be at least 1"
+  Config { outcomes_per_customer: 0 }  => "outcomes_per_customer must be at least 1"
   Config { time_limit: 0s }            => "time_limit must be more than 0s"
   Config { overruns_to_quarantine: 0 } => "overruns_to_quarantine must be at least 1"
   Config { overrun_window: -1s }       => "overrun_window must be more than 0s"

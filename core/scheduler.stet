@@ -210,7 +210,14 @@ pub inline fn Scheduler.submit_by(
   take job: Job,
   clock: fn() -> MonotonicTime,
 ) -> JobId fails Rejection {
-  spec was_open = not old @is_closed and (old self).unread_outcomes() < old @config.outcome_capacity
+  spec was_behind = (old self).unread_outcomes() >= old @config.outcome_capacity
+    or (old self).unread_of(customer) >= old @config.outcomes_per_customer
+  spec was_open = not old @is_closed and not was_behind
+
+  // In quarantine or out of it, these refusals come first, and nobody is blamed for them.
+  claim fails :closed == old @is_closed
+  claim fails :outcomes_unread == (not old @is_closed and was_behind)
+  claim was_open or identical(@incidents, old @incidents)
 
   // Outside quarantine, a job is accepted just when there's room, and goes to the least busy
   // worker.

@@ -22,7 +22,7 @@ pub type Model {
   config: Config,
   shards: List<List<Int>> = [],  // Customers are numbered from 0.
   is_closed: Bool = false,
-  accepted: Int = 0,
+  owners: List<Int> = [],  // The customer of each job that was accepted.
   waiting: List<Waiting> = [],
   running: List<Running> = [],
   overruns: List<(Int, Duration)> = [],
@@ -69,10 +69,13 @@ pub fn Model.is_quarantined(self, customer: Int) -> Bool {
 pub fn Model.submit(edit self, customer: Int) -> Rejection? {
   if @is_closed { return :closed }
   if @fates.size >= @config.outcome_capacity { return :outcomes_unread }
-  rejection = @place(@accepted, customer)
-  if rejection is none { @accepted += 1 }
+  if @unread(customer) >= @config.outcomes_per_customer { return :outcomes_unread }
+  rejection = @place(@owners.size, customer)
+  if rejection is none { @owners.push(customer) }
   rejection
 }
+
+fn Model.unread(self, customer: Int) -> Int { @fates.count((id, _) => @owners[id] == customer) }
 
 pub fn Model.start(edit self, worker: Int) -> Int? {
   if @running.any(run => run.worker == worker) { return none }

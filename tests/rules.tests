@@ -2,7 +2,7 @@
 // is also checked against the rules in NOTES.md, in case the model shares a mistake.
 
 import random
-import shardpool { Config, Fate, Outcome, Outcomes, Rejection, Scheduler, Worker }
+import shardpool { Config, Outcome, Outcomes, Rejection, Scheduler, Worker }
 import ./model { Model }
 
 const most_customers = 6
@@ -58,6 +58,10 @@ fn World.submit(edit self, customer: Int) {
   id = @real.submit(customer, @owners.size, @now()) catch reason {
     expect reason == expected
     @seen.add(reason.name)
+    if reason is :outcomes_unread and @real.unread_outcomes() < @real.config.outcome_capacity {
+      @seen.add(if @real.is_quarantined(customer) { "a suspect's limit" } else { "an own limit" })
+    }
+
     return
   }
 
@@ -136,17 +140,21 @@ fn World.take_outcomes(edit self, by_trading: Bool) -> List<Outcome<Int>> {
 }
 
 fn World.read_outcomes(edit self, by_trading: Bool = false) {
-  var fates = Map<Int, Fate<Int>>()
-  for outcome in @take_outcomes(by_trading) {
-    expect @settled.add(outcome.id) and outcome.customer == @owners[outcome.id]
-    expect (outcome.fate is :stuck(_)) == @overran.has(outcome.id)
-    expect (outcome.fate is :rejected(_)) != @started.has(outcome.id)
-    if outcome.fate is :stuck(_) { @overruns_since_release[outcome.customer] += 1 }
-    if outcome.fate is :rejected(reason) { @seen.add(reason.name) }
-    fates[outcome.id] = outcome.fate
-  }
+  for outcome in @take_outcomes(by_trading) { @check_outcome(outcome) }
+  expect @plain.fates.is_empty()
+}
 
-  expect fates == replace(edit @plain.fates, Map())
+fn World.read_one_outcome(edit self) {
+  if @real.next_outcome() is some(outcome) { @check_outcome(outcome) }
+}
+
+fn World.check_outcome(edit self, outcome: Outcome<Int>) {
+  expect @settled.add(outcome.id) and outcome.customer == @owners[outcome.id]
+  expect (outcome.fate is :stuck(_)) == @overran.has(outcome.id)
+  expect (outcome.fate is :rejected(_)) != @started.has(outcome.id)
+  if outcome.fate is :stuck(_) { @overruns_since_release[outcome.customer] += 1 }
+  if outcome.fate is :rejected(reason) { @seen.add(reason.name) }
+  expect @plain.fates.swap_remove(outcome.id) == outcome.fate
 }
 
 fn World.audit(edit self) {
@@ -205,7 +213,8 @@ fn random_config(edit rng: random.Rng, seed: Int) -> Config {
     max_overlap: shard_size - 1,
     seed,
     queue_capacity: rng.between(1, 5),
-    outcome_capacity: rng.between(1, 4),
+    outcome_capacity: rng.between(1, 8),
+    outcomes_per_customer: rng.between(1, 4),
     overruns_to_quarantine: rng.between(1, 3),
     overrun_window: 1s * rng.between(1, 8),
     hold_capacity: rng.between(1, 6),
@@ -245,6 +254,7 @@ fn run_history(seed: Int) -> Set<Text> {
     if step == closes_at or step == cancels_at { world.close(step == cancels_at) }
     if rng.below(if is_reading { 60 } else { 15 }) == 0 { is_reading = not is_reading }
     if is_reading { world.read_outcomes(by_trading: step % 2 == 0) }
+    if rng.below(20) == 0 { world.read_one_outcome() }
     world.audit()
   }
 
@@ -260,6 +270,7 @@ test "the histories reach each kind of pool and event, and each way for a job to
   for reason in Rejection.all { expect seen.has(reason.name) }
   for size in 1..=6 { expect seen.has("a shard of {size}") }
   for word in 0..4 { expect seen.has("a worker in word {word}") }
+  expect seen.has("an own limit") and seen.has("a suspect's limit")
   expect seen.has("release") and seen.has("a customer added midway")
   expect seen.has("a close that rejects") and seen.has("a cancel that rejects")
 }
