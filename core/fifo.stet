@@ -29,6 +29,14 @@ pub inline fn Fifo.size(self) -> Size {
 
 pub inline fn Fifo.is_empty(self) -> Bool { @size() == 0 }
 
+// Returns the item that has this many ahead of it.
+internal inline fn Fifo.at(self, place: Int) -> read T {
+  proved require 0 <= place < @contents().size
+  claim identical(result, @contents()[place])
+
+  @items[@head + place] else never
+}
+
 pub inline fn Fifo.push(edit self, take item: T) {
   claim identical(@contents(), (old self).contents() + [item])
 

@@ -27,7 +27,7 @@ pub Rejection is Shown {
       :shard_stalled => "all of the customer's workers are stalled"
       :quarantine_full => "the customer is in quarantine, and has hold_capacity jobs there"
       :held_too_long => "the job was held in quarantine for longer than hold_limit"
-      :outcomes_unread => "outcome_capacity outcomes are waiting to be read"
+      :outcomes_unread => "unread outcomes have reached outcomes_per_customer or outcome_capacity"
       :closed => "the pool is closed"
     }
   }

@@ -12,6 +12,7 @@ import ./routes { Routes, is_route_of }
 import ./search { find_shard }
 import ./shards { Customer, Refusal, Shards, keeps_overlap_limit, overlap }
 import ./strikes { Strikes }
+import ./unread { Unread, share }
 import ./worker_set { Worker, WorkerSet }
 import ./workers { Activity, Run, Workers }
 
@@ -24,7 +25,7 @@ pub unique type Scheduler<Job: Owned, Output: Owned> {
   lane: Lane<Job>,
   strikes: Strikes = Strikes(),
   incidents: Map<Customer, Incident> = Map(),
-  outcomes: Fifo<Outcome<Output>> = Fifo(),
+  outcomes: Unread<Output> = Unread(),
   next_id: JobId = 0,
   is_closed: Bool = false,
 
@@ -211,7 +212,7 @@ pub inline fn Scheduler.submit_by(
   clock: fn() -> MonotonicTime,
 ) -> JobId fails Rejection {
   spec was_behind = (old self).unread_outcomes() >= old @config.outcome_capacity
-    or (old self).unread_of(customer) >= old @config.outcomes_per_customer
+    or share((old @outcomes).contents(), customer) >= old @config.outcomes_per_customer
   spec was_open = not old @is_closed and not was_behind
 
   // In quarantine or out of it, these refusals come first, and nobody is blamed for them.
@@ -234,6 +235,7 @@ pub inline fn Scheduler.submit_by(
 
   if @is_closed { fail :closed }
   if @outcomes.size() >= @config.outcome_capacity { fail :outcomes_unread }
+  if @outcomes.has_at_least(@config.outcomes_per_customer, customer) { fail :outcomes_unread }
   id = @next_id
   if @quick_choice(customer) is some(worker) {
     @workers.enqueue(worker, Ticket { id, customer, job })
@@ -361,10 +363,10 @@ pub fn Scheduler.trade_outcomes(edit self, edit empty: Fifo<Outcome<Output>>) {
   claim identical(@taken, old @taken + empty.contents())
 
   @taken = proof_only(@history())
-  swap(edit @outcomes, edit empty)
+  @outcomes.trade(edit empty)
 }
 
-pub fn Scheduler.has_outcomes(self) -> Bool { not @outcomes.is_empty() }
+pub fn Scheduler.has_outcomes(self) -> Bool { @outcomes.size() > 0 }
 
 pub fn Scheduler.unread_outcomes(self) -> Int { @outcomes.size() }
 

@@ -282,6 +282,87 @@ test "jobs are refused while too many outcomes are unread" {
   expect pool.submit(bob, "job", at(2s)) == 1
 }
 
+const two_each = Config { workers: 4, shard_size: 2, max_overlap: 1, outcomes_per_customer: 2 }
+
+fn strangers(config: Config = two_each) -> Example {
+  var pool = Example.new(config)
+  pool.assign(ann, [0, 1])
+  pool.assign(bob, [2, 3])
+  pool
+}
+
+fn run_queued_jobs(edit pool: Example) {
+  for worker in 0..4 {
+    while pool.start(worker, at(0s)) is not none { pool.finish(worker, "done", at(0s)) }
+  }
+}
+
+fn run_job(edit pool: Example, customer: Customer) -> JobId {
+  id = pool.submit(customer, "job", at(0s))
+  run_queued_jobs(edit pool)
+  id
+}
+
+test "a customer is refused while too many of its own outcomes are unread" {
+  var pool = strangers()
+  for id in 0..2 { expect run_job(edit pool, ann) == id }
+  expect pool.submit(ann, "job", at(0s)) fails :outcomes_unread
+  expect pool.submit(bob, "job", at(0s)) == 2
+  expect pool.culprits() == []
+  _ = pool.next_outcome()
+  expect pool.submit(ann, "job", at(0s)) == 3
+}
+
+// Ann was refused after five jobs, all of which she submitted before any started.
+fn with_five_unread() -> Example {
+  var pool = strangers()
+  for id in 0..5 { expect pool.submit(ann, "job", at(0s)) == id }
+  run_queued_jobs(edit pool)
+  expect pool.submit(ann, "job", at(0s)) fails :outcomes_unread
+  pool
+}
+
+test "accepted jobs can take a customer past its limit, and then have to be read" {
+  var pool = with_five_unread()
+  for _ in 0..4 {
+    expect pool.submit(ann, "job", at(0s)) fails :outcomes_unread
+    expect pool.next_outcome()?.fate == :completed("done")
+  }
+
+  expect pool.submit(ann, "job", at(0s)) == 5
+}
+
+test "outcomes that are traded for have all been read" {
+  var pool = with_five_unread(), traded = Fifo<Outcome<Text>>.new()
+  pool.trade_outcomes(edit traded)
+  expect traded.map(outcome => outcome.fate is :completed(_)) == List.filled(5, true)
+  expect pool.submit(ann, "job", at(0s)) == 5
+}
+
+test "a suspect's stuck jobs count toward its limit, and its refusal is in no report" {
+  var pool = strangers()
+  for _ in 0..2 { _ = pool.submit(ann, "hang", at(0s)) }
+  for worker in 0..2 { _ = pool.start(worker, at(0s)) }
+  pool.tick(at(2s))
+  before = pool.report(ann)
+  expect pool.is_quarantined(ann)
+  expect pool.submit(ann, "job", at(2s)) fails :outcomes_unread
+  expect pool.submit(bob, "job", at(2s)) == 2 and pool.report(ann) == before
+
+  expect pool.next_outcome()?.fate == :stuck(0)
+  expect pool.submit(ann, "job", at(2s)) == 3
+  pool.close()
+  expect fates(edit pool) == [(1, :stuck(1)), (3, :rejected(:closed))]
+}
+
+test "the pool's limit holds for a customer that's under its own, and closing comes before both" {
+  var pool = strangers(Config { ..two_each, outcome_capacity: 3 })
+  for customer in [ann, ann, bob] { _ = run_job(edit pool, customer) }
+  expect pool.submit(bob, "job", at(0s)) fails :outcomes_unread
+  pool.close()
+  expect pool.submit(each(ann, bob), "job", at(0s)) fails :closed
+}
+
 test "with the default settings, a flood of quick jobs gets only its own customer refused" {
   var pool = example(Config { shard_size: 2, max_overlap: 1 })
   for _ in 0..pool.config.outcome_capacity {
@@ -342,6 +423,7 @@ test "the largest settings and the furthest times overflow nothing" {
     search_limit: most,
     queue_capacity: most,
     outcome_capacity: most,
+    outcomes_per_customer: most,
     hold_capacity: most,
     overruns_to_quarantine: 1,
     overrun_window: forever,

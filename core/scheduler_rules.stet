@@ -25,11 +25,6 @@ spec fn Scheduler.judges_alike(self, before: Scheduler<Job, Output>, customer: C
     and @strikes.of(customer) == before.strikes.of(customer)
 }
 
-// How many of a customer's outcomes are waiting to be taken, whatever their fates.
-spec fn Scheduler.unread_of(self, customer: Customer) -> Int {
-  @outcomes.contents().count(outcome => outcome.customer == customer)
-}
-
 spec fn Scheduler.has_room(self, worker: Worker) -> Bool {
   @workers.doing(worker) is not :stalled(_) and @workers.job_count(worker) < @config.queue_capacity
 }

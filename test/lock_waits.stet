@@ -97,6 +97,7 @@ fn main() {
     max_overlap: 15,
     search_limit: 200_000,  // Scripts aren't optimized, so this takes over two seconds.
     queue_capacity: 20_000,
+    outcomes_per_customer: 100_000,  // Nothing is read while `play` submits or holds the lock.
     time_limit,
     check_interval: 1ms,
     stop_after: 10ms,
