@@ -493,10 +493,11 @@ fn Pool.call_watchdog(edit self) -> tasks.Notify? {
   @needs_watching
 }
 
-// Returns the reader's signal if it has enough to read. A batch stays far below `outcome_capacity`,
-// so that waiting for one isn't what makes the pool reject jobs.
+// Returns the reader's signal if it has enough to read. A batch stays far below both limits on
+// unread outcomes, so that waiting for one isn't what makes the pool reject jobs.
 inline fn Pool.call_reader(edit self) -> tasks.Notify? {
-  batch = if @relay.has_line() { min(outcome_batch, @state.config.outcome_capacity / 8) } else { 0 }
+  limit = min(@state.config.outcome_capacity, @state.config.outcomes_per_customer)
+  batch = if @relay.has_line() { min(outcome_batch, limit / 8) } else { 0 }
   if @is_reader_due or @state.unread_outcomes() <= batch { return none }
   @is_reader_due = true
   @has_outcomes

@@ -360,6 +360,19 @@ test "a worker that was kept waiting for the lock starts no job that its turn ha
   expect Jobs.unsettled() == 3
 }
 
+test "the reader is called well before either limit on unread outcomes, while there's a line" {
+  base = Config { workers: 3, shard_size: 3 }
+  config =
+    each(Config { ..base, outcome_capacity: 16 }, Config { ..base, outcomes_per_customer: 16 })
+  var pool = Pool<Work, Worker>.new(config)
+  pool.add_customer(0)
+  for _ in 0..10_000 { pool.relay.record_job(0s) }
+  for _ in 0..12 { _ = pool.accept(0, :quick) }
+  :ok(first) = pool.start(0, tasks.current_unit()) else panic("it has a job")
+  for _ in 0..4 { _ = pool.carry_on(0, none, 0, first.time, first.time) }
+  expect pool.relay.has_line() and pool.is_reader_due
+}
+
 // Starts worker 0's job in a turn that then ends, as if the worker were now waiting for the lock.
 fn start_and_return() -> MonotonicTime {
   tasks.isolated(() => {
