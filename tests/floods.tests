@@ -60,3 +60,23 @@ test "however one customer floods, another's job is accepted" (seed: Int) {
 
   expect pool.submit(neighbor, 0, now) succeeds
 }
+
+fn run_queued_jobs(edit pool: Scheduler<Int, Int>, now: MonotonicTime) {
+  while pool.next_to_wake() is some(worker) {
+    while pool.start(worker, now) is not none { pool.finish(worker, 0, now) }
+  }
+}
+
+test "by default, a flooder that fills its queues just under its limit shuts out nobody else" {
+  var pool = Scheduler<Int, Int>.new()
+  now = MonotonicTime.distant_past()
+  for customer in [flooder, neighbor] { pool.add_customer(customer) }
+  for burst in [4096, 4096, 1807, 4096] {
+    for _ in 0..burst { _ = pool.submit(flooder, 0, now) }
+    run_queued_jobs(edit pool, now)
+  }
+
+  expect pool.unread_outcomes() == 9999 + 4096
+  expect pool.submit(flooder, 0, now) fails :outcomes_unread
+  expect pool.submit(neighbor, 0, now) succeeds
+}
