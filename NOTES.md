@@ -1,15 +1,17 @@
 # Notes
 
 ## Open questions
-- **Should `outcome_capacity` be for each customer?** It's shared. So if `on_outcome` falls behind, one customer's flood of quick jobs gets everyone's new jobs rejected.
+- **Should a flood be able to get me refused by keeping my outcomes waiting?** It can, if I'm a heavy sender myself. Outcomes keep their order, so mine pile up behind the flooder's share, and can reach my own `outcomes_per_customer`. The same goes for `outcome_capacity`, if the other customers between them send nearly as fast as `on_outcome` reads. Ruling that out would take reading outcomes out of order.
 
 ## Rules that must always hold
 1. Unless I'm in quarantine, my jobs run only on my own workers.
 2. No other customer shares more of my workers than the overlap limit.
 3. Only my own overruns can put me in quarantine, and my worker's wait for the pool's lock isn't one.
-4. Each of my jobs is completed, rejected or reported as stuck, exactly once.
+4. Each of my jobs is completed, rejected or reported as stuck, exactly once, however long after a cancel it ends.
 5. One other customer's hanging jobs never take all of my workers.
 6. A customer in quarantine starts nothing on anyone's workers, and holds at most one of the lane's.
+7. With the default settings, one other customer's flood never gets my jobs refused for unread outcomes: its outcomes don't count toward my limit, and can't fill the pool's.
+8. Outside quarantine, my job is accepted whenever the pool is open, neither limit on unread outcomes is reached, and one of my workers has room.
 
 ## Other rules
 - Where SPEC.md gives no number, as for how many overruns make a culprit, it's a setting.
@@ -18,6 +20,7 @@
 - Only trials release a suspect, and an operator can't. So one whose trial can never be stopped stays in quarantine, and its held jobs expire.
 - The overlap limit has to be less than the shard size. A pool has at most 254 workers, counting the lane's, since a program can have 256 threads.
 - A worker that the pool hasn't got is idle and is given no job, and a thread that `run` didn't ask for has nothing to do. Calling `Scheduler.finish` for an idle worker panics.
+- A new job is refused with `closed` before either limit on unread outcomes is looked at, and with `outcomes_unread` before any other reason. That refusal is no overrun, and is in no report.
 - A tie for least busy goes to the lowest-numbered worker. A stalled worker gets no jobs until it comes back.
 - A job that takes exactly its time limit hasn't overrun. One that takes longer is stuck even if it then finishes, and its output is dropped.
 - In a Pool, a job's time runs from when its worker takes it until it returns, and leaves out the worker's waits for the pool's lock. Copying and freeing its own value and output may count. A job that hangs is reported later by however long the lock is known to have been held since it started. That's the time of `add_customer`, `assign`, `report`, `culprits`, closing and ticks, and any other time that the watchdog waited for it.
