@@ -1,29 +1,36 @@
 # Notes
 
 ## Open questions
-- **Should a flood be able to get me refused by keeping my outcomes waiting?** It can, if I'm a heavy sender myself. Outcomes keep their order, so mine pile up behind the flooder's share, and can reach my own `outcomes_per_customer`. The same goes for `outcome_capacity`, if the other customers between them send nearly as fast as `on_outcome` reads. Ruling that out would take reading outcomes out of order.
+None.
 
 ## Rules that must always hold
 1. Unless I'm in quarantine, my jobs run only on my own workers.
-2. No other customer shares more of my workers than the overlap limit.
+2. No other customer shares more of my workers than the overlap limit, even while either of us is leaving.
 3. Only my own overruns can put me in quarantine, and my worker's wait for the pool's lock isn't one.
-4. Each of my jobs is completed, rejected or reported as stuck, exactly once, however long after a cancel it ends.
+4. Each of my jobs is completed, rejected or reported as stuck, exactly once, however I leave, and however long after a cancel it ends.
 5. One other customer's hanging jobs never take all of my workers.
 6. A customer in quarantine starts nothing on anyone's workers, and holds at most one of the lane's.
-7. With the default settings, one other customer's flood never gets my jobs refused for unread outcomes: its outcomes don't count toward my limit, and can't fill the pool's.
-8. Outside quarantine, my job is accepted whenever the pool is open, neither limit on unread outcomes is reached, and one of my workers has room.
+7. Another customer's unread outcomes never count toward my limit, and with the default settings they can't fill the pool's.
+8. Outside quarantine, my job is accepted whenever the pool is open, I'm not leaving, neither limit on unread outcomes is reached, and one of my workers has room.
+9. My shard never changes until I've gone. I lose it only after I've been retired or evicted, and only once no worker has a job of mine.
+10. A new customer is never blamed or quarantined for what an earlier one did under its number.
 
 ## Other rules
 - Where SPEC.md gives no number, as for how many overruns make a culprit, it's a setting.
-- A customer can't leave or change its workers. An assignment lasts as long as the pool.
+- `retire` and `evict` never wait, work on a closed pool, and fail with `unknown_customer` if the customer has no shard. Repeating one changes nothing, and `evict` may follow `retire`.
+- After `retire`, queued jobs still run and move off stalled workers, and a trial that a lane worker has been given still runs. Held jobs are rejected with `leaving`, and so is any that would be held later, unless the pool is closed.
+- `evict` rejects every job that hasn't started with `leaving`, and others' jobs keep their workers and their order. The jobs that either call rejects come in order of id. No `leaving` is an overrun, or is in a report.
+- A leaving customer's running jobs carry on, and their overruns count as usual. Adding it again fails with `already_assigned`.
+- A leaving customer is gone as soon as no job of its is queued or running, and it's stalling no worker, the lane's included. It then has no shard, quarantine, overruns or report, and is in nobody else's report. Its unread outcomes are still delivered, and count against its number until they're read.
+- Memory depends on the customers that are here, and not on how many have ever been.
 - The quarantine lane runs only trials, and a suspect's other jobs wait. Running them all would stall the lane at once, and no other suspect could clear its name.
 - Only trials release a suspect, and an operator can't. So one whose trial can never be stopped stays in quarantine, and its held jobs expire.
 - The overlap limit has to be less than the shard size. A pool has at most 254 workers, counting the lane's, since a program can have 256 threads.
 - A worker that the pool hasn't got is idle and is given no job, and a thread that `run` didn't ask for has nothing to do. Calling `Scheduler.finish` for an idle worker panics.
-- A new job is refused with `closed` before either limit on unread outcomes is looked at, and with `outcomes_unread` before any other reason. That refusal is no overrun, and is in no report.
+- A new job is refused with `closed` before either limit on unread outcomes is looked at, then with `outcomes_unread`, and then with `leaving`, before any other reason. Those refusals are no overruns, and are in no report.
 - A tie for least busy goes to the lowest-numbered worker. A stalled worker gets no jobs until it comes back.
 - A job that takes exactly its time limit hasn't overrun. One that takes longer is stuck even if it then finishes, and its output is dropped.
-- In a Pool, a job's time runs from when its worker takes it until it returns, and leaves out the worker's waits for the pool's lock. Copying and freeing its own value and output may count. A job that hangs is reported later by however long the lock is known to have been held since it started. That's the time of `add_customer`, `assign`, `report`, `culprits`, closing and ticks, and any other time that the watchdog waited for it.
+- In a Pool, a job's time runs from when its worker takes it until it returns, and leaves out the worker's waits for the pool's lock. Copying and freeing its own value and output may count. A job that hangs is reported later by however long the lock is known to have been held since it started. That's the time of `add_customer`, `assign`, `retire`, `evict`, `report`, `culprits`, closing and ticks, and any other time that the watchdog waited for it.
 - A hang may be reported late while the Pool's lock is hogged, since blaming the wrong customer is worse. With `add_customer` failing in a tight loop, it isn't reported until it's stopped.
 - A job's own calls to the pool count as its time, with their waits for the lock. So a job that submits others can be blamed while someone else hogs the lock.
 - A job that panics or is canceled within its time limit counts as completed, with the reason in place of an output. That isn't an overrun.
@@ -38,5 +45,5 @@
 - After a cancel, `on_outcome` still gets every outcome, but its own waits may be canceled too. For 5 s, which is all that a package may wait, outcomes come and overruns are reported as usual. Any later ones come when the last job ends.
 - A job that just computes is stopped about 100 ms after a deadline on `run` passes. In a cleanup it runs to the cleanup's end, and is then stopped. After any other cancel, as when `body` fails, it goes on until it waits, returns or is stopped for being stuck.
 - A report covers a culprit's latest spell. An overrun starts a new one if the culprit is out of quarantine, is stalling nothing, and has had no other within `overrun_window`.
-- A customer that's added later is in a report only if it joined while the culprit was stalling one of its workers.
+- A customer that's added later, even under a number that was used before, is in a report only if it joined while the culprit was stalling one of its workers.
 - A report puts a job that found no room down to each customer that's stalling one of its workers. A held job that expires is put down to others only if they're stalling the whole lane.
