@@ -1,6 +1,6 @@
 // Keeps track of what each culprit's overruns have cost the other customers.
 
-import ./shards { Customer, Seat, Shards }
+import ./shards { Arrival, Customer, Seat, Shards }
 import ./worker_set { Worker, WorkerSet }
 import ./workers { Workers }
 
@@ -65,13 +65,13 @@ pub type Incident {
   workers_hit: WorkerSet = WorkerSet(),
   harm: Map<Customer, Harm> = Map(),
 
-  // How many customers there were when each of those workers last came back.
-  seats_at_return: Map<Worker, Size> = Map(),
+  // What the next arrival was when each of those workers last came back.
+  next_at_return: Map<Worker, Arrival> = Map(),
 }
 
-// For each worker, how many seats were taken when the culprit last had it. The customers in later
-// seats never missed it.
-type Reach = [Size; 256]
+// For each worker, the first arrival since the culprit last had it. The customers from then on
+// never missed it.
+type Reach = [Arrival; 256]
 
 pub fn Incident.new(culprit: Customer, now: MonotonicTime) -> Incident {
   Incident { culprit, last_overrun: now }
@@ -85,8 +85,8 @@ pub fn Incident.add_overrun(edit self, worker: Worker, waiting: [Customer], now:
   for customer in waiting { @harm.get_or_insert(customer, Harm {}).delayed += 1 }
 }
 
-pub fn Incident.add_return(edit self, worker: Worker, seats: Size) {
-  @seats_at_return[worker] = seats
+pub fn Incident.add_return(edit self, worker: Worker, next_arrival: Arrival) {
+  @next_at_return[worker] = next_arrival
 }
 
 pub fn Incident.add_rejection(edit self, customer: Customer) {
@@ -101,8 +101,8 @@ pub fn Incident.report<Job: Owned>(
 ) -> Report {
   still_stalled = @still_stalled(crew)
   var reach: Reach = [0; 256], affected = List<Affected>()
-  for worker, seats in @seats_at_return { reach[worker] = seats }
-  for worker in still_stalled { reach[worker] = assigned.size() }
+  for worker, next_arrival in @next_at_return { reach[worker] = next_arrival }
+  for worker in still_stalled { reach[worker] = assigned.next_arrival }
   for customer, harm in @harm {
     if customer == @culprit { continue }
     seat = assigned.seat(customer) else panic("only a customer with a shard has jobs")
@@ -147,9 +147,10 @@ fn row_for<Job: Owned>(
 ) -> Affected {
   require 0 <= seat < assigned.size()
 
+  arrival = assigned.arrival_at(seat)
   var workers_hit = 0, workers_left = 0
   for worker in assigned.workers_at(seat) {
-    workers_hit += Int(seat < reach[worker])
+    workers_hit += Int(arrival < reach[worker])
     workers_left += Int(not crew.is_stalled(worker))
   }
 

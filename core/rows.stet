@@ -28,6 +28,15 @@ pub inline fn set(edit row: Row, place: Int) {
   row[place / 64] |= u64(1) << (place % 64)
 }
 
+pub inline fn clear(edit row: Row, place: Int) {
+  require 0 <= place < block_size
+  claim every other in 0..block_size {
+    is_set(row, other) == (other != place and is_set(old row, other))
+  }
+
+  row[place / 64] &= ~(u64(1) << (place % 64))
+}
+
 pub inline fn intersect(edit row: Row, other: Row) {
   claim every place in 0..block_size {
     is_set(row, place) == (is_set(old row, place) and is_set(other, place))

@@ -415,7 +415,7 @@ fn Scheduler.finish_late(edit self, worker: Worker, activity: Activity, now: Mon
     :stalled(customer) => customer
   }
 
-  @incidents[culprit].add_return(worker, @shards.size())
+  @incidents[culprit].add_return(worker, @shards.next_arrival)
   @end_any_trial(worker, culprit, false, now)
 }
 

@@ -39,3 +39,24 @@ test "the seed decides the shard" {
   expect find_shard(Shards(Config { seed: 1 }), customer) == first
   expect find_shard(Shards(Config { seed: 2 }), customer) != first
 }
+
+test "customers that were removed make no difference to the next one's shard" {
+  config = Config { workers: 200, max_overlap: each(0..=2) }
+  count = if config.max_overlap == 0 { 50 } else { 600 }
+  var taken = Shards(config), fresh = Shards(config)
+  for customer in 0..count { taken.assign(customer, find_shard(taken, customer)) }
+  for customer in 0..count {
+    if customer % 3 == 0 {
+      taken.remove(customer)
+    } else {
+      fresh.assign(customer, WorkerSet.from_list(taken.get(customer) else panic("it's still here")))
+    }
+  }
+
+  for customer in count..count + count / 5 {
+    shard = find_shard(fresh, customer)
+    expect find_shard(taken, customer) == shard
+    taken.assign(customer, shard)
+    fresh.assign(customer, shard)
+  }
+}

@@ -29,12 +29,18 @@ pub Refusal is Shown {
   }
 }
 
-// A customer's seat is its position in the order that they were added.
+// Seats are numbered from 0, with no gaps. When a customer is removed, the last one takes its seat.
 pub type Seat = Int
+
+// How many customers had ever been added before this one.
+pub type Arrival = Size
 
 pub type Shards {
   pub readonly config: Config,
-  customers: Map<Customer, Seat> = Map(),
+
+  // A customer's seat is its position in this Map.
+  customers: Map<Customer, Arrival> = Map(),
+  pub readonly next_arrival: Arrival = 0,
 
   // Each seat's workers. Only proofs use this, and the claims tie the fields below to it.
   shards: ProofOnly<List<List<Worker>>> = proof_only([]),
@@ -46,8 +52,11 @@ pub type Shards {
   // which says who has that worker, so a shard is compared with a whole block at once.
   blocks: List<List<Row>> = [],
 
-  // How many customers each worker has, and all of those customers' workers.
+  // How many customers each worker has.
   pub readonly crowding: List<Size>,
+
+  // All of those customers' workers. This is only kept if the overlap limit is 0 or 1, when a pair
+  // of workers is in at most one shard.
   pub readonly neighbors: List<WorkerSet>,
 }
   where 0 <= config.max_overlap < config.shard_size <= config.workers < 256,
@@ -86,6 +95,12 @@ pub fn Shards.customer_at(self, seat: Seat) -> Customer {
   require 0 <= seat < @size()
 
   @customers.key_at(seat)
+}
+
+pub fn Shards.arrival_at(self, seat: Seat) -> Arrival {
+  require 0 <= seat < @size()
+
+  @customers.value_at(seat)
 }
 
 pub fn Shards.workers_at(self, seat: Seat) -> [u8] {
@@ -137,11 +152,33 @@ pub fn Shards.assign(edit self, customer: Customer, shard: WorkerSet) fails Refu
     if worker >= @config.workers { fail :no_such_worker(worker) }
   }
 
-  if @sharing(workers, @config.max_overlap + 1).first() is some(seat) {
+  if @sharing(workers, @config.max_overlap + 1).min_by(seat => @arrival_at(seat)) is some(seat) {
     fail :overlaps(@customer_at(seat))
   }
 
   @add(customer, workers)
+}
+
+// Frees a customer's shard for others.
+internal fn Shards.remove(edit self, customer: Customer) {
+  proved require not @of(customer).is_empty()
+  claim @config == old @config and @of(customer).is_empty()
+  claim every other: Customer { other == customer or @of(other) == (old self).of(other) }
+
+  seat = @seat(customer) else never
+  last = @customers.size - 1
+  freed = @workers_at(seat).map(worker => Worker(worker))
+  moved = @workers_at(last).map(worker => Worker(worker))
+  remove_members(edit @members, seat, @config.shard_size, @shards)
+  remove_from_blocks(edit @blocks, seat, freed, last, moved, @config.workers, @shards)
+  shard = WorkerSet.from_list(freed)
+  for worker in freed {
+    @neighbors[worker].remove_all(shard)
+    @crowding[worker] -= 1
+  }
+
+  @customers.swap_remove(customer)
+  @shards = proof_only(without_seat(@shards, seat))
 }
 
 // Returns the seats of the customers that have at least this many of these workers, in rising
@@ -210,11 +247,12 @@ fn Shards.add(edit self, customer: Customer, workers: [Worker]) {
   add_to_blocks(edit @blocks, workers, seat, @config.workers, @shards)
   shard = WorkerSet.from_list(workers)
   for worker in workers {
-    @neighbors[worker].add_all(shard)
+    if @config.max_overlap <= 1 { @neighbors[worker].add_all(shard) }
     @crowding[worker] += 1
   }
 
-  @customers[customer] = seat
+  @customers[customer] = @next_arrival
+  @next_arrival += 1
   @shards = proof_only(@shards + [workers])
 }
 
@@ -246,6 +284,60 @@ fn mark(edit block: [Row], workers: [Worker], place: Int) {
   claim is_marked(block, old block, workers, place)
 
   for worker in workers { rows.set(edit block[worker], place) }
+}
+
+fn remove_members(
+  edit members: List<u8>,
+  seat: Size,
+  size: Size,
+  shards: ProofOnly<List<List<Worker>>>,
+) {
+  proved require members_match(members, shards, size) and seat < shards.size
+  claim members_match(members, without_seat(shards, seat), size)
+
+  end = members.size - size
+  for i in 0..size { members[seat * size + i] = members[end + i] }
+  members.truncate(end)
+}
+
+fn remove_from_blocks(
+  edit blocks: List<List<Row>>,
+  seat: Size,
+  freed: [Worker],
+  last: Size,
+  moved: [Worker],
+  count: Size,
+  shards: ProofOnly<List<List<Worker>>>,
+) {
+  proved require blocks_match(blocks, shards, count) and seat <= last and last == shards.size - 1
+  proved require freed == shards[seat] and moved == shards[last]
+  proved require freed.all(worker => worker < count) and moved.all(worker => worker < count)
+  claim blocks_match(blocks, without_seat(shards, seat), count)
+
+  unmark(edit blocks[seat / block_size], freed, seat % block_size)
+  mark(edit blocks[seat / block_size], moved, seat % block_size)
+  unmark(edit blocks[last / block_size], moved, last % block_size)
+  if last % block_size == 0 { _ = blocks.pop() }
+}
+
+fn unmark(edit block: [Row], workers: [Worker], place: Int) {
+  require 0 <= place < block_size
+  proved require every worker in workers { worker < block.size }
+  claim is_unmarked(block, old block, workers, place)
+
+  for worker in workers { rows.clear(edit block[worker], place) }
+}
+
+// The shards that are left when the last one has taken this seat.
+spec fn without_seat(shards: [List<Worker>], seat: Int) -> [List<Worker>] {
+  require 0 <= seat < shards.size
+
+  last = shards.size - 1
+  if seat == last {
+    shards[..last]
+  } else {
+    shards[..seat] + [shards[last]] + shards[seat + 1..last]
+  }
 }
 
 // How many of one shard's workers the other has too.
@@ -298,6 +390,16 @@ spec fn is_marked(block: [Row], before: [Row], workers: [Int], place: Int) -> Bo
     every other in 0..block_size {
       is_set(row, other)
         == (is_set(before[worker], other) or other == place and workers.has(worker))
+    }
+  }
+}
+
+// Whether the only change to a block is that these workers' rows have this place clear.
+spec fn is_unmarked(block: [Row], before: [Row], workers: [Int], place: Int) -> Bool {
+  block.size == before.size and every worker, row in block {
+    every other in 0..block_size {
+      is_set(row, other)
+        == (is_set(before[worker], other) and not (other == place and workers.has(worker)))
     }
   }
 }

@@ -22,3 +22,27 @@ test "a malformed or second shard is refused" {
   shards.give(1, [0, 1, 2])
   expect shards.give(1, [3, 4, 5]) fails :already_assigned
 }
+
+test "a removed customer's shard is free, and the others keep theirs" {
+  var shards = Shards(small)
+  named: List<List<Worker>> = [[0, 1, 2], [2, 3, 4], [0, 3, 5]]
+  for customer, workers in named { shards.give(customer, workers) }
+  gone = each(0..3)
+  shards.remove(gone)
+  for customer, workers in named {
+    if customer == gone {
+      expect shards.get(customer) is none and shards.give(9, workers) succeeds
+    } else {
+      expect shards.get(customer) == workers and shards.give(8, workers) fails :overlaps(_)
+    }
+  }
+}
+
+test "a refusal names the earliest customer that overlaps, whatever its seat" {
+  var shards = Shards(small)
+  shards.give(10, [0, 5, 6])
+  shards.give(20, [0, 1, 2])
+  shards.give(30, [2, 3, 4])
+  shards.remove(10)
+  expect shards.give(40, [1, 2, 3]) fails :overlaps(20)
+}
