@@ -10,7 +10,8 @@ import ./shards { Customer }
 pub type Unread<Output: Owned> {
   queue: Fifo<Outcome<Output>> = Fifo(),
 
-  // Each customer's share of the oldest `counted` outcomes.
+  // Each customer's share of the oldest `counted` outcomes. One with none has no entry, since it
+  // may have left.
   counts: Map<Customer, Int> = Map(),
   counted: Size = 0,
 }
@@ -18,6 +19,8 @@ pub type Unread<Output: Owned> {
   claim every customer: Customer {
     (@counts.get(customer) else 0) == share(@queue.contents()[..@counted], customer)
   }
+
+  claim every customer: Customer { @counts.get(customer) != 0 }
 
 pub fn Unread.new() -> Unread<Output> {
   claim result.contents().is_empty()
@@ -57,7 +60,10 @@ pub inline fn Unread.pop(edit self) -> Outcome<Output>? {
   }
 
   if @counted > 0 {
-    @counts.get_or_insert(@queue.at(0).customer, 0) -= 1
+    customer = @queue.at(0).customer
+    edit count = @counts.get_or_insert(customer, 0)
+    count -= 1
+    if count == 0 { @counts.swap_remove(customer) }
     @counted -= 1
   }
 
