@@ -74,6 +74,17 @@ internal fn Fifo.take_all(edit self) -> List<T> {
   }
 }
 
+// Looks at the items oldest first, and stops at the first for which `f` is true.
+internal fn Fifo.any(self, f: pure fn(T) -> Bool) -> Bool {
+  claim result == @contents().any(f)
+
+  for place in 0..@size() {
+    if f(@at(place)) { return true }
+  }
+
+  false
+}
+
 // Returns `f` of each item, oldest first.
 internal fn Fifo.map<T: Owned, U>(self, f: fn(T) -> U) -> List<U> {
   var results = List<U>()

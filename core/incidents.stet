@@ -93,6 +93,8 @@ pub fn Incident.add_rejection(edit self, customer: Customer) {
   @harm.get_or_insert(customer, Harm {}).rejected += 1
 }
 
+pub fn Incident.forget(edit self, customer: Customer) { @harm.swap_remove(customer) }
+
 pub fn Incident.report<Job: Owned>(
   self,
   assigned: Shards,

@@ -18,6 +18,7 @@ pub type Rejection =
   | held_too_long
   | outcomes_unread
   | closed
+  | leaving
 
 pub Rejection is Shown {
   fn text(self) -> Text {
@@ -29,6 +30,7 @@ pub Rejection is Shown {
       :held_too_long => "the job was held in quarantine for longer than hold_limit"
       :outcomes_unread => "unread outcomes have reached outcomes_per_customer or outcome_capacity"
       :closed => "the pool is closed"
+      :leaving => "the customer has been retired or evicted"
     }
   }
 }

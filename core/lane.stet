@@ -73,6 +73,14 @@ pub fn Lane.take_all(edit self) -> List<Ticket<Job>> {
   tickets
 }
 
+// Removes and returns one customer's held jobs, oldest first.
+pub fn Lane.take_held(edit self, customer: Customer) -> List<Ticket<Job>> {
+  claim @has_given_up(old self, result)
+
+  edit suspect = @suspects.get(customer) else return []
+  suspect.take_all()
+}
+
 // Returns a job of the suspect whose trial has been due for longest, if any is.
 pub fn Lane.begin_trial(edit self, now: MonotonicTime) -> Ticket<Job>? {
   claim if result is some(trial) {

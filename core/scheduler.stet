@@ -25,6 +25,7 @@ pub unique type Scheduler<Job: Owned, Output: Owned> {
   lane: Lane<Job>,
   strikes: Strikes = Strikes(),
   incidents: Map<Customer, Incident> = Map(),
+  leavers: Set<Customer> = Set(),
   outcomes: Unread<Output> = Unread(),
   next_id: JobId = 0,
   is_closed: Bool = false,
@@ -94,15 +95,20 @@ pub unique type Scheduler<Job: Owned, Output: Owned> {
     if @workers.doing(worker) is :stalled(culprit) { @incidents.has(culprit) }
   }
 
-  // The settings never change, and nor does a shard once it's given.
-  claim every pub method {
-    @config == old @config and every other: Customer {
-      (old @shards).of(other).is_empty() or @shards.of(other) == (old @shards).of(other)
-    }
+  // Nothing is held against a number that has no shard, so whoever gets it next starts afresh.
+  claim every customer: Customer {
+    if @shards.of(customer).is_empty() { @has_clean_record(customer) }
   }
 
-  // Only the two calls that can see an overrun give strikes or change who's in quarantine. Each has
-  // its own claim.
+  // The settings never change. Nor does a shard until its customer has gone, and nobody leaves
+  // unless it's named in a call that makes it. Those have their own claims.
+  claim every pub method { @config == old @config }
+  claim every pub method except [retire] {
+    every other: Customer { @keeps_or_frees(old self, other) }
+  }
+
+  // Only the two calls that can see an overrun give strikes or change who's in quarantine, until a
+  // customer has gone. Each has its own claim.
   claim every method except [
     finish,
     tick,
@@ -112,7 +118,9 @@ pub unique type Scheduler<Job: Owned, Output: Owned> {
     strike,
     release,
   ] {
-    every other: Customer { @judges_alike(old self, other) }
+    every other: Customer {
+      @judges_alike(old self, other) or @has_let_go(old self, other)
+    }
   }
 
   // Only those two and `start` change the record of whose job is running, and since when.
@@ -178,6 +186,27 @@ pub fn Scheduler.assign(edit self, customer: Customer, shard: [Worker]) fails Re
   @shards.assign(customer, WorkerSet.from_list(shard))
 }
 
+// Has a customer leave once its queued and running jobs are done. Its new jobs are refused, and any
+// that are held in quarantine are rejected.
+pub fn Scheduler.retire(edit self, customer: Customer) fails Rejection {
+  claim fails == (old @shards).of(customer).is_empty()
+  claim if fails { fails :unknown_customer and identical(self, old self) }
+  claim if succeeds { @has_begun_to_leave(old self, customer) }
+
+  if @shards.seat(customer) is none { fail :unknown_customer }
+  @leavers.add(customer)
+  @reject(@lane.take_held(customer), :leaving)
+  @let_go_if_done(customer)
+}
+
+// Whether a customer has been told to leave, and hasn't gone yet. It goes as soon as no worker has
+// a job of its, and then has no shard.
+pub inline fn Scheduler.is_leaving(self, customer: Customer) -> Bool {
+  claim result == @leavers.has(customer)
+
+  not @leavers.is_empty() and @leavers.has(customer)
+}
+
 // Returns a customer's workers, in rising order.
 pub fn Scheduler.shard(self, customer: Customer) -> List<Worker>? {
   claim if result is some(workers) {
@@ -213,11 +242,13 @@ pub inline fn Scheduler.submit_by(
 ) -> JobId fails Rejection {
   spec was_behind = (old self).unread_outcomes() >= old @config.outcome_capacity
     or share((old @outcomes).contents(), customer) >= old @config.outcomes_per_customer
-  spec was_open = not old @is_closed and not was_behind
+  spec was_open = not old @is_closed and not was_behind and not (old self).is_leaving(customer)
 
   // In quarantine or out of it, these refusals come first, and nobody is blamed for them.
   claim fails :closed == old @is_closed
   claim fails :outcomes_unread == (not old @is_closed and was_behind)
+  claim fails :leaving
+    == (not old @is_closed and not was_behind and (old self).is_leaving(customer))
   claim was_open or identical(@incidents, old @incidents)
 
   // Outside quarantine, a job is accepted just when there's room, and goes to the least busy
@@ -236,6 +267,7 @@ pub inline fn Scheduler.submit_by(
   if @is_closed { fail :closed }
   if @outcomes.size() >= @config.outcome_capacity { fail :outcomes_unread }
   if @outcomes.has_at_least(@config.outcomes_per_customer, customer) { fail :outcomes_unread }
+  if @is_leaving(customer) { fail :leaving }
   id = @next_id
   if @quick_choice(customer) is some(worker) {
     @workers.enqueue(worker, Ticket { id, customer, job })
@@ -308,6 +340,7 @@ pub inline fn Scheduler.finish(edit self, worker: Worker, take output: Output, n
   if activity is :running(run) and not @has_overrun(run, now) {
     @settle(run.id, run.customer, :completed(output))
     @end_any_trial(worker, run.customer, true, now)
+    @let_go_after(worker, run.customer)
   } else {
     @finish_late(worker, activity, now)
   }
@@ -370,7 +403,7 @@ pub fn Scheduler.has_outcomes(self) -> Bool { @outcomes.size() > 0 }
 
 pub fn Scheduler.unread_outcomes(self) -> Int { @outcomes.size() }
 
-// Returns every customer that has had an overrun, in the order of their first.
+// Returns every customer that has had an overrun and hasn't gone, in the order of their first.
 pub fn Scheduler.culprits(self) -> List<Customer> { @incidents.keys() }
 
 // Says who was affected by a customer's latest spell of overruns, if it has had any.
@@ -389,6 +422,7 @@ pub fn Scheduler.close(edit self) {
 pub fn Scheduler.cancel(edit self) {
   @close()
   for worker in 0..@config.total_workers() { @reject(@workers.take_queue(worker), :closed) }
+  @let_go_of_any(@leavers.keys())
 }
 
 // Whether the pool is closed, and every job has its outcome.
@@ -417,6 +451,7 @@ fn Scheduler.finish_late(edit self, worker: Worker, activity: Activity, now: Mon
 
   @incidents[culprit].add_return(worker, @shards.next_arrival)
   @end_any_trial(worker, culprit, false, now)
+  @let_go_after(worker, culprit)
 }
 
 inline fn Scheduler.end_any_trial(
@@ -486,7 +521,12 @@ fn Scheduler.stall_workers(edit self, overdue: [(Worker, Run)], now: MonotonicTi
   }
 
   for (_, run) in overdue { @strike(run.customer, now) }
-  for (worker, _) in overdue { @move_jobs(@workers.take_queue(worker), now) }
+  for (worker, _) in overdue {
+    // A job that can't be moved may have been its customer's last.
+    leaving = @workers.waiting(worker).filter(customer => @is_leaving(customer))
+    @move_jobs(@workers.take_queue(worker), now)
+    @let_go_of_any(Set.of(leaving).keys())
+  }
 }
 
 fn Scheduler.expire_held_jobs(edit self, now: MonotonicTime) {
@@ -529,6 +569,7 @@ fn Scheduler.place(edit self, take ticket: Ticket<Job>, now: MonotonicTime) fail
 
   if @lane.has(ticket.customer) {
     if @is_closed { fail :closed }
+    if @is_leaving(ticket.customer) { fail :leaving }
     return @lane.hold(ticket, now)
   }
 
@@ -618,6 +659,51 @@ fn Scheduler.release(edit self, customer: Customer, now: MonotonicTime) {
 
   @strikes.forgive(customer)
   @move_jobs(@lane.release(customer), now)
+}
+
+// This worker's queue is looked at first, since its next job of this customer's is usually near.
+inline fn Scheduler.let_go_after(edit self, worker: Worker, customer: Customer) {
+  if @is_leaving(customer) and not @workers.has_job_of(worker, customer) {
+    @let_go_if_done(customer)
+  }
+}
+
+fn Scheduler.let_go_of_any(edit self, customers: [Customer]) {
+  for customer in customers { @let_go_if_done(customer) }
+}
+
+// Forgets a customer that's leaving, unless a worker has a job of its. This is the only way to lose
+// a shard.
+fn Scheduler.let_go_if_done(edit self, customer: Customer) {
+  if not @is_leaving(customer) { return }
+  if @workers_for(customer).any(worker => @workers.has_job_of(worker, customer)) { return }
+  if @lane.has(customer) { @reject(@lane.release(customer), :leaving) }
+  @leavers.swap_remove(customer)
+  @strikes.forgive(customer)
+  @routes.forget(customer)
+  forget_in_reports(edit @incidents, customer)
+  @shards.remove(customer)
+}
+
+// Returns the workers that could have a customer's jobs: its own, and the lane's.
+fn Scheduler.workers_for(self, customer: Customer) -> List<Worker> {
+  proved require not @shards.of(customer).is_empty()
+  claim every worker: Worker {
+    if @workers.serves(worker, customer) { result.has(worker) }
+  }
+
+  var found = @shards.get(customer) else never
+  for worker in @config.workers..@config.total_workers() { found.push(worker) }
+  found
+}
+
+fn forget_in_reports(edit incidents: Map<Customer, Incident>, customer: Customer) {
+  claim every other: Customer {
+    incidents.has(other) == (other != customer and (old incidents).has(other))
+  }
+
+  incidents.retain((culprit, _) => culprit != customer)
+  for _, edit incident in incidents { incident.forget(customer) }
 }
 
 fn Scheduler.reject(edit self, tickets: [Ticket<Job>], reason: Rejection) {

@@ -25,6 +25,42 @@ spec fn Scheduler.judges_alike(self, before: Scheduler<Job, Output>, customer: C
     and @strikes.of(customer) == before.strikes.of(customer)
 }
 
+spec fn Scheduler.has_clean_record(self, customer: Customer) -> Bool {
+  not @leavers.has(customer)
+    and not @lane.has(customer)
+    and @strikes.of(customer).is_empty()
+    and not @incidents.has(customer)
+}
+
+spec fn Scheduler.has_let_go(self, before: Scheduler<Job, Output>, customer: Customer) -> Bool {
+  not before.shards.of(customer).is_empty() and @shards.of(customer).is_empty()
+}
+
+// Whether a customer hasn't begun to leave, and has any shard that it had, unless it was leaving
+// and has gone.
+spec fn Scheduler.keeps_or_frees(self, before: Scheduler<Job, Output>, customer: Customer) -> Bool {
+  before.leavers.has(customer) and @shards.of(customer).is_empty()
+    or @leavers.has(customer) == before.leavers.has(customer)
+      and (before.shards.of(customer).is_empty()
+        or @shards.of(customer) == before.shards.of(customer))
+}
+
+// Whether this customer is leaving with the shard that it had, or has gone, and no other is
+// touched.
+spec fn Scheduler.has_begun_to_leave(
+  self,
+  before: Scheduler<Job, Output>,
+  customer: Customer,
+) -> Bool {
+  (@shards.of(customer).is_empty()
+      or @leavers.has(customer) and @shards.of(customer) == before.shards.of(customer))
+    and every other: Customer {
+      other == customer
+        or @leavers.has(other) == before.leavers.has(other)
+          and @shards.of(other) == before.shards.of(other)
+    }
+}
+
 spec fn Scheduler.has_room(self, worker: Worker) -> Bool {
   @workers.doing(worker) is not :stalled(_) and @workers.job_count(worker) < @config.queue_capacity
 }

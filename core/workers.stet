@@ -79,6 +79,24 @@ pub fn Workers.waiting(self, worker: Worker) -> List<Customer> {
   @slots[worker].queue.map(ticket => ticket.customer)
 }
 
+pub fn Workers.is_waiting(self, worker: Worker, customer: Customer) -> Bool {
+  claim result == @has_queued(worker, customer)
+
+  @slots[worker].queue.any(ticket => ticket.customer == customer)
+}
+
+pub fn Workers.has_job_of(self, worker: Worker, customer: Customer) -> Bool {
+  claim result == @serves(worker, customer)
+
+  has_started = match @activity(worker) {
+    :idle => false
+    :running(run) => run.customer == customer
+    :stalled(culprit) => culprit == customer
+  }
+
+  has_started or @is_waiting(worker, customer)
+}
+
 // Returns the member with the fewest jobs, and how many it has. The lowest number wins a tie.
 pub inline fn Workers.least_busy(self, members: [u8]) -> (Worker, Int) {
   require members.size > 0

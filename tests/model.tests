@@ -20,7 +20,8 @@ data Spell {
 
 pub type Model {
   config: Config,
-  shards: List<List<Int>> = [],  // Customers are numbered from 0.
+  pub shards: Map<Int, List<Int>> = Map(),
+  pub leaving: Set<Int> = Set(),
   is_closed: Bool = false,
   owners: List<Int> = [],  // The customer of each job that was accepted.
   waiting: List<Waiting> = [],
@@ -36,13 +37,42 @@ pub type Model {
 
 pub fn Model.new(config: Config) -> Model { Model { config } }
 
-pub fn Model.add_customer(edit self, shard: [Worker]) {
+pub fn Model.add_customer(edit self, customer: Int, shard: [Worker]) {
   for worker in shard {
-    if @staller(worker) is some(culprit) { @spells[culprit].blocked.add((@shards.size, worker)) }
+    if @staller(worker) is some(culprit) { @spells[culprit].blocked.add((customer, worker)) }
   }
 
-  @shards.push(shard.map(worker => Int(worker)))
+  @shards[customer] = shard.map(worker => Int(worker))
 }
+
+// Returns the jobs that it rejects, in the order that their outcomes have to come in.
+pub fn Model.retire(edit self, customer: Int) -> List<Int> fails Rejection {
+  if not @shards.has(customer) { fail :unknown_customer }
+  @leaving.add(customer)
+  jobs = @waiting.filter(job => job.customer == customer and job.place is :held_since(_))
+  @turn_away(jobs, :leaving)
+  jobs.map(job => job.id).sorted()
+}
+
+// Call this after every step.
+pub fn Model.forget_the_gone(edit self) {
+  for customer in @leaving.keys() {
+    if @waiting.any(job => job.customer == customer) { continue }
+    if @running.any(run => run.customer == customer) { continue }
+    @leaving.swap_remove(customer)
+    @shards.swap_remove(customer)
+    @suspects.retain(suspect => suspect.customer != customer)
+    @overruns.retain(((who, _)) => who != customer)
+    @spells.retain((who, _) => who != customer)
+    for _, edit spell in @spells {
+      spell.blocked.retain(((who, _)) => who != customer)
+      spell.delayed.retain(who => who != customer)
+      spell.rejected.retain(who => who != customer)
+    }
+  }
+}
+
+pub fn Model.culprits(self) -> List<Int> { @spells.keys() }
 
 pub fn Model.has_queue(self, worker: Int) -> Bool {
   @waiting.any(job => job.place == :queued(worker))
@@ -54,12 +84,12 @@ pub fn Model.is_drained(self) -> Bool {
 
 pub fn Model.close(edit self) {
   @is_closed = true
-  @turn_away(@waiting.filter(job => job.place is :held_since(_)))
+  @turn_away(@waiting.filter(job => job.place is :held_since(_)), :closed)
 }
 
 pub fn Model.cancel(edit self) {
   @is_closed = true
-  @turn_away(copy @waiting)
+  @turn_away(copy @waiting, :closed)
 }
 
 pub fn Model.is_quarantined(self, customer: Int) -> Bool {
@@ -70,6 +100,7 @@ pub fn Model.submit(edit self, customer: Int) -> Rejection? {
   if @is_closed { return :closed }
   if @fates.size >= @config.outcome_capacity { return :outcomes_unread }
   if @unread(customer) >= @config.outcomes_per_customer { return :outcomes_unread }
+  if @leaving.has(customer) { return :leaving }
   rejection = @place(@owners.size, customer)
   if rejection is none { @owners.push(customer) }
   rejection
@@ -217,15 +248,16 @@ fn Model.move(edit self, jobs: [Waiting]) {
   }
 }
 
-fn Model.turn_away(edit self, jobs: [Waiting]) {
+fn Model.turn_away(edit self, jobs: [Waiting], reason: Rejection) {
   @waiting.retain(job => not jobs.has(job))
-  for job in jobs { @fates[job.id] = :rejected(:closed) }
+  for job in jobs { @fates[job.id] = :rejected(reason) }
 }
 
 fn Model.place(edit self, id: Int, customer: Int) -> Rejection? {
   shard = @shards.get(customer) else return :unknown_customer
   if @is_quarantined(customer) {
     if @is_closed { return :closed }
+    if @leaving.has(customer) { return :leaving }
     held = @waiting.count(job => job.customer == customer and job.place is :held_since(_))
     if held == @config.hold_capacity { return :quarantine_full }
     @waiting.push(Waiting { id, customer, place: :held_since(@now) })

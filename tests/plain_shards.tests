@@ -73,8 +73,8 @@ fn refusal(attempt: fn() fails Refusal) -> Refusal? {
   none
 }
 
-// Most customers are given a shard, and some name their own. Returns how many got one.
-fn compare(config: Config, attempts: Int) -> Int {
+// Most customers are given a shard, and some name their own. Returns how many have one in the end.
+fn compare(config: Config, attempts: Int, has_leavers: Bool = false) -> Int {
   var real = Scheduler<Int, Int>.new(config), plain = Plain { config }
   var rng = random.new(config.seed)
   everyone = List.filled_by(config.workers + 1, number => Worker(number))
@@ -90,8 +90,13 @@ fn compare(config: Config, attempts: Int) -> Int {
     }
 
     expect real.shard(customer) == plain.shards.get(customer)
+    if has_leavers and rng.below(3) == 0 and rng.choice(plain.shards.keys()) is some(leaver) {
+      real.retire(leaver)
+      plain.shards.retain((other, _) => other != leaver)
+    }
   }
 
+  for customer, shard in plain.shards { expect real.shard(customer) == shard }
   plain.shards.size
 }
 
@@ -101,11 +106,20 @@ test "any small pool gives the plain shards and refusals" (seed: Int) {
   shard_size = rng.between(1, workers)
   max_overlap = rng.below(shard_size)
   search_limit = shard_size + rng.below(40)
-  _ = compare(Config { workers, shard_size, max_overlap, search_limit, seed }, 40)
+  _ = compare(
+    Config { workers, shard_size, max_overlap, search_limit, seed },
+    40,
+    has_leavers: each(false, true),
+  )
 }
 
 test "so do large pools, with more than one block of customers" {
   expect compare(Config { workers: each(32, 252) }, 700) > 512
+}
+
+test "so do large pools that customers leave" {
+  expect compare(Config { workers: each(32, 252) }, 1100, has_leavers: true) > 512
+  expect compare(Config { workers: 252, max_overlap: 1 }, 1100, has_leavers: true) > 512
 }
 
 test "so do very large shards" {

@@ -10,11 +10,17 @@ const history_length = 600
 
 data Started { id: Int, customer: Int, time: Duration }
 
+// A customer's time in the pool. Any earlier job under its number was another customer's.
+data Stay { shard: List<Worker>, first_job: Int, is_told_to_leave: Bool = false }
+
 // The scheduler and the model, and what someone outside has seen of the scheduler.
 type World {
   real: Scheduler<Int, Int>,
   plain: Model,
+
+  // Customers are numbered from 0, and a number is used again once it's free.
   customers: Int = 0,
+  stays: Map<Int, Stay> = Map(),
 
   // The workers that anyone can have a job on, which in a large pool are only a few.
   in_use: List<Worker>,
@@ -23,6 +29,9 @@ type World {
   started: Set<Int> = Set(),
   overran: Set<Int> = Set(),
   settled: Set<Int> = Set(),
+
+  // Pairs of jobs whose outcomes have to come in this order.
+  in_order: List<(Int, Int)> = [],
   overruns_since_release: [Int; most_customers] = [0; most_customers],
   was_quarantined: [Bool; most_customers] = [false; most_customers],
   seen: Set<Text> = Set(),
@@ -35,20 +44,37 @@ fn World.new(config: Config) -> World {
 
 // With no shard, the scheduler chooses one. plain_shards.tests checks that, and the refusals.
 fn World.add_customer(edit self, named: List<Worker>?) {
-  if @customers == most_customers { return }
+  customer = List.filled_by(most_customers, n => n).first_where(n => not @stays.has(n)) else return
   (if named is some(workers) {
-    @real.assign(@customers, workers)
+    @real.assign(customer, workers)
   } else {
-    @real.add_customer(@customers)
+    @real.add_customer(customer)
   }) catch _ {
     return
   }
 
-  shard = @real.shard(@customers) else panic("it was added")
-  @plain.add_customer(shard)
+  shard = @real.shard(customer) else panic("it was added")
+  for _, other in @stays {
+    expect shard.count(worker => other.shard.has(worker)) <= @real.config.max_overlap
+  }
+
+  @plain.add_customer(customer, shard)
+  @stays[customer] = Stay { shard, first_job: @owners.size }
   for worker in shard { @in_use.push_unique(worker) }
-  @customers += 1
+  if customer < @customers { @seen.add("a number used again") } else { @customers += 1 }
   if not @busy.is_empty() { @seen.add("a customer added midway") }
+}
+
+fn World.leave(edit self, customer: Int) {
+  rejected = @plain.retire(customer) catch _ {
+    expect @real.retire(customer) fails :unknown_customer
+    return
+  }
+
+  @real.retire(customer)
+  @stays[customer].is_told_to_leave = true
+  for next in 1..rejected.size { @in_order.push((rejected[next - 1], rejected[next])) }
+  if rejected.size > 1 { @seen.add("a retirement that rejects") }
 }
 
 fn World.now(self) -> MonotonicTime { MonotonicTime.distant_past() + @plain.now }
@@ -152,17 +178,22 @@ fn World.check_outcome(edit self, outcome: Outcome<Int>) {
   expect @settled.add(outcome.id) and outcome.customer == @owners[outcome.id]
   expect (outcome.fate is :stuck(_)) == @overran.has(outcome.id)
   expect (outcome.fate is :rejected(_)) != @started.has(outcome.id)
-  if outcome.fate is :stuck(_) { @overruns_since_release[outcome.customer] += 1 }
+  expect @in_order.all(((earlier, later)) => later != outcome.id or @settled.has(earlier))
+  is_own = @stays.get(outcome.customer) is some(stay) and outcome.id >= stay.first_job
+  if is_own and outcome.fate is :stuck(_) { @overruns_since_release[outcome.customer] += 1 }
   if outcome.fate is :rejected(reason) { @seen.add(reason.name) }
   expect @plain.fates.swap_remove(outcome.id) == outcome.fate
 }
 
 fn World.audit(edit self) {
+  @plain.forget_the_gone()
   unread = @real.unread_outcomes()
   expect unread == @plain.fates.size and @real.has_outcomes() == (unread > 0)
   expect @real.unsettled == @owners.size - @settled.size - unread
   expect @real.is_drained() == @plain.is_drained()
+  expect @real.culprits() == @plain.culprits()
   for customer in 0..@customers {
+    @audit_stay(customer)
     is_quarantined = @real.is_quarantined(customer)
     expect is_quarantined == @plain.is_quarantined(customer)
     expect @real.report(customer) == @plain.report(customer)
@@ -179,9 +210,29 @@ fn World.audit(edit self) {
   }
 }
 
+fn World.audit_stay(edit self, customer: Int) {
+  expect (@real.shard(customer) is not none) == @plain.shards.has(customer)
+  expect @real.is_leaving(customer) == @plain.leaving.has(customer)
+  stay = @stays.get(customer) else return
+  if @real.shard(customer) is some(shard) {
+    expect shard == stay.shard and @real.is_leaving(customer) == stay.is_told_to_leave
+    return
+  }
+
+  expect stay.is_told_to_leave and not @busy.any((_, job) => job.customer == customer)
+  for id, owner in @owners {
+    expect owner != customer or @settled.has(id) or @plain.fates.has(id)
+  }
+
+  if @was_quarantined[customer] { @seen.add("a suspect gone") }
+  @stays.swap_remove(customer)
+  @overruns_since_release[customer] = 0
+  @was_quarantined[customer] = false
+}
+
 // Whether no one other customer has jobs on all of this one's workers.
 fn World.has_a_way_past_anyone(self, customer: Int) -> Bool {
-  shard = @real.shard(customer) else panic("it was added")
+  shard = @stays.get(customer)?.shard else return true
   first = @busy.get(shard[0])?.customer else return true
   first == customer or shard.any(worker => @busy.get(worker)?.customer != first)
 }
@@ -202,6 +253,7 @@ fn World.wind_down(edit self) {
   }
 
   expect @settled.size == @owners.size
+  expect @stays.all((_, stay) => not stay.is_told_to_leave)
 }
 
 fn random_config(edit rng: random.Rng, seed: Int) -> Config {
@@ -225,7 +277,7 @@ fn random_config(edit rng: random.Rng, seed: Int) -> Config {
 }
 
 // Returns the kinds of event that the history had.
-fn run_history(seed: Int) -> Set<Text> {
+fn run_history(seed: Int, has_leavers: Bool) -> Set<Text> {
   var rng = random.new(seed)
   config = random_config(edit rng, seed)
   var world = World(config), is_reading = true
@@ -240,7 +292,7 @@ fn run_history(seed: Int) -> Set<Text> {
   cancels_at = rng.between(history_length / 2, history_length * 2)
   for step in 0..history_length {
     worker = world.in_use[rng.below(world.in_use.size)]
-    match rng.below(100) {
+    match rng.below(if has_leavers { 104 } else { 100 }) {
       0..=24 => world.submit(rng.below(world.customers + 1))
       25..=53 => world.start(worker)
       54..=77 => world.finish(worker)
@@ -248,7 +300,9 @@ fn run_history(seed: Int) -> Set<Text> {
       88..=95 => world.tick()
       96..=97 => world.tick(spared: [worker])
       98 => world.add_customer(rng.sample(favorites, config.shard_size))
-      else => world.add_customer(none)
+      99 => world.add_customer(none)
+      100..=101 => world.add_customer(rng.sample(favorites, config.shard_size))
+      else => world.leave(rng.below(world.customers + 1))
     }
 
     if step == closes_at or step == cancels_at { world.close(step == cancels_at) }
@@ -262,15 +316,29 @@ fn run_history(seed: Int) -> Set<Text> {
   world.seen
 }
 
-test "any history keeps the rules, and agrees with the model" (seed: Int) { _ = run_history(seed) }
+test "any history keeps the rules, and agrees with the model" (seed: Int) {
+  _ = run_history(seed, has_leavers: false)
+}
+
+test "so does any in which customers come and go" (seed: Int) {
+  _ = run_history(seed, has_leavers: true)
+}
 
 test "the histories reach each kind of pool and event, and each way for a job to find no place" {
   var seen = Set<Text>()
-  for seed in 0..40 { seen.add_all(run_history(seed)) }
-  for reason in Rejection.all { expect seen.has(reason.name) }
+  for seed in 0..40 { seen.add_all(run_history(seed, has_leavers: false)) }
+  for reason in Rejection.all { expect seen.has(reason.name) == (reason is not :leaving) }
   for size in 1..=6 { expect seen.has("a shard of {size}") }
   for word in 0..4 { expect seen.has("a worker in word {word}") }
   expect seen.has("an own limit") and seen.has("a suspect's limit")
   expect seen.has("release") and seen.has("a customer added midway")
   expect seen.has("a close that rejects") and seen.has("a cancel that rejects")
+}
+
+test "those in which customers come and go reach each reason, and each way of leaving" {
+  var seen = Set<Text>()
+  for seed in 0..40 { seen.add_all(run_history(seed, has_leavers: true)) }
+  for reason in Rejection.all { expect seen.has(reason.name) }
+  expect seen.has("a number used again") and seen.has("a suspect gone")
+  expect seen.has("a retirement that rejects")
 }

@@ -1,0 +1,155 @@
+// Examples of customers that leave a Scheduler.
+
+import shardpool { Affected, Config, Fate, JobId, Scheduler, Worker }
+
+const ann = 1
+const bob = 2
+const cat = 3
+const lane_worker = 4
+const small = Config { workers: 4, lane_workers: 1, shard_size: 2, max_overlap: 1 }
+
+type Example = Scheduler<Text, Text>
+
+fn at(time: Duration) -> MonotonicTime { MonotonicTime.distant_past() + time }
+
+// Ann and Bob share worker 1, and Cat is new.
+fn example(config: Config = small) -> Example {
+  var pool = Example.new(config)
+  pool.assign(ann, [0, 1])
+  pool.assign(bob, [1, 2])
+  pool
+}
+
+fn submit(edit pool: Example, customers: [Int], time: Duration = 0s) {
+  for customer in customers { _ = pool.submit(customer, "job", at(time)) }
+}
+
+fn run_next(edit pool: Example, worker: Worker, time: Duration = 0s) -> JobId? {
+  ticket = try pool.start(worker, at(time))
+  pool.finish(worker, "done", at(time))
+  ticket.id
+}
+
+fn fates(edit pool: Example) -> List<(JobId, Fate<Text>)> {
+  var found = List<(JobId, Fate<Text>)>()
+  while pool.next_outcome() is some(outcome) { found.push((outcome.id, outcome.fate)) }
+  found
+}
+
+fn is_gone(pool: Example, customer: Int) -> Bool {
+  pool.shard(customer) is none
+    and not pool.is_leaving(customer)
+    and not pool.is_quarantined(customer)
+    and not pool.culprits().has(customer)
+    and pool.report(customer) is none
+}
+
+test "a customer with no jobs is gone at once" {
+  var pool = example()
+  pool.retire(ann)
+  expect is_gone(pool, ann)
+  expect pool.submit(ann, "job", at(0s)) fails :unknown_customer
+  expect pool.retire(ann) fails :unknown_customer
+  expect pool.assign(cat, [0, 1]) succeeds
+}
+
+test "a retired customer keeps its shard until its queued jobs have run" {
+  var pool = example()
+  submit(edit pool, [ann, ann, ann])
+  pool.retire(ann)
+  for (worker, id) in [(0, 0), (1, 1), (0, 2)] {
+    expect pool.submit(ann, "job", at(0s)) fails :leaving
+    expect pool.assign(cat, [0, 1]) fails :overlaps(ann)
+    expect pool.add_customer(ann) fails :already_assigned
+    expect pool.start(worker, at(0s))?.id == id and pool.is_leaving(ann)
+    pool.finish(worker, "done", at(0s))
+    expect fates(edit pool) == [(id, :completed("done"))]
+  }
+
+  expect is_gone(pool, ann) and pool.assign(cat, [0, 1]) succeeds
+}
+
+test "a leaving customer's overruns count, but not against the next one with its number" {
+  var pool = example()
+  submit(edit pool, [ann, ann, ann])
+  for worker in 0..2 { expect pool.start(worker, at(0s))?.id == worker }
+  pool.retire(ann)
+  pool.tick(at(2s))
+  expect fates(edit pool) == [(0, :stuck(0)), (1, :stuck(1)), (2, :rejected(:leaving))]
+  expect pool.is_quarantined(ann)
+  expect pool.report(ann) is some(report)
+    and report.overruns == 2
+    and report.affected == [
+      Affected {
+        customer: bob,
+        workers_hit: 1,
+        workers_left: 1,
+        jobs_delayed: 0,
+        jobs_rejected: 0,
+      },
+    ]
+
+  for worker in 0..2 {
+    expect pool.assign(cat, [0, 1]) fails :overlaps(ann)
+    pool.finish(worker, "late", at(2s))
+  }
+
+  expect is_gone(pool, ann) and pool.culprits() == []
+  pool.assign(ann, [0, 1])
+  submit(edit pool, [ann], 2s)
+  expect pool.start(0, at(2s))?.id == 3
+  pool.tick(at(4s))
+  expect fates(edit pool) == [(3, :stuck(0))]
+  expect not pool.is_quarantined(ann) and pool.report(ann)?.overruns == 1
+}
+
+// At 7s, Ann's job 2 has been given to the lane and hasn't started, and her job 3 is held.
+fn with_a_trial_given() -> Example {
+  var pool = example()
+  submit(edit pool, [ann, ann])
+  for worker in 0..2 { _ = pool.start(worker, at(0s)) }
+  pool.tick(at(2s))
+  for worker in 0..2 { pool.finish(worker, "late", at(2s)) }
+  submit(edit pool, [ann, ann], 2s)
+  pool.tick(at(7s))
+  expect pool.is_quarantined(ann) and pool.has_queue(lane_worker)
+  expect fates(edit pool) == [(0, :stuck(0)), (1, :stuck(1))]
+  pool
+}
+
+test "retiring a suspect rejects its held jobs, and leaves its trial to run" {
+  var pool = with_a_trial_given()
+  pool.retire(ann)
+  expect fates(edit pool) == [(3, :rejected(:leaving))]
+  expect pool.start(lane_worker, at(7s))?.id == 2 and pool.is_leaving(ann)
+  pool.finish(lane_worker, "done", at(7s))
+  expect fates(edit pool) == [(2, :completed("done"))] and is_gone(pool, ann)
+}
+
+test "a customer goes when its last job can't be moved, or is canceled" {
+  var pool = example()
+  pool.assign(cat, [0, 3])
+  submit(edit pool, [cat, bob, ann])
+  for worker in 0..2 { _ = pool.start(worker, at(0s)) }
+  pool.retire(ann)
+  if each(true, false) {
+    pool.tick(at(2s))
+    expect fates(edit pool).last() == (2, :rejected(:shard_stalled))
+    expect pool.report(cat)?.unaffected == 1
+  } else {
+    pool.cancel()
+    expect fates(edit pool) == [(2, :rejected(:closed))]
+  }
+
+  expect is_gone(pool, ann)
+}
+
+test "the culprits that stay keep their order" {
+  var pool = example()
+  pool.assign(cat, [2, 3])
+  submit(edit pool, [ann, bob, cat])
+  for worker in 0..3 { _ = pool.start(worker, at(0s)) }
+  for worker in 0..3 { pool.finish(worker, "late", at(2s)) }
+  pool.retire(ann)
+  expect pool.culprits() == [bob, cat]
+}
