@@ -103,7 +103,7 @@ pub unique type Scheduler<Job: Owned, Output: Owned> {
   // The settings never change. Nor does a shard until its customer has gone, and nobody leaves
   // unless it's named in a call that makes it. Those have their own claims.
   claim every pub method { @config == old @config }
-  claim every pub method except [retire] {
+  claim every pub method except [retire, evict] {
     every other: Customer { @keeps_or_frees(old self, other) }
   }
 
@@ -195,6 +195,24 @@ pub fn Scheduler.retire(edit self, customer: Customer) fails Rejection {
 
   if @shards.seat(customer) is none { fail :unknown_customer }
   @leavers.add(customer)
+  @reject(@lane.take_held(customer), :leaving)
+  @let_go_if_done(customer)
+}
+
+// Has a customer leave once its running jobs are done. Its new jobs are refused, and all that
+// haven't started are rejected, oldest first.
+pub fn Scheduler.evict(edit self, customer: Customer) fails Rejection {
+  claim fails == (old @shards).of(customer).is_empty()
+  claim if fails { fails :unknown_customer and identical(self, old self) }
+  claim if succeeds { @has_begun_to_leave(old self, customer) }
+  claim every worker: Worker { not @workers.has_queued(worker, customer) }
+
+  if @shards.seat(customer) is none { fail :unknown_customer }
+  @leavers.add(customer)
+  queues = @workers_for(customer).filter(worker => @workers.is_waiting(worker, customer))
+
+  // A suspect's only queued job is its trial, which is older than those that are held.
+  @reject(@workers.withdraw(customer, queues), :leaving)
   @reject(@lane.take_held(customer), :leaving)
   @let_go_if_done(customer)
 }

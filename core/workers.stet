@@ -178,7 +178,7 @@ pub fn Workers.take_queue(edit self, worker: Worker) -> List<Ticket<Job>> {
   tickets
 }
 
-// Removes one customer's jobs from its shard's queues, and returns them oldest first.
+// Removes one customer's jobs from these workers' queues, and returns them oldest first.
 pub fn Workers.withdraw(edit self, customer: Customer, shard: [Worker]) -> List<Ticket<Job>> {
   claim @has_withdrawn(old self, customer, shard)
   claim @has_given_up(old self, result)

@@ -50,6 +50,7 @@ test "a customer with no jobs is gone at once" {
   expect is_gone(pool, ann)
   expect pool.submit(ann, "job", at(0s)) fails :unknown_customer
   expect pool.retire(ann) fails :unknown_customer
+  expect pool.evict(ann) fails :unknown_customer
   expect pool.assign(cat, [0, 1]) succeeds
 }
 
@@ -67,6 +68,43 @@ test "a retired customer keeps its shard until its queued jobs have run" {
   }
 
   expect is_gone(pool, ann) and pool.assign(cat, [0, 1]) succeeds
+}
+
+test "evicting rejects the jobs that haven't started, and leaves the rest" {
+  var pool = example()
+  submit(edit pool, [ann, ann, ann, ann, bob, bob, bob])
+  expect pool.start(0, at(0s))?.id == 0
+  pool.retire(ann)
+  expect fates(edit pool) == []
+  pool.evict(ann)
+  expect fates(edit pool)
+    == [(1, :rejected(:leaving)), (2, :rejected(:leaving)), (3, :rejected(:leaving))]
+  expect pool.start(1, at(0s))?.id == 6 and pool.is_leaving(ann)
+  pool.finish(0, "done", at(0s))
+  expect fates(edit pool) == [(0, :completed("done"))] and is_gone(pool, ann)
+}
+
+test "repeating either call changes nothing, and wakes nobody" {
+  var pool = example()
+  submit(edit pool, [ann, bob, ann])
+  _ = pool.start(0, at(0s))
+  pool.evict(ann)
+  _ = fates(edit pool)
+  while pool.next_to_wake() is not none {}
+  if each(true, false) { pool.evict(ann) } else { pool.retire(ann) }
+  expect pool.is_leaving(ann) and fates(edit pool) == [] and pool.next_to_wake() is none
+  expect run_next(edit pool, 1) == 1
+}
+
+test "both calls work on a closed pool, whose refusal comes first" {
+  var pool = example()
+  submit(edit pool, [ann, bob])
+  pool.close()
+  pool.retire(bob)
+  pool.evict(ann)
+  expect fates(edit pool) == [(0, :rejected(:leaving))] and is_gone(pool, ann)
+  expect pool.submit(bob, "job", at(0s)) fails :closed
+  expect run_next(edit pool, 1) == 1 and is_gone(pool, bob) and pool.is_drained()
 }
 
 test "a leaving customer's overruns count, but not against the next one with its number" {
@@ -117,6 +155,13 @@ fn with_a_trial_given() -> Example {
   pool
 }
 
+test "evicting a suspect rejects its trial and then its held jobs" {
+  var pool = with_a_trial_given()
+  pool.evict(ann)
+  expect fates(edit pool) == [(2, :rejected(:leaving)), (3, :rejected(:leaving))]
+  expect is_gone(pool, ann) and pool.start(lane_worker, at(7s)) is none
+}
+
 test "retiring a suspect rejects its held jobs, and leaves its trial to run" {
   var pool = with_a_trial_given()
   pool.retire(ann)
@@ -124,6 +169,31 @@ test "retiring a suspect rejects its held jobs, and leaves its trial to run" {
   expect pool.start(lane_worker, at(7s))?.id == 2 and pool.is_leaving(ann)
   pool.finish(lane_worker, "done", at(7s))
   expect fates(edit pool) == [(2, :completed("done"))] and is_gone(pool, ann)
+}
+
+test "a number that's used again is new to reports, but keeps its unread outcomes" {
+  var pool = example(Config { ..small, outcomes_per_customer: 3 })
+  submit(edit pool, [bob])
+  expect pool.start(1, at(0s))?.id == 0
+  submit(edit pool, [ann, ann, ann])
+  pool.tick(at(2s))
+  expect pool.report(bob) is some(report)
+    and report.affected.map(row => (row.customer, row.jobs_delayed)) == [(ann, 1)]
+  pool.evict(ann)
+  expect pool.report(bob) is some(report) and report.affected == [] and report.unaffected == 0
+
+  has_come_back = each(false, true)
+  if has_come_back { pool.finish(1, "late", at(2s)) }
+  pool.assign(ann, [0, 1])
+  report = pool.report(bob) else panic("he has overrun")
+  if has_come_back {
+    expect report.affected == [] and report.unaffected == 1
+  } else {
+    expect report.affected.map(row => (row.customer, row.workers_hit, row.jobs_delayed))
+      == [(ann, 1, 0)]
+  }
+
+  expect pool.submit(ann, "job", at(2s)) fails :outcomes_unread
 }
 
 test "a customer goes when its last job can't be moved, or is canceled" {

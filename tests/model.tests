@@ -46,10 +46,12 @@ pub fn Model.add_customer(edit self, customer: Int, shard: [Worker]) {
 }
 
 // Returns the jobs that it rejects, in the order that their outcomes have to come in.
-pub fn Model.retire(edit self, customer: Int) -> List<Int> fails Rejection {
+pub fn Model.leave(edit self, customer: Int, is_eviction: Bool) -> List<Int> fails Rejection {
   if not @shards.has(customer) { fail :unknown_customer }
   @leaving.add(customer)
-  jobs = @waiting.filter(job => job.customer == customer and job.place is :held_since(_))
+  jobs = @waiting.filter(
+    job => job.customer == customer and (is_eviction or job.place is :held_since(_))
+  )
   @turn_away(jobs, :leaving)
   jobs.map(job => job.id).sorted()
 }

@@ -65,16 +65,22 @@ fn World.add_customer(edit self, named: List<Worker>?) {
   if not @busy.is_empty() { @seen.add("a customer added midway") }
 }
 
-fn World.leave(edit self, customer: Int) {
-  rejected = @plain.retire(customer) catch _ {
-    expect @real.retire(customer) fails :unknown_customer
+fn World.tell_to_leave(edit self, customer: Int, is_eviction: Bool) fails Rejection {
+  if is_eviction { @real.evict(customer) } else { @real.retire(customer) }
+}
+
+fn World.leave(edit self, customer: Int, is_eviction: Bool) {
+  rejected = @plain.leave(customer, is_eviction) catch _ {
+    expect @tell_to_leave(customer, is_eviction) fails :unknown_customer
     return
   }
 
-  @real.retire(customer)
+  @tell_to_leave(customer, is_eviction)
   @stays[customer].is_told_to_leave = true
   for next in 1..rejected.size { @in_order.push((rejected[next - 1], rejected[next])) }
-  if rejected.size > 1 { @seen.add("a retirement that rejects") }
+  if rejected.size > 1 {
+    @seen.add(if is_eviction { "an eviction that rejects" } else { "a retirement that rejects" })
+  }
 }
 
 fn World.now(self) -> MonotonicTime { MonotonicTime.distant_past() + @plain.now }
@@ -302,7 +308,7 @@ fn run_history(seed: Int, has_leavers: Bool) -> Set<Text> {
       98 => world.add_customer(rng.sample(favorites, config.shard_size))
       99 => world.add_customer(none)
       100..=101 => world.add_customer(rng.sample(favorites, config.shard_size))
-      else => world.leave(rng.below(world.customers + 1))
+      else => world.leave(rng.below(world.customers + 1), is_eviction: rng.below(2) == 0)
     }
 
     if step == closes_at or step == cancels_at { world.close(step == cancels_at) }
@@ -340,5 +346,5 @@ test "those in which customers come and go reach each reason, and each way of le
   for seed in 0..40 { seen.add_all(run_history(seed, has_leavers: true)) }
   for reason in Rejection.all { expect seen.has(reason.name) }
   expect seen.has("a number used again") and seen.has("a suspect gone")
-  expect seen.has("a retirement that rejects")
+  expect seen.has("a retirement that rejects") and seen.has("an eviction that rejects")
 }
