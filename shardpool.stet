@@ -101,6 +101,22 @@ pub fn Pool.assign(edit self, customer: Customer, shard: [Worker]) fails Refusal
   @slow_call((edit state) => state.assign(customer, shard))
 }
 
+// Has a customer leave once its queued and running jobs are done. Its new jobs are refused, and any
+// that are held in quarantine are rejected. This doesn't wait.
+pub fn Pool.retire(edit self, customer: Customer) fails Rejection uses Clock.monotonic, tasks {
+  @slow_call((edit state) => state.retire(customer))
+  wake(@sleepers())
+}
+
+// The same as `retire`, but it rejects all of the customer's jobs that haven't started.
+pub fn Pool.evict(edit self, customer: Customer) fails Rejection uses Clock.monotonic, tasks {
+  @slow_call((edit state) => state.evict(customer))
+  wake(@sleepers())
+}
+
+// Whether a customer has been retired or evicted, and a worker still has a job of its.
+pub fn Pool.is_leaving(self, customer: Customer) -> Bool { @state.is_leaving(customer) }
+
 pub fn Pool.shard(self, customer: Customer) -> List<Worker>? { @state.shard(customer) }
 
 pub fn Pool.is_quarantined(self, customer: Customer) -> Bool { @state.is_quarantined(customer) }
@@ -121,7 +137,7 @@ pub fn submit<Job: Owned, Output: Owned>(
 // Returns how many accepted jobs have no outcome yet.
 pub fn Pool.unsettled(self) -> Size { @state.unsettled }
 
-// Returns every customer that has had an overrun.
+// Returns every customer that has had an overrun, and hasn't gone.
 pub fn Pool.culprits(edit self) -> List<Customer> uses Clock.monotonic {
   @slow_call((edit state) => state.culprits())
 }
@@ -186,7 +202,7 @@ pub fn serve<Job: Owned, Output: Copy + Owned>(
 }
 
 // A thread that was woken under the lock would spin on it, which halves the pool's throughput. So
-// the pool's methods return whom to wake.
+// the pool's methods return whom to wake, apart from `retire` and `evict`, which are rare.
 fn wake(sleepers: [tasks.Notify]) {
   for signal in sleepers { signal.wake_all() }
 }

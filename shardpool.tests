@@ -120,6 +120,66 @@ test "customers that submit at once get their work done around a hanging one" {
   expect Jobs.culprits() == [0]
 }
 
+// These come between two of the watchdog's looks, which would make up for a lost wake.
+test "the jobs that an eviction rejects are delivered at once" {
+  sim.set_max_delay(0ms)
+  run(Jobs, start_threads, record, () => {
+    for _ in 0..4 { _ = submit(Jobs, 0, :slow) }
+    _ = tasks.sleep(10ms)
+    Jobs.evict(0)
+    _ = tasks.sleep(1ms)
+    expect fates_after(0) == [(2, :rejected(:leaving)), (3, :rejected(:leaving))]
+    expect Jobs.is_leaving(0) and submit(Jobs, 0, :quick) fails :leaving
+  })
+
+  expect fates(4).first_items(2) == [:completed(:returned(0)), :completed(:returned(1))]
+  expect not Jobs.is_leaving(0) and Jobs.evict(0) fails :unknown_customer
+}
+
+test "so are a retired suspect's held jobs, and it's gone when its hanging ones are stopped" {
+  sim.set_max_delay(0ms)
+  run(Jobs, start_threads, record, () => {
+    for work in [Work.hang, :hang, :quick] { _ = submit(Jobs, 0, work) }
+    _ = tasks.sleep(2010ms)
+    Jobs.retire(0)
+    _ = tasks.sleep(1ms)
+    expect fates(3) == [:stuck(0), :stuck(1), :rejected(:leaving)]
+    expect Jobs.is_leaving(0) and Jobs.assign(3, [0, 1]) fails :overlaps(0)
+
+    _ = tasks.sleep(10s)
+    expect Jobs.culprits() == [] and Jobs.assign(3, [0, 1]) succeeds
+  })
+}
+
+// Each customer's task submits, leaves and comes back, while the others do the same.
+test "however customers come and go at once, each job has one outcome" {
+  simulate(only: [], () => run(Jobs, start_threads, record, () => {
+    tasks.each_index(3, customer => {
+      for round in 0..2 {
+        for work in [Work.slow, :quick, if customer == 0 { :hang } else { :slow }] {
+          _ = submit(Jobs, customer, work)
+        }
+
+        _ = tasks.sleep(100ms * Sim.below(4))
+        if customer == 1 or round == 0 { Jobs.retire(customer) } else { Jobs.evict(customer) }
+        while Jobs.is_leaving(customer) { _ = tasks.sleep(200ms) }
+        Jobs.assign(customer, [customer, (customer + 1) % 3])
+      }
+    })
+  }))
+
+  _ = fates(18)
+  for outcome in Seen.all() {
+    match outcome.fate {
+      :completed(ending) => expect ending is :returned(_)
+      :rejected(reason) => expect reason is :leaving and outcome.customer != 1
+      :stuck(_) => expect outcome.customer == 0
+    }
+  }
+
+  expect Jobs.culprits() == []
+}
+
 test "when the body fails, running jobs are stopped and queued ones are rejected" {
   sim.set_max_delay(0ms)
   expect run(Jobs, start_threads, record, () => {
@@ -408,6 +468,8 @@ type SlowCall =
   | accepted_customer
   | refused_customer
   | assignment
+  | retirement
+  | eviction
   | report
   | culprits
   | tick
@@ -423,6 +485,8 @@ fn hold_the_lock(call: SlowCall, time: Duration) {
     :accepted_customer => Jobs.add_customer(3)
     :refused_customer => expect Jobs.add_customer(0) fails :already_assigned
     :assignment => Jobs.assign(3, [2, 3])
+    :retirement => Jobs.retire(0)
+    :eviction => Jobs.evict(0)
     :report => _ = Jobs.report(0)
     :culprits => _ = Jobs.culprits()
     :tick => Jobs.tick(began)
@@ -481,7 +545,7 @@ shared type Contended { waits: List<Millis> }
 Contended is Jobs {
   forward add_customer, assign, shard, is_quarantined, unsettled, culprits, report, config
   forward worker_count, work_signal, outcome_signal, watch_signal, accept, start, carry_on
-  forward end_turn, take_outcomes, close, cancel, take_last_outcomes
+  forward end_turn, take_outcomes, close, cancel, take_last_outcomes, retire, evict, is_leaving
 
   fn tick(edit self, asked: MonotonicTime) {
     sim.block_core(1ms * (@waits.pop() else 0))

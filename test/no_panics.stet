@@ -24,6 +24,10 @@ fn use_a_scheduler() -> Bool {
   pool.tick(now + 2s)
   pool.finish(worker, 7, now + 2s)
   if not pool.has_outcomes() or pool.next_outcome() is none { return false }
+  pool.add_customer(2)
+  pool.retire(2)
+  pool.add_customer(2)
+  pool.evict(2)
   pool.close()
   pool.cancel()
   pool.trade_outcomes(edit unread)
@@ -34,6 +38,7 @@ fn use_a_scheduler() -> Bool {
     and not report.text().is_empty()
     and pool.shard(1) is not none
     and not pool.is_quarantined(0)
+    and not pool.is_leaving(2)
 }
 
 fn start_threads(count: Int) {
@@ -47,7 +52,9 @@ fn start_threads(count: Int) {
 fn use_a_pool() -> Bool {
   with Jobs = Pool<Int, Int>.new() {
     Jobs.assign(0, [0, 1, 2, 3])
-    Jobs.add_customer(1)
+    for customer in 1..=3 { Jobs.add_customer(customer) }
+    Jobs.retire(2)
+    Jobs.evict(3)
     shardpool.run(Jobs, threads: start_threads, on_outcome: _ => {}, body: () => {
       _ = shardpool.submit(Jobs, 0, 7)
     })
@@ -57,6 +64,7 @@ fn use_a_pool() -> Bool {
       and Jobs.report(0) is none
       and Jobs.shard(1) is not none
       and not Jobs.is_quarantined(0)
+      and not Jobs.is_leaving(2)
   }
 }
 
