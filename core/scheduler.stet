@@ -100,10 +100,10 @@ pub unique type Scheduler<Job: Owned, Output: Owned> {
     if @shards.of(customer).is_empty() { @has_clean_record(customer) }
   }
 
-  // The settings never change. Nor does a shard until its customer has gone, and nobody leaves
-  // unless it's named in a call that makes it. Those have their own claims.
+  // The settings never change. Nor does a shard until its customer has gone, and nobody joins or
+  // leaves unless it's named in one of the four calls for that. Each has its own claim.
   claim every pub method { @config == old @config }
-  claim every pub method except [retire, evict] {
+  claim every method except [add_customer, assign, retire, evict] {
     every other: Customer { @keeps_or_frees(old self, other) }
   }
 
@@ -154,9 +154,8 @@ pub fn Scheduler.add_customer(edit self, customer: Customer) fails Refusal {
   }
 
   claim if fails { identical(self, old self) }
-  claim every other: Customer {
-    other == customer or @shards.of(other) == (old @shards).of(other)
-  }
+  claim if succeeds { @has_clean_record(customer) }
+  claim every other: Customer { other == customer or @keeps(old self, other) }
 
   if @shards.seat(customer) is not none { fail :already_assigned }
   @shards.assign(customer, find_shard(@shards, customer))
@@ -170,9 +169,8 @@ pub fn Scheduler.assign(edit self, customer: Customer, shard: [Worker]) fails Re
   }
 
   claim if fails { identical(self, old self) }
-  claim every other: Customer {
-    other == customer or @shards.of(other) == (old @shards).of(other)
-  }
+  claim if succeeds { @has_clean_record(customer) }
+  claim every other: Customer { other == customer or @keeps(old self, other) }
 
   // Each refusal gives a true reason.
   claim if fails :already_assigned { not @shards.of(customer).is_empty() }
@@ -620,6 +618,7 @@ fn Scheduler.has_overrun(self, run: Run, now: MonotonicTime) -> Bool {
 }
 
 fn Scheduler.record_overrun(edit self, worker: Worker, run: Run, now: MonotonicTime) {
+  proved require not @shards.of(run.customer).is_empty()
   claim @has_found(old self, run.id, run.customer) and @incidents.has(run.customer)
 
   @settle(run.id, run.customer, :stuck(worker))
@@ -693,6 +692,10 @@ fn Scheduler.let_go_of_any(edit self, customers: [Customer]) {
 // Forgets a customer that's leaving, unless a worker has a job of its. This is the only way to lose
 // a shard.
 fn Scheduler.let_go_if_done(edit self, customer: Customer) {
+  claim @has_let_go(old self, customer)
+    == ((old self).is_leaving(customer) and not @workers.serves_anywhere(customer))
+  claim every other: Customer { other == customer or @keeps(old self, other) }
+
   if not @is_leaving(customer) { return }
   if @workers_for(customer).any(worker => @workers.has_job_of(worker, customer)) { return }
   if @lane.has(customer) { @reject(@lane.release(customer), :leaving) }

@@ -36,29 +36,25 @@ spec fn Scheduler.has_let_go(self, before: Scheduler<Job, Output>, customer: Cus
   not before.shards.of(customer).is_empty() and @shards.of(customer).is_empty()
 }
 
-// Whether a customer hasn't begun to leave, and has any shard that it had, unless it was leaving
-// and has gone.
-spec fn Scheduler.keeps_or_frees(self, before: Scheduler<Job, Output>, customer: Customer) -> Bool {
-  before.leavers.has(customer) and @shards.of(customer).is_empty()
-    or @leavers.has(customer) == before.leavers.has(customer)
-      and (before.shards.of(customer).is_empty()
-        or @shards.of(customer) == before.shards.of(customer))
+// Whether a customer has the shard that it had, if any, and is leaving just if it was.
+spec fn Scheduler.keeps(self, before: Scheduler<Job, Output>, customer: Customer) -> Bool {
+  @shards.of(customer) == before.shards.of(customer)
+    and @leavers.has(customer) == before.leavers.has(customer)
 }
 
-// Whether this customer is leaving with the shard that it had, or has gone, and no other is
-// touched.
+spec fn Scheduler.keeps_or_frees(self, before: Scheduler<Job, Output>, customer: Customer) -> Bool {
+  @keeps(before, customer) or before.leavers.has(customer) and @has_let_go(before, customer)
+}
+
+// Whether this customer has gone or is leaving with the shard that it had, and no other is touched.
 spec fn Scheduler.has_begun_to_leave(
   self,
   before: Scheduler<Job, Output>,
   customer: Customer,
 ) -> Bool {
-  (@shards.of(customer).is_empty()
+  (@has_let_go(before, customer)
       or @leavers.has(customer) and @shards.of(customer) == before.shards.of(customer))
-    and every other: Customer {
-      other == customer
-        or @leavers.has(other) == before.leavers.has(other)
-          and @shards.of(other) == before.shards.of(other)
-    }
+    and every other: Customer { other == customer or @keeps(before, other) }
 }
 
 spec fn Scheduler.has_room(self, worker: Worker) -> Bool {
@@ -134,6 +130,13 @@ pub proof fn Scheduler.leaves_a_way_through(self, me: Customer, other: Customer)
   }
 
   keeps_overlap_limit(@shards, me, other)
+}
+
+// Until a customer has its shard, and once it has gone, no worker has a job under its number and
+// nothing is held against it.
+pub proof fn Scheduler.knows_no_stranger(self, customer: Customer) {
+  require @shards.of(customer).is_empty()
+  claim not @workers.serves_anywhere(customer) and @has_clean_record(customer)
 }
 
 // Every outcome so far, whether or not it's been taken.

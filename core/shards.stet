@@ -72,6 +72,7 @@ pub type Shards {
     }
   }
 
+  claim every worker, crowd in @crowding { crowd == @shards.count(shard => shard.has(worker)) }
   claim members_match(@members, @shards, @config.shard_size)
   claim blocks_match(@blocks, @shards, @config.workers)
 
@@ -172,7 +173,12 @@ internal fn Shards.remove(edit self, customer: Customer) {
   remove_members(edit @members, seat, @config.shard_size, @shards)
   remove_from_blocks(edit @blocks, seat, freed, last, moved, @config.workers, @shards)
   shard = WorkerSet.from_list(freed)
-  for worker in freed {
+  proof keeps_the_rest(@shards, seat, @config)
+  for done, worker in freed {
+    invariant every other, crowd in @crowding {
+      crowd == (old @crowding)[other] - Int(freed[..done].has(other))
+    }
+
     @neighbors[worker].remove_all(shard)
     @crowding[worker] -= 1
   }
@@ -246,7 +252,11 @@ fn Shards.add(edit self, customer: Customer, workers: [Worker]) {
   add_members(edit @members, workers, @shards)
   add_to_blocks(edit @blocks, workers, seat, @config.workers, @shards)
   shard = WorkerSet.from_list(workers)
-  for worker in workers {
+  for done, worker in workers {
+    invariant every other, crowd in @crowding {
+      crowd == (old @crowding)[other] + Int(workers[..done].has(other))
+    }
+
     if @config.max_overlap <= 1 { @neighbors[worker].add_all(shard) }
     @crowding[worker] += 1
   }
@@ -331,6 +341,10 @@ fn unmark(edit block: [Row], workers: [Worker], place: Int) {
 // The shards that are left when the last one has taken this seat.
 spec fn without_seat(shards: [List<Worker>], seat: Int) -> [List<Worker>] {
   require 0 <= seat < shards.size
+  claim result.size == shards.size - 1
+  claim every at, shard in result {
+    shard == shards[if at == seat { shards.size - 1 } else { at }]
+  }
 
   last = shards.size - 1
   if seat == last {
@@ -410,6 +424,32 @@ pub proof fn keeps_overlap_limit(taken: Shards, one: Customer, other: Customer) 
   claim overlap(taken.of(one), taken.of(other)) <= taken.config.max_overlap
 
   overlap_is_symmetric(taken.of(one), taken.of(other))
+}
+
+// The last shard moves ahead of others, so it's compared with them the other way around.
+proof fn keeps_the_rest(shards: [List<Worker>], seat: Int, config: Config) {
+  require 0 <= seat < shards.size
+  require every shard in shards { is_shard(shard, config) }
+  require every later in 0..shards.size {
+    every earlier in 0..later {
+      overlap(shards[later], shards[earlier]) <= config.max_overlap
+    }
+  }
+
+  spec rest = without_seat(shards, seat)
+  claim every later in 0..rest.size {
+    every earlier in 0..later { overlap(rest[later], rest[earlier]) <= config.max_overlap }
+  }
+
+  claim every worker: Worker {
+    rest.count(shard => shard.has(worker)) + Int(shards[seat].has(worker))
+      == shards.count(shard => shard.has(worker))
+  }
+
+  spec last = shards[shards.size - 1]
+  prove every shard in shards { overlap(shard, last) == overlap(last, shard) } by {
+    overlap_is_symmetric(shard, last)
+  }
 }
 
 proof fn overlap_is_symmetric(one: [Int], other: [Int]) {

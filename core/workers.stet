@@ -253,6 +253,10 @@ pub spec fn Workers.serves(self, worker: Worker, customer: Customer) -> Bool {
   @has_queued(worker, customer) or @doing(worker).customer() == customer
 }
 
+pub spec fn Workers.serves_anywhere(self, customer: Customer) -> Bool {
+  any worker: Worker { @serves(worker, customer) }
+}
+
 pub spec fn Workers.changes_only(self, before: Workers<Job>, worker: Worker) -> Bool {
   every other: Worker {
     other == worker
