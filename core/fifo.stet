@@ -86,12 +86,11 @@ internal fn Fifo.any(self, f: pure fn(T) -> Bool) -> Bool {
 }
 
 // Returns `f` of each item, oldest first.
-internal fn Fifo.map<T: Owned, U>(self, f: fn(T) -> U) -> List<U> {
-  var results = List<U>()
-  for slot in @items {
-    if slot is some(item) { results.push(f(item)) }
-  }
+internal fn Fifo.map<T: Owned, U>(self, f: pure fn(T) -> U) -> List<U> {
+  claim identical(result, @contents().map(f))
 
+  var results = List<U>()
+  for place in 0..@size() { results.push(f(@at(place))) }
   results
 }
 

@@ -100,6 +100,11 @@ pub unique type Scheduler<Job: Owned, Output: Owned> {
     if @shards.of(customer).is_empty() { @has_clean_record(customer) }
   }
 
+  // A customer that's leaving is gone as soon as no worker has a job of its.
+  claim every pub method {
+    if (old self).has_no_idle_leaver() { @has_no_idle_leaver() }
+  }
+
   // The settings never change. Nor does a shard until its customer has gone, and nobody joins or
   // leaves unless it's named in one of the four calls for that. Each has its own claim.
   claim every pub method { @config == old @config }
@@ -132,6 +137,7 @@ pub fn Scheduler.new(config: Config = Config {}) -> Scheduler<Job, Output> fails
   claim if succeeds {
     result.config == config
       and result.is_balanced()
+      and result.has_no_idle_leaver()
       and (every customer: Customer {
         not result.is_quarantined(customer) and result.strikes.of(customer).is_empty()
       })
@@ -353,12 +359,24 @@ pub inline fn Scheduler.finish(edit self, worker: Worker, take output: Output, n
   }
 
   activity = @workers.finish(worker)
+  prove every other: Customer {
+    activity.customer() == other or @workers.still_serves(old @workers, other)
+  }
+
   if activity is :running(run) and not @has_overrun(run, now) {
     @settle(run.id, run.customer, :completed(output))
     @end_any_trial(worker, run.customer, true, now)
     @let_go_after(worker, run.customer)
   } else {
     @finish_late(worker, activity, now)
+  }
+
+  prove every other: Customer {
+    if activity.customer() == other {
+      not @is_idle_leaver(other)
+    } else {
+      @workers.still_serves(old @workers, other)
+    }
   }
 }
 
@@ -455,6 +473,14 @@ fn Scheduler.finish_late(edit self, worker: Worker, activity: Activity, now: Mon
     if @has_blamed(old self, other) { activity is :running(run) and run.customer == other }
   }
 
+  claim every other: Customer {
+    if activity.customer() == other {
+      not @is_idle_leaver(other)
+    } else {
+      @workers.still_serves(old @workers, other)
+    }
+  }
+
   culprit = match activity {
     :idle => panic("finish was called for a worker that has no job")
     :running(run) => {
@@ -479,6 +505,8 @@ inline fn Scheduler.end_any_trial(
 ) {
   proved require @has_come_back(worker, customer)
   claim every other: Customer { not @has_blamed(old self, other) }
+
+  claim every other: Customer { @workers.still_serves(old @workers, other) }
 
   is_trial = worker >= @config.workers
   if is_trial and @lane.end_trial(customer, has_passed, now) { @release(customer, now) }
@@ -527,21 +555,54 @@ fn Scheduler.stall_workers(edit self, overdue: [(Worker, Run)], now: MonotonicTi
     }
   }
 
+  claim if (old self).has_no_idle_leaver() { @has_no_idle_leaver() }
+
   // They're all stalled before any job is moved, so that none is moved onto another of them.
   for done, (worker, run) in overdue {
     invariant @has_stalled(old self, overdue[..done]) and @are_running(overdue[done..])
     invariant @has_gained(old self, [])
+    invariant every other: Customer { @workers.still_serves(old @workers, other) }
 
     @record_overrun(worker, run, now)
     @workers.stall(worker, run.customer)
   }
 
-  for (_, run) in overdue { @strike(run.customer, now) }
+  for (worker, run) in overdue {
+    invariant @has_stalled(old self, overdue)
+    invariant if (old self).has_no_idle_leaver() { @has_no_idle_leaver() }
+
+    spec before = @workers
+    @strike(run.customer, now)
+    prove @workers.serves(worker, run.customer)
+    prove every other: Customer {
+      if before.serves_anywhere(other) { @workers.serves_anywhere(other) }
+    }
+  }
+
   for (worker, _) in overdue {
-    // A job that can't be moved may have been its customer's last.
-    leaving = @workers.waiting(worker).filter(customer => @is_leaving(customer))
-    @move_jobs(@workers.take_queue(worker), now)
-    @let_go_of_any(Set.of(leaving).keys())
+    invariant if (old self).has_no_idle_leaver() { @has_no_idle_leaver() }
+
+    @move_queue(worker, now)
+  }
+}
+
+// A job that can't be moved is rejected, and may have been the last of a customer that's leaving.
+fn Scheduler.move_queue(edit self, worker: Worker, now: MonotonicTime) {
+  claim if (old self).has_no_idle_leaver() { @has_no_idle_leaver() }
+
+  leaving = Set.of(@workers.waiting(worker).filter(customer => @is_leaving(customer))).keys()
+  prove every other: Customer {
+    if @leavers.has(other) and @workers.has_queued(worker, other) { leaving.has(other) }
+  }
+
+  @move_jobs(@workers.take_queue(worker), now)
+  prove every other: Customer {
+    (old @workers).has_queued(worker, other) or @workers.still_serves(old @workers, other)
+  }
+
+  @let_go_of_any(leaving)
+  prove every other: Customer {
+    if @leavers.has(other) and not leaving.has(other) { @workers.still_serves(old @workers, other) }
   }
 }
 
@@ -559,6 +620,8 @@ fn Scheduler.expire_held_jobs(edit self, now: MonotonicTime) {
 }
 
 fn Scheduler.begin_trials(edit self, now: MonotonicTime) {
+  claim every other: Customer { @workers.still_serves(old @workers, other) }
+
   for worker in @config.workers..@config.total_workers() {
     if @workers.load(worker) > 0 { continue }
     trial = @lane.begin_trial(now) else return
@@ -582,6 +645,7 @@ fn Scheduler.place(edit self, take ticket: Ticket<Job>, now: MonotonicTime) fail
   }
 
   claim if succeeds { @has_gained(old self, [ticket]) } else { @has_gained(old self, []) }
+  claim every other: Customer { @workers.still_serves(old @workers, other) }
 
   if @lane.has(ticket.customer) {
     if @is_closed { fail :closed }
@@ -604,6 +668,7 @@ fn Scheduler.place(edit self, take ticket: Ticket<Job>, now: MonotonicTime) fail
 
 fn Scheduler.move_jobs(edit self, take tickets: List<Ticket<Job>>, now: MonotonicTime) {
   claim @has_gained(old self, tickets)
+  claim every other: Customer { @workers.still_serves(old @workers, other) }
 
   for done, ticket in take tickets {
     invariant @has_gained(old self, (old tickets)[..done])
@@ -656,6 +721,9 @@ fn blame_rejection<Job: Owned>(
 fn Scheduler.strike(edit self, culprit: Customer, now: MonotonicTime) {
   proved require @lane.has(culprit) or not @shards.of(culprit).is_empty()
   claim every other: Customer { other == culprit or @judges_alike(old self, other) }
+  claim every other: Customer {
+    other == culprit or @workers.still_serves(old @workers, other)
+  }
 
   claim if (old @lane).has(culprit) { identical(self, old self) }
   claim if not (old @lane).has(culprit) {
@@ -680,12 +748,16 @@ fn Scheduler.release(edit self, customer: Customer, now: MonotonicTime) {
 
 // This worker's queue is looked at first, since its next job of this customer's is usually near.
 inline fn Scheduler.let_go_after(edit self, worker: Worker, customer: Customer) {
+  claim not @is_idle_leaver(customer)
+
   if @is_leaving(customer) and not @workers.has_job_of(worker, customer) {
     @let_go_if_done(customer)
   }
 }
 
 fn Scheduler.let_go_of_any(edit self, customers: [Customer]) {
+  claim every customer in customers { not @is_idle_leaver(customer) }
+
   for customer in customers { @let_go_if_done(customer) }
 }
 

@@ -32,6 +32,14 @@ spec fn Scheduler.has_clean_record(self, customer: Customer) -> Bool {
     and not @incidents.has(customer)
 }
 
+spec fn Scheduler.is_idle_leaver(self, customer: Customer) -> Bool {
+  @leavers.has(customer) and not @workers.serves_anywhere(customer)
+}
+
+spec fn Scheduler.has_no_idle_leaver(self) -> Bool {
+  every customer: Customer { not @is_idle_leaver(customer) }
+}
+
 spec fn Scheduler.has_let_go(self, before: Scheduler<Job, Output>, customer: Customer) -> Bool {
   not before.shards.of(customer).is_empty() and @shards.of(customer).is_empty()
 }

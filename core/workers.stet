@@ -76,6 +76,8 @@ pub fn Workers.culprits(self, members: [u8]) -> List<Customer> {
 
 // Returns the customer of each job in a worker's queue.
 pub fn Workers.waiting(self, worker: Worker) -> List<Customer> {
+  claim every customer: Customer { result.has(customer) == @has_queued(worker, customer) }
+
   @slots[worker].queue.map(ticket => ticket.customer)
 }
 
@@ -255,6 +257,13 @@ pub spec fn Workers.serves(self, worker: Worker, customer: Customer) -> Bool {
 
 pub spec fn Workers.serves_anywhere(self, customer: Customer) -> Bool {
   any worker: Worker { @serves(worker, customer) }
+}
+
+// Whether each worker that had a job of this customer's still has one.
+pub spec fn Workers.still_serves(self, before: Workers<Job>, customer: Customer) -> Bool {
+  every worker: Worker {
+    not before.serves(worker, customer) or @serves(worker, customer)
+  }
 }
 
 pub spec fn Workers.changes_only(self, before: Workers<Job>, worker: Worker) -> Bool {
