@@ -22,7 +22,8 @@ None.
 - `evict` rejects every job that hasn't started with `leaving`, and others' jobs keep their workers and their order. The jobs that either call rejects come in order of id. No `leaving` is an overrun, or is in a report.
 - A leaving customer's running jobs carry on, and their overruns count as usual. Adding it again fails with `already_assigned`.
 - A leaving customer is gone as soon as no job of its is queued or running, and it's stalling no worker, the lane's included. It then has no shard, quarantine, overruns or report, and is in nobody else's report. Its unread outcomes are still delivered, and count against its number until they're read.
-- Memory depends on the customers that are here, and not on how many have ever been.
+- Memory depends on the customers that are here, and not on how many have ever been. What the most at once needed is kept for use again.
+- `overlaps` names the customer that has been here longest, if there are several.
 - The quarantine lane runs only trials, and a suspect's other jobs wait. Running them all would stall the lane at once, and no other suspect could clear its name.
 - Only trials release a suspect, and an operator can't. So one whose trial can never be stopped stays in quarantine, and its held jobs expire.
 - The overlap limit has to be less than the shard size. A pool has at most 254 workers, counting the lane's, since a program can have 256 threads.
