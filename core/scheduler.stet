@@ -359,10 +359,6 @@ pub inline fn Scheduler.finish(edit self, worker: Worker, take output: Output, n
   }
 
   activity = @workers.finish(worker)
-  prove every other: Customer {
-    activity.customer() == other or @workers.still_serves(old @workers, other)
-  }
-
   if activity is :running(run) and not @has_overrun(run, now) {
     @settle(run.id, run.customer, :completed(output))
     @end_any_trial(worker, run.customer, true, now)
@@ -531,6 +527,8 @@ fn Scheduler.overdue_runs(self, now: MonotonicTime, spared: [Worker]) -> List<(W
   var overdue = List<(Worker, Run)>()
   for worker in 0..@config.total_workers() {
     invariant @are_running(overdue) and every found in overdue { found.0 < worker }
+
+    // The list has just the overdue workers that have been looked at.
     invariant every other: Worker {
       overdue.any(found => found.0 == other)
         == (other < worker and @overdue_run(other, now, spared) is not none)
@@ -591,15 +589,7 @@ fn Scheduler.move_queue(edit self, worker: Worker, now: MonotonicTime) {
   claim if (old self).has_no_idle_leaver() { @has_no_idle_leaver() }
 
   leaving = Set.of(@workers.waiting(worker).filter(customer => @is_leaving(customer))).keys()
-  prove every other: Customer {
-    if @leavers.has(other) and @workers.has_queued(worker, other) { leaving.has(other) }
-  }
-
   @move_jobs(@workers.take_queue(worker), now)
-  prove every other: Customer {
-    (old @workers).has_queued(worker, other) or @workers.still_serves(old @workers, other)
-  }
-
   @let_go_of_any(leaving)
   prove every other: Customer {
     if @leavers.has(other) and not leaving.has(other) { @workers.still_serves(old @workers, other) }

@@ -61,6 +61,13 @@ pub inline fn Unread.pop(edit self) -> Outcome<Output>? {
 
   if @counted > 0 {
     customer = @queue.at(0).customer
+
+    // The counted outcomes are about to lose their first, which is this customer's.
+    prove every other: Customer {
+      share(@contents()[..@counted], other)
+        == Int(other == customer) + share(@contents()[1..][..@counted - 1], other)
+    }
+
     edit count = @counts.get_or_insert(customer, 0)
     count -= 1
     if count == 0 { @counts.swap_remove(customer) }
