@@ -121,7 +121,7 @@ The claims are on the types in [core/shards.stet](core/shards.stet) and [core/sc
 - That one customer can't reach `outcome_capacity` if it's set as above, and that no accepted job is rejected for unread outcomes. Random floods and the histories check these, and [test/flood.stet](test/flood.stet) floods a default Pool for 15 s.
 - Which jobs `retire` and `evict` reject, and in what order, that others' keep their places, and that a customer that's gone is in nobody else's report. The histories check these too.
 - That `add_customer` finds a shard when there is one, even one that has just been freed, and spreads customers evenly. It's compared with a plain search.
-- That memory doesn't grow as customers come and go. [test/turnover.stet](test/turnover.stet) replaces a million, and each customer of a full pool in turn.
+- That memory doesn't grow as customers come and go. [test/turnover.stet](test/turnover.stet) replaces a million, and [slow/every_place.sh](slow/every_place.sh) each customer of a full pool in turn.
 - All that the Pool adds: giving each job to the right thread, passing each outcome to `on_outcome` once, and the times that it gives the Scheduler. It's tested in simulations that reorder and cancel its tasks, or just its threads, and on up to 256 real threads with jobs that spin, panic and outlast a cancel, and with customers that leave.
 - That a Pool doesn't charge a job for its worker's wait for the lock, or for freeing another job's value. It's tested for each slow call, with drawn waits and jobs, and on real threads with the lock held for seconds.
 

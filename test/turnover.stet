@@ -1,4 +1,6 @@
 // Has customers leave the largest default Schedulers, and others take their places.
+//
+// It tries one in 50 of a full pool's places, or every one if it's given the argument `all`.
 
 import random
 import shardpool { Config, Customer, Scheduler }
@@ -10,8 +12,8 @@ const staller = 0
 
 type Example = Scheduler<Int, Int>
 
-// Each customer in turn gives up its place in a full pool, and then takes it back.
-fn replace_each_of_a_full_pool() {
+// Customers take turns to give up a place in a full pool, and then take it back.
+fn replace_in_a_full_pool(one_in: Int) {
   var pool = Example.new(), count = 0
   loop {
     pool.add_customer(count) catch _ { break }
@@ -20,6 +22,7 @@ fn replace_each_of_a_full_pool() {
 
   shards = List.filled_by(count, customer => pool.shard(customer) else panic("it was added"))
   for customer, shard in shards {
+    if customer % one_in != 0 { continue }
     pool.retire(customer)
     pool.add_customer(count + customer) catch _ { panic("a place that was freed wasn't found") }
     for other, theirs in shards {
@@ -77,5 +80,5 @@ fn replace_a_million(backlog: Int) {
 
 fn main() {
   for backlog in [0, Config {}.outcomes_per_customer] { replace_a_million(backlog) }
-  replace_each_of_a_full_pool()
+  replace_in_a_full_pool(one_in: if Env.args() is ["all"] { 1 } else { 50 })
 }
