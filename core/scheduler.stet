@@ -3,6 +3,7 @@
 
 part scheduler_rules
 
+import hint
 import ./config { BadConfig, Config }
 import ./fifo { Fifo }
 import ./incidents { Incident, Report }
@@ -59,10 +60,12 @@ pub unique type Scheduler<Job: Owned, Output: Owned> {
   claim every pub method except [submit, submit_by] { @owners == old @owners }
   claim every pub method except [next_outcome, trade_outcomes] { identical(@taken, old @taken) }
 
-  // The cache has only a customer's true shard, and never a suspect's.
+  // The cache has only a customer's true shard, and never a suspect's or a leaver's.
   claim every customer: Customer {
     if @routes.get(customer) is some(route) {
-      is_route_of(route, @shards.of(customer)) and not @lane.has(customer)
+      is_route_of(route, @shards.of(customer))
+        and not @lane.has(customer)
+        and not @leavers.has(customer)
     }
   }
 
@@ -198,6 +201,7 @@ pub fn Scheduler.retire(edit self, customer: Customer) fails Rejection {
   claim if succeeds { @has_begun_to_leave(old self, customer) }
 
   if @shards.seat(customer) is none { fail :unknown_customer }
+  @routes.forget(customer)
   @leavers.add(customer)
   @reject(@lane.take_held(customer), :leaving)
   @let_go_if_done(customer)
@@ -212,6 +216,7 @@ pub fn Scheduler.evict(edit self, customer: Customer) fails Rejection {
   claim every worker: Worker { not @workers.has_queued(worker, customer) }
 
   if @shards.seat(customer) is none { fail :unknown_customer }
+  @routes.forget(customer)
   @leavers.add(customer)
   queues = @workers_for(customer).filter(worker => @workers.is_waiting(worker, customer))
 
@@ -223,11 +228,7 @@ pub fn Scheduler.evict(edit self, customer: Customer) fails Rejection {
 
 // Whether a customer has been told to leave, and hasn't gone yet. It goes as soon as no worker has
 // a job of its, and then has no shard.
-pub inline fn Scheduler.is_leaving(self, customer: Customer) -> Bool {
-  claim result == @leavers.has(customer)
-
-  not @leavers.is_empty() and @leavers.has(customer)
-}
+pub fn Scheduler.is_leaving(self, customer: Customer) -> Bool { @leavers.has(customer) }
 
 // Returns a customer's workers, in rising order.
 pub fn Scheduler.shard(self, customer: Customer) -> List<Worker>? {
@@ -289,12 +290,18 @@ pub inline fn Scheduler.submit_by(
   if @is_closed { fail :closed }
   if @outcomes.size() >= @config.outcome_capacity { fail :outcomes_unread }
   if @outcomes.has_at_least(@config.outcomes_per_customer, customer) { fail :outcomes_unread }
-  if @is_leaving(customer) { fail :leaving }
   id = @next_id
   if @quick_choice(customer) is some(worker) {
     @workers.enqueue(worker, Ticket { id, customer, job })
   } else {
+    if @is_leaving(customer) { fail :leaving }
     @place(Ticket { id, customer, job }, clock())
+  }
+
+  // A new job takes nobody else's off a worker, so it leaves no leaver without one.
+  prove every other: Customer { @workers.still_serves(old @workers, other) }
+  prove every other: Customer {
+    if (old @workers).serves_anywhere(other) { @workers.serves_anywhere(other) }
   }
 
   @next_id += 1
@@ -359,10 +366,19 @@ pub inline fn Scheduler.finish(edit self, worker: Worker, take output: Output, n
   }
 
   activity = @workers.finish(worker)
+
+  // Only this job's customer can have been left with no job.
+  prove every other: Customer {
+    activity.customer() == other or @workers.still_serves(old @workers, other)
+  }
+
   if activity is :running(run) and not @has_overrun(run, now) {
     @settle(run.id, run.customer, :completed(output))
     @end_any_trial(worker, run.customer, true, now)
-    @let_go_after(worker, run.customer)
+    if not @leavers.is_empty() {
+      hint.cold_path()
+      @let_go_after(worker, run.customer)
+    }
   } else {
     @finish_late(worker, activity, now)
   }
@@ -621,7 +637,9 @@ fn Scheduler.begin_trials(edit self, now: MonotonicTime) {
 
 // Returns the worker that `place` would choose, if the customer's route is at hand and has room.
 inline fn Scheduler.quick_choice(self, customer: Customer) -> Worker? {
-  claim if result is some(worker) { @is_best_for(worker, customer) and not @lane.has(customer) }
+  claim if result is some(worker) {
+    @is_best_for(worker, customer) and not @lane.has(customer) and not @leavers.has(customer)
+  }
 
   (worker, load) = @workers.least_busy(try @routes.get(customer))
   if load < @config.queue_capacity and not @workers.is_stalled(worker) { worker } else { none }
@@ -645,7 +663,7 @@ fn Scheduler.place(edit self, take ticket: Ticket<Job>, now: MonotonicTime) fail
 
   seat = @shards.seat(ticket.customer) else fail :unknown_customer
   shard = @shards.workers_at(seat)
-  @routes.remember(ticket.customer, shard, @shards.size())
+  if not @is_leaving(ticket.customer) { @routes.remember(ticket.customer, shard, @shards.size()) }
   (worker, load) = @workers.least_busy(shard)
   is_stalled = @workers.is_stalled(worker)
   if is_stalled or load >= @config.queue_capacity {
@@ -737,9 +755,10 @@ fn Scheduler.release(edit self, customer: Customer, now: MonotonicTime) {
 }
 
 // This worker's queue is looked at first, since its next job of this customer's is usually near.
-inline fn Scheduler.let_go_after(edit self, worker: Worker, customer: Customer) {
+fn Scheduler.let_go_after(edit self, worker: Worker, customer: Customer) {
   claim not @is_idle_leaver(customer)
 
+  hint.no_inline()
   if @is_leaving(customer) and not @workers.has_job_of(worker, customer) {
     @let_go_if_done(customer)
   }
@@ -763,7 +782,6 @@ fn Scheduler.let_go_if_done(edit self, customer: Customer) {
   if @lane.has(customer) { @reject(@lane.release(customer), :leaving) }
   @leavers.swap_remove(customer)
   @strikes.forgive(customer)
-  @routes.forget(customer)
   forget_in_reports(edit @incidents, customer)
   @shards.remove(customer)
 }
