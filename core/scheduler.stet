@@ -3,7 +3,6 @@
 
 part scheduler_rules
 
-import hint
 import ./config { BadConfig, Config }
 import ./fifo { Fifo }
 import ./incidents { Incident, Report }
@@ -375,10 +374,7 @@ pub inline fn Scheduler.finish(edit self, worker: Worker, take output: Output, n
   if activity is :running(run) and not @has_overrun(run, now) {
     @settle(run.id, run.customer, :completed(output))
     @end_any_trial(worker, run.customer, true, now)
-    if not @leavers.is_empty() {
-      hint.cold_path()
-      @let_go_after(worker, run.customer)
-    }
+    if not @leavers.is_empty() { @let_go_after(worker, run.customer) }
   } else {
     @finish_late(worker, activity, now)
   }
@@ -758,7 +754,6 @@ fn Scheduler.release(edit self, customer: Customer, now: MonotonicTime) {
 fn Scheduler.let_go_after(edit self, worker: Worker, customer: Customer) {
   claim not @is_idle_leaver(customer)
 
-  hint.no_inline()
   if @is_leaving(customer) and not @workers.has_job_of(worker, customer) {
     @let_go_if_done(customer)
   }
