@@ -49,6 +49,7 @@ pub unique type Scheduler<Job: Owned, Output: Owned> {
     submit,
     submit_by,
     place,
+    dispatch,
     move_jobs,
     finish_late,
     record_overrun,
@@ -123,7 +124,7 @@ pub unique type Scheduler<Job: Owned, Output: Owned> {
     end_any_trial,
     stall_workers,
     strike,
-    release,
+    let_out,
   ] {
     every other: Customer {
       @judges_alike(old self, other) or @has_let_go(old self, other)
@@ -517,7 +518,7 @@ inline fn Scheduler.end_any_trial(
   claim every other: Customer { @workers.still_serves(old @workers, other) }
 
   is_trial = worker >= @config.workers
-  if is_trial and @lane.end_trial(customer, has_passed, now) { @release(customer, now) }
+  if is_trial and @lane.end_trial(customer, has_passed, now) { @let_out(customer) }
 }
 
 fn Scheduler.overdue_runs(self, now: MonotonicTime, spared: [Worker]) -> List<(Worker, Run)> {
@@ -657,6 +658,17 @@ fn Scheduler.place(edit self, take ticket: Ticket<Job>, now: MonotonicTime) fail
     return @lane.hold(ticket, now)
   }
 
+  @dispatch(ticket)
+}
+
+// Queues a job on the least busy of its customer's workers, if that has room.
+inline fn Scheduler.dispatch(edit self, take ticket: Ticket<Job>) fails Rejection {
+  proved require not @lane.has(ticket.customer)
+  claim succeeds == (old self).has_room_for(ticket.customer)
+  claim if succeeds { @has_queued_well(old self, ticket.id, ticket.customer) }
+  claim if succeeds { @has_gained(old self, [ticket]) } else { @has_gained(old self, []) }
+  claim every other: Customer { @workers.still_serves(old @workers, other) }
+
   seat = @shards.seat(ticket.customer) else fail :unknown_customer
   shard = @shards.workers_at(seat)
   if not @is_leaving(ticket.customer) { @routes.remember(ticket.customer, shard, @shards.size()) }
@@ -742,12 +754,16 @@ fn Scheduler.strike(edit self, culprit: Customer, now: MonotonicTime) {
   @move_jobs(@workers.withdraw(culprit, shard), now)
 }
 
-fn Scheduler.release(edit self, customer: Customer, now: MonotonicTime) {
+// Ends a quarantine, and gives the held jobs to the customer's own workers.
+fn Scheduler.let_out(edit self, customer: Customer) {
   proved require @lane.standing(customer) is :waiting
   claim every other: Customer { not @has_blamed(old self, other) }
 
   @strikes.forgive(customer)
-  @move_jobs(@lane.release(customer), now)
+  for ticket in take @lane.release(customer) {
+    id = ticket.id
+    @dispatch(ticket) catch reason { @settle(id, customer, :rejected(reason)) }
+  }
 }
 
 // This worker's queue is looked at first, since its next job of this customer's is usually near.
