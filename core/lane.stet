@@ -14,6 +14,9 @@ type Suspect<Job: Owned> {
   held: Deque<Held<Job>> = Deque(),
   passes: Int = 0,
 
+  // Whether it was released by hand during its trial, and so is cleared however that ends.
+  is_pardoned: Bool = false,
+
   // This is none until the worker that has its trial comes back, so it can't stall a second one.
   next_trial: MonotonicTime?,
 }
@@ -115,7 +118,15 @@ internal fn Lane.end_trial(
   edit suspect = @suspects[customer]
   suspect.next_trial = now + @config.trial_interval
   if has_passed { suspect.passes += 1 } else { suspect.passes = 0 }
-  suspect.passes >= @config.trials_to_release
+  suspect.is_pardoned or suspect.passes >= @config.trials_to_release
+}
+
+// Has a suspect cleared when its trial ends, whether or not it passes.
+internal fn Lane.pardon(edit self, customer: Customer) {
+  proved require @has(customer)
+  claim @has_given_up(old self, [])
+
+  @suspects[customer].is_pardoned = true
 }
 
 // Lets a suspect go, and returns the jobs that were held for it.

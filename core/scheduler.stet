@@ -50,6 +50,7 @@ pub unique type Scheduler<Job: Owned, Output: Owned> {
     submit_by,
     place,
     dispatch,
+    let_out,
     move_jobs,
     finish_late,
     record_overrun,
@@ -115,8 +116,8 @@ pub unique type Scheduler<Job: Owned, Output: Owned> {
     every other: Customer { @keeps_or_frees(old self, other) }
   }
 
-  // Only the two calls that can see an overrun give strikes or change who's in quarantine, until a
-  // customer has gone. Each has its own claim.
+  // Only the two calls that can see an overrun, and `release`, change strikes or who's in
+  // quarantine, until a customer has gone. Each has its own claim.
   claim every method except [
     finish,
     tick,
@@ -124,6 +125,7 @@ pub unique type Scheduler<Job: Owned, Output: Owned> {
     end_any_trial,
     stall_workers,
     strike,
+    release,
     let_out,
   ] {
     every other: Customer {
@@ -131,7 +133,7 @@ pub unique type Scheduler<Job: Owned, Output: Owned> {
     }
   }
 
-  // Only those two and `start` change the record of whose job is running, and since when.
+  // Only `start`, `finish` and `tick` change the record of whose job is running, and since when.
   claim every method except [start, finish, tick, stall_workers] {
     every worker: Worker { @workers.doing(worker) == (old @workers).doing(worker) }
   }
@@ -229,6 +231,21 @@ pub fn Scheduler.evict(edit self, customer: Customer) fails Rejection {
 // Whether a customer has been told to leave, and hasn't gone yet. It goes as soon as no worker has
 // a job of its, and then has no shard.
 pub fn Scheduler.is_leaving(self, customer: Customer) -> Bool { @leavers.has(customer) }
+
+// Lets a suspect out of quarantine, with no more trials to pass. If a lane worker has started its
+// trial, it's out when that worker comes back, since only a suspect's job may be running there.
+pub fn Scheduler.release(edit self, customer: Customer) fails Rejection {
+  if @shards.seat(customer) is none { fail :unknown_customer }
+  if not @lane.has(customer) { return }
+  match @trial_worker(customer) {
+    none => @let_out(customer, [])
+    some(worker) if @is_busy(worker) => @lane.pardon(customer)
+    some(worker) => @let_out(customer, @workers.take_queue(worker))
+  }
+
+  // A trial that finds no room may have been the last job of a customer that's leaving.
+  @let_go_if_done(customer)
+}
 
 // Returns a customer's workers, in rising order.
 pub fn Scheduler.shard(self, customer: Customer) -> List<Worker>? {
@@ -518,7 +535,7 @@ inline fn Scheduler.end_any_trial(
   claim every other: Customer { @workers.still_serves(old @workers, other) }
 
   is_trial = worker >= @config.workers
-  if is_trial and @lane.end_trial(customer, has_passed, now) { @let_out(customer) }
+  if is_trial and @lane.end_trial(customer, has_passed, now) { @let_out(customer, []) }
 }
 
 fn Scheduler.overdue_runs(self, now: MonotonicTime, spared: [Worker]) -> List<(Worker, Run)> {
@@ -754,13 +771,23 @@ fn Scheduler.strike(edit self, culprit: Customer, now: MonotonicTime) {
   @move_jobs(@workers.withdraw(culprit, shard), now)
 }
 
-// Ends a quarantine, and gives the held jobs to the customer's own workers.
-fn Scheduler.let_out(edit self, customer: Customer) {
-  proved require @lane.standing(customer) is :waiting
+// Returns the lane worker that has been given a customer's trial, and hasn't come back from it.
+fn Scheduler.trial_worker(self, customer: Customer) -> Worker? {
+  for worker in @config.workers..@config.total_workers() {
+    if @workers.has_job_of(worker, customer) { return worker }
+  }
+
+  none
+}
+
+// Ends a quarantine. The customer's own workers get any trial that was taken back from the lane,
+// and then the held jobs.
+fn Scheduler.let_out(edit self, customer: Customer, take tickets: List<Ticket<Job>>) {
   claim every other: Customer { not @has_blamed(old self, other) }
 
   @strikes.forgive(customer)
-  for ticket in take @lane.release(customer) {
+  tickets.append(@lane.release(customer))
+  for ticket in take tickets {
     id = ticket.id
     @dispatch(ticket) catch reason { @settle(id, customer, :rejected(reason)) }
   }

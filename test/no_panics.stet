@@ -28,6 +28,7 @@ fn use_a_scheduler() -> Bool {
   pool.retire(2)
   pool.add_customer(2)
   pool.evict(2)
+  pool.release(0)
   pool.close()
   pool.cancel()
   pool.trade_outcomes(edit unread)
