@@ -28,6 +28,8 @@ pub type Model {
   running: List<Running> = [],
   overruns: List<(Int, Duration)> = [],
   suspects: List<Suspect> = [],
+  // The suspects that have been released by hand, and aren't out yet.
+  to_release: Set<Int> = Set(),
   spells: Map<Int, Spell> = Map(),
   pub now: Duration = 0s,
 
@@ -54,6 +56,16 @@ pub fn Model.leave(edit self, customer: Int, is_eviction: Bool) -> List<Int> fai
   )
   @turn_away(jobs, :leaving)
   jobs.map(job => job.id).sorted()
+}
+
+pub fn Model.release(edit self, customer: Int) fails Rejection {
+  if not @shards.has(customer) { fail :unknown_customer }
+  if not @is_quarantined(customer) { return }
+  if @running.any(run => run.customer == customer and run.worker >= @config.workers) {
+    @to_release.add(customer)
+  } else {
+    @let_out(customer)
+  }
 }
 
 // Call this after every step.
@@ -132,11 +144,14 @@ pub fn Model.finish(edit self, worker: Int) {
   at = @suspects.find_where(suspect => suspect.customer == run.customer) else panic("no suspect")
   passes = if is_in_time { @suspects[at].passes + 1 } else { 0 }
   @suspects[at] = Suspect { customer: run.customer, passes, resting_since: @now }
-  if passes == @config.trials_to_release {
-    @suspects.remove(at)
-    @overruns.retain(((customer, _)) => customer != run.customer)
-    @move(@waiting.filter(job => job.customer == run.customer))
-  }
+  if passes == @config.trials_to_release or @to_release.has(run.customer) { @let_out(run.customer) }
+}
+
+fn Model.let_out(edit self, customer: Int) {
+  @to_release.swap_remove(customer)
+  @suspects.retain(suspect => suspect.customer != customer)
+  @overruns.retain(((who, _)) => who != customer)
+  @move(@waiting.filter(job => job.customer == customer).sorted_by(job => job.id))
 }
 
 pub fn Model.tick(edit self, spared: [Worker]) {

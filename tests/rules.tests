@@ -83,6 +83,36 @@ fn World.leave(edit self, customer: Int, is_eviction: Bool) {
   }
 }
 
+fn World.release(edit self, customer: Int) {
+  @plain.release(customer) catch _ {
+    expect @real.release(customer) fails :unknown_customer
+    return
+  }
+
+  (was_quarantined, trials, others) = (@real.is_quarantined(customer), @trials(), @others(customer))
+  @real.release(customer)
+  expect @others(customer) == others
+  expect @real.is_quarantined(customer) == (@running_trials(customer) > 0)
+  if @real.is_quarantined(customer) { @seen.add("a release during a trial") }
+  if @trials() < trials { @seen.add("a trial taken back") }
+  if was_quarantined and @real.is_leaving(customer) { @seen.add("a leaver released") }
+}
+
+// How many trials have been given to the lane, and haven't started.
+fn World.trials(self) -> Int {
+  @in_use.count(worker => worker >= @real.config.workers and @real.has_queue(worker))
+}
+
+fn World.running_trials(self, customer: Int) -> Int {
+  @busy.count((worker, job) => worker >= @real.config.workers and job.customer == customer)
+}
+
+// Whether each other customer is in quarantine, and how many overruns its report has.
+fn World.others(self, customer: Int) -> List<(Bool, Int?)> {
+  others = @stays.keys().filter(other => other != customer)
+  others.map(other => (@real.is_quarantined(other), @real.report(other)?.overruns))
+}
+
 fn World.now(self) -> MonotonicTime { MonotonicTime.distant_past() + @plain.now }
 
 fn World.submit(edit self, customer: Int) {
@@ -203,6 +233,7 @@ fn World.audit(edit self) {
     is_quarantined = @real.is_quarantined(customer)
     expect is_quarantined == @plain.is_quarantined(customer)
     expect @real.report(customer) == @plain.report(customer)
+    expect @running_trials(customer) <= Int(is_quarantined)
     if is_quarantined {
       // Any unread outcome could be one of its overruns.
       expect @overruns_since_release[customer] + unread >= @real.config.overruns_to_quarantine
@@ -283,7 +314,7 @@ fn random_config(edit rng: random.Rng, seed: Int) -> Config {
 }
 
 // Returns the kinds of event that the history had.
-fn run_history(seed: Int, has_leavers: Bool) -> Set<Text> {
+fn run_history(seed: Int, has_leavers: Bool, has_releases: Bool = false) -> Set<Text> {
   var rng = random.new(seed)
   config = random_config(edit rng, seed)
   var world = World(config), is_reading = true
@@ -311,6 +342,11 @@ fn run_history(seed: Int, has_leavers: Bool) -> Set<Text> {
       else => world.leave(rng.below(world.customers + 1), is_eviction: rng.below(2) == 0)
     }
 
+    if has_releases and rng.below(15) == 0 {
+      world.audit()
+      world.release(rng.below(world.customers + 1))
+    }
+
     if step == closes_at or step == cancels_at { world.close(step == cancels_at) }
     if rng.below(if is_reading { 60 } else { 15 }) == 0 { is_reading = not is_reading }
     if is_reading { world.read_outcomes(by_trading: step % 2 == 0) }
@@ -330,6 +366,10 @@ test "so does any in which customers come and go" (seed: Int) {
   _ = run_history(seed, has_leavers: true)
 }
 
+test "so does any in which suspects are released by hand" (seed: Int, has_leavers: Bool) {
+  _ = run_history(seed, has_leavers, has_releases: true)
+}
+
 test "the histories reach each kind of pool and event, and each way for a job to find no place" {
   var seen = Set<Text>()
   for seed in 0..40 { seen.add_all(run_history(seed, has_leavers: false)) }
@@ -347,4 +387,14 @@ test "those in which customers come and go reach each reason, and each way of le
   for reason in Rejection.all { expect seen.has(reason.name) }
   expect seen.has("a number used again") and seen.has("a suspect gone")
   expect seen.has("a retirement that rejects") and seen.has("an eviction that rejects")
+}
+
+test "those with releases reach each stage of a trial, and a customer that's leaving" {
+  var seen = Set<Text>()
+  for seed in 0..40 {
+    seen.add_all(run_history(seed, has_leavers: true, has_releases: true))
+  }
+
+  expect seen.has("a trial taken back") and seen.has("a release during a trial")
+  expect seen.has("a leaver released")
 }
