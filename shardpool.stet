@@ -117,6 +117,13 @@ pub fn Pool.evict(edit self, customer: Customer) fails Rejection uses Clock.mono
 // Whether a customer has been retired or evicted, and a worker still has a job of its.
 pub fn Pool.is_leaving(self, customer: Customer) -> Bool { @state.is_leaving(customer) }
 
+// Lets a suspect out of quarantine, with no more trials to pass. This doesn't wait. If a lane
+// worker has started its trial, it's out when that worker comes back.
+pub fn Pool.release(edit self, customer: Customer) fails Rejection uses Clock.monotonic, tasks {
+  @slow_call((edit state) => state.release(customer))
+  wake(@sleepers())
+}
+
 pub fn Pool.shard(self, customer: Customer) -> List<Worker>? { @state.shard(customer) }
 
 pub fn Pool.is_quarantined(self, customer: Customer) -> Bool { @state.is_quarantined(customer) }
@@ -202,7 +209,7 @@ pub fn serve<Job: Owned, Output: Copy + Owned>(
 }
 
 // A thread that was woken under the lock would spin on it, which halves the pool's throughput. So
-// the pool's methods return whom to wake, apart from `retire` and `evict`, which are rare.
+// the pool's methods return whom to wake, apart from the rare `retire`, `evict` and `release`.
 fn wake(sleepers: [tasks.Notify]) {
   for signal in sleepers { signal.wake_all() }
 }

@@ -180,6 +180,60 @@ test "however customers come and go at once, each job has one outcome" {
   expect Jobs.culprits() == []
 }
 
+// Has a customer's jobs hang on both of its workers, until they've been stopped.
+fn get_quarantined(customer: Int) {
+  for _ in 0..2 { _ = submit(Jobs, customer, :hang) }
+  _ = tasks.sleep(12010ms)
+  expect Jobs.is_quarantined(customer)
+}
+
+test "a released suspect's held jobs run at once" {
+  sim.set_max_delay(0ms)
+  run(Jobs, start_threads, record, () => {
+    get_quarantined(0)
+    for _ in 0..2 { _ = submit(Jobs, 0, :quick) }
+    Jobs.release(0)
+    _ = tasks.sleep(1ms)
+    expect not Jobs.is_quarantined(0)
+    expect fates_after(2) == [(2, :completed(:returned(0))), (3, :completed(:returned(1)))]
+  })
+
+  expect Jobs.release(0) succeeds and Jobs.release(3) fails :unknown_customer
+}
+
+test "if its trial is hanging, they run when that's stopped" {
+  sim.set_max_delay(0ms)
+  run(Jobs, start_threads, record, () => {
+    get_quarantined(0)
+    for work in [Work.hang, :quick] { _ = submit(Jobs, 0, work) }
+    _ = tasks.sleep(1s)
+    Jobs.release(0)
+    expect Jobs.is_quarantined(0)
+    while Jobs.is_quarantined(0) { _ = tasks.sleep(10ms) }
+    _ = tasks.sleep(1ms)
+    expect fates_after(2) == [(2, :stuck(3)), (3, :completed(:returned(0)))]
+  })
+}
+
+// The lane has one worker, so a release may come before, during or after its customer's trial.
+test "however suspects submit and are released at once, each job runs once" {
+  simulate(only: [], () => run(Jobs, start_threads, record, () => {
+    sim.set_max_delay(1ms)
+    for customer in 0..3 { get_quarantined(customer) }
+    tasks.each_index(2, customer => {
+      for _ in 0..3 { _ = submit(Jobs, customer, :slow) }
+      _ = tasks.sleep(200ms * Sim.below(6))
+      Jobs.release(customer)
+      _ = submit(Jobs, customer, :quick)
+    })
+
+    _ = tasks.sleep(3s)
+    expect fates(14)[6..].all(fate => fate is :completed(:returned(_)))
+  }))
+
+  expect [0, 1, 2].map(customer => Jobs.is_quarantined(customer)) == [false, false, true]
+}
+
 test "when the body fails, running jobs are stopped and queued ones are rejected" {
   sim.set_max_delay(0ms)
   expect run(Jobs, start_threads, record, () => {
@@ -470,6 +524,7 @@ type SlowCall =
   | assignment
   | retirement
   | eviction
+  | release
   | report
   | culprits
   | tick
@@ -487,6 +542,7 @@ fn hold_the_lock(call: SlowCall, time: Duration) {
     :assignment => Jobs.assign(3, [2, 3])
     :retirement => Jobs.retire(0)
     :eviction => Jobs.evict(0)
+    :release => Jobs.release(0)
     :report => _ = Jobs.report(0)
     :culprits => _ = Jobs.culprits()
     :tick => Jobs.tick(began)
@@ -546,6 +602,7 @@ Contended is Jobs {
   forward add_customer, assign, shard, is_quarantined, unsettled, culprits, report, config
   forward worker_count, work_signal, outcome_signal, watch_signal, accept, start, carry_on
   forward end_turn, take_outcomes, close, cancel, take_last_outcomes, retire, evict, is_leaving
+  forward release
 
   fn tick(edit self, asked: MonotonicTime) {
     sim.block_core(1ms * (@waits.pop() else 0))

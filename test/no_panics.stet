@@ -56,6 +56,7 @@ fn use_a_pool() -> Bool {
     for customer in 1..=3 { Jobs.add_customer(customer) }
     Jobs.retire(2)
     Jobs.evict(3)
+    Jobs.release(0)
     shardpool.run(Jobs, threads: start_threads, on_outcome: _ => {}, body: () => {
       _ = shardpool.submit(Jobs, 0, 7)
     })
