@@ -124,7 +124,7 @@ internal fn Lane.end_trial(
 // Has a suspect cleared when its trial ends, whether or not it passes.
 internal fn Lane.pardon(edit self, customer: Customer) {
   proved require @has(customer)
-  claim @has_given_up(old self, [])
+  claim @changes_only(old self, customer) and @has_given_up(old self, [])
 
   @suspects[customer].is_pardoned = true
 }
@@ -133,6 +133,8 @@ internal fn Lane.pardon(edit self, customer: Customer) {
 internal fn Lane.release(edit self, customer: Customer) -> List<Ticket<Job>> {
   proved require @has(customer)
   claim @moves_only(old self, customer, :free) and @has_given_up(old self, result)
+  claim @changes_only(old self, customer)
+  claim every ticket in result { ticket.customer == customer }
 
   var suspect = @suspects.swap_remove(customer) else never
   suspect.take_all()
@@ -176,6 +178,13 @@ pub spec fn Lane.standing(self, customer: Customer) -> Standing {
 pub spec fn Lane.moves_only(self, before: Lane<Job>, customer: Customer, to: Standing) -> Bool {
   every other: Customer {
     @standing(other) == if other == customer { to } else { before.standing(other) }
+  }
+}
+
+// Whether everyone else has the passes, the held jobs and the next trial that it had, if any.
+pub spec fn Lane.changes_only(self, before: Lane<Job>, customer: Customer) -> Bool {
+  every other: Customer {
+    other == customer or identical(@suspects.get(other), before.suspects.get(other))
   }
 }
 

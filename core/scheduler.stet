@@ -235,6 +235,16 @@ pub fn Scheduler.is_leaving(self, customer: Customer) -> Bool { @leavers.has(cus
 // Lets a suspect out of quarantine, with no more trials to pass. If a lane worker has started its
 // trial, it's out when that worker comes back, since only a suspect's job may be running there.
 pub fn Scheduler.release(edit self, customer: Customer) fails Rejection {
+  spec was_suspect = (old self).is_quarantined(customer)
+
+  claim fails == (old @shards).of(customer).is_empty()
+  claim if fails { fails :unknown_customer }
+  claim was_suspect or identical(self, old self)
+  claim @is_quarantined(customer) == (old self).is_running_trial(customer)
+  claim if was_suspect and not @is_quarantined(customer) { @strikes.of(customer).is_empty() }
+  claim not @has_blamed(old self, customer) and @judges_only(old self, customer)
+  claim every other: Customer { other == customer or @keeps(old self, other) }
+
   if @shards.seat(customer) is none { fail :unknown_customer }
   if not @lane.has(customer) { return }
   match @trial_worker(customer) {
@@ -245,6 +255,13 @@ pub fn Scheduler.release(edit self, customer: Customer) fails Rejection {
 
   // A trial that finds no room may have been the last job of a customer that's leaving.
   @let_go_if_done(customer)
+  prove not @is_idle_leaver(customer)
+  prove every other: Customer { other == customer or @workers.still_serves(old @workers, other) }
+  prove every other: Customer {
+    if other != customer and (old @workers).serves_anywhere(other) {
+      @workers.serves_anywhere(other)
+    }
+  }
 }
 
 // Returns a customer's workers, in rising order.
@@ -681,6 +698,7 @@ fn Scheduler.place(edit self, take ticket: Ticket<Job>, now: MonotonicTime) fail
 // Queues a job on the least busy of its customer's workers, if that has room.
 inline fn Scheduler.dispatch(edit self, take ticket: Ticket<Job>) fails Rejection {
   proved require not @lane.has(ticket.customer)
+  claim identical(@lane, old @lane)
   claim succeeds == (old self).has_room_for(ticket.customer)
   claim if succeeds { @has_queued_well(old self, ticket.id, ticket.customer) }
   claim if succeeds { @has_gained(old self, [ticket]) } else { @has_gained(old self, []) }
@@ -773,6 +791,10 @@ fn Scheduler.strike(edit self, culprit: Customer, now: MonotonicTime) {
 
 // Returns the lane worker that has been given a customer's trial, and hasn't come back from it.
 fn Scheduler.trial_worker(self, customer: Customer) -> Worker? {
+  claim every worker: Worker {
+    (result == worker) == (worker >= @config.workers and @workers.serves(worker, customer))
+  }
+
   for worker in @config.workers..@config.total_workers() {
     if @workers.has_job_of(worker, customer) { return worker }
   }
@@ -783,11 +805,24 @@ fn Scheduler.trial_worker(self, customer: Customer) -> Worker? {
 // Ends a quarantine. The customer's own workers get any trial that was taken back from the lane,
 // and then the held jobs.
 fn Scheduler.let_out(edit self, customer: Customer, take tickets: List<Ticket<Job>>) {
-  claim every other: Customer { not @has_blamed(old self, other) }
+  proved require @lane.has(customer) and every ticket in tickets { ticket.customer == customer }
+  proved require every worker: Worker {
+    worker < @config.workers or not @workers.serves(worker, customer)
+  }
+
+  claim not @lane.has(customer) and @strikes.of(customer).is_empty()
+  claim @judges_only(old self, customer) and @has_gained(old self, old tickets)
+  claim every other: Customer {
+    @workers.still_serves(old @workers, other) and @keeps(old self, other)
+  }
 
   @strikes.forgive(customer)
   tickets.append(@lane.release(customer))
-  for ticket in take tickets {
+  spec all = tickets
+  spec before = self
+  for done, ticket in take tickets {
+    invariant @has_gained(before, all[..done])
+
     id = ticket.id
     @dispatch(ticket) catch reason { @settle(id, customer, :rejected(reason)) }
   }
@@ -814,6 +849,7 @@ fn Scheduler.let_go_if_done(edit self, customer: Customer) {
   claim @has_let_go(old self, customer)
     == ((old self).is_leaving(customer) and not @workers.serves_anywhere(customer))
   claim every other: Customer { other == customer or @keeps(old self, other) }
+  claim @judges_only(old self, customer)
 
   if not @is_leaving(customer) { return }
   if @workers_for(customer).any(worker => @workers.has_job_of(worker, customer)) { return }

@@ -25,6 +25,19 @@ spec fn Scheduler.judges_alike(self, before: Scheduler<Job, Output>, customer: C
     and @strikes.of(customer) == before.strikes.of(customer)
 }
 
+// Whether every other customer's quarantine, strikes and passes are as they were.
+spec fn Scheduler.judges_only(self, before: Scheduler<Job, Output>, customer: Customer) -> Bool {
+  @lane.changes_only(before.lane, customer)
+    and every other: Customer { other == customer or @judges_alike(before, other) }
+}
+
+// Whether a lane worker has started a job of this customer's, and hasn't come back.
+spec fn Scheduler.is_running_trial(self, customer: Customer) -> Bool {
+  any worker: Worker {
+    worker >= @config.workers and @workers.doing(worker).customer() == customer
+  }
+}
+
 spec fn Scheduler.has_clean_record(self, customer: Customer) -> Bool {
   not @leavers.has(customer)
     and not @lane.has(customer)
