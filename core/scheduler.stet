@@ -50,7 +50,7 @@ pub unique type Scheduler<Job: Owned, Output: Owned> {
     submit_by,
     place,
     dispatch,
-    let_out,
+    dispatch_all,
     move_jobs,
     finish_late,
     record_overrun,
@@ -247,16 +247,16 @@ pub fn Scheduler.release(edit self, customer: Customer) fails Rejection {
 
   if @shards.seat(customer) is none { fail :unknown_customer }
   if not @lane.has(customer) { return }
-  match @trial_worker(customer) {
-    none => @let_out(customer, [])
-    some(worker) if @is_busy(worker) => @lane.pardon(customer)
-    some(worker) => @let_out(customer, @workers.take_queue(worker))
-  }
+  if @trial_worker(customer) is some(worker) and @is_busy(worker) { return @lane.pardon(customer) }
+  @let_out(customer)
 
   // A trial that finds no room may have been the last job of a customer that's leaving.
   @let_go_if_done(customer)
   prove not @is_idle_leaver(customer)
-  prove every other: Customer { other == customer or @workers.still_serves(old @workers, other) }
+  prove every other: Customer {
+    other == customer or @workers.still_serves(old @workers, other)
+  }
+
   prove every other: Customer {
     if other != customer and (old @workers).serves_anywhere(other) {
       @workers.serves_anywhere(other)
@@ -552,7 +552,7 @@ inline fn Scheduler.end_any_trial(
   claim every other: Customer { @workers.still_serves(old @workers, other) }
 
   is_trial = worker >= @config.workers
-  if is_trial and @lane.end_trial(customer, has_passed, now) { @let_out(customer, []) }
+  if is_trial and @lane.end_trial(customer, has_passed, now) { @let_out(customer) }
 }
 
 fn Scheduler.overdue_runs(self, now: MonotonicTime, spared: [Worker]) -> List<(Worker, Run)> {
@@ -696,7 +696,7 @@ fn Scheduler.place(edit self, take ticket: Ticket<Job>, now: MonotonicTime) fail
 }
 
 // Queues a job on the least busy of its customer's workers, if that has room.
-inline fn Scheduler.dispatch(edit self, take ticket: Ticket<Job>) fails Rejection {
+fn Scheduler.dispatch(edit self, take ticket: Ticket<Job>) fails Rejection {
   proved require not @lane.has(ticket.customer)
   claim identical(@lane, old @lane)
   claim succeeds == (old self).has_room_for(ticket.customer)
@@ -802,28 +802,33 @@ fn Scheduler.trial_worker(self, customer: Customer) -> Worker? {
   none
 }
 
-// Ends a quarantine. The customer's own workers get any trial that was taken back from the lane,
-// and then the held jobs.
-fn Scheduler.let_out(edit self, customer: Customer, take tickets: List<Ticket<Job>>) {
-  proved require @lane.has(customer) and every ticket in tickets { ticket.customer == customer }
-  proved require every worker: Worker {
-    worker < @config.workers or not @workers.serves(worker, customer)
-  }
-
+// Ends a quarantine. The customer's own workers get any trial that's queued in the lane, and then
+// the held jobs.
+fn Scheduler.let_out(edit self, customer: Customer) {
+  proved require @lane.has(customer) and not @is_running_trial(customer)
   claim not @lane.has(customer) and @strikes.of(customer).is_empty()
-  claim @judges_only(old self, customer) and @has_gained(old self, old tickets)
+  claim @judges_only(old self, customer) and every other: Customer { @keeps(old self, other) }
   claim every other: Customer {
-    @workers.still_serves(old @workers, other) and @keeps(old self, other)
+    other == customer and (old @lane).standing(customer) is :on_trial
+      or @workers.still_serves(old @workers, other)
   }
 
-  @strikes.forgive(customer)
+  var tickets = List<Ticket<Job>>()
+  if @trial_worker(customer) is some(worker) { tickets = @workers.take_queue(worker) }
   tickets.append(@lane.release(customer))
-  spec all = tickets
-  spec before = self
-  for done, ticket in take tickets {
-    invariant @has_gained(before, all[..done])
+  @strikes.forgive(customer)
+  @dispatch_all(tickets)
+}
 
-    id = ticket.id
+fn Scheduler.dispatch_all(edit self, take tickets: List<Ticket<Job>>) {
+  proved require every ticket in tickets { not @lane.has(ticket.customer) }
+  claim @has_gained(old self, tickets) and identical(@lane, old @lane)
+  claim every other: Customer { @workers.still_serves(old @workers, other) }
+
+  for done, ticket in take tickets {
+    invariant @has_gained(old self, (old tickets)[..done])
+
+    (id, customer) = (ticket.id, ticket.customer)
     @dispatch(ticket) catch reason { @settle(id, customer, :rejected(reason)) }
   }
 }
