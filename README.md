@@ -2,7 +2,7 @@
 
 A worker pool, as a Stet package, in which one customer's hanging jobs leave everyone else a way through.
 
-Each customer gets a *shard*: a few workers, of which no other customer shares more than a limit. A job is queued on the least busy of them. One that overruns its time limit is reported as stuck, and the jobs behind it move to their customers' other workers. A customer that keeps overrunning is quarantined. Its jobs are then held, and one is tried now and then on a separate lane of workers, until enough pass in a row.
+Each customer gets a *shard*: a few workers, of which no other customer shares more than a limit. A job is queued on the least busy of them. One that overruns its time limit is reported as stuck, and the jobs behind it move to their customers' other workers. A customer that keeps overrunning is quarantined. Its jobs are then held, and one is tried now and then on a separate lane of workers, until enough pass in a row, or you release it.
 
 ## Using it
 
@@ -43,6 +43,7 @@ fn main() {
 | `retire(customer)` | Has it leave once its queued and running jobs are done. Any that are held in quarantine are rejected |
 | `evict(customer)` | Has it leave once its running jobs are done. All of its others are rejected |
 | `is_leaving(customer)` | Says whether it's been retired or evicted, and hasn't gone yet |
+| `release(customer)` | Lets a suspect out of quarantine with no more trials to pass, and gives its held jobs to its own workers |
 | `is_quarantined(customer)`, `culprits()` | Say who's in quarantine, and which of the customers that are here have ever overrun |
 | `report(culprit)` | Lists the other customers that it affected, with their workers hit and left, and their jobs delayed and rejected |
 
@@ -59,6 +60,8 @@ fn throw_out(customer: Int) {
 ```
 
 Its unread outcomes are still delivered, so `on_outcome` may be given a customer that has no shard. Until they're read, they count against its number.
+
+`release` doesn't wait either. The suspect's passes and the overruns that counted toward quarantine are forgotten, but it's still a culprit, and keeps its report. It's out at once, **unless a lane worker has started its trial.** It's then out when that worker comes back, however the trial went, so ask `is_quarantined` if you need to know. In a Pool, a hanging trial is stopped after `time_limit` and `stop_after`, which is 11 s by default. Held jobs that find no room are rejected, so a release while all of the suspect's workers are still stalled rejects them all.
 
 [core/config.stet](core/config.stet) has the settings. The defaults, which are 64 workers in shards of 4 that share at most 2, have room for about 8,700 customers at a time. With an overlap of 1, 252 workers have room for about 4,700. Time limits go by the clock, so leave slack for a busy machine.
 
@@ -94,7 +97,7 @@ The demo takes one bad customer among 5,000 through quarantine and out again:
 
 The Pool's rows are from before it kept track of waits for its lock, which costs about 5%.
 
-A Pool has one lock, which is what limits it with tiny jobs. So while jobs are tiny it keeps only a few workers awake, and the rest wait in line, which adds up to a few milliseconds to a job's time in its queue ([core/relay.stet](core/relay.stet)). When the shards have nearly run out, `add_customer` can hold the lock for about 10 ms, unless you lower `search_limit`. Outcomes are counted by customer only once `outcomes_per_customer` are unread in all ([core/unread.stet](core/unread.stet)), and the `submit` that catches up takes about 12 ms for each million. Among 8,000 customers, `retire` and `evict` take a few microseconds, or about 40 if the queues are full. A customer's going visits every culprit's report, which adds 0.1 ms if all 8,000 have one. Memory depends on the most customers that there have been at once.
+A Pool has one lock, which is what limits it with tiny jobs. So while jobs are tiny it keeps only a few workers awake, and the rest wait in line, which adds up to a few milliseconds to a job's time in its queue ([core/relay.stet](core/relay.stet)). When the shards have nearly run out, `add_customer` can hold the lock for about 10 ms, unless you lower `search_limit`. Outcomes are counted by customer only once `outcomes_per_customer` are unread in all ([core/unread.stet](core/unread.stet)), and the `submit` that catches up takes about 12 ms for each million. Among 8,000 customers, `retire` and `evict` take a few microseconds, or about 40 if the queues are full, and `release` takes about 15 with 256 held jobs. A customer's going visits every culprit's report, which adds 0.1 ms if all 8,000 have one. Memory depends on the most customers that there have been at once.
 
 Jobs and outputs are copied under that lock, and rejected jobs are freed under it, so a huge one holds up every customer. Submit a large upload's name or id, and have the job load it.
 
@@ -105,24 +108,26 @@ These are about the Scheduler, which makes all of a Pool's decisions, and about 
 - **The overlap limit.** No two customers share more workers than the limit. A customer gets the shard that it names, with `shard_size` different workers, and nobody's shard changes until it has gone. A refusal changes nothing. A named shard is refused only for a reason that's true, so `overlaps` names a real overlap.
 - **Leaving.** `retire` and `evict` fail just when the customer has no shard, and then change nothing. No other call makes a customer leave, and neither changes another's shard. A customer loses its shard only if it's leaving, and just when no worker has a job of its, queued, running or stuck. After `evict`, none is queued.
 - **A fresh start.** A number that has no shard has no strikes, no report and no job on any worker, and isn't leaving or in quarantine. That's how a new customer with that number begins.
-- **Where jobs run.** Outside quarantine, a job starts only on one of its customer's workers. The cache of routes has only true shards, and never a suspect's. A suspect starts jobs only in the lane, and has at most one of its workers.
+- **Where jobs run.** Outside quarantine, a job starts only on one of its customer's workers. The cache of routes has only true shards, and never a suspect's. A suspect starts jobs only in the lane, and has at most one of its workers. Nobody else has a job there, queued, running or stuck.
 - **A way through.** Whatever one other customer submits, you have a worker on which none of its jobs is running or queued.
 - **Dispatch.** Outside quarantine, a job is accepted just when the pool is open, its customer isn't leaving, neither limit on unread outcomes is reached and one of its workers has room. It goes to the least busy of those. That's proved of `submit_by`, which `submit` and the Pool call, and so are the next two rules.
 - **Unread outcomes.** In quarantine or out of it, a new job is refused with `outcomes_unread` just when the pool is open, and either `outcome_capacity` outcomes are unread or `outcomes_per_customer` of its own customer's are, or more. That refusal gives no strike, and is put down to no culprit.
 - **A leaving customer's jobs.** A new job is refused with `leaving` just when its customer is leaving, the pool is open and neither limit is reached. That gives no strike, and is put down to no culprit.
 - **Quarantine.** A customer gets a strike, or enters quarantine, only at a moment when a job that it submitted has run past the time limit. That goes by the times that `start`, `finish` and `tick` are given. A tick stalls the worker of every such job that it isn't told to spare, and no other.
-- **Exactly one outcome.** An accepted job is always in just one place: queued, running, held, or settled under its own customer's name. So it never has two outcomes, however its customer leaves, and each has one once `unsettled` is 0. No other id has any.
+- **Releasing by hand.** `release` fails just when the customer has no shard, and changes nothing unless it's in quarantine. A suspect is then out, with no strikes, unless a lane worker has started its trial and hasn't come back. No other customer's quarantine, strikes, passes or held jobs change.
+- **Exactly one outcome.** An accepted job is always in just one place: queued, running, held, or settled under its own customer's name. So it never has two outcomes, however its customer leaves or is released, and each has one once `unsettled` is 0. No other id has any.
 
 The claims are on the types in [core/shards.stet](core/shards.stet) and [core/scheduler.stet](core/scheduler.stet), and what follows from them is in [core/scheduler_rules.stet](core/scheduler_rules.stet). They're proved for the job types that this repository's programs use, and take the word of Stet's own libraries.
 
 ## What's only tested
 
-- Which outcome a job gets, that it starts at most once, that it ends at all, and that it carries the value that was submitted. So are ties for least busy, holding, trials, release and reports. Random histories check these, and compare the Scheduler with a plain model. They close and cancel, leave outcomes unread, add, retire and evict customers midway, use their numbers again, and use shards of up to 6 among 252 workers.
+- Which outcome a job gets, that it starts at most once, that it ends at all, and that it carries the value that was submitted. So are ties for least busy, holding, trials, release by trials and reports. Random histories check these, and compare the Scheduler with a plain model. They close and cancel, leave outcomes unread, add, retire, evict and release customers midway, use their numbers again, and use shards of up to 6 among 252 workers.
 - That one customer can't reach `outcome_capacity` if it's set as above, and that no accepted job is rejected for unread outcomes. Random floods and the histories check these, and [test/flood.stet](test/flood.stet) floods a default Pool for 15 s.
 - Which jobs `retire` and `evict` reject, and in what order, that others' keep their places, and that a customer that's gone is in nobody else's report. The histories check these too.
+- That a suspect that's released during its trial is out when that worker comes back, where a released suspect's jobs go and in what order, and that `release` changes no report's count of overruns. The histories check these as well.
 - That `add_customer` finds a shard when there is one, even one that has just been freed, and spreads customers evenly. It's compared with a plain search.
 - That memory doesn't grow as customers come and go. [test/turnover.stet](test/turnover.stet) replaces a million, and [slow/every_place.sh](slow/every_place.sh) each customer of a full pool in turn.
-- All that the Pool adds: giving each job to the right thread, passing each outcome to `on_outcome` once, and the times that it gives the Scheduler. It's tested in simulations that reorder and cancel its tasks, or just its threads, and on up to 256 real threads with jobs that spin, panic and outlast a cancel, and with customers that leave.
+- All that the Pool adds: giving each job to the right thread, passing each outcome to `on_outcome` once, and the times that it gives the Scheduler. It's tested in simulations that reorder and cancel its tasks, or just its threads, and on up to 256 real threads with jobs that spin, panic and outlast a cancel, and with customers that leave or are released.
 - That a Pool doesn't charge a job for its worker's wait for the lock, or for freeing another job's value. It's tested for each slow call, with drawn waits and jobs, and on real threads with the lock held for seconds.
 
 That last rule has two gaps. After a job of 20 µs or less, the watchdog can't tell a waiting worker from a hanging job, so it leaves out the time that slow calls held the lock, and its own waits for it ([core/lock_waits.stet](core/lock_waits.stet)). Such a job would still be charged if the watchdog got the lock again and again for a whole `time_limit`, which by default is 100 times, and the worker never did. And a job that calls the pool itself is charged for that call's wait.
