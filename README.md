@@ -108,7 +108,7 @@ These are about the Scheduler, which makes all of a Pool's decisions, and about 
 - **The overlap limit.** No two customers share more workers than the limit. A customer gets the shard that it names, with `shard_size` different workers, and nobody's shard changes until it has gone. A refusal changes nothing. A named shard is refused only for a reason that's true, so `overlaps` names a real overlap.
 - **Leaving.** `retire` and `evict` fail just when the customer has no shard, and then change nothing. No other call makes a customer leave, and neither changes another's shard. A customer loses its shard only if it's leaving, and just when no worker has a job of its, queued, running or stuck. After `evict`, none is queued.
 - **A fresh start.** A number that has no shard has no strikes, no report and no job on any worker, and isn't leaving or in quarantine. That's how a new customer with that number begins.
-- **Where jobs run.** Outside quarantine, a job starts only on one of its customer's workers. The cache of routes has only true shards, and never a suspect's. A suspect starts jobs only in the lane, and has at most one of its workers. Nobody else has a job there, queued, running or stuck.
+- **Where jobs run.** Outside quarantine, a job starts only on one of its customer's workers. The cache of routes has only true shards, and never a suspect's. A suspect starts jobs only in the lane, and has at most one of its workers. No customer that's out of quarantine has a job there, queued, running or stuck.
 - **A way through.** Whatever one other customer submits, you have a worker on which none of its jobs is running or queued.
 - **Dispatch.** Outside quarantine, a job is accepted just when the pool is open, its customer isn't leaving, neither limit on unread outcomes is reached and one of its workers has room. It goes to the least busy of those. That's proved of `submit_by`, which `submit` and the Pool call, and so are the next two rules.
 - **Unread outcomes.** In quarantine or out of it, a new job is refused with `outcomes_unread` just when the pool is open, and either `outcome_capacity` outcomes are unread or `outcomes_per_customer` of its own customer's are, or more. That refusal gives no strike, and is put down to no culprit.
