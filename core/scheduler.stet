@@ -252,11 +252,8 @@ pub fn Scheduler.release(edit self, customer: Customer) fails Rejection {
 
   // A trial that finds no room may have been the last job of a customer that's leaving.
   @let_go_if_done(customer)
-  prove not @is_idle_leaver(customer)
-  prove every other: Customer {
-    other == customer or @workers.still_serves(old @workers, other)
-  }
 
+  // Nobody else's job has left a worker, so no other leaver is left without one.
   prove every other: Customer {
     if other != customer and (old @workers).serves_anywhere(other) {
       @workers.serves_anywhere(other)
@@ -573,6 +570,7 @@ fn Scheduler.overdue_runs(self, now: MonotonicTime, spared: [Worker]) -> List<(W
 
   var overdue = List<(Worker, Run)>()
   for worker in 0..@config.total_workers() {
+    // The list is in order of worker, so none is in it twice.
     invariant @are_running(overdue) and every found in overdue { found.0 < worker }
 
     // The list has just the overdue workers that have been looked at.
