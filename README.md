@@ -103,29 +103,31 @@ Jobs and outputs are copied under that lock, and rejected jobs are freed under i
 
 ## What's proved
 
-These are about the Scheduler, which makes all of a Pool's decisions, and about the tuned code that really runs. They hold after any calls that don't panic.
+These rules are proved of the Scheduler, which makes all of a Pool's decisions, and of the tuned code that really runs. They hold after any calls that don't panic. A Pool's own threads and timing are only tested.
 
-- **The overlap limit.** No two customers share more workers than the limit. A customer gets the shard that it names, with `shard_size` different workers, and nobody's shard changes until it has gone. A refusal changes nothing. A named shard is refused only for a reason that's true, so `overlaps` names a real overlap.
-- **Leaving.** `retire` and `evict` fail just when the customer has no shard, and then change nothing. No other call makes a customer leave, and neither changes another's shard. A customer loses its shard only if it's leaving, and just when no worker has a job of its, queued, running or stuck. After `evict`, none is queued.
-- **A fresh start.** A number that has no shard has no strikes, no report and no job on any worker, and isn't leaving or in quarantine. That's how a new customer with that number begins.
-- **Where jobs run.** Outside quarantine, a job starts only on one of its customer's workers. The cache of routes has only true shards, and never a suspect's. A suspect starts jobs only in the lane, and has at most one of its workers. No customer that's out of quarantine has a job there, queued, running or stuck.
-- **A way through.** Whatever one other customer submits, you have a worker on which none of its jobs is running or queued.
-- **Dispatch.** Outside quarantine, a job is accepted just when the pool is open, its customer isn't leaving, neither limit on unread outcomes is reached and one of its workers has room. It goes to the least busy of those. That's proved of `submit_by`, which `submit` and the Pool call, and so are the next two rules.
-- **Unread outcomes.** In quarantine or out of it, a new job is refused with `outcomes_unread` just when the pool is open, and either `outcome_capacity` outcomes are unread or `outcomes_per_customer` of its own customer's are, or more. That refusal gives no strike, and is put down to no culprit.
-- **A leaving customer's jobs.** A new job is refused with `leaving` just when its customer is leaving, the pool is open and neither limit is reached. That gives no strike, and is put down to no culprit.
-- **Quarantine.** A customer gets a strike, or enters quarantine, only at a moment when a job that it submitted has run past the time limit. That goes by the times that `start`, `finish` and `tick` are given. A tick stalls the worker of every such job that it isn't told to spare, and no other.
-- **Releasing by hand.** `release` fails just when the customer has no shard, and changes nothing unless it's in quarantine. A suspect is then out, with no strikes, unless a lane worker has started its trial and hasn't come back. No other customer's quarantine, strikes, passes or held jobs change.
-- **Exactly one outcome.** An accepted job is always in just one place: queued, running, held, or settled under its own customer's name. So it never has two outcomes, however its customer leaves or is released, and each has one once `unsettled` is 0. No other id has any.
+A *suspect* is a customer in quarantine, and a *strike* is an overrun that counts toward quarantine. A worker is *stalled* from when its job is reported as stuck until it comes back.
 
-The claims are on the types in [core/shards.stet](core/shards.stet) and [core/scheduler.stet](core/scheduler.stet), and what follows from them is in [core/scheduler_rules.stet](core/scheduler_rules.stet). They're proved for the job types that this repository's programs use, and take the word of Stet's own libraries.
+- **The overlap limit.** No two customers share more workers than the limit. Each has `shard_size` different workers, which don't change until it has gone. `assign` gives just the workers that you name, or refuses for a reason that's true. A refusal changes nothing.
+- **Where jobs run.** Outside quarantine, a job starts only on one of its customer's workers. A suspect's jobs start only in the lane, where it has at most one worker. Only suspects have jobs in the lane, whether queued, running or stuck.
+- **A way through.** Whatever one other customer submits, you have a worker on which none of its jobs is queued, running or stuck. A third customer may still fill or stall that worker. Moving your jobs out from behind a stuck one is only tested.
+- **Dispatch.** Outside quarantine, a job is accepted just when the pool is open, its customer isn't leaving, neither limit on unread outcomes is reached and one of its workers has room. A worker has room if it isn't stalled and has fewer than `queue_capacity` jobs. The job goes to the least busy of those.
+- **Unread outcomes.** An open pool refuses a new job with `outcomes_unread` just when at least `outcome_capacity` outcomes are unread in all, or at least `outcomes_per_customer` of its own customer's. That refusal gives no strike, and is in no report.
+- **Quarantine.** A customer gets a strike, or enters quarantine, only at a moment when a job of its own has run past the time limit. That goes by the times that `start`, `finish` and `tick` are given. A tick stalls the worker of every such job, unless you tell it to spare that worker, and stalls no other. That it takes just `overruns_to_quarantine` overruns, and that those do quarantine it, is only tested.
+- **Releasing by hand.** `release` fails just when the customer has no shard, and changes nothing unless it's a suspect. A suspect is out at once, with no strikes, unless a lane worker has started its trial and hasn't come back. The call changes no other customer's quarantine, strikes, passes or held jobs.
+- **Leaving.** Only `retire` and `evict` make a customer leave, and neither changes another's shard. They fail just when the customer has no shard, and then change nothing. After `evict`, no worker has a job of its queued. A leaving customer loses its shard just when no worker has a job of its, queued, running or stuck. No other customer ever loses one.
+- **A leaving customer's jobs.** A new job is refused with `leaving` just when its customer is leaving, the pool is open and neither limit on unread outcomes is reached. That refusal gives no strike, and is in no report.
+- **A fresh start.** A new customer has no strikes, no report and no job on any worker, and isn't leaving or in quarantine, even if its number was used before. Any unread outcomes under that number do still count toward its limit.
+- **Exactly one outcome.** An accepted job is always in just one state: queued, running, held, or given an outcome that names its own customer. So it never has two outcomes, however its customer leaves or is released, and each has one once `unsettled` is 0. No other id has any.
+
+The claims are on the types in [core/shards.stet](core/shards.stet) and [core/scheduler.stet](core/scheduler.stet), and what follows from them is in [core/scheduler_rules.stet](core/scheduler_rules.stet). The rules on accepting and refusing a job are proved of `submit_by`, which `submit` and the Pool call. All are proved for the job types that this repository's programs use, and take the word of Stet's own libraries.
 
 ## What's only tested
 
-- Which outcome a job gets, that it starts at most once, that it ends at all, and that it carries the value that was submitted. So are ties for least busy, holding, trials, release by trials and reports. Random histories check these, and compare the Scheduler with a plain model. They close and cancel, leave outcomes unread, add, retire, evict and release customers midway, use their numbers again, and use shards of up to 6 among 252 workers.
+- Which outcome a job gets, that it starts at most once, that it ends at all, and that it carries the value that was submitted. So are ties for least busy, moving jobs off a stalled worker, how many overruns quarantine a customer, holding, trials, release by trials and reports. Random histories check these, and compare the Scheduler with a plain model. They close and cancel, leave outcomes unread, add, retire, evict and release customers midway, use their numbers again, and use shards of up to 6 among 252 workers.
 - That one customer can't reach `outcome_capacity` if it's set as above, and that no accepted job is rejected for unread outcomes. Random floods and the histories check these, and [test/flood.stet](test/flood.stet) floods a default Pool for 15 s.
 - Which jobs `retire` and `evict` reject, and in what order, that others' keep their places, and that a customer that's gone is in nobody else's report. The histories check these too.
-- That a suspect that's released during its trial is out when that worker comes back, where a released suspect's jobs go and in what order, and that `release` changes no report's count of overruns. The histories check these as well.
-- That `add_customer` finds a shard when there is one, even one that has just been freed, and spreads customers evenly. It's compared with a plain search.
+- That a suspect that's released during its trial is out when that worker comes back, where a released suspect's jobs go and in what order, that its passes are forgotten, and that `release` changes no report's count of overruns. The histories check these as well.
+- That `add_customer` finds a shard when there is one, even one that has just been freed, and spreads customers evenly. It's compared with a plain search. In a crowded pool with more workers or larger shards than the default, it can give up with `search_limit_reached` though a shard is free.
 - That memory doesn't grow as customers come and go. [test/turnover.stet](test/turnover.stet) replaces a million, and [slow/every_place.sh](slow/every_place.sh) each customer of a full pool in turn.
 - All that the Pool adds: giving each job to the right thread, passing each outcome to `on_outcome` once, and the times that it gives the Scheduler. It's tested in simulations that reorder and cancel its tasks, or just its threads, and on up to 256 real threads with jobs that spin, panic and outlast a cancel, and with customers that leave or are released.
 - That a Pool doesn't charge a job for its worker's wait for the lock, or for freeing another job's value. It's tested for each slow call, with drawn waits and jobs, and on real threads with the lock held for seconds.
