@@ -1,7 +1,7 @@
 # Notes
 
 ## Open questions
-- Should `release` let a suspect out while a lane worker is still running its trial, or is stuck on it? That would break rule 1, and SPEC.md's "outside quarantine, a customer's jobs run only on its assigned workers". So for now it's out when that worker comes back, and one whose trial can never be stopped can't be let out. To let it out at once, rule 1 would have to say "start" in place of "run".
+None.
 
 ## Rules that must always hold
 1. Unless I'm in quarantine, my jobs run only on my own workers.
@@ -29,7 +29,7 @@
 - `release` lets a suspect out with no more trials to pass. It never waits, works on a closed pool, and fails with `unknown_customer` if the customer has no shard. It changes nothing for a customer that isn't in quarantine, not even its overruns.
 - However a suspect is released, its held jobs go to its own workers, oldest first, and any that finds no room is rejected. Its passes are forgotten, and so are the overruns that counted toward quarantine. It's still a culprit, with its report, and still leaving if it was.
 - `release` takes back a trial that hasn't started, which then goes ahead of the held jobs. If that's rejected, and was a leaving customer's last job, the customer is gone.
-- If its trial has started, `release` succeeds, and the suspect is out as soon as that worker comes back, even if the trial overran. Until then it's in quarantine as before: its jobs are held and may expire, and its overruns count only in its report.
+- If its trial has started, `release` succeeds, and the suspect is out as soon as that worker comes back, even if the trial overran. Until then it's in quarantine as before: its jobs are held and may expire, and its overruns count only in its report. That keeps rule 1, so one whose trial can never be stopped can't be let out.
 - The overlap limit has to be less than the shard size. A pool has at most 254 workers, counting the lane's, since a program can have 256 threads.
 - A worker that the pool hasn't got is idle and is given no job, and a thread that `run` didn't ask for has nothing to do. Calling `Scheduler.finish` for an idle worker panics.
 - A new job is refused with `closed` before either limit on unread outcomes is looked at, then with `outcomes_unread`, and then with `leaving`, before any other reason. Those refusals are no overruns, and are in no report.
