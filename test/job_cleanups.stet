@@ -1,0 +1,96 @@
+// Runs quick jobs whose cleanups panic or hang, on real threads. Only those jobs may suffer.
+
+import shardpool { JobId }
+import tasks
+import ./uploads {
+  Cleanup, Jobs, Ledger, Seen, a, b, c, expect_by, expect_culprits, expect_outputs, new_pool, run,
+  send, warm_up,
+}
+
+fn expect_panics(ids: [JobId]) {
+  for id in ids {
+    if Seen.fate(id) != :completed(:stopped(:panic)) { panic("a cleanup's panic wasn't its job's") }
+  }
+}
+
+fn expect_stuck(ids: [JobId]) {
+  if ids.any(id => Seen.fate(id) is not some(:stuck(_))) {
+    panic("a hanging cleanup wasn't reported")
+  }
+}
+
+data Sent { began: MonotonicTime, bad: List<JobId>, good: List<JobId>, others: List<JobId> }
+
+fn send_one_among_many(free: Cleanup) -> Sent {
+  warm_up()
+  began = Clock.monotonic()
+  before = send(a, 40, :quick)
+  bad = send(a, 1, :quick, free)
+  Sent { began, bad, good: before + send(a, 40, :quick), others: send(c, 1, :sleeps(20ms)) }
+}
+
+fn one_panics_among_many() {
+  sent = run(() => send_one_among_many(:panics))
+  expect_panics(sent.bad)
+  expect_outputs(sent.good + sent.others)
+  expect_culprits([])
+}
+
+fn one_hangs_among_many() {
+  sent = run(() => send_one_among_many(:spins(4s)))
+  expect_stuck(sent.bad)
+  expect_outputs(sent.good + sent.others)
+  expect_culprits([a])
+  if Jobs.is_quarantined(a) { panic("one overrun quarantined it") }
+  expect_by(sent.began + 500ms, sent.others, "C's outcome")
+  expect_by(sent.began + 2s, sent.bad + sent.good, "A's outcomes")
+}
+
+fn many_panic_beside_a_neighbor() {
+  (bad, others) = run(() => {
+    warm_up()
+    var bad = List<JobId>(), others = List<JobId>()
+    for _ in 0..100 {
+      bad.append(send(a, 1, :quick, :panics))
+      others.append(send(b, 4, :sleeps(1ms)))
+      _ = tasks.sleep(10ms)
+    }
+
+    (bad, others)
+  })
+
+  expect_outputs(others)
+  expect_panics(bad)
+  expect_culprits([])
+}
+
+fn a_whole_shard_hangs() {
+  (began, bad, others) = run(() => {
+    warm_up()
+    began = Clock.monotonic()
+    bad = send(a, 4, :quick, :spins(4s))
+    _ = tasks.sleep(50ms)
+    (began, bad, send(b, 8, :sleeps(1ms)))
+  })
+
+  expect_stuck(bad)
+  expect_outputs(others)
+  expect_culprits([a])
+  if not Jobs.is_quarantined(a) { panic("four overruns didn't quarantine it") }
+  expect_by(began + 2s, bad + others, "A's and B's outcomes")
+}
+
+type Case = one_panics | one_hangs | many_panic | shard_hangs
+
+fn main() {
+  for case in Case.all {
+    uploads.check(case.name, () => with Jobs = new_pool(), Seen = Ledger() {
+      match case {
+        :one_panics => one_panics_among_many()
+        :one_hangs => one_hangs_among_many()
+        :many_panic => many_panic_beside_a_neighbor()
+        :shard_hangs => a_whole_shard_hangs()
+      }
+    })
+  }
+}
