@@ -1,14 +1,22 @@
-// Checks that a Pool charges a job for its own time, and for nothing that another job left behind.
+// Checks that a job answers for its own time and panics, its cleanups' included, and for nothing
+// that another job left behind.
 
-import shardpool { Config, Ending, Outcome, Pool, Ticket, Worker }
+import shardpool { Config, Ending, Fate, Outcome, Pool, Ticket, Worker }
 import sim
 import tasks
 
-// Its cleanup stands in for freeing a value that has many millions of parts.
-unique type Upload { time_to_render: Duration, time_to_free: Duration, crashes: Bool = false }
-  cleanup compute_for(time_to_free)
+// A slow cleanup stands in for freeing a value that has many millions of parts.
+type Cleanup = computes(Duration) | panics
 
-fn compute_for(time: Duration) { sim.block_core(time) }
+unique type Upload { time_to_render: Duration, free: Cleanup, crashes: Bool = false }
+  cleanup clean_up(free)
+
+fn clean_up(how: Cleanup) {
+  match how {
+    :computes(time) => sim.block_core(time)
+    :panics => panic("a bad cleanup")
+  }
+}
 
 // A simulation can't pass time under a lock, so the threads are tasks and the port is only shared.
 shared port Jobs = Pool<Upload, ()>
@@ -19,7 +27,7 @@ fn render(_worker: Worker, ticket: Ticket<Upload>) {
 }
 
 fn submit(customer: Int, time_to_render: Duration, time_to_free: Duration = 0s) {
-  _ = shardpool.submit(Jobs, customer, Upload { time_to_render, time_to_free })
+  _ = shardpool.submit(Jobs, customer, Upload { time_to_render, free: :computes(time_to_free) })
 }
 
 fn run_queued_jobs(on_outcome: concurrent fn(take Outcome<Ending<()>>)) {
@@ -40,13 +48,13 @@ fn neighbors() -> Pool<Upload, ()> {
 
 with Jobs = neighbors()
 
-test "a job isn't charged for freeing the upload of the quick job before it" {
+test "a quick job is charged for freeing its upload, and the job after it isn't" {
   sim.set_max_delay(0ms)
   submit(0, 0s, time_to_free: 5s)
   submit(1, 0s)
   submit(1, 1ms)
   run_queued_jobs(_ => {})
-  expect Jobs.culprits() == []
+  expect Jobs.culprits() == [0]
 }
 
 // The time limit is 1 s.
@@ -57,7 +65,13 @@ table Length | time: Duration {
   too_long   | 2s
 }
 
-data Plan { render: Length, free: Length, crashes: Bool }
+// With no length, its cleanup panics.
+data Plan { render: Length, free: Length?, crashes: Bool }
+
+fn Plan.fate(self) -> Fate<Ending<()>> {
+  if @render.time + (@free?.time else 0s) > 1s { return :stuck(0) }
+  :completed(if @crashes or @free is none { :stopped(:panic) } else { :returned(()) })
+}
 
 fn one_worker() -> Pool<Upload, ()> {
   var pool = Pool<Upload, ()>.new(Config {
@@ -71,31 +85,20 @@ fn one_worker() -> Pool<Upload, ()> {
   pool
 }
 
-test "whatever else its worker runs, a job is stuck only by its own time" (plans: [Plan; 6])
-    with Jobs = one_worker() {
+test "whatever else its worker runs, a job's fate comes from its own work and cleanup" (
+  plans: [Plan; 6],
+) with Jobs = one_worker() {
   sim.set_max_delay(0ms)
-  sim.allow_panics(plans.count(plan => plan.crashes))
+
+  // A cleanup that panics is run a second time.
+  sim.allow_panics(plans.count(plan => plan.crashes) + 2 * plans.count(plan => plan.free is none))
   for plan in plans {
     _ = shardpool.submit(Jobs, 0, Upload {
       time_to_render: plan.render.time,
-      time_to_free: plan.free.time,
+      free: if plan.free is some(length) { :computes(length.time) } else { :panics },
       crashes: plan.crashes,
     })
   }
 
-  // The worker runs alone, since here the reader's frees would hold it up too.
-  first_worker_thread = 2
-  tasks.cancel_when(
-    () => while Jobs.unsettled() > 0 and tasks.sleep(100ms) is :woke {},
-    () => shardpool.serve(Jobs, first_worker_thread, render),
-  )
-
-  run_queued_jobs(outcome => {
-    plan = plans[outcome.id]
-    if outcome.fate is :stuck(_) {
-      expect plan.render.time + plan.free.time > 1s
-    } else {
-      expect outcome.fate is :completed(_) and plan.render.time <= 1s
-    }
-  })
+  run_queued_jobs(outcome => { expect outcome.fate == plans[outcome.id].fate() })
 }
