@@ -35,7 +35,7 @@ None.
 - A new job is refused with `closed` before either limit on unread outcomes is looked at, then with `outcomes_unread`, and then with `leaving`, before any other reason. Those refusals are no overruns, and are in no report.
 - A tie for least busy goes to the lowest-numbered worker. A stalled worker gets no jobs until it comes back.
 - A job that takes exactly its time limit hasn't overrun. One that takes longer is stuck even if it then finishes, and its output is dropped.
-- In a Pool, a job's time runs from when its worker takes it until it returns, and leaves out the worker's waits for the pool's lock. Copying and freeing its own value and output may count. A job that hangs is reported later by however long the lock is known to have been held since it started. That's the time of `add_customer`, `assign`, `retire`, `evict`, `release`, `report`, `culprits`, closing and ticks, and any other time that the watchdog waited for it.
+- In a Pool, a job's time runs from when its worker takes it until it has returned and been cleaned up, and leaves out the worker's waits for the pool's lock. Copying its own value and output may count. A job that hangs is reported later by however long the lock is known to have been held since it started. That's the time of `add_customer`, `assign`, `retire`, `evict`, `release`, `report`, `culprits`, closing and ticks, and any other time that the watchdog waited for it.
 - A hang may be reported late while the Pool's lock is hogged, since blaming the wrong customer is worse. With `add_customer` failing in a tight loop, it isn't reported until it's stopped.
 - A job's own calls to the pool count as its time, with their waits for the lock. So a job that submits others can be blamed while someone else hogs the lock.
 - A job that panics or is canceled within its time limit counts as completed, with the reason in place of an output. That isn't an overrun.
@@ -43,7 +43,8 @@ None.
 - Quarantine takes a customer's queued jobs with it, and rejects the newest if they don't all fit. Its running jobs carry on, and don't count as trials.
 - A trial is the suspect's oldest held job, and the suspect that has been due for longest goes first. A failed trial starts its count again.
 - While a Pool's jobs average under about 0.1 ms, only some workers are awake at once, and the rest take turns in order. A slow job holds up that line for about half a millisecond, and if all jobs turn slow, every worker is awake within about 5 ms. While there's a line, an outcome may wait about 0.25 ms for `on_outcome`.
-- Jobs of up to 20 µs run back to back in one unit of work, so they can see the same `tasks.current_unit()`. A panic or a stop still ends only the job that it's in. Such a job's value may be dropped on the thread that reads outcomes, or when the last of those jobs ends.
+- A job's cleanups, both its value's and its locals', are part of that job, however quick it is. They count as its time, and their panic is its panic, so its output is dropped. Stet runs a cleanup that panics a second time.
+- Jobs of up to 20 µs run back to back in one unit of work, so they can see the same `tasks.current_unit()`. A panic or a stop still ends only the job that it's in.
 - A Pool stops a stuck job `stop_after` past its time limit, or up to a millisecond later. That interrupts its waits, and it has 100 ms more to return. One that's in a cleanup or a blocking system call can't be stopped, so its worker stays stalled, and `run` doesn't return, until that ends.
 - Closing a pool rejects the jobs that are held in quarantine. A pool can't be opened again.
 - A cancel of the pool's threads cancels the pool, even if `run` itself isn't canceled.

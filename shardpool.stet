@@ -43,8 +43,8 @@ const first_worker_thread = 2
 // How long a job has to return by itself, once its waits have been interrupted.
 const time_to_unwind = 100ms
 
-// Containing a job costs more than a very short one does. So a worker contains a whole *turn*,
-// which goes on while its jobs are quick, and starts none after this long.
+// Containing a job costs more than a very short one does. So a worker's *turn* goes on while its
+// jobs are quick, and those after the first are contained together. It starts none after this long.
 const quick_job = 20us
 const longest_turn = 500us
 
@@ -75,10 +75,6 @@ pub port type Pool<Job: Owned, Output: Owned> {
 
   // Whether the reader has been woken, and has yet to take the outcomes.
   is_reader_due: Bool = false,
-
-  // Quick jobs that have run, for the reader to drop. If the workers dropped them, each thread
-  // would keep a cache of freed memory that it has no use for.
-  spent: List<Job> = [],
 } where has_work.size == 256
 
 pub fn Pool.new(config: Config = Config {}) -> Pool<Job, Output> fails BadConfig uses tasks {
@@ -246,60 +242,82 @@ fn run_jobs<Job: Owned, Output: Copy + Owned>(
   deadline = longest_turn + config.time_limit + config.stop_after
   while not tasks.is_canceled() {
     // This unit's end tells the watchdog that the turn is over, with no need of the lock.
-    (ending, ended) = tasks.isolated(() => {
-      unit = tasks.current_unit()
-      :ok(:ok(first)) = has_work.wait_for_item(() => pool.start(worker, unit))
-        else fail NoMoreWork {}
-      contain(deadline, () => run_turn(pool, worker, first, work))
-    }) catch e {
+    ending = tasks.isolated(() => run_turn(pool, worker, has_work, deadline, work)) catch e {
       match e {
         NoMoreWork(_) => return
-        tasks.StopReport(stop) => (:stopped(stop.reason), Clock.monotonic())
+        tasks.StopReport(stop) => some(Ending<Output>.stopped(stop.reason))
       }
     }
 
-    wake(pool.end_turn(worker, ending, ended))
+    wake(pool.end_turn(worker, ending, Clock.monotonic()))
   }
 }
 
-// Returns the output of the turn's last job, or none if the pool already has it. A job that may
-// have been cut short is always the last, since only `contain` can tell whether it was.
-fn run_turn<Job: Owned, Output: Owned>(
+// Returns how the turn's last job ended, or none if the pool already knows. A job isn't over until
+// it's been dropped, so each is dropped before it's timed, and before the next one starts.
+fn run_turn<Job: Owned, Output: Copy + Owned>(
   pool: port Pool<Job, Output>,
   worker: Worker,
-  first: Started<Job>,
+  has_work: tasks.Notify,
+  deadline: Duration,
+  work: concurrent fn(Worker, Ticket<Job>) -> Output,
+) -> Ending<Output>? fails NoMoreWork {
+  unit = tasks.current_unit()
+
+  // The first job is taken outside `contain`, since the wait for it mustn't use up the deadline.
+  :ok(:ok(first)) = take has_work.wait_for_item(() => pool.start(worker, unit))
+    else fail NoMoreWork {}
+  began = first.time
+  ending = contain(deadline, () => some(work(worker, first.ticket)))
+  _ = take first
+
+  ended = Clock.monotonic()
+  if ending is some(:returned(output)) and may_carry_on(ended - began) {
+    return contain(deadline, () => run_quick_jobs(pool, worker, output, ended, began, work))
+  }
+
+  ending
+}
+
+// Goes on from a turn's first job. It returns the output of the last, or none if the pool already
+// has it.
+fn run_quick_jobs<Job: Owned, Output: Owned>(
+  pool: port Pool<Job, Output>,
+  worker: Worker,
+  take first_output: Output,
+  first_ended: MonotonicTime,
+  turn_began: MonotonicTime,
   work: concurrent fn(Worker, Ticket<Job>) -> Output,
 ) -> Output? {
-  var output = work(worker, first.ticket), started = first.time, spent: Job? = none
+  var output = first_output, ended = first_ended
   loop {
-    now = Clock.monotonic()
-    if now - started > quick_job or tasks.is_canceled() { return some(output) }
-    (following, reader) = pool.carry_on(worker, spent.take(), output, now, first.time)
+    (following, reader) = pool.carry_on(worker, output, ended, turn_began)
     if reader is some(signal) { signal.wake_all() }
-    next = try take following
-    started = next.time
-    output = work(worker, next.ticket)
-    spent = take next.ticket.job
+    Started { ticket, time } = try take following
+    output = work(worker, ticket)
+    _ = take ticket
+    ended = Clock.monotonic()
+    if not may_carry_on(ended - time) { return some(output) }
   }
 }
 
-// Runs a turn so that it ends by the deadline, and so that a panic ends only the job that it's in.
-// It also returns when the turn ended. Its caller goes on to free the turn's first job and to wait
-// for the lock, and neither may count against the last.
+// A job that may have been cut short ends its turn, since only `contain` can tell whether it was.
+fn may_carry_on(job_time: Duration) -> Bool { job_time <= quick_job and not tasks.is_canceled() }
+
+// Runs jobs so that they end by the deadline, and so that a panic ends only the job that it's in.
 fn contain<Output: Copy + Owned>(
   deadline: Duration,
-  turn: concurrent fn() -> Output?,
-) -> (Ending<Output>?, MonotonicTime) {
+  run_some: concurrent fn() -> Output?,
+) -> Ending<Output>? {
   limits = tasks.Limits { stop_after_cancel: time_to_unwind }
-  attempt = tasks.within(deadline, () => tasks.isolated(limits: limits, turn)) catch stop {
-    return (:stopped(stop.reason), Clock.monotonic())
+  attempt = tasks.within(deadline, () => tasks.isolated(limits: limits, run_some)) catch stop {
+    return :stopped(stop.reason)
   }
 
-  ended = Clock.monotonic()
   match take attempt {
-    :whole(some(output)) => (:returned(output), ended)
-    :whole(none) => (none, ended)
-    :cut_short(_) => (:stopped(:canceled), ended)
+    :whole(some(output)) => :returned(output)
+    :whole(none) => none
+    :cut_short(_) => :stopped(:canceled)
   }
 }
 
@@ -307,9 +325,8 @@ fn deliver<Job: Owned, Output: Owned>(
   pool: port Pool<Job, Output>,
   on_outcome: concurrent fn(take Outcome<Ending<Output>>),
 ) {
-  var outcomes = Outcomes<Ending<Output>>.new(), spent = List<Job>()
-  while wait_for_outcomes(pool, edit outcomes, edit spent) {
-    spent.clear()
+  var outcomes = Outcomes<Ending<Output>>.new()
+  while wait_for_outcomes(pool, edit outcomes) {
     while outcomes.pop() is some(outcome) { on_outcome(outcome) }
   }
 }
@@ -318,16 +335,15 @@ fn deliver<Job: Owned, Output: Owned>(
 fn wait_for_outcomes<Job: Owned, Output: Owned>(
   pool: port Pool<Job, Output>,
   edit outcomes: Outcomes<Ending<Output>>,
-  edit spent: List<Job>,
 ) -> Bool {
   has_outcomes = pool.outcome_signal()
-  if has_outcomes.wait_for_item(() => pool.take_outcomes(edit outcomes, edit spent)) is :ok(next) {
+  if has_outcomes.wait_for_item(() => pool.take_outcomes(edit outcomes)) is :ok(next) {
     return next is :ok(_)
   }
 
   // After a cancel, no job's outcome should wait for a worker that can't be stopped.
   wake(pool.cancel())
-  as_cleanup(() => has_outcomes.wait_for_item(() => pool.take_outcomes(edit outcomes, edit spent)))
+  as_cleanup(() => has_outcomes.wait_for_item(() => pool.take_outcomes(edit outcomes)))
     is :ok(:ok(_))
 }
 
@@ -372,17 +388,13 @@ internal fn Pool.start(edit self, worker: Worker, unit: tasks.UnitId) -> tasks.N
 internal fn Pool.carry_on(
   edit self,
   worker: Worker,
-  take spent: Job?,
   take output: Output,
   ended: MonotonicTime,
   turn_began: MonotonicTime,
 ) -> (Started<Job>?, tasks.Notify?) uses Clock.monotonic, tasks {
   // The worker may have waited for the lock since `ended`, and the next job mustn't pay for that.
   time = Clock.monotonic()
-  if take spent is some(job) { @spent.push(job) }
   @finish_job(worker, :returned(output), ended)
-
-  // This unit ends before the one that `start` was given, which still has the first job to free.
   @lock_waits.set_unit(worker, tasks.current_unit())
 
   // The turn's deadline leaves a job its full time only if it starts within `longest_turn`.
@@ -406,16 +418,14 @@ internal fn Pool.end_turn(
   @sleepers()
 }
 
-// Trades the reader's empty buffers for full ones, or returns none if it should wait.
+// Trades the reader's empty buffer for a full one, or returns none if it should wait.
 internal fn Pool.take_outcomes(
   edit self,
   edit outcomes: Outcomes<Ending<Output>>,
-  edit spent: List<Job>,
 ) -> tasks.Next<()>? {
   if not outcomes.is_empty() { return :ok(()) }
   if not replace(edit @is_reader_due, false) and not @state.is_drained() { return none }
   @state.trade_outcomes(edit outcomes)
-  swap(edit spent, edit @spent)
   if not outcomes.is_empty() { :ok(()) } else if @state.is_drained() { :done } else { none }
 }
 
@@ -460,7 +470,6 @@ internal fn Pool.cancel(edit self) -> List<tasks.Notify> uses Clock.monotonic {
 }
 
 internal fn Pool.take_last_outcomes(edit self) -> Outcomes<Ending<Output>> {
-  @spent.clear()
   var outcomes = Outcomes<Ending<Output>>.new()
   @state.trade_outcomes(edit outcomes)
   outcomes

@@ -470,7 +470,7 @@ test "a worker that was kept waiting for the lock starts no job that its turn ha
   :ok(first) = Jobs.start(0, tasks.current_unit()) else panic("it has a job")
   Jobs.tick(Clock.monotonic())
   _ = tasks.sleep(1ms)
-  expect Jobs.carry_on(0, none, 0, first.time, first.time).0 is none
+  expect Jobs.carry_on(0, 0, first.time, first.time).0 is none
   expect Jobs.unsettled() == 3
 }
 
@@ -483,7 +483,7 @@ test "the reader is called well before either limit on unread outcomes, while th
   for _ in 0..10_000 { pool.relay.record_job(0s) }
   for _ in 0..12 { _ = pool.accept(0, :quick) }
   :ok(first) = pool.start(0, tasks.current_unit()) else panic("it has a job")
-  for _ in 0..4 { _ = pool.carry_on(0, none, 0, first.time, first.time) }
+  for _ in 0..4 { _ = pool.carry_on(0, 0, first.time, first.time) }
   expect pool.relay.has_line() and pool.is_reader_due
 }
 
@@ -512,7 +512,7 @@ test "the watchdog spares a turn's last job while the worker frees its first" {
   sim.set_max_delay(0ms)
   queue_on_first_worker([:quick, :slow])
   :ok(first) = Jobs.start(0, tasks.current_unit()) else panic("it has a job")
-  expect tasks.isolated(() => Jobs.carry_on(0, none, 0, first.time, first.time).0 is not none)
+  expect tasks.isolated(() => Jobs.carry_on(0, 0, first.time, first.time).0 is not none)
   _ = tasks.sleep(5s)
   Jobs.tick(Clock.monotonic())
   expect Jobs.culprits() == []
@@ -592,7 +592,7 @@ test "a job's time starts when its worker has the lock, whoever had it before" {
   _ = Jobs.shard(0)
   _ = tasks.sleep(1ms)
   now = Clock.monotonic()
-  expect Jobs.carry_on(0, none, 0, first.time, now).0?.time == now
+  expect Jobs.carry_on(0, 0, first.time, now).0?.time == now
 }
 
 // Keeps each of the watchdog's calls waiting for the lock, for the next of these times.

@@ -79,6 +79,7 @@ fn one_worker() -> Pool<Upload, ()> {
     shard_size: 1,
     max_overlap: 0,
     overruns_to_quarantine: 100,
+    check_interval: 1h,  // A tick would reject the jobs that are behind a stuck one.
   })
 
   pool.assign(0, [0])
