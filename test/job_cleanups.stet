@@ -80,7 +80,31 @@ fn a_whole_shard_hangs() {
   expect_by(began + 2s, bad + others, "A's and B's outcomes")
 }
 
-type Case = one_panics | one_hangs | many_panic | shard_hangs
+fn jobs_panic_and_then_hang() {
+  began = Clock.monotonic()
+  good = send(a, 40, :quick)
+  bad = send(a, 4, :panics_in_a_transaction)
+  others = run(() => {
+    _ = tasks.sleep(100ms)
+    send(b, 8, :sleeps(1ms))
+  })
+
+  expect_stuck(bad)
+  expect_outputs(good + others)
+  expect_culprits([a])
+  expect_by(began + 2s, good + bad + others, "A's and B's outcomes")
+}
+
+// It's the first job of its turn.
+fn a_cleanup_panics_and_the_next_hangs() {
+  began = Clock.monotonic()
+  bad = send(a, 1, :quick, :panics, free_part: :spins(3s))
+  run(() => {})
+  expect_stuck(bad)
+  expect_by(began + 2s, bad, "A's outcome")
+}
+
+type Case = one_panics | one_hangs | many_panic | shard_hangs | job_then_cleanup | two_cleanups
 
 fn main() {
   for case in Case.all {
@@ -90,6 +114,8 @@ fn main() {
         :one_hangs => one_hangs_among_many()
         :many_panic => many_panic_beside_a_neighbor()
         :shard_hangs => a_whole_shard_hangs()
+        :job_then_cleanup => jobs_panic_and_then_hang()
+        :two_cleanups => a_cleanup_panics_and_the_next_hangs()
       }
     })
   }

@@ -8,10 +8,15 @@ pub const a: Customer = 0
 pub const b: Customer = 1
 pub const c: Customer = 2
 
-pub type Work = quick | sleeps(Duration)
+pub type Work = quick | sleeps(Duration) | panics_in_a_transaction
 pub type Cleanup = harmless | panics | spins(Duration)
 
-pub unique type Upload { work: Work, free: Cleanup } cleanup clean_up(free)
+// Its part is cleaned up after it is.
+pub unique type Upload { work: Work, free: Cleanup, part: Part } cleanup clean_up(free)
+unique type Part { free: Cleanup } cleanup clean_up(free)
+
+// It's like one whose rollback waits on a dead connection.
+unique type Transaction {} cleanup tasks.sleep(forever)
 
 fn clean_up(how: Cleanup) {
   match how {
@@ -28,6 +33,10 @@ fn render(_worker: Worker, ticket: Ticket<Upload>) -> JobId {
   match ticket.job.work {
     :quick => {}
     :sleeps(time) => _ = tasks.sleep(time)
+    :panics_in_a_transaction => {
+      _transaction = Transaction {}
+      panic("this job is meant to panic")
+    }
   }
 
   ticket.id
@@ -93,9 +102,19 @@ pub fn run<R: Owned>(body: concurrent fn() -> R) -> R {
   )
 }
 
-pub fn send(customer: Customer, count: Size, work: Work, free: Cleanup = :harmless) -> List<JobId> {
+pub fn send(
+  customer: Customer,
+  count: Size,
+  work: Work,
+  free: Cleanup = :harmless,
+  free_part: Cleanup = :harmless,
+) -> List<JobId> {
   List.filled_by(count, _ => {
-    shardpool.submit(Jobs, customer, Upload { work, free }) catch _ {
+    shardpool.submit(Jobs, customer, Upload {
+      work,
+      free,
+      part: Part { free: free_part },
+    }) catch _ {
       panic("a job wasn't accepted")
     }
   })
