@@ -241,7 +241,8 @@ fn run_jobs<Job: Owned, Output: Copy + Owned>(
   has_work = pool.work_signal(worker)
   deadline = longest_turn + config.time_limit + config.stop_after
   while not tasks.is_canceled() {
-    // This unit's end tells the watchdog that the turn is over, with no need of the lock.
+    // This unit's end tells the watchdog that the turn is over, with no need of the lock. It must
+    // own no job, since a unit that panics has ended before its cleanups run.
     ending = tasks.isolated(() => run_turn(pool, worker, has_work, deadline, work)) catch e {
       match e {
         NoMoreWork(_) => return
@@ -265,11 +266,13 @@ fn run_turn<Job: Owned, Output: Copy + Owned>(
   unit = tasks.current_unit()
 
   // The first job is taken outside `contain`, since the wait for it mustn't use up the deadline.
-  :ok(:ok(first)) = take has_work.wait_for_item(() => pool.start(worker, unit))
-    else fail NoMoreWork {}
-  began = first.time
-  ending = contain(deadline, () => some(work(worker, first.ticket)))
-  _ = take first
+  // So it needs a unit of its own to be dropped in.
+  (ending, began) = tasks.isolated(() => {
+    :ok(:ok(first)) = has_work.wait_for_item(() => pool.start(worker, unit)) else fail NoMoreWork {}
+    (contain(deadline, () => some(work(worker, first.ticket))), first.time)
+  }) catch tasks.StopReport(stop) {
+    return :stopped(stop.reason)
+  }
 
   ended = Clock.monotonic()
   if ending is some(:returned(output)) and may_carry_on(ended - began) {
@@ -391,11 +394,10 @@ internal fn Pool.carry_on(
   take output: Output,
   ended: MonotonicTime,
   turn_began: MonotonicTime,
-) -> (Started<Job>?, tasks.Notify?) uses Clock.monotonic, tasks {
+) -> (Started<Job>?, tasks.Notify?) uses Clock.monotonic {
   // The worker may have waited for the lock since `ended`, and the next job mustn't pay for that.
   time = Clock.monotonic()
   @finish_job(worker, :returned(output), ended)
-  @lock_waits.set_unit(worker, tasks.current_unit())
 
   // The turn's deadline leaves a job its full time only if it starts within `longest_turn`.
   next = if time - turn_began <= longest_turn { @start_job(worker, time) } else { none }

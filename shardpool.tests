@@ -508,14 +508,14 @@ test "a job whose turn has ended is judged by when it returned, and not by the w
   expect unread.pop()?.fate == if length == 1s { :completed(:returned(0)) } else { :stuck(0) }
 }
 
-test "the watchdog spares a turn's last job while the worker frees its first" {
+test "a job isn't spared until its whole turn has ended, since its cleanups may be running" {
   sim.set_max_delay(0ms)
   queue_on_first_worker([:quick, :slow])
   :ok(first) = Jobs.start(0, tasks.current_unit()) else panic("it has a job")
   expect tasks.isolated(() => Jobs.carry_on(0, 0, first.time, first.time).0 is not none)
   _ = tasks.sleep(5s)
   Jobs.tick(Clock.monotonic())
-  expect Jobs.culprits() == []
+  expect Jobs.culprits() == [0]
 }
 
 type SlowCall =
