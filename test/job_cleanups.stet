@@ -3,19 +3,13 @@
 import shardpool { JobId }
 import tasks
 import ./uploads {
-  Cleanup, Jobs, Ledger, Seen, a, b, c, expect_by, expect_culprits, expect_outputs, new_pool, run,
-  send, warm_up,
+  Cleanup, Jobs, Ledger, Seen, a, b, c, expect_by, expect_culprits, expect_outputs, expect_stuck,
+  new_pool, run, send, warm_up,
 }
 
 fn expect_panics(ids: [JobId]) {
   for id in ids {
     if Seen.fate(id) != :completed(:stopped(:panic)) { panic("a cleanup's panic wasn't its job's") }
-  }
-}
-
-fn expect_stuck(ids: [JobId]) {
-  if ids.any(id => Seen.fate(id) is not some(:stuck(_))) {
-    panic("a hanging cleanup wasn't reported")
   }
 }
 

@@ -138,6 +138,10 @@ pub fn expect_outputs(ids: [JobId]) {
   }
 }
 
+pub fn expect_stuck(ids: [JobId]) {
+  if ids.any(id => Seen.fate(id) is not some(:stuck(_))) { panic("a hang wasn't reported") }
+}
+
 pub fn expect_by(time: MonotonicTime, ids: [JobId], what: Str) {
   if not Seen.has_by(ids, time) { fail Late { what } }
 }
