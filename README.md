@@ -73,7 +73,7 @@ and add room for what everyone else sends while that many are read. By default t
 
 Outcomes keep their order, so others' can still wait behind a flooder's share, and a heavy sender can reach its own limit that way. With about 10,000 read a second, a flood got 14% of a 6,000-a-second customer's jobs refused, and none of a 4,000-a-second one's. A lower `outcomes_per_customer` shortens the wait.
 
-To bring your own workers, such as processes, use [`shardpool.Scheduler`](core/scheduler.stet). It makes the same decisions, and has no threads, locks or clock.
+To bring your own workers, such as processes, use [`shardpool.Scheduler`](core/scheduler.stet). It makes the same decisions, and has no threads, locks or clock. It drops a job in the call that refuses or rejects it, unless you pass `keeps_discards` to `new`, and collect such jobs with `take_discard`.
 
 The demo takes one bad customer among 5,000 through quarantine and out again:
 

@@ -2,7 +2,7 @@
 // then its oldest is run as a trial. A newer one could clear it while bad jobs were still held.
 
 import ./config { Config }
-import ./jobs { Rejection, Selection, Ticket }
+import ./jobs { Selection, Ticket }
 import ./shards { Customer }
 
 // A suspect is on trial from when a job of its is given to the lane until that worker comes back.
@@ -47,14 +47,20 @@ internal fn Lane.admit(edit self, customer: Customer, now: MonotonicTime) {
   @suspects[customer] = Suspect<Job> { next_trial: now + @config.trial_interval }
 }
 
-internal fn Lane.hold(edit self, take ticket: Ticket<Job>, now: MonotonicTime) fails Rejection {
+// Whether a suspect has as many jobs held as it may.
+internal fn Lane.is_full(self, customer: Customer) -> Bool {
+  proved require @has(customer)
+
+  @suspects[customer].held.size >= @config.hold_capacity
+}
+
+internal fn Lane.hold(edit self, take ticket: Ticket<Job>, now: MonotonicTime) {
   proved require @has(ticket.customer)
   claim every jobs: Selection {
-    @pending(jobs) == (old self).pending(jobs) + if succeeds { jobs.among([ticket]) } else { 0 }
+    @pending(jobs) == (old self).pending(jobs) + jobs.among([ticket])
   }
 
   edit suspect = @suspects[ticket.customer]
-  if suspect.held.size >= @config.hold_capacity { fail :quarantine_full }
   suspect.held.push_back(Held { ticket, expires: now + @config.hold_limit })
 }
 

@@ -30,6 +30,9 @@ pub unique type Scheduler<Job: Owned, Output: Owned> {
   next_id: JobId = 0,
   is_closed: Bool = false,
 
+  // The jobs that have been refused or rejected, or none if those are dropped at once.
+  discards: List<Job>?,
+
   // How many accepted jobs have no outcome yet.
   pub readonly unsettled: Size = 0,
 
@@ -138,7 +141,12 @@ pub unique type Scheduler<Job: Owned, Output: Owned> {
     every worker: Worker { @workers.doing(worker) == (old @workers).doing(worker) }
   }
 
-pub fn Scheduler.new(config: Config = Config {}) -> Scheduler<Job, Output> fails BadConfig {
+// A job that's refused or rejected is dropped in that call, which runs its cleanup. If you hold a
+// lock around your calls, pass `keeps_discards`, and get such jobs from `take_discard` instead.
+pub fn Scheduler.new(
+  config: Config = Config {},
+  keeps_discards: Bool = false,
+) -> Scheduler<Job, Output> fails BadConfig {
   claim if succeeds {
     result.config == config
       and result.is_balanced()
@@ -155,6 +163,7 @@ pub fn Scheduler.new(config: Config = Config {}) -> Scheduler<Job, Output> fails
     shards: Shards(checked),
     workers: Workers<Job>.new(),
     lane: Lane<Job>.new(config),
+    discards: if keeps_discards { some(List<Job>()) } else { none },
   }
 }
 
@@ -318,14 +327,17 @@ pub inline fn Scheduler.submit_by(
     @owners == old @owners
   }
 
-  if @is_closed { fail :closed }
-  if @outcomes.size() >= @config.outcome_capacity { fail :outcomes_unread }
-  if @outcomes.has_at_least(@config.outcomes_per_customer, customer) { fail :outcomes_unread }
+  if @is_closed { fail discard(edit @discards, job, :closed) }
+  if @outcomes.size() >= @config.outcome_capacity
+      or @outcomes.has_at_least(@config.outcomes_per_customer, customer) {
+    fail discard(edit @discards, job, :outcomes_unread)
+  }
+
   id = @next_id
   if @quick_choice(customer) is some(worker) {
     @workers.enqueue(worker, Ticket { id, customer, job })
   } else {
-    if @is_leaving(customer) { fail :leaving }
+    if @is_leaving(customer) { fail discard(edit @discards, job, :leaving) }
     @place(Ticket { id, customer, job }, clock())
   }
 
@@ -472,6 +484,14 @@ pub fn Scheduler.trade_outcomes(edit self, edit empty: Fifo<Outcome<Output>>) {
   @taken = proof_only(@history())
   @outcomes.trade(edit empty)
 }
+
+// Removes and returns the newest job that was refused or rejected, if `keeps_discards` was passed.
+pub fn Scheduler.take_discard(edit self) -> Job? {
+  edit kept = @discards else return none
+  kept.pop()
+}
+
+pub fn Scheduler.has_discards(self) -> Bool { @discards is some(kept) and not kept.is_empty() }
 
 pub fn Scheduler.has_outcomes(self) -> Bool { @outcomes.size() > 0 }
 
@@ -643,7 +663,6 @@ fn Scheduler.move_queue(edit self, worker: Worker, now: MonotonicTime) {
 
 fn Scheduler.expire_held_jobs(edit self, now: MonotonicTime) {
   expired = @lane.take_expired(now)
-  @reject(expired, :held_too_long)
 
   // Held jobs often expire anyway, so it's someone else's doing only if no trial can run.
   lane_workers = List.filled_by(@config.lane_workers, i => u8(@config.workers + i))
@@ -652,6 +671,8 @@ fn Scheduler.expire_held_jobs(edit self, now: MonotonicTime) {
       blame_rejection(edit @incidents, @workers, ticket.customer, lane_workers)
     }
   }
+
+  @reject(expired, :held_too_long)
 }
 
 fn Scheduler.begin_trials(edit self, now: MonotonicTime) {
@@ -685,8 +706,9 @@ fn Scheduler.place(edit self, take ticket: Ticket<Job>, now: MonotonicTime) fail
   claim every other: Customer { @workers.still_serves(old @workers, other) }
 
   if @lane.has(ticket.customer) {
-    if @is_closed { fail :closed }
-    if @is_leaving(ticket.customer) { fail :leaving }
+    if @is_closed { fail discard(edit @discards, ticket.job, :closed) }
+    if @is_leaving(ticket.customer) { fail discard(edit @discards, ticket.job, :leaving) }
+    if @lane.is_full(ticket.customer) { fail discard(edit @discards, ticket.job, :quarantine_full) }
     return @lane.hold(ticket, now)
   }
 
@@ -702,14 +724,15 @@ fn Scheduler.dispatch(edit self, take ticket: Ticket<Job>) fails Rejection {
   claim if succeeds { @has_gained(old self, [ticket]) } else { @has_gained(old self, []) }
   claim every other: Customer { @workers.still_serves(old @workers, other) }
 
-  seat = @shards.seat(ticket.customer) else fail :unknown_customer
+  seat =
+    @shards.seat(ticket.customer) else fail discard(edit @discards, ticket.job, :unknown_customer)
   shard = @shards.workers_at(seat)
   if not @is_leaving(ticket.customer) { @routes.remember(ticket.customer, shard, @shards.size()) }
   (worker, load) = @workers.least_busy(shard)
   is_stalled = @workers.is_stalled(worker)
   if is_stalled or load >= @config.queue_capacity {
     blame_rejection(edit @incidents, @workers, ticket.customer, shard)
-    fail if is_stalled { Rejection.shard_stalled } else { Rejection.queues_full }
+    fail discard(edit @discards, ticket.job, if is_stalled { :shard_stalled } else { :queues_full })
   }
 
   @workers.enqueue(worker, ticket)
@@ -884,10 +907,23 @@ fn forget_in_reports(edit incidents: Map<Customer, Incident>, customer: Customer
   for _, edit incident in incidents { incident.forget(customer) }
 }
 
-fn Scheduler.reject(edit self, tickets: [Ticket<Job>], reason: Rejection) {
+fn Scheduler.reject(edit self, take tickets: List<Ticket<Job>>, reason: Rejection) {
   claim @has_gained(old self, tickets)
 
-  for ticket in tickets { @settle(ticket.id, ticket.customer, :rejected(reason)) }
+  for done, ticket in take tickets {
+    invariant @has_gained(old self, (old tickets)[..done])
+
+    @settle(ticket.id, ticket.customer, :rejected(reason))
+    _ = discard(edit @discards, ticket.job, reason)
+  }
+}
+
+// Every job that won't be run goes through here. It returns `reason`, for a caller to fail with.
+fn discard<Job: Owned>(edit discards: List<Job>?, take job: Job, reason: Rejection) -> Rejection {
+  claim result == reason
+
+  if edit discards is some(kept) { kept.push(job) }
+  reason
 }
 
 inline fn Scheduler.settle(edit self, id: JobId, customer: Customer, take fate: Fate<Output>) {

@@ -13,7 +13,7 @@ import shardpool { Outcomes, Pool, Scheduler }
 locked port Jobs = Pool<Int, Int>
 
 fn use_a_scheduler() -> Bool {
-  var pool = Scheduler<Int, Int>.new(), unread = Outcomes<Int>.new()
+  var pool = Scheduler<Int, Int>.new(keeps_discards: true), unread = Outcomes<Int>.new()
   now = Clock.monotonic()
   pool.assign(0, [0, 1, 2, 3])
   pool.add_customer(1)
@@ -34,6 +34,8 @@ fn use_a_scheduler() -> Bool {
   pool.trade_outcomes(edit unread)
   pool.is_drained()
     and pool.unread_outcomes() == 0
+    and not pool.has_discards()
+    and pool.take_discard() is none
     and pool.culprits() == [0]
     and pool.report(0) is some(report)
     and not report.text().is_empty()

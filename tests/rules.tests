@@ -29,6 +29,8 @@ type World {
   started: Set<Int> = Set(),
   overran: Set<Int> = Set(),
   settled: Set<Int> = Set(),
+  keeps_discards: Bool,
+  discarded: Set<Int> = Set(),
 
   // Pairs of jobs whose outcomes have to come in this order.
   in_order: List<(Int, Int)> = [],
@@ -39,7 +41,9 @@ type World {
 
 fn World.new(config: Config) -> World {
   in_use = List.filled_by(config.lane_workers, i => Worker(config.workers + i))
-  World { real: Scheduler<Int, Int>.new(config), plain: Model(config), in_use }
+  keeps_discards = config.seed % 2 == 0
+  real = Scheduler<Int, Int>.new(config, keeps_discards)
+  World { real, plain: Model(config), in_use, keeps_discards }
 }
 
 // With no shard, the scheduler chooses one. plain_shards.tests checks that, and the refusals.
@@ -119,6 +123,7 @@ fn World.submit(edit self, customer: Int) {
   expected = @plain.submit(customer)
   id = @real.submit(customer, @owners.size, @now()) catch reason {
     expect reason == expected
+    expect @real.take_discard() == if @keeps_discards { some(@owners.size) } else { none }
     @seen.add(reason.name)
     if reason is :outcomes_unread and @real.unread_outcomes() < @real.config.outcome_capacity {
       @seen.add(if @real.is_quarantined(customer) { "a suspect's limit" } else { "an own limit" })
@@ -214,6 +219,8 @@ fn World.check_outcome(edit self, outcome: Outcome<Int>) {
   expect @settled.add(outcome.id) and outcome.customer == @owners[outcome.id]
   expect (outcome.fate is :stuck(_)) == @overran.has(outcome.id)
   expect (outcome.fate is :rejected(_)) != @started.has(outcome.id)
+  while @real.take_discard() is some(job) { expect @discarded.add(job) }
+  expect @discarded.swap_remove(outcome.id) == (@keeps_discards and outcome.fate is :rejected(_))
   expect @in_order.all(((earlier, later)) => later != outcome.id or @settled.has(earlier))
   is_own = @stays.get(outcome.customer) is some(stay) and outcome.id >= stay.first_job
   if is_own and outcome.fate is :stuck(_) { @overruns_since_release[outcome.customer] += 1 }
@@ -289,7 +296,7 @@ fn World.wind_down(edit self) {
     @tick()
   }
 
-  expect @settled.size == @owners.size
+  expect @settled.size == @owners.size and @discarded.is_empty() and not @real.has_discards()
   expect @stays.all((_, stay) => not stay.is_told_to_leave)
 }
 
