@@ -1,13 +1,13 @@
 // A worker pool that gives each customer a different small set of workers, so that one customer's
 // hanging jobs leave everyone else a way through.
 //
-// A Scheduler makes the decisions. A Pool runs one on real threads, with one for each worker and
-// one for a watchdog.
+// A Scheduler makes the decisions. A Pool runs one on real threads, with one for each worker, one
+// for a watchdog, and one for a *cleaner*, which drops the jobs that are rejected.
 
 pub module
 
 import tasks
-import ./core/config
+import ./core/config { max_workers }
 import ./core/fifo
 import ./core/incidents
 import ./core/jobs
@@ -79,7 +79,7 @@ pub port type Pool<Job: Owned, Output: Owned> {
 
 pub fn Pool.new(config: Config = Config {}) -> Pool<Job, Output> fails BadConfig uses tasks {
   Pool {
-    state: Scheduler<Job, Ending<Output>>.new(config),
+    state: Scheduler<Job, Ending<Output>>.new(config, keeps_discards: true),
     has_work: List.filled_by(256, _ => tasks.Notify.new()),
     has_outcomes: tasks.Notify.new(),
     needs_watching: tasks.Notify.new(),
@@ -155,7 +155,7 @@ pub fn Pool.report(edit self, culprit: Customer) -> Report? uses Clock.monotonic
 // When `body` returns, the pool closes, and this returns its result once the queued jobs have run.
 // If `body` fails, or the caller or the threads are canceled, the queued jobs are rejected and the
 // running ones are canceled. Either way, `on_outcome` has then been called once for every accepted
-// job.
+// job, and each of those has been cleaned up.
 //
 // A package can't start threads unless it's trusted with all of a program's rights. So call this
 // from main's own task, and start them for it:
@@ -168,7 +168,7 @@ pub fn run<Job: Owned, Output: Copy + Owned, R: Owned, E: Copy>(
   body: concurrent fn() -> R fails E,
 ) -> R fails E uses Clock.monotonic, tasks {
   (_, answer, _) = tasks.all(
-    () => threads(first_worker_thread + pool.worker_count()),
+    () => threads(first_worker_thread + pool.cleaner() + 1),
     () => {
       answer = body()
       wake(pool.close())
@@ -192,6 +192,7 @@ pub fn serve<Job: Owned, Output: Copy + Owned>(
   work: concurrent fn(Worker, Ticket<Job>) -> Output,
 ) uses Clock.monotonic, tasks {
   config = pool.config()
+  cleaner = pool.cleaner()
   if thread == watchdog_thread {
     keep_watch(pool, config)
     if tasks.is_canceled() {
@@ -199,8 +200,10 @@ pub fn serve<Job: Owned, Output: Copy + Owned>(
       wake(pool.cancel())
       as_cleanup(() => keep_watch(pool, config))
     }
-  } else if first_worker_thread <= thread < first_worker_thread + pool.worker_count() {
+  } else if first_worker_thread <= thread < first_worker_thread + cleaner {
     run_jobs(pool, thread - first_worker_thread, config, work)
+  } else if thread == first_worker_thread + cleaner {
+    run_cleaner(pool, cleaner, config, work)
   }
 }
 
@@ -230,6 +233,29 @@ fn keep_watch<Job: Owned, Output: Owned>(pool: port Pool<Job, Output>, config: C
     next_look = if look.has_line { patience } else { longest_sleep }
     _ = needs_watching.wait(min(next_look, next_tick - now))
   }
+}
+
+// The cleaner may be a lane worker too. It does one thing at a time, so that no cleanup counts
+// against a trial.
+fn run_cleaner<Job: Owned, Output: Copy + Owned>(
+  pool: port Pool<Job, Output>,
+  worker: Worker,
+  config: Config,
+  work: concurrent fn(Worker, Ticket<Job>) -> Output,
+) {
+  loop {
+    run_jobs(pool, worker, config, work)
+    if tasks.is_canceled() or not clean_up_one(pool) { break }
+  }
+
+  // A cancel may not have reached the pool yet, and it rejects every job that hasn't started.
+  if tasks.is_canceled() { wake(pool.cancel()) }
+  while clean_up_one(pool) {}
+}
+
+// Returns false if there was no job to drop. A cleanup's panic is only logged.
+fn clean_up_one<Job: Owned, Output: Owned>(pool: port Pool<Job, Output>) -> Bool {
+  tasks.isolated(() => pool.take_discard() is not none) catch _ { true }
 }
 
 fn run_jobs<Job: Owned, Output: Copy + Owned>(
@@ -361,7 +387,11 @@ fn deliver_the_rest<Job: Owned, Output: Owned>(
 
 internal fn Pool.config(self) -> Config { @state.config }
 
-internal fn Pool.worker_count(self) -> Worker { @state.config.total_workers() }
+// The cleaner is one more worker, which is given no jobs. A pool that has no thread to spare uses
+// the lane's last, since that holds up the least.
+internal fn Pool.cleaner(self) -> Worker { min(@state.config.total_workers(), max_workers - 1) }
+
+internal fn Pool.take_discard(edit self) -> Job? { @state.take_discard() }
 
 internal fn Pool.work_signal(self, worker: Worker) -> tasks.Notify { @has_work[worker] }
 
@@ -377,11 +407,14 @@ internal fn Pool.accept(edit self, customer: Customer, take job: Job) -> (JobId,
   (id, if @relay.next() is some(worker) { @has_work[worker] } else { @call_watchdog() })
 }
 
-// Returns none if the worker should wait.
+// Returns none if the worker should wait. The cleaner is also `done` when it has a job to drop.
 internal fn Pool.start(edit self, worker: Worker, unit: tasks.UnitId) -> tasks.Next<Started<Job>>?
     uses Clock.monotonic {
   if @state.is_drained() { return :done }
-  if @relay.is_in_line(worker) or not @state.has_queue(worker) { return none }
+  if @relay.is_in_line(worker) or not @state.has_queue(worker) {
+    return if worker == @cleaner() and @state.has_discards() { :done } else { none }
+  }
+
   @lock_waits.set_unit(worker, unit)
   :ok(try @start_job(worker, Clock.monotonic()))
 }
@@ -515,6 +548,7 @@ fn Pool.sleepers(edit self) -> List<tasks.Notify> {
   var sleepers = List<tasks.Notify>()
   while @state.next_to_wake() is some(worker) { @relay.join(worker) }
   while @relay.next() is some(worker) { sleepers.push(@has_work[worker]) }
+  if @state.has_discards() { sleepers.push(@has_work[@cleaner()]) }
   if @call_reader() is some(signal) { sleepers.push(signal) }
   if @call_watchdog() is some(signal) { sleepers.push(signal) }
   sleepers

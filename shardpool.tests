@@ -61,7 +61,7 @@ test "a pool with no jobs ends with its body's result, and is then closed" {
 
 test "a thread that the pool didn't ask for has nothing to do" {
   _ = submit(Jobs, 0, :quick)
-  serve(Jobs, each(-1, 6, 258), perform)
+  serve(Jobs, each(-1, 7, 258), perform)
   expect Jobs.unsettled() == 1
 }
 
@@ -600,9 +600,9 @@ shared type Contended { waits: List<Millis> }
 
 Contended is Jobs {
   forward add_customer, assign, shard, is_quarantined, unsettled, culprits, report, config
-  forward worker_count, work_signal, outcome_signal, watch_signal, accept, start, carry_on
+  forward cleaner, work_signal, outcome_signal, watch_signal, accept, start, carry_on
   forward end_turn, take_outcomes, close, cancel, take_last_outcomes, retire, evict, is_leaving
-  forward release
+  forward release, take_discard
 
   fn tick(edit self, asked: MonotonicTime) {
     sim.block_core(1ms * (@waits.pop() else 0))

@@ -235,7 +235,12 @@ fn read_reports() {
 // its least busy: the first two, and the last two, which are the lane's.
 fn start_threads(count: Int, accounts: [Customer], jobs: Int) {
   total = min(count + submitters, 256)
-  hosts = if total > count { [count, count + 1, count + 2, count + 3] } else { [0, 1, 254, 255] }
+  hosts = if total == count + submitters {
+    [count, count + 1, count + 2, count + 3]
+  } else {
+    [0, 1, 254, 255]
+  }
+
   cores.each(total, thread => {
     _ = tasks.all(
       () => if thread < count { shardpool.serve(Previews, thread, render) },

@@ -1,6 +1,6 @@
-// Holds a pool's lock while short jobs run, with hopeless searches for a shard and with refused
-// uploads that are slow to free. A worker then waits far longer than the time limit to say that its
-// job is over, and none of that may count against the job.
+// Holds a pool's lock while short jobs run, with hopeless searches for a shard and in a way that no
+// method can time. A worker then waits far longer than the time limit to say that its job is over,
+// and none of that may count against the job.
 
 import cores
 import shardpool { Config, Ending, Outcome, Pool, Ticket, Worker }
@@ -16,10 +16,7 @@ const culprit = 1
 const newcomer = 2
 
 // A quick job is finished within its worker's turn, and a short one after it.
-type Work = quick | short | hang | upload(Bulky)
-
-// Stands in for a value that has many millions of parts.
-unique type Bulky { time_to_free: Duration } cleanup spin_for(time_to_free)
+type Work = quick | short | hang
 
 locked port Jobs = Pool<Work, Worker>
 locked port Sent = Count { add, total }
@@ -31,7 +28,7 @@ fn Count.add(edit self) { @jobs += 1 }
 
 fn Count.total(self) -> Int { @jobs }
 
-fn submit(customer: Int, take work: Work) {
+fn submit(customer: Int, work: Work) {
   _ = shardpool.submit(Jobs, customer, work) catch _ { panic("a job wasn't accepted") }
   Sent.add()
 }
@@ -43,7 +40,7 @@ fn spin_for(time: Duration) {
 
 fn perform(worker: Worker, ticket: Ticket<Work>) -> Worker {
   match ticket.job {
-    :quick | :upload(_) => spin_for(10us)
+    :quick => spin_for(10us)
     :short => _ = tasks.sleep(20ms)
     :hang => _ = tasks.sleep(forever)
   }
@@ -71,8 +68,9 @@ fn hold_the_lock() {
   }
 }
 
-fn have_an_upload_refused() {
-  _ = shardpool.submit(Jobs, newcomer, :upload(Bulky { time_to_free: lock_held_for })) catch _ {}
+// Stands in for copying a value that has many millions of parts.
+fn hold_it_untimed() {
+  atomic Jobs { spin_for(lock_held_for) }
 }
 
 fn play() {
@@ -82,7 +80,7 @@ fn play() {
 
   for round in 0..5 {
     for _ in 0..20_000 { submit(innocent, :quick) }
-    if round < 2 { hold_the_lock() } else { have_an_upload_refused() }
+    if round < 2 { hold_the_lock() } else { hold_it_untimed() }
     wait_for_outcomes()
   }
 

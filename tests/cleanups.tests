@@ -158,3 +158,36 @@ test "nor does it when customers submit and are evicted at once" with Jobs = tri
 
   expect_each_job_to_answer_for_itself()
 }
+
+test "a rejected job is cleaned up at once, and not only when the pool ends" {
+  sim.set_max_delay(0ms)
+  with Jobs = triangle(each(3, 253)) {
+    run(() => {
+      for _ in 0..3 { submit(0, Plan { work: :slow, has_bad_cleanup: false }) }
+      _ = tasks.sleep(10ms)
+      take_step(:evict(0))
+      _ = tasks.sleep(1ms)
+      expect Records.all().map(record => record.cleanups) == [0, 0, 1]
+    })
+  }
+}
+
+test "in the largest pool, it waits for the trial that the cleaner is running"
+    with Jobs = triangle(253) {
+  sim.set_max_delay(0ms)
+  run(() => {
+    for work in [Work.hang, :hang, :slow, :quick] {
+      submit(0, Plan { work, has_bad_cleanup: false })
+    }
+
+    // It's quarantined at 1.25 s, and its trial runs from 2.25 s to 2.85 s.
+    _ = tasks.sleep(2500ms)
+    take_step(:evict(0))
+    _ = tasks.sleep(300ms)
+    expect Records.all()[3] is Record { fates: [:rejected(:leaving)], cleanups: 0, .. }
+    _ = tasks.sleep(100ms)
+    expect Records.all()[3].cleanups == 1
+  })
+
+  expect Records.all()[2].fates == [:completed(:returned(()))]
+}
