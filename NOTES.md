@@ -48,6 +48,7 @@ None.
 - While a Pool's jobs average under about 0.1 ms, only some workers are awake at once, and the rest take turns in order. A slow job holds up that line for about half a millisecond, and if all jobs turn slow, every worker is awake within about 5 ms. While there's a line, an outcome may wait about 0.25 ms for `on_outcome`.
 - A job's cleanups, both its value's and its locals', are part of that job, however quick it is. They count as its time, and their panic is its panic, so its output is dropped. Stet runs a cleanup that panics a second time.
 - A job that's accepted and never runs keeps its `rejected` outcome, which may come before its cleanup has run. That cleanup is no overrun, and its panic is only logged. Such jobs are cleaned up newest first, and any that are rejected before `run` wait for it.
+- A job that `submit` refuses is cleaned up in the same way, unless the pool is closed or `queue_capacity` jobs are already waiting for that. It's then cleaned up in the call, whose caller is held up, but doesn't share its panic.
 - Jobs of up to 20 µs run back to back in one unit of work, so they can see the same `tasks.current_unit()`. A panic or a stop still ends only the job that it's in.
 - A Pool stops a stuck job `stop_after` past its time limit, or up to a millisecond later. That interrupts its waits, and it has 100 ms more to return. One that's in a cleanup or a blocking system call can't be stopped, so its worker stays stalled, and `run` doesn't return, until that ends.
 - Closing a pool rejects the jobs that are held in quarantine. A pool can't be opened again.

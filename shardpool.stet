@@ -59,6 +59,9 @@ internal data Started<Job: Owned> { ticket: Ticket<Job>, time: MonotonicTime }
 
 data NoMoreWork {}
 
+// It names the caller if that has to clean up the job itself.
+internal data Refused { reason: Rejection, left_for: tasks.UnitId? }
+
 internal data Look { sleepers: List<tasks.Notify>, has_line: Bool, is_drained: Bool }
 
 // Make a `locked port` from this, and pass it to `run`.
@@ -75,6 +78,10 @@ pub port type Pool<Job: Owned, Output: Owned> {
 
   // Whether the reader has been woken, and has yet to take the outcomes.
   is_reader_due: Bool = false,
+
+  // Refused jobs that their callers are about to take back. A value that has a cleanup can only get
+  // into a new unit of work by way of a port.
+  refused: List<(tasks.UnitId, Job)> = [],
 } where has_work.size == 256
 
 pub fn Pool.new(config: Config = Config {}) -> Pool<Job, Output> fails BadConfig uses tasks {
@@ -130,7 +137,14 @@ pub fn submit<Job: Owned, Output: Owned>(
   customer: Customer,
   take job: Job,
 ) -> JobId fails Rejection uses Clock.monotonic, tasks {
-  (id, sleeper) = pool.accept(customer, job)
+  (id, sleeper) = pool.accept(customer, job) catch refusal {
+    // The caller may be main's own task, where a cleanup's panic would end the program.
+    if refusal.left_for is some(caller) {
+      tasks.isolated(() => { _ = pool.take_refused(caller) }) catch _ {}
+    }
+
+    fail refusal.reason
+  }
 
   // If the caller is stopped before this line, the next tick makes up for it.
   if sleeper is some(signal) { signal.wake_all() }
@@ -391,7 +405,19 @@ internal fn Pool.config(self) -> Config { @state.config }
 // the lane's last, since that holds up the least.
 internal fn Pool.cleaner(self) -> Worker { min(@state.config.total_workers(), max_workers - 1) }
 
-internal fn Pool.take_discard(edit self) -> Job? { @state.take_discard() }
+internal fn Pool.take_discard(edit self) -> Job? uses tasks {
+  // A caller that has been stopped won't come back for its job.
+  if @refused.first_where(left => left.0.has_ended())?.0 is some(caller) {
+    return @take_refused(caller)
+  }
+
+  @state.take_discard()
+}
+
+internal fn Pool.take_refused(edit self, caller: tasks.UnitId) -> Job? {
+  (_, job) = @refused.swap_remove(try @refused.find_where(left => left.0 == caller))
+  job
+}
 
 internal fn Pool.work_signal(self, worker: Worker) -> tasks.Notify { @has_work[worker] }
 
@@ -401,10 +427,25 @@ internal fn Pool.watch_signal(self) -> tasks.Notify { @needs_watching }
 
 // Returns the job's id, and whom to wake for it: its worker, the watchdog or nobody.
 internal fn Pool.accept(edit self, customer: Customer, take job: Job) -> (JobId, tasks.Notify?)
-    fails Rejection uses Clock.monotonic {
-  id = @state.submit_by(customer, job, () => Clock.monotonic())
+    fails Refused uses Clock.monotonic, tasks {
+  id = @state.submit_by(customer, job, () => Clock.monotonic()) catch reason {
+    fail @refuse(reason)
+  }
+
   @relay.join(@state.next_to_wake() else return (id, none))
   (id, if @relay.next() is some(worker) { @has_work[worker] } else { @call_watchdog() })
+}
+
+// Leaves a refused job to the cleaner, which the watchdog's next look wakes. Its caller has to
+// clean it up if the cleaner may have gone, or is so far behind that a flood could fill memory.
+fn Pool.refuse(edit self, reason: Rejection) -> Refused {
+  if reason is not :closed and @state.discard_count() <= @state.config.queue_capacity {
+    return Refused { reason, left_for: none }
+  }
+
+  caller = tasks.current_unit()
+  @refused.push((caller, @state.take_discard() else panic("a refused job is discarded")))
+  Refused { reason, left_for: caller }
 }
 
 // Returns none if the worker should wait. The cleaner is also `done` when it has a job to drop.
@@ -412,7 +453,7 @@ internal fn Pool.start(edit self, worker: Worker, unit: tasks.UnitId) -> tasks.N
     uses Clock.monotonic {
   if @state.is_drained() { return :done }
   if @relay.is_in_line(worker) or not @state.has_queue(worker) {
-    return if worker == @cleaner() and @state.has_discards() { :done } else { none }
+    return if worker == @cleaner() and @state.discard_count() > 0 { :done } else { none }
   }
 
   @lock_waits.set_unit(worker, unit)
@@ -548,7 +589,7 @@ fn Pool.sleepers(edit self) -> List<tasks.Notify> {
   var sleepers = List<tasks.Notify>()
   while @state.next_to_wake() is some(worker) { @relay.join(worker) }
   while @relay.next() is some(worker) { sleepers.push(@has_work[worker]) }
-  if @state.has_discards() { sleepers.push(@has_work[@cleaner()]) }
+  if @state.discard_count() > 0 { sleepers.push(@has_work[@cleaner()]) }
   if @call_reader() is some(signal) { sleepers.push(signal) }
   if @call_watchdog() is some(signal) { sleepers.push(signal) }
   sleepers

@@ -602,7 +602,7 @@ Contended is Jobs {
   forward add_customer, assign, shard, is_quarantined, unsettled, culprits, report, config
   forward cleaner, work_signal, outcome_signal, watch_signal, accept, start, carry_on
   forward end_turn, take_outcomes, close, cancel, take_last_outcomes, retire, evict, is_leaving
-  forward release, take_discard
+  forward release, take_discard, take_refused
 
   fn tick(edit self, asked: MonotonicTime) {
     sim.block_core(1ms * (@waits.pop() else 0))
@@ -647,4 +647,15 @@ test "a hold that begins while the watchdog sleeps is seen, however seldom it ti
   }
 
   expect Jobs.culprits() == []
+}
+
+test "the cleaner takes a refused job whose caller was stopped, and no other caller's" {
+  _ = Jobs.close()
+  expect Jobs.accept(0, :slow) fails Refused { reason: :closed, .. }
+  tasks.isolated(() => {
+    _ = Jobs.accept(0, :quick) catch _ { return }
+  })
+
+  expect Jobs.take_discard() == :quick and Jobs.take_discard() is none
+  expect Jobs.take_refused(tasks.current_unit()) == :slow
 }

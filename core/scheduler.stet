@@ -491,7 +491,7 @@ pub fn Scheduler.take_discard(edit self) -> Job? {
   kept.pop()
 }
 
-pub fn Scheduler.has_discards(self) -> Bool { @discards is some(kept) and not kept.is_empty() }
+pub fn Scheduler.discard_count(self) -> Int { @discards?.size else 0 }
 
 pub fn Scheduler.has_outcomes(self) -> Bool { @outcomes.size() > 0 }
 

@@ -34,7 +34,7 @@ fn use_a_scheduler() -> Bool {
   pool.trade_outcomes(edit unread)
   pool.is_drained()
     and pool.unread_outcomes() == 0
-    and not pool.has_discards()
+    and pool.discard_count() == 0
     and pool.take_discard() is none
     and pool.culprits() == [0]
     and pool.report(0) is some(report)

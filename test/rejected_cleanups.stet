@@ -1,10 +1,11 @@
-// Has jobs rejected whose cleanups panic or hang, on real threads. No other job may suffer.
+// Has jobs rejected or refused whose cleanups panic or hang, on real threads. No other job may
+// suffer.
 
 import shardpool { Config }
 import tasks
 import ./uploads {
   Cleanup, Jobs, Late, Ledger, Seen, a, c, expect_by, expect_culprits, expect_outputs, expect_stuck,
-  new_pool, run, send, warm_up,
+  have_refused, new_pool, run, send, warm_up,
 }
 
 fn evict_a_queued_job(free: Cleanup) {
@@ -48,7 +49,28 @@ fn stall_a_full_shard(free: Cleanup) {
   }
 }
 
-type Case = evicted_panics | evicted_hangs | stalled_are_slow | stalled_panic
+// The caller is `body`, which shares its thread with the reader of outcomes.
+fn refuse_jobs(count: Size, free: Cleanup) {
+  (began, others) = run(() => {
+    warm_up()
+    began = Clock.monotonic()
+    others = send(c, 1, :sleeps(100ms))
+    have_refused(count, free)
+    (began, others)
+  })
+
+  expect_outputs(others)
+  expect_culprits([])
+  expect_by(began + 1s, others, "C's outcome")
+}
+
+type Case =
+  | evicted_panics
+  | evicted_hangs
+  | stalled_are_slow
+  | stalled_panic
+  | refused_are_slow
+  | refused_panic
 
 fn main() {
   // The larger pool has all the threads that a program can.
@@ -60,6 +82,8 @@ fn main() {
           :evicted_hangs => evict_a_queued_job(:spins(3s))
           :stalled_are_slow => stall_a_full_shard(:spins(10ms))
           :stalled_panic => stall_a_full_shard(:panics)
+          :refused_are_slow => refuse_jobs(20, :spins(100ms))
+          :refused_panic => refuse_jobs(5 * config.queue_capacity, :panics)
         }
       })
     }

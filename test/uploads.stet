@@ -120,6 +120,15 @@ pub fn send(
   })
 }
 
+pub fn have_refused(count: Size, free: Cleanup) {
+  stranger = 3
+  for _ in 0..count {
+    upload = Upload { work: :quick, free, part: Part { free: :harmless } }
+    _ = shardpool.submit(Jobs, stranger, upload) catch _ { continue }
+    panic("a job wasn't refused")
+  }
+}
+
 // A cold worker's job may not be quick.
 pub fn warm_up() {
   var ids = List<JobId>()

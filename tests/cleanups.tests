@@ -191,3 +191,15 @@ test "in the largest pool, it waits for the trial that the cleaner is running"
 
   expect Records.all()[2].fates == [:completed(:returned(()))]
 }
+
+test "a refused job is cleaned up in the call once the cleaner's queue is full, or the pool is closed"
+    with Jobs = triangle(3) {
+  sim.allow_panics(1000)
+  plan = Plan { work: :quick, has_bad_cleanup: each(false, true) }
+  stranger = 3
+  for _ in 0..5 { submit(stranger, plan) }
+  expect Records.all().map(record => record.cleanups > 0) == [false, false, false, true, true]
+  run(() => {})
+  submit(0, plan)
+  expect_each_job_to_answer_for_itself()
+}

@@ -296,7 +296,7 @@ fn World.wind_down(edit self) {
     @tick()
   }
 
-  expect @settled.size == @owners.size and @discarded.is_empty() and not @real.has_discards()
+  expect @settled.size == @owners.size and @discarded.is_empty() and @real.discard_count() == 0
   expect @stays.all((_, stay) => not stay.is_told_to_leave)
 }
 
