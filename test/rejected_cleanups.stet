@@ -1,7 +1,7 @@
 // Has jobs rejected or refused whose cleanups panic or hang, on real threads. No other job may
 // suffer.
 
-import shardpool { Config }
+import shardpool { Config, JobId }
 import tasks
 import ./uploads {
   Cleanup, Jobs, Late, Ledger, Seen, a, c, expect_by, expect_culprits, expect_outputs, expect_stuck,
@@ -49,6 +49,20 @@ fn stall_a_full_shard(free: Cleanup) {
   }
 }
 
+// The cleanups take longer than the 5 s for which a canceled task can still wait.
+fn cancel_a_full_shard() {
+  began = Clock.monotonic()
+  _ = send(a, 4, :sleeps(1h))
+  var bad = List<JobId>()
+  for _ in 0..60 {
+    bad.append(send(a, 1, :quick, :spins(100ms)) + send(a, 20, :quick, :panics))
+  }
+
+  tasks.limit_waits(100ms, () => run(() => {}))
+  if bad.any(id => Seen.fate(id) != :rejected(:closed)) { fail Late { what: "the cancel" } }
+  if Clock.monotonic() - began < 6s { panic("run returned before the cleanups were done") }
+}
+
 // The caller is `body`, which shares its thread with the reader of outcomes.
 fn refuse_jobs(count: Size, free: Cleanup) {
   (began, others) = run(() => {
@@ -69,6 +83,7 @@ type Case =
   | evicted_hangs
   | stalled_are_slow
   | stalled_panic
+  | canceled
   | refused_are_slow
   | refused_panic
 
@@ -82,6 +97,7 @@ fn main() {
           :evicted_hangs => evict_a_queued_job(:spins(3s))
           :stalled_are_slow => stall_a_full_shard(:spins(10ms))
           :stalled_panic => stall_a_full_shard(:panics)
+          :canceled => cancel_a_full_shard()
           :refused_are_slow => refuse_jobs(20, :spins(100ms))
           :refused_panic => refuse_jobs(5 * config.queue_capacity, :panics)
         }
