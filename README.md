@@ -34,7 +34,7 @@ fn main() {
 }
 ```
 
-`submit` never waits, and any thread may call it. It either fails with a `Rejection`, or returns an id that gets exactly one outcome. When `body` returns, `run` finishes the queued jobs. If `body` fails, the whole pool is canceled, so a long-running one should catch rejections, as the demo does.
+`submit` never waits for room, and any thread may call it, though not from an `atomic` block or a shared type's method. It either fails with a `Rejection`, or returns an id that gets exactly one outcome. When `body` returns, `run` finishes the queued jobs. If `body` fails, the whole pool is canceled, so a long-running one should catch rejections, as the demo does.
 
 | Call | What it does |
 |-|-|
@@ -73,6 +73,12 @@ and add room for what everyone else sends while that many are read. By default t
 
 Outcomes keep their order, so others' can still wait behind a flooder's share, and a heavy sender can reach its own limit that way. With about 10,000 read a second, a flood got 14% of a 6,000-a-second customer's jobs refused, and none of a 4,000-a-second one's. A lower `outcomes_per_customer` shortens the wait.
 
+A job's cleanups are part of that job, however quick it is. They count as its time, and their panic is its panic. A job that's rejected or refused is dropped by the *cleaner*, which is one more of `run`'s threads. There a cleanup's panic is only logged, and its time is no overrun, and holds up no job or outcome. Every accepted job has been cleaned up when `run` returns. There are three limits:
+
+- **The cleaner drops one job at a time, and can't be stopped.** A slow cleanup delays the others that are waiting for it, whoever's they are, and `run`'s return. Their memory is kept until then.
+- **A pool of 254 workers, counting the lane's, has no thread to spare.** Its last lane worker cleans between trials, so a slow cleanup can delay any suspect's trial, and a slow trial delays the cleanups.
+- **`submit` drops a refused job itself if the pool is closed, or `queue_capacity` jobs are waiting for the cleaner.** A panic there is only logged too, but a slow cleanup holds up the caller's thread. If that's `body`'s, it holds up `on_outcome` as well.
+
 To bring your own workers, such as processes, use [`shardpool.Scheduler`](core/scheduler.stet). It makes the same decisions, and has no threads, locks or clock. It drops a job in the call that refuses or rejects it, unless you pass `keeps_discards` to `new`, and collect such jobs with `take_discard`.
 
 The demo takes one bad customer among 5,000 through quarantine and out again:
@@ -88,18 +94,18 @@ The demo takes one bad customer among 5,000 through quarantine and out again:
 
 | On four cores | 64 workers | 252 workers |
 |-|-:|-:|
-| The day, with 3 million jobs through a Pool | 1.9 s, 19 MB | 2.3 s, 56 MB |
-| The day, with 30 million through a Scheduler | 2.2 s, 5 MB | 2.3 s, 5 MB |
-| Choosing a worker and queuing a job, in a Scheduler | 15 ns | 16 ns |
-| An empty job, in one thread's stream through a Pool | 0.35 µs | 0.45 µs |
-| Adding a customer | 3 µs | 3 µs |
-| Making a report | 0.25 ms | 0.1 ms |
+| The day, with 3 million jobs through a Pool | 1.7 s, 24 MB | 2.2 s, 63 MB |
+| The day, with 30 million through a Scheduler | 1.6 s, 5 MB | 1.6 s, 5 MB |
+| Choosing a worker and queuing a job, in a Scheduler | 10 ns | 10 ns |
+| An empty job, in one thread's stream through a Pool | 0.25 µs | 0.5 µs |
+| Adding a customer | 1 µs | 1.5 µs |
+| Making a report | 0.2 ms | 0.07 ms |
 
-The Pool's rows are from before it kept track of waits for its lock, which costs about 5%.
+The day through a Pool varies a lot from run to run, so its times are the medians of 41.
 
 A Pool has one lock, which is what limits it with tiny jobs. So while jobs are tiny it keeps only a few workers awake, and the rest wait in line, which adds up to a few milliseconds to a job's time in its queue ([core/relay.stet](core/relay.stet)). When the shards have nearly run out, `add_customer` can hold the lock for about 10 ms, unless you lower `search_limit`. Outcomes are counted by customer only once `outcomes_per_customer` are unread in all ([core/unread.stet](core/unread.stet)), and the `submit` that catches up takes about 12 ms for each million. Among 8,000 customers, `retire` and `evict` take a few microseconds, or about 40 if the queues are full, and `release` takes about 15 with 256 held jobs. A customer's going visits every culprit's report, which adds 0.1 ms if all 8,000 have one. Memory depends on the most customers that there have been at once.
 
-Jobs and outputs are copied under that lock, and rejected jobs are freed under it, so a huge one holds up every customer. Submit a large upload's name or id, and have the job load it.
+A refused job costs about 0.5 µs. No cleanup runs under the lock, but jobs and outputs are copied under it, so a huge one holds up every customer. Submit a large upload's name or id, and have the job load it.
 
 ## What's proved
 
@@ -130,6 +136,7 @@ The claims are on the types in [core/shards.stet](core/shards.stet) and [core/sc
 - That `add_customer` finds a shard when there is one, even one that has just been freed, and spreads customers evenly. It's compared with a plain search. In a crowded pool with more workers or larger shards than the default, it can give up with `search_limit_reached` though a shard is free.
 - That memory doesn't grow as customers come and go. [test/turnover.stet](test/turnover.stet) replaces a million, and [slow/every_place.sh](slow/every_place.sh) each customer of a full pool in turn.
 - All that the Pool adds: giving each job to the right thread, passing each outcome to `on_outcome` once, and the times that it gives the Scheduler. It's tested in simulations that reorder and cancel its tasks, or just its threads, and on up to 256 real threads with jobs that spin, panic and outlast a cancel, and with customers that leave or are released.
+- All that's said above of cleanups. Simulations draw jobs whose work and cleanups are slow, hang or panic, and histories in which they're rejected and refused. [test/job_cleanups.stet](test/job_cleanups.stet) and [test/rejected_cleanups.stet](test/rejected_cleanups.stet) time such jobs on real threads. The Scheduler's histories check that `take_discard` returns just the jobs that were refused or rejected.
 - That a Pool doesn't charge a job for its worker's wait for the lock, or for freeing another job's value. It's tested for each slow call, with drawn waits and jobs, and on real threads with the lock held for seconds.
 
 That last rule has two gaps. After a job of 20 µs or less, the watchdog can't tell a waiting worker from a hanging job, so it leaves out the time that slow calls held the lock, and its own waits for it ([core/lock_waits.stet](core/lock_waits.stet)). Such a job would still be charged if the watchdog got the lock again and again for a whole `time_limit`, which by default is 100 times, and the worker never did. And a job that calls the pool itself is charged for that call's wait.
@@ -146,6 +153,7 @@ A panic under a Pool's lock ends the program. [test/no_panics.stet](test/no_pani
 | A report names only customers that have shards | A bug here |
 | The search for a shard has a candidate when it takes one | A bug here |
 | A turn returns its last job's ending | A bug here |
+| A Pool's Scheduler has kept the job that it has just refused | A bug here |
 | Ten counts, such as job ids and overruns, don't overflow | Nobody, short of 2^56 calls |
 
 Loops aren't proved to end, and nothing guards against running out of memory.

@@ -2,7 +2,7 @@
 // hanging jobs leave everyone else a way through.
 //
 // A Scheduler makes the decisions. A Pool runs one on real threads, with one for each worker, one
-// for a watchdog, and one for a *cleaner*, which drops the jobs that are rejected.
+// for a watchdog, and one for a *cleaner*, which drops the jobs that won't be run.
 
 pub module
 
@@ -131,7 +131,8 @@ pub fn Pool.shard(self, customer: Customer) -> List<Worker>? { @state.shard(cust
 
 pub fn Pool.is_quarantined(self, customer: Customer) -> Bool { @state.is_quarantined(customer) }
 
-// Accepts a job, without waiting. If this fails, the job has no id, and won't have an Outcome.
+// Accepts a job, without waiting for room. If this fails, the job has no id, and won't have an
+// Outcome. Its cleanup may then run in this call, or later.
 pub fn submit<Job: Owned, Output: Owned>(
   pool: port Pool<Job, Output>,
   customer: Customer,
