@@ -281,17 +281,21 @@ fn run_jobs<Job: Owned, Output: Copy + Owned>(
 ) {
   has_work = pool.work_signal(worker)
   deadline = longest_turn + config.time_limit + config.stop_after
+  cutoff = Clock.monotonic() + tasks.deadline_left() + time_to_unwind
   while not tasks.is_canceled() {
     // This unit's end tells the watchdog that the turn is over, with no need of the lock. It must
     // own no job, since a unit that panics has ended before its cleanups run.
-    ending = tasks.isolated(() => run_turn(pool, worker, has_work, deadline, work)) catch e {
+    var ending = tasks.isolated(() => run_turn(pool, worker, has_work, deadline, work)) catch e {
       match e {
         NoMoreWork(_) => return
         tasks.StopReport(stop) => some(Ending<Output>.stopped(stop.reason))
       }
     }
 
-    wake(pool.end_turn(worker, ending, Clock.monotonic()))
+    // A deadline on `run` can't stop a job that's in a cleanup, so it's stopped at that one's end.
+    ended = Clock.monotonic()
+    if ended > cutoff and ending is some(:returned(_)) { ending = :stopped(:canceled) }
+    wake(pool.end_turn(worker, ending, ended))
   }
 }
 
