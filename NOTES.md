@@ -1,8 +1,5 @@
 # Notes
 
-## Open questions
-- Is it all right that `submit` can no longer be called in an `atomic` block, a shared type's method or other code that mustn't wait? It sometimes has to drop a refused job itself, and only `tasks.isolated`, which Stet counts as a wait, keeps that cleanup's panic from ending a program whose `body` is the caller. For now rule 12 wins.
-
 ## Rules that must always hold
 1. Unless I'm in quarantine, my jobs run only on my own workers.
 2. No other customer shares more of my workers than the overlap limit, even while either of us is leaving.
