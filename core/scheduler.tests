@@ -1,30 +1,17 @@
-const ann = 1
-const bob = 2
-const cat = 3
+import ../tests/example_scheduler { Example, ann, at, bob, cat, example, fates }
+
 const first_in_lane = 6
-const small = Config { workers: 6, shard_size: 2, max_overlap: 1, queue_capacity: 3 }
-
-type Example = Scheduler<Text, Text>
-
-fn at(time: Duration) -> MonotonicTime { MonotonicTime.distant_past() + time }
+const six_workers = Config { workers: 6, shard_size: 2, max_overlap: 1, queue_capacity: 3 }
 
 // Ann and Bob share worker 1, and Cat shares nothing.
-fn example(config: Config = small) -> Example {
-  var pool = Example.new(config)
-  pool.assign(ann, [0, 1])
-  pool.assign(bob, [1, 2])
+fn three_customers(config: Config = six_workers) -> Example {
+  var pool = example(config)
   pool.assign(cat, [3, 4])
   pool
 }
 
-fn fates(edit pool: Example) -> List<(JobId, Fate<Text>)> {
-  var found = List<(JobId, Fate<Text>)>()
-  while pool.next_outcome() is some(outcome) { found.push((outcome.id, outcome.fate)) }
-  found
-}
-
 test "a customer is added once" {
-  var pool = example()
+  var pool = three_customers()
   expect pool.shard(4) is none
   pool.add_customer(4)
   expect pool.shard(4) is some([_, 5])
@@ -32,7 +19,7 @@ test "a customer is added once" {
 }
 
 test "a worker runs its jobs in order, one at a time" {
-  var pool = example()
+  var pool = three_customers()
   for job in ["a", "b", "c"] { _ = pool.submit(ann, job, at(0s)) }
   expect pool.start(0, at(0s)) == Ticket<Text> { id: 0, customer: ann, job: "a" }
   expect pool.start(0, at(0s)) is none
@@ -42,7 +29,7 @@ test "a worker runs its jobs in order, one at a time" {
 }
 
 test "a worker that the pool hasn't got is idle, and is given nothing" {
-  var pool = example()
+  var pool = three_customers()
   _ = pool.submit(ann, "a", at(0s))
   worker = Worker(each(8, 255))
   expect pool.start(worker, at(0s)) is none and pool.running_since(worker) is none
@@ -50,7 +37,7 @@ test "a worker that the pool hasn't got is idle, and is given nothing" {
 }
 
 test "a job goes to the least busy member, counting running jobs and other customers'" {
-  var pool = example()
+  var pool = three_customers()
   for job in ["a", "b"] { _ = pool.submit(ann, job, at(0s)) }
   _ = pool.start(1, at(0s))
   _ = pool.submit(bob, "c", at(0s))
@@ -58,7 +45,7 @@ test "a job goes to the least busy member, counting running jobs and other custo
 }
 
 test "a flood fills only its own shard" {
-  var pool = example()
+  var pool = three_customers()
   for _ in 0..6 { _ = pool.submit(ann, "a", at(0s)) }
   expect pool.submit(ann, "a", at(0s)) fails :queues_full
   expect pool.submit(99, "a", at(0s)) fails :unknown_customer
@@ -67,7 +54,7 @@ test "a flood fills only its own shard" {
 }
 
 test "a job may take its whole time limit, however long it was queued" {
-  var pool = example()
+  var pool = three_customers()
   _ = pool.submit(ann, "a", at(0s))
   _ = pool.start(0, at(9s))
   pool.tick(at(10s))
@@ -76,7 +63,7 @@ test "a job may take its whole time limit, however long it was queued" {
 }
 
 test "an overrun is reported once, whoever notices it" {
-  var pool = example()
+  var pool = three_customers()
   _ = pool.submit(ann, "hang", at(0s))
   _ = pool.start(0, at(0s))
   for _ in 0..each(0..3) { pool.tick(at(1s + 1us)) }
@@ -88,7 +75,7 @@ test "an overrun is reported once, whoever notices it" {
 }
 
 test "a tick leaves a spared worker's job for finish to judge" {
-  var pool = example()
+  var pool = three_customers()
   for _ in 0..2 { _ = pool.submit(ann, "job", at(0s)) }
   for worker in 0..2 { _ = pool.start(worker, at(0s)) }
   pool.tick(at(5s), spared: [0])
@@ -97,7 +84,7 @@ test "a tick leaves a spared worker's job for finish to judge" {
 }
 
 test "a job that's queued behind an overrun moves to another of its own workers" {
-  var pool = example()
+  var pool = three_customers()
   for customer in [ann, ann, bob, bob] { _ = pool.submit(customer, "job", at(0s)) }
   for worker in 0..3 { _ = pool.start(worker, at(0s)) }
   pool.finish(2, "B", at(1s))
@@ -107,7 +94,7 @@ test "a job that's queued behind an overrun moves to another of its own workers"
 }
 
 test "a job with no worker left is rejected" {
-  var pool = Example.new(Config { ..small, shard_size: 1, max_overlap: 0 })
+  var pool = Example.new(Config { ..six_workers, shard_size: 1, max_overlap: 0 })
   pool.assign(ann, [0])
   for _ in 0..2 { _ = pool.submit(ann, "job", at(0s)) }
   _ = pool.start(0, at(0s))
@@ -124,15 +111,15 @@ fn overrun(edit pool: Example, end: Duration) {
 }
 
 // Ann was quarantined at 4s, for jobs 0 and 1.
-fn with_ann_quarantined(config: Config = small) -> Example {
-  var pool = example(config)
+fn with_ann_quarantined(config: Config = six_workers) -> Example {
+  var pool = three_customers(config)
   for end in [2s, 4s] { overrun(edit pool, end) }
   _ = fates(edit pool)
   pool
 }
 
 test "two overruns quarantine a customer, if they're within the window" {
-  var pool = example()
+  var pool = three_customers()
   overrun(edit pool, 2s)
   expect not pool.is_quarantined(ann)
   gap = each(60s, 60s + 1us)
@@ -141,7 +128,7 @@ test "two overruns quarantine a customer, if they're within the window" {
 }
 
 test "different customers' overruns don't add up" {
-  var pool = example()
+  var pool = three_customers()
   for customer in [ann, bob] { _ = pool.submit(customer, "hang", at(0s)) }
   for worker in 0..2 { _ = pool.start(worker, at(0s)) }
   pool.tick(at(2s))
@@ -150,7 +137,7 @@ test "different customers' overruns don't add up" {
 }
 
 test "quarantine takes the suspect's jobs off its workers, and leaves the others" {
-  var pool = example(Config { ..small, overruns_to_quarantine: 1 })
+  var pool = three_customers(Config { ..six_workers, overruns_to_quarantine: 1 })
   for customer in [ann, bob, ann, ann] { _ = pool.submit(customer, "job", at(0s)) }
   _ = pool.start(0, at(0s))
   pool.finish(0, "late", at(2s))
@@ -160,7 +147,7 @@ test "quarantine takes the suspect's jobs off its workers, and leaves the others
 }
 
 test "a suspect's jobs are held up to a number and a time" {
-  var pool = with_ann_quarantined(Config { ..small, hold_capacity: 2, hold_limit: 2s })
+  var pool = with_ann_quarantined(Config { ..six_workers, hold_capacity: 2, hold_limit: 2s })
   for time in [4s, 5s] { _ = pool.submit(ann, "held", at(time)) }
   expect pool.submit(ann, "held", at(5s)) fails :quarantine_full
   pool.tick(at(7s))
@@ -216,7 +203,7 @@ test "a suspect whose trial hangs gets no other until that worker is back" {
 
 // Ann has stalled both of her workers by 2s, and Bob had a job queued on the one that they share.
 fn with_ann_stalling() -> Example {
-  var pool = example()
+  var pool = three_customers()
   for customer in [ann, ann, bob, bob] { _ = pool.submit(customer, "job", at(0s)) }
   for worker in 0..2 { _ = pool.start(worker, at(0s)) }
   pool.tick(at(2s))
@@ -256,7 +243,7 @@ test "a customer that joins is affected only by the stalls that haven't ended" {
 }
 
 test "a report starts afresh after a quiet spell" {
-  var pool = example()
+  var pool = three_customers()
   for end in [2s, 100s] { overrun(edit pool, end) }
   expect pool.report(ann)?.overruns == 1
   overrun(edit pool, 110s)
@@ -264,7 +251,7 @@ test "a report starts afresh after a quiet spell" {
 }
 
 test "a suspect that blocks the whole lane is blamed for another's expired jobs" {
-  var pool = with_ann_quarantined(Config { ..small, lane_workers: 1 })
+  var pool = with_ann_quarantined(Config { ..six_workers, lane_workers: 1 })
   for customer in [ann, cat, cat, cat] { _ = pool.submit(customer, "hang", at(4s)) }
   for worker in 3..5 { _ = pool.start(worker, at(4s)) }
   pool.tick(at(9s))
@@ -275,7 +262,7 @@ test "a suspect that blocks the whole lane is blamed for another's expired jobs"
 }
 
 test "jobs are refused while too many outcomes are unread" {
-  var pool = example(Config { ..small, outcome_capacity: 1 })
+  var pool = three_customers(Config { ..six_workers, outcome_capacity: 1 })
   overrun(edit pool, 2s)
   expect pool.submit(bob, "job", at(2s)) fails :outcomes_unread
   _ = pool.next_outcome()
@@ -364,7 +351,7 @@ test "the pool's limit holds for a customer that's under its own, and closing co
 }
 
 test "with the default settings, a flood of quick jobs gets only its own customer refused" {
-  var pool = example(Config { shard_size: 2, max_overlap: 1 })
+  var pool = three_customers(Config { shard_size: 2, max_overlap: 1 })
   for _ in 0..pool.config.outcome_capacity {
     _ = pool.submit(ann, "quick", at(0s)) catch _ { break }
     _ = pool.start(0, at(0s))
@@ -389,7 +376,7 @@ test "closing rejects new and held jobs, and canceling rejects queued ones too" 
 }
 
 test "nothing is held for a customer that's quarantined after the close" {
-  var pool = example(Config { ..small, overruns_to_quarantine: 1 })
+  var pool = three_customers(Config { ..six_workers, overruns_to_quarantine: 1 })
   for _ in 0..2 { _ = pool.submit(ann, "hang", at(0s)) }
   _ = pool.start(0, at(0s))
   pool.close()
@@ -398,7 +385,7 @@ test "nothing is held for a customer that's quarantined after the close" {
 }
 
 test "a long report names the worst hit first" {
-  var pool = Example.new(Config { ..small, workers: 9 })
+  var pool = Example.new(Config { ..six_workers, workers: 9 })
   for customer in 1..=8 { pool.assign(customer, [0, customer]) }
   for customer in [ann, 8, 8] { _ = pool.submit(customer, "job", at(0s)) }
   _ = pool.start(0, at(0s))
@@ -418,8 +405,8 @@ test "a long report names the worst hit first" {
 
 test "the largest settings and the furthest times overflow nothing" {
   most = Int.max_value()
-  var pool = example(Config {
-    ..small,
+  var pool = three_customers(Config {
+    ..six_workers,
     search_limit: most,
     queue_capacity: most,
     outcome_capacity: most,

@@ -1,39 +1,14 @@
 // Examples of customers that leave a Scheduler.
 
-import shardpool { Affected, Config, Fate, JobId, Scheduler, Worker }
-
-const ann = 1
-const bob = 2
-const cat = 3
-const lane_worker = 4
-const small = Config { workers: 4, lane_workers: 1, shard_size: 2, max_overlap: 1 }
-
-type Example = Scheduler<Text, Text>
-
-fn at(time: Duration) -> MonotonicTime { MonotonicTime.distant_past() + time }
-
-// Ann and Bob share worker 1, and Cat is new.
-fn example(config: Config = small) -> Example {
-  var pool = Example.new(config)
-  pool.assign(ann, [0, 1])
-  pool.assign(bob, [1, 2])
-  pool
-}
-
-fn submit(edit pool: Example, customers: [Int], time: Duration = 0s) {
-  for customer in customers { _ = pool.submit(customer, "job", at(time)) }
+import shardpool { Affected, Config, JobId, Worker }
+import ./example_scheduler {
+  Example, ann, at, bob, cat, example, fates, lane_worker, small, submit, with_a_trial_given,
 }
 
 fn run_next(edit pool: Example, worker: Worker, time: Duration = 0s) -> JobId? {
   ticket = try pool.start(worker, at(time))
   pool.finish(worker, "done", at(time))
   ticket.id
-}
-
-fn fates(edit pool: Example) -> List<(JobId, Fate<Text>)> {
-  var found = List<(JobId, Fate<Text>)>()
-  while pool.next_outcome() is some(outcome) { found.push((outcome.id, outcome.fate)) }
-  found
 }
 
 fn is_gone(pool: Example, customer: Int) -> Bool {
@@ -141,29 +116,15 @@ test "a leaving customer's overruns count, but not against the next one with its
   expect not pool.is_quarantined(ann) and pool.report(ann)?.overruns == 1
 }
 
-// At 7s, Ann's job 2 has been given to the lane and hasn't started, and her job 3 is held.
-fn with_a_trial_given() -> Example {
-  var pool = example()
-  submit(edit pool, [ann, ann])
-  for worker in 0..2 { _ = pool.start(worker, at(0s)) }
-  pool.tick(at(2s))
-  for worker in 0..2 { pool.finish(worker, "late", at(2s)) }
-  submit(edit pool, [ann, ann], 2s)
-  pool.tick(at(7s))
-  expect pool.is_quarantined(ann) and pool.has_queue(lane_worker)
-  expect fates(edit pool) == [(0, :stuck(0)), (1, :stuck(1))]
-  pool
-}
-
 test "evicting a suspect rejects its trial and then its held jobs" {
-  var pool = with_a_trial_given()
+  var pool = with_a_trial_given(held: 1)
   pool.evict(ann)
   expect fates(edit pool) == [(2, :rejected(:leaving)), (3, :rejected(:leaving))]
   expect is_gone(pool, ann) and pool.start(lane_worker, at(7s)) is none
 }
 
 test "retiring a suspect rejects its held jobs, and leaves its trial to run" {
-  var pool = with_a_trial_given()
+  var pool = with_a_trial_given(held: 1)
   pool.retire(ann)
   expect fates(edit pool) == [(3, :rejected(:leaving))]
   expect pool.start(lane_worker, at(7s))?.id == 2 and pool.is_leaving(ann)

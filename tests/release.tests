@@ -1,24 +1,9 @@
 // Examples of suspects that are released from a Scheduler by hand.
 
-import shardpool { Config, Fate, JobId, Scheduler, Worker }
-
-const ann = 1
-const bob = 2
-const lane_worker = 4
-const small = Config { workers: 4, lane_workers: 1, shard_size: 2, max_overlap: 1 }
-
-type Example = Scheduler<Text, Text>
-
-fn at(time: Duration) -> MonotonicTime { MonotonicTime.distant_past() + time }
-
-fn submit(edit pool: Example, customer: Int, count: Int, time: Duration = 2s) {
-  for _ in 0..count { _ = pool.submit(customer, "job", at(time)) }
-}
-
-fn fates(edit pool: Example) -> List<(JobId, Fate<Text>)> {
-  var found = List<(JobId, Fate<Text>)>()
-  while pool.next_outcome() is some(outcome) { found.push((outcome.id, outcome.fate)) }
-  found
+import shardpool { Config, JobId, Worker }
+import ./example_scheduler {
+  Example, ann, at, bob, cat, fates, hang_twice, lane_worker, small, submit, with_a_suspect,
+  with_a_trial_given,
 }
 
 // Returns the ids of the jobs that the worker ran, in order.
@@ -33,25 +18,6 @@ fn run_queue(edit pool: Example, worker: Worker, time: Duration = 2s) -> List<Jo
   ids
 }
 
-// Has two new jobs of Ann's start on her workers, and be reported as stuck 2s later.
-fn hang_twice(edit pool: Example, time: Duration) {
-  ids = [0, 1].map(_ => pool.submit(ann, "job", at(time)))
-  for worker in 0..2 { expect pool.start(worker, at(time))?.id == ids[worker] }
-  pool.tick(at(time + 2s))
-  expect fates(edit pool) == [(ids[0], :stuck(0)), (ids[1], :stuck(1))]
-  expect pool.is_quarantined(ann)
-}
-
-// Ann and Bob share worker 1. At 2s, her jobs 0 and 1 have put her in quarantine.
-fn example(come_back: [Worker], config: Config = small) -> Example {
-  var pool = Example.new(config)
-  pool.assign(ann, [0, 1])
-  pool.assign(bob, [1, 2])
-  hang_twice(edit pool, 0s)
-  for worker in come_back { pool.finish(worker, "late", at(2s)) }
-  pool
-}
-
 fn pass_trial(edit pool: Example, id: JobId, time: Duration) {
   pool.tick(at(time))
   expect pool.start(lane_worker, at(time))?.id == id and pool.is_quarantined(ann)
@@ -60,8 +26,8 @@ fn pass_trial(edit pool: Example, id: JobId, time: Duration) {
 }
 
 test "a released suspect's held jobs go to its own workers, and it's still a culprit" {
-  var pool = example(come_back: [0, 1])
-  submit(edit pool, ann, 3)
+  var pool = with_a_suspect(come_back: [0, 1])
+  submit(edit pool, [ann; 3], 2s)
   pool.release(ann)
   expect fates(edit pool) == [] and not pool.is_quarantined(ann)
   expect run_queue(edit pool, 0) == [2, 4] and run_queue(edit pool, 1) == [3]
@@ -71,66 +37,66 @@ test "a released suspect's held jobs go to its own workers, and it's still a cul
 }
 
 test "its held jobs keep off a stalled worker" {
-  var pool = example(come_back: [1])
-  submit(edit pool, ann, 2)
+  var pool = with_a_suspect(come_back: [1])
+  submit(edit pool, [ann; 2], 2s)
   pool.release(ann)
   expect not pool.is_quarantined(ann) and run_queue(edit pool, 1) == [2, 3]
 }
 
 test "they're rejected if all of its workers are stalled" {
-  var pool = example(come_back: [])
-  submit(edit pool, ann, 2)
+  var pool = with_a_suspect(come_back: [])
+  submit(edit pool, [ann; 2], 2s)
   pool.release(ann)
   expect not pool.is_quarantined(ann)
   expect fates(edit pool) == [(2, :rejected(:shard_stalled)), (3, :rejected(:shard_stalled))]
 }
 
 test "they go behind others' jobs, and the newest is rejected if they don't all fit" {
-  var pool = example(come_back: [0, 1], config: Config { ..small, queue_capacity: 2 })
-  submit(edit pool, bob, 1)
-  submit(edit pool, ann, 4)
+  var pool = with_a_suspect(come_back: [0, 1], config: Config { ..small, queue_capacity: 2 })
+  submit(edit pool, [bob], 2s)
+  submit(edit pool, [ann; 4], 2s)
   pool.release(ann)
   expect fates(edit pool) == [(6, :rejected(:queues_full))]
   expect run_queue(edit pool, 0) == [3, 4] and run_queue(edit pool, 1) == [2, 5]
 }
 
 test "a release forgets a suspect's overruns, but not those of a customer that's already out" {
-  var pool = example(come_back: [0, 1])
+  var pool = with_a_suspect(come_back: [0, 1])
   pool.release(ann)
-  submit(edit pool, ann, 1)
+  submit(edit pool, [ann], 2s)
   expect pool.start(0, at(2s))?.id == 2
   pool.tick(at(4s))
   expect fates(edit pool) == [(2, :stuck(0))] and not pool.is_quarantined(ann)
 
   pool.release(ann)
-  submit(edit pool, ann, 1, 4s)
+  submit(edit pool, [ann], 4s)
   expect pool.start(1, at(4s))?.id == 3
   pool.tick(at(6s))
   expect pool.is_quarantined(ann) and pool.report(ann)?.overruns == 4
 }
 
 test "a release forgets a suspect's passes" {
-  var pool = example(come_back: [0, 1])
-  submit(edit pool, ann, 2)
+  var pool = with_a_suspect(come_back: [0, 1])
+  submit(edit pool, [ann; 2], 2s)
   for (id, time) in [(2, 7s), (3, 12s)] { pass_trial(edit pool, id, time) }
   pool.release(ann)
 
   hang_twice(edit pool, 12s)
   for worker in 0..2 { pool.finish(worker, "late", at(14s)) }
-  submit(edit pool, ann, 3, 14s)
+  submit(edit pool, [ann; 3], 14s)
   for (id, time) in [(6, 19s), (7, 24s), (8, 29s)] { pass_trial(edit pool, id, time) }
   expect not pool.is_quarantined(ann)
 }
 
 test "releasing a stranger fails, and releasing a neighbor leaves a suspect in quarantine" {
-  var pool = example(come_back: [])
+  var pool = with_a_suspect(come_back: [])
   expect pool.release(99) fails :unknown_customer
   pool.release(bob)
   expect pool.is_quarantined(ann)
 }
 
 test "a leaving suspect can be released, and is still leaving" {
-  var pool = example(come_back: [])
+  var pool = with_a_suspect(come_back: [])
   pool.retire(ann)
   pool.release(ann)
   expect not pool.is_quarantined(ann) and pool.submit(ann, "job", at(2s)) fails :leaving
@@ -143,40 +109,30 @@ test "a leaving suspect can be released, and is still leaving" {
 }
 
 test "a suspect can be released from a closed pool" {
-  var pool = example(come_back: [])
+  var pool = with_a_suspect(come_back: [])
   pool.close()
   pool.release(ann)
   expect not pool.is_quarantined(ann)
 }
 
-// At 7s, Ann's job 2 has been given to the lane and hasn't started, and her jobs 3 and 4 are held.
-fn with_a_trial_given(come_back: [Worker] = [0, 1]) -> Example {
-  var pool = example(come_back)
-  submit(edit pool, ann, 3)
-  pool.tick(at(7s))
-  expect pool.has_queue(lane_worker)
-  pool
-}
-
 test "a trial that hasn't started is taken back from the lane, and goes first" {
-  var pool = with_a_trial_given()
+  var pool = with_a_trial_given(held: 2)
   pool.release(ann)
   expect not pool.is_quarantined(ann) and pool.start(lane_worker, at(7s)) is none
   expect run_queue(edit pool, 0, 7s) == [2, 4] and run_queue(edit pool, 1, 7s) == [3]
 }
 
 test "a suspect whose trial was rejected is out at once" {
-  var pool = with_a_trial_given(come_back: [1])
+  var pool = with_a_trial_given(held: 2, come_back: [1])
   if each(true, false) { pool.evict(ann) } else { pool.cancel() }
   pool.release(ann)
   expect pool.shard(ann) is not none and not pool.is_quarantined(ann)
 }
 
 test "a retired suspect is gone if its trial was its last job, and finds no room" {
-  var pool = example(come_back: [0, 1], config: Config { ..small, queue_capacity: 1 })
-  cat = 3
+  var pool = with_a_suspect(come_back: [0, 1], config: Config { ..small, queue_capacity: 1 })
   pool.assign(cat, [0, 3])
-  for customer in [ann, bob, cat] { submit(edit pool, customer, 1) }
+  submit(edit pool, [ann, bob, cat], 2s)
   pool.tick(at(7s))
   pool.retire(ann)
   pool.release(ann)
@@ -184,7 +140,7 @@ test "a retired suspect is gone if its trial was its last job, and finds no room
 }
 
 test "a suspect whose trial has started is out when that worker comes back, however it went" {
-  var pool = with_a_trial_given()
+  var pool = with_a_trial_given(held: 2)
   _ = pool.start(lane_worker, at(7s))
   end = at(each(8s, 9s))
   if each(true, false) { pool.tick(end) }
@@ -198,7 +154,7 @@ test "a suspect whose trial has started is out when that worker comes back, howe
 
   // That release is spent, so the next quarantine takes more than one trial.
   hang_twice(edit pool, 9s)
-  submit(edit pool, ann, 1, 11s)
+  submit(edit pool, [ann], 11s)
   pass_trial(edit pool, 7, 16s)
   expect pool.is_quarantined(ann)
 }
