@@ -1,18 +1,13 @@
 import cores
 import sim
+import ./test/ledger { Ledger }
 
 type Work = quick | slow | hang | long_cleanup | crash
 type Millis = Int where 0 <= it <= 3000
 data GaveUp {}
 
 locked port Jobs = Pool<Work, Worker>
-shared port Seen = Ledger { add, all }
-
-type Ledger { outcomes: List<Outcome<Ending<Worker>>> = [] }
-
-fn Ledger.add(edit self, outcome: Outcome<Ending<Worker>>) { @outcomes.push(outcome) }
-
-fn Ledger.all(self) -> List<Outcome<Ending<Worker>>> { @outcomes.sorted_by(outcome => outcome.id) }
+shared port Seen = Ledger<Worker>
 
 // Returns the fates by job id, having checked that there's exactly one for each of `count` jobs.
 fn fates(count: Size) -> List<Fate<Ending<Worker>>> {
@@ -52,7 +47,7 @@ fn start_threads(count: Int) { cores.each(count, thread => serve(Jobs, thread, p
 
 fn record(take outcome: Outcome<Ending<Worker>>) { Seen.add(outcome) }
 
-with Jobs = triangle(), Seen = Ledger {}
+with Jobs = triangle(), Seen = Ledger<Worker>.new()
 
 test "a pool with no jobs ends with its body's result, and is then closed" {
   expect run(Jobs, start_threads, record, () => 7) == 7

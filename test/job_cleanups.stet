@@ -2,9 +2,10 @@
 
 import shardpool { JobId }
 import tasks
+import ./ledger { Ledger }
 import ./uploads {
-  Cleanup, Jobs, Ledger, Seen, a, b, c, expect_by, expect_culprits, expect_outputs, expect_stuck,
-  new_pool, run, send, warm_up,
+  Cleanup, Jobs, Seen, a, b, c, expect_by, expect_culprits, expect_outputs, expect_stuck, new_pool,
+  run, send, warm_up,
 }
 
 fn expect_panics(ids: [JobId]) {
@@ -102,7 +103,7 @@ type Case = one_panics | one_hangs | many_panic | shard_hangs | job_then_cleanup
 
 fn main() {
   for case in Case.all {
-    uploads.check(case.name, () => with Jobs = new_pool(), Seen = Ledger() {
+    uploads.check(case.name, () => with Jobs = new_pool(), Seen = Ledger<JobId>.new() {
       match case {
         :one_panics => one_panics_among_many()
         :one_hangs => one_hangs_among_many()

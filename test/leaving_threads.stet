@@ -2,8 +2,9 @@
 
 import cores
 import random
-import shardpool { Ending, Fate, Outcome, Pool, Ticket, Worker }
+import shardpool { Pool, Ticket, Worker }
 import tasks
+import ./ledger { Ledger }
 
 const customers = 5000
 const leavers = 1000
@@ -13,28 +14,24 @@ const milliseconds = 3000
 const submitters = 4
 
 locked port Jobs = Pool<(), ()>
-locked port Seen = Ledger { accept, settle, finish_thread, is_over, check }
+locked port Sent = Submissions { accept, finish_thread, is_over, all }
+shared port Seen = Ledger<()>
 
-type Ledger {
-  owners: Map<Int, Int> = Map(),
-  fates: Map<Int, Fate<Ending<()>>> = Map(),
-  finished_threads: Int = 0,
-}
+type Submissions { owners: Map<Int, Int> = Map(), finished_threads: Int = 0 }
 
-fn Ledger.accept(edit self, id: Int, customer: Int) { @owners[id] = customer }
+fn Submissions.accept(edit self, id: Int, customer: Int) { @owners[id] = customer }
 
-fn Ledger.settle(edit self, outcome: Outcome<Ending<()>>) {
-  if @fates.put(outcome.id, outcome.fate) is not none { panic("a job had two outcomes") }
-}
+fn Submissions.finish_thread(edit self) { @finished_threads += 1 }
 
-fn Ledger.finish_thread(edit self) { @finished_threads += 1 }
+fn Submissions.is_over(self) -> Bool { @finished_threads == submitters }
 
-fn Ledger.is_over(self) -> Bool { @finished_threads == submitters }
+fn Submissions.all(self) -> Map<Int, Int> { @owners }
 
-fn Ledger.check(self) {
-  if @fates.size != @owners.size { panic("the outcomes aren't those of the accepted jobs") }
-  for id, customer in @owners {
-    is_right = match @fates.get(id) else panic("a job had no outcome") {
+fn check_outcomes() {
+  owners = Sent.all()
+  if Seen.size() != owners.size { panic("the outcomes aren't those of the accepted jobs") }
+  for id, customer in owners {
+    is_right = match Seen.fate(id) else panic("a job had no outcome") {
       :completed(:returned(_)) => true
       :rejected(:leaving) => is_evicted(customer)
       else => false
@@ -56,7 +53,7 @@ fn submit(customer: Int) {
     panic("a job was refused: {reason}")
   }
 
-  Seen.accept(id, customer)
+  Sent.accept(id, customer)
 }
 
 fn submit_jobs(submitter: Int) {
@@ -67,7 +64,7 @@ fn submit_jobs(submitter: Int) {
     submit(rng.below(customers))
   }
 
-  Seen.finish_thread()
+  Sent.finish_thread()
 }
 
 fn replace_customers() {
@@ -84,7 +81,7 @@ fn replace_customers() {
     Jobs.add_customer(customers + customer)
   }
 
-  while not Seen.is_over() and tasks.sleep(10ms) is :woke {}
+  while not Sent.is_over() and tasks.sleep(10ms) is :woke {}
 }
 
 fn start_threads(count: Int) {
@@ -94,16 +91,16 @@ fn start_threads(count: Int) {
 }
 
 fn main() {
-  with Jobs = Pool<(), ()>.new(), Seen = Ledger {} {
+  with Jobs = Pool<(), ()>.new(), Sent = Submissions {}, Seen = Ledger<()>.new() {
     for customer in 0..customers { Jobs.add_customer(customer) }
     shardpool.run(
       Jobs,
       threads: start_threads,
-      on_outcome: outcome => Seen.settle(outcome),
+      on_outcome: outcome => Seen.add(outcome),
       body: replace_customers,
     )
 
-    Seen.check()
+    check_outcomes()
     if not Jobs.culprits().is_empty() { panic("a customer was blamed") }
     for customer in 0..customers + leavers {
       if Jobs.is_leaving(customer) or (Jobs.shard(customer) is none) != (customer < leavers) {

@@ -4,6 +4,7 @@
 import cores
 import shardpool { Config, Ending, Outcome, Pool, Ticket, Worker }
 import tasks
+import ./ledger { Ledger }
 
 const customers = 10_000
 const follow_ups = 9
@@ -19,13 +20,7 @@ const all_jobs = 3 * shard_size + (customers - first_good_customer) * (1 + follo
 type Work = fan_out | quick | spin | ignore_cancel | crash
 
 locked port Jobs = Pool<Work, Worker>
-shared port Seen = Ledger { add, size }
-
-type Ledger { ids: Set<Int> = Set() }
-
-fn Ledger.add(edit self, id: Int) -> Bool { @ids.add(id) }
-
-fn Ledger.size(self) -> Int { @ids.size }
+shared port Seen = Ledger<Worker>
 
 fn submit(customer: Int, work: Work) {
   _ = shardpool.submit(Jobs, customer, work) catch _ { panic("a job wasn't accepted") }
@@ -47,7 +42,7 @@ fn perform(worker: Worker, ticket: Ticket<Work>) -> Worker {
 }
 
 fn check(outcome: Outcome<Ending<Worker>>) {
-  if not Seen.add(outcome.id) { panic("a job had two outcomes") }
+  Seen.add(outcome)
   shard = Jobs.shard(outcome.customer) else panic("an outcome has an unknown customer")
   is_right = match outcome.fate {
     :stuck(worker) => [spinner, sleeper].has(outcome.customer) and shard.has(worker)
@@ -78,7 +73,7 @@ fn main() {
     stop_after: 100ms,
   }
 
-  with Jobs = Pool<Work, Worker>.new(config), Seen = Ledger {} {
+  with Jobs = Pool<Work, Worker>.new(config), Seen = Ledger<Worker>.new() {
     for customer in 0..customers { Jobs.add_customer(customer) }
     shardpool.run(
       Jobs,

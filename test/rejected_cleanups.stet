@@ -3,8 +3,9 @@
 
 import shardpool { Config, JobId }
 import tasks
+import ./ledger { Ledger }
 import ./uploads {
-  Cleanup, Jobs, Late, Ledger, Seen, a, c, expect_by, expect_culprits, expect_outputs, expect_stuck,
+  Cleanup, Jobs, Late, Seen, a, c, expect_by, expect_culprits, expect_outputs, expect_stuck,
   have_refused, new_pool, run, send, warm_up,
 }
 
@@ -91,7 +92,7 @@ fn main() {
   // The larger pool has all the threads that a program can.
   for config in [Config {}, Config { workers: 252 }] {
     for case in Case.all {
-      uploads.check(case.name, () => with Jobs = new_pool(config), Seen = Ledger() {
+      uploads.check(case.name, () => with Jobs = new_pool(config), Seen = Ledger<JobId>.new() {
         match case {
           :evicted_panics => evict_a_queued_job(:panics)
           :evicted_hangs => evict_a_queued_job(:spins(3s))

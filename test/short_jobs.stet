@@ -4,6 +4,7 @@
 import cores
 import shardpool { Config, Ending, Outcome, Pool, Ticket, Worker }
 import tasks
+import ./ledger { Ledger }
 
 const customers = 1000
 const submitters = 4
@@ -17,14 +18,14 @@ const spinners = 2
 type Work = echo(Text) | spin | crash
 
 locked port Jobs = Pool<Work, Text>
-locked port Sent = Ledger { add, size }
-shared port Seen = Ledger { add, size }
+locked port Finished = Count { add, total }
+shared port Seen = Ledger<Text>
 
-type Ledger { ids: Set<Int> = Set() }
+type Count { threads: Int = 0 }
 
-fn Ledger.add(edit self, id: Int) -> Bool { @ids.add(id) }
+fn Count.add(edit self) { @threads += 1 }
 
-fn Ledger.size(self) -> Int { @ids.size }
+fn Count.total(self) -> Int { @threads }
 
 fn perform(worker: Worker, ticket: Ticket<Work>) -> Text {
   match ticket.job {
@@ -35,7 +36,7 @@ fn perform(worker: Worker, ticket: Ticket<Work>) -> Text {
 }
 
 fn check(outcome: Outcome<Ending<Text>>) {
-  if not Seen.add(outcome.id) { panic("a job had two outcomes") }
+  Seen.add(outcome)
   shard = Jobs.shard(outcome.customer) else panic("an outcome has an unknown customer")
   is_right = match outcome.fate {
     :stuck(worker) => outcome.customer < spinners and shard.has(worker)
@@ -61,7 +62,7 @@ fn submit_jobs(submitter: Int) {
     _ = shardpool.submit(Jobs, customer, work) catch _ { panic("a job wasn't accepted") }
   }
 
-  _ = Sent.add(submitter)
+  Finished.add()
 }
 
 fn start_threads(count: Int) {
@@ -82,10 +83,10 @@ fn main() {
     stop_after: 100ms,
   }
 
-  with Jobs = Pool<Work, Text>.new(config), Sent = Ledger {}, Seen = Ledger {} {
+  with Jobs = Pool<Work, Text>.new(config), Finished = Count {}, Seen = Ledger<Text>.new() {
     for customer in 0..customers { Jobs.add_customer(customer) }
     shardpool.run(Jobs, threads: start_threads, on_outcome: outcome => check(outcome), body: () => {
-      while Sent.size() < submitters and tasks.sleep(10ms) is :woke {}
+      while Finished.total() < submitters and tasks.sleep(10ms) is :woke {}
     })
 
     if Seen.size() != all_jobs { panic("a job had no outcome") }

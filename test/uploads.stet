@@ -1,8 +1,9 @@
 // What the scripts on cleanups share: a default pool on real threads, and jobs with bad cleanups.
 
 import cores
-import shardpool { Config, Customer, Ending, Fate, JobId, Pool, Ticket, Worker }
+import shardpool { Config, Customer, JobId, Pool, Ticket, Worker }
 import tasks
+import ./ledger { Ledger }
 
 pub const a: Customer = 0
 pub const b: Customer = 1
@@ -43,24 +44,7 @@ fn render(_worker: Worker, ticket: Ticket<Upload>) -> JobId {
 }
 
 pub locked port Jobs = Pool<Upload, JobId>
-pub shared port Seen = Ledger
-
-data Delivery { fate: Fate<Ending<JobId>>, time: MonotonicTime }
-
-pub port type Ledger { deliveries: Map<JobId, Delivery> = Map() }
-
-pub fn Ledger.new() -> Ledger { Ledger {} }
-
-pub fn Ledger.add(edit self, id: JobId, fate: Fate<Ending<JobId>>) {
-  if @deliveries.has(id) { panic("a job had two outcomes") }
-  @deliveries[id] = Delivery { fate, time: Clock.monotonic() }
-}
-
-pub fn Ledger.fate(self, id: JobId) -> Fate<Ending<JobId>>? { @deliveries.get(id)?.fate }
-
-pub fn Ledger.has_by(self, ids: [JobId], time: MonotonicTime) -> Bool {
-  ids.all(id => @deliveries.get(id) is some(delivery) and delivery.time <= time)
-}
+pub shared port Seen = Ledger<JobId>
 
 // Something didn't happen in time, which may just mean that the machine is busy.
 pub data Late { what: Text }
@@ -97,7 +81,7 @@ pub fn run<R: Owned>(body: concurrent fn() -> R) -> R {
   shardpool.run(
     Jobs,
     threads: count => cores.each(count, thread => shardpool.serve(Jobs, thread, render)),
-    on_outcome: outcome => Seen.add(outcome.id, outcome.fate),
+    on_outcome: outcome => Seen.add(outcome),
     body: body,
   )
 }
@@ -152,7 +136,9 @@ pub fn expect_stuck(ids: [JobId]) {
 }
 
 pub fn expect_by(time: MonotonicTime, ids: [JobId], what: Str) {
-  if not Seen.has_by(ids, time) { fail Late { what } }
+  if not ids.all(id => Seen.delivered_at(id) is some(delivered) and delivered <= time) {
+    fail Late { what }
+  }
 }
 
 pub fn expect_culprits(culprits: [Customer]) {

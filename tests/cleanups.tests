@@ -22,32 +22,33 @@ fn clean_up(number: Int) {
 
 // A cleanup can't call a second locked port, so the threads are tasks and the ports only shared.
 shared port Jobs = Pool<Upload, ()>
-shared port Records = Ledger { add, accept, settle, count_cleanup, all }
+shared port Records = JobRecords { add, accept, settle, count_cleanup, all }
 
 data Record { plan: Plan, id: JobId? = none, fates: List<Fate<Ending<()>>> = [], cleanups: Int = 0 }
 
-type Ledger { records: List<Record> = [] }
+// Every job that was submitted, including those that were refused and so have no id.
+type JobRecords { records: List<Record> = [] }
 
-fn Ledger.add(edit self, plan: Plan) -> Int {
+fn JobRecords.add(edit self, plan: Plan) -> Int {
   @records.push(Record { plan })
   @records.size - 1
 }
 
-fn Ledger.accept(edit self, number: Int, id: JobId) { @records[number].id = id }
+fn JobRecords.accept(edit self, number: Int, id: JobId) { @records[number].id = id }
 
-fn Ledger.settle(edit self, id: JobId, fate: Fate<Ending<()>>) {
+fn JobRecords.settle(edit self, id: JobId, fate: Fate<Ending<()>>) {
   edit record = @records.first_where(other => other.id == id) else panic("it was accepted")
   record.fates.push(fate)
 }
 
 // Returns whether the cleanup should panic.
-fn Ledger.count_cleanup(edit self, number: Int) -> Bool {
+fn JobRecords.count_cleanup(edit self, number: Int) -> Bool {
   edit record = @records[number]
   record.cleanups += 1
   record.plan.has_bad_cleanup
 }
 
-fn Ledger.all(self) -> List<Record> { @records }
+fn JobRecords.all(self) -> List<Record> { @records }
 
 fn perform(_worker: Worker, ticket: Ticket<Upload>) {
   if ticket.job.work is not :quick { _ = tasks.sleep(ticket.job.work.time) }
@@ -120,7 +121,7 @@ fn expect_each_job_to_answer_for_itself() {
   }
 }
 
-with Records = Ledger {}
+with Records = JobRecords {}
 
 // With 253 workers, the pool has all the threads that a program can.
 test "whatever becomes of a job, it's cleaned up when run returns, and harms no other" (

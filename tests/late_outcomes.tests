@@ -2,22 +2,16 @@
 // test/computing_jobs.stet has the same with jobs that really compute, and so keep their outputs.
 
 import cores
-import shardpool { Config, Ending, Fate, Outcome, Pool, Ticket, Worker }
+import shardpool { Config, Ending, Outcome, Pool, Ticket, Worker }
 import sim
 import tasks
+import ../test/ledger { Ledger }
 
 data Work { time: Duration, is_cleanup: Bool = false }
 data GaveUp {}
-data Delivery { id: Int, fate: Fate<Ending<Int>>, time: MonotonicTime }
 
 locked port Jobs = Pool<Work, Int>
-shared port Seen = Ledger { add, all }
-
-type Ledger { deliveries: List<Delivery> = [] }
-
-fn Ledger.add(edit self, delivery: Delivery) { @deliveries.push(delivery) }
-
-fn Ledger.all(self) -> List<Delivery> { @deliveries }
+shared port Seen = Ledger<Int>
 
 fn one_customer() -> Pool<Work, Int> {
   var pool = Pool<Work, Int>.new(Config { workers: 3, shard_size: 3, time_limit: 30s })
@@ -41,9 +35,7 @@ fn start_threads(count: Int) {
   cores.each(count, thread => shardpool.serve(Jobs, thread, perform))
 }
 
-fn record(take outcome: Outcome<Ending<Int>>) {
-  Seen.add(Delivery { id: outcome.id, fate: outcome.fate, time: Clock.monotonic() })
-}
+fn record(take outcome: Outcome<Ending<Int>>) { Seen.add(outcome) }
 
 fn run_until_the_body_fails() {
   shardpool.run(Jobs, start_threads, record, () => {
@@ -57,16 +49,15 @@ fn run_until_a_deadline() {
   }))
 }
 
-with Jobs = one_customer(), Seen = Ledger {}
+with Jobs = one_customer(), Seen = Ledger<Int>.new()
 
 test "a job that ends long after the caller's deadline has its outcome before run returns" {
   sim.set_max_delay(0ms)
   began = Clock.monotonic()
   _ = shardpool.submit(Jobs, 0, Work { time: 8s, is_cleanup: true })
   run_until_a_deadline()
-  expect Seen.all() is [only]
-    and only.fate == :completed(:stopped(:canceled))
-    and (only.time - began).seconds() == 8
+  expect Seen.size() == 1 and Seen.fate(0) == :completed(:stopped(:canceled))
+  expect Seen.delivered_at(0) is some(time) and (time - began).seconds() == 8
 }
 
 type Tenths = Int where 0 <= it <= 400
@@ -86,5 +77,5 @@ test "each job has one outcome, however long after a cancel it ends" (
     run_until_a_deadline()
   }
 
-  expect Seen.all().map(delivery => delivery.id).sorted() == [0, 1, 2, 3]
+  expect Seen.all().map(outcome => outcome.id) == [0, 1, 2, 3]
 }
