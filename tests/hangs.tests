@@ -1,9 +1,10 @@
 // Checks that a Pool reports a hang on time, wherever in a job it is, and whatever came before it.
 
 import cores
-import shardpool { Config, Pool, Ticket, Worker }
+import shardpool { Pool, Ticket, Worker }
 import sim
 import tasks
+import ./example_pool { neighbors }
 
 type Step = returns | panics | hangs
 
@@ -29,19 +30,12 @@ fn perform(_worker: Worker, ticket: Ticket<Plan>) {
 
 locked port Jobs = Pool<Plan, ()>
 
-// Customers 0 and 1 share worker 0.
-fn neighbors() -> Pool<Plan, ()> {
-  var pool = Pool<Plan, ()>.new(Config { workers: 3, shard_size: 2, max_overlap: 1 })
-  for customer in 0..2 { pool.assign(customer, [0, customer + 1]) }
-  pool
-}
-
 type Few = Int where 0 <= it <= 3
 
 test "a job is reported at its time limit just if it hangs, and its neighbor's jobs get through" (
   plan: Plan,
   quick_jobs_ahead: Few,
-) with Jobs = neighbors() {
+) with Jobs = neighbors<Plan>() {
   sim.set_max_delay(0ms)
   sim.allow_panics(2 * plan.count(:panics))
   for _ in 0..2 * quick_jobs_ahead { _ = shardpool.submit(Jobs, 0, Plan {}) }

@@ -4,6 +4,7 @@
 import shardpool { Config, Ending, Fate, Outcome, Pool, Ticket, Worker }
 import sim
 import tasks
+import ./example_pool { neighbors }
 
 // A slow cleanup stands in for freeing a value that has many millions of parts.
 type Cleanup = computes(Duration) | panics
@@ -39,14 +40,7 @@ fn run_queued_jobs(on_outcome: concurrent fn(take Outcome<Ending<()>>)) {
   )
 }
 
-// Customers 0 and 1 share worker 0.
-fn neighbors() -> Pool<Upload, ()> {
-  var pool = Pool<Upload, ()>.new(Config { workers: 3, shard_size: 2, max_overlap: 1 })
-  for customer in 0..2 { pool.assign(customer, [0, customer + 1]) }
-  pool
-}
-
-with Jobs = neighbors()
+with Jobs = neighbors<Upload>()
 
 test "a quick job is charged for freeing its upload, and the job after it isn't" {
   sim.set_max_delay(0ms)
