@@ -1,4 +1,6 @@
-import ../tests/example_scheduler { Example, ann, at, bob, cat, example, fates }
+import ../tests/example_scheduler {
+  Example, ann, at, bob, cat, example, fates, lane_worker, small, submit,
+}
 
 const first_in_lane = 6
 const six_workers = Config { workers: 6, shard_size: 2, max_overlap: 1, queue_capacity: 3 }
@@ -154,6 +156,32 @@ test "a suspect's jobs are held up to a number and a time" {
   expect fates(edit pool) == [(2, :rejected(:held_too_long))] and pool.unsettled == 1
 }
 
+test "quarantine rejects the newest of the queued jobs if it can't hold them all" {
+  var pool = example(Config { ..small, hold_capacity: 2 })
+  submit(edit pool, [ann; 6])
+  for worker in 0..2 { expect pool.start(worker, at(0s))?.id == worker }
+  pool.tick(at(2s))
+  expect fates(edit pool) == [
+    (0, :stuck(0)),
+    (1, :stuck(1)),
+    (4, :rejected(:quarantine_full)),
+    (5, :rejected(:quarantine_full)),
+  ]
+  expect pool.unsettled == 2
+  pool.tick(at(7s))
+  expect pool.start(lane_worker, at(7s))?.id == 2
+}
+
+test "a job that was running when its customer was quarantined isn't a trial" {
+  var pool = example(Config { ..small, overruns_to_quarantine: 1, trials_to_release: 1 })
+  submit(edit pool, [ann, ann])
+  expect pool.start(0, at(0s))?.id == 0 and pool.start(1, at(1500ms))?.id == 1
+  pool.tick(at(2s))
+  expect fates(edit pool) == [(0, :stuck(0))] and pool.is_quarantined(ann)
+  pool.finish(1, "done", at(2s))
+  expect fates(edit pool) == [(1, :completed("done"))] and pool.is_quarantined(ann)
+}
+
 // Runs the trial that's due at `time`, and returns its job's id.
 fn trial(edit pool: Example, time: Duration, length: Duration = 0s) -> JobId? {
   pool.tick(at(time))
@@ -199,6 +227,24 @@ test "a suspect whose trial hangs gets no other until that worker is back" {
   pool.finish(first_in_lane, "late", at(30s))
   expect trial(edit pool, 34s) is none
   expect trial(edit pool, 35s) == 3
+}
+
+test "the suspect that has been due for longest is tried first, and the next at another tick" {
+  var pool = example(Config { ..small, overruns_to_quarantine: 1 })
+  for id, (customer, worker, time) in [(bob, 1, 0s), (ann, 0, 2s)] {
+    submit(edit pool, [customer], time)
+    expect pool.start(worker, at(time))?.id == id
+    pool.finish(worker, "late", at(time + 2s))
+  }
+
+  expect fates(edit pool) == [(0, :stuck(1)), (1, :stuck(0))]
+  submit(edit pool, [ann, bob], 4s)
+  pool.tick(at(10s))
+  expect pool.start(lane_worker, at(10s))?.id == 3
+  pool.finish(lane_worker, "done", at(10s))
+  expect pool.start(lane_worker, at(10s)) is none
+  pool.tick(at(10s))
+  expect pool.start(lane_worker, at(10s))?.id == 2
 }
 
 // Ann has stalled both of her workers by 2s, and Bob had a job queued on the one that they share.
@@ -248,6 +294,24 @@ test "a report starts afresh after a quiet spell" {
   expect pool.report(ann)?.overruns == 1
   overrun(edit pool, 110s)
   expect pool.report(ann)?.overruns == 2
+}
+
+test "a report goes on through a quiet spell while its culprit is stalling a worker" {
+  var pool = example()
+  for (worker, time) in [(0, 0s), (1, 100s)] {
+    submit(edit pool, [ann], time)
+    expect pool.start(worker, at(time))?.id == worker
+    pool.tick(at(time + 2s))
+    expect fates(edit pool) == [(worker, :stuck(worker))]
+  }
+
+  expect not pool.is_quarantined(ann)
+  expect pool.report(ann)?.text() == """
+    customer 1: 2 overruns, not in quarantine
+    workers hit: [0, 1], still stalled: [0, 1]
+    other customers: 0 unaffected, 1 affected, 0 with no worker left
+      customer 2: workers hit 1, left 1; jobs delayed 0, rejected 0
+    """
 }
 
 test "a suspect that blocks the whole lane is blamed for another's expired jobs" {

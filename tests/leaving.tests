@@ -59,6 +59,22 @@ test "evicting rejects the jobs that haven't started, and leaves the rest" {
   expect fates(edit pool) == [(0, :completed("done"))] and is_gone(pool, ann)
 }
 
+test "evicted and refused jobs can be taken back, newest first, just if discards are kept" {
+  keeps_discards = each(true, false)
+  var pool = example(keeps_discards: keeps_discards)
+  for job in ["a", "b", "c"] { _ = pool.submit(ann, job, at(0s)) }
+  pool.evict(ann)
+  expect pool.submit(ann, "d", at(0s)) fails :unknown_customer
+  expect pool.discard_count() == if keeps_discards { 4 } else { 0 }
+  if keeps_discards {
+    for job in ["d", "c", "b", "a"] { expect pool.take_discard() == job }
+  }
+
+  expect pool.take_discard() is none
+  expect fates(edit pool)
+    == [(0, :rejected(:leaving)), (1, :rejected(:leaving)), (2, :rejected(:leaving))]
+}
+
 test "repeating either call changes nothing, and wakes nobody" {
   var pool = example()
   submit(edit pool, [ann, bob, ann])
