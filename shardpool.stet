@@ -48,9 +48,7 @@ pub port type Pool<Job: Owned, Output: Owned> {
   state: Scheduler<Job, Ending<Output>>,
   relay: Relay = Relay(),
   lock_waits: LockWaits = LockWaits(),
-  has_work: List<tasks.Notify>,
-  has_outcomes: tasks.Notify,
-  needs_watching: tasks.Notify,
+  signals: Signals,
 
   // Whether the watchdog is looking every `patience`, as it has to while there's a line.
   is_watched: Bool = false,
@@ -61,14 +59,12 @@ pub port type Pool<Job: Owned, Output: Owned> {
   // Refused jobs that their callers are about to take back. A value that has a cleanup can only get
   // into a new unit of work by way of a port.
   refused: List<(tasks.UnitId, Job)> = [],
-} where has_work.size == 256
+}
 
 pub fn Pool.new(config: Config = Config {}) -> Pool<Job, Output> fails BadConfig uses tasks {
   Pool {
     state: Scheduler<Job, Ending<Output>>.new(config, keeps_discards: true),
-    has_work: List.filled_by(256, _ => tasks.Notify.new()),
-    has_outcomes: tasks.Notify.new(),
-    needs_watching: tasks.Notify.new(),
+    signals: Signals(),
   }
 }
 

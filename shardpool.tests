@@ -595,7 +595,7 @@ shared type Contended { waits: List<Millis> }
 
 Contended is Jobs {
   forward add_customer, assign, shard, is_quarantined, unsettled, culprits, report, config
-  forward cleaner, work_signal, outcome_signal, watch_signal, accept, start, carry_on
+  forward cleaner, worker_signal, reader_signal, watchdog_signal, accept, start, carry_on
   forward end_turn, take_outcomes, close, cancel, take_last_outcomes, retire, evict, is_leaving
   forward release, take_discard, take_refused
 

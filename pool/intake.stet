@@ -13,7 +13,7 @@ internal fn Pool.accept(edit self, customer: Customer, take job: Job) -> (JobId,
   }
 
   @relay.join(@state.next_to_wake() else return (id, none))
-  (id, if @relay.next() is some(worker) { @has_work[worker] } else { @call_watchdog() })
+  (id, if @relay.next() is some(worker) { @signals.workers[worker] } else { @call_watchdog() })
 }
 
 // Leaves a refused job to the cleaner, which the watchdog's next look wakes. Its caller has to

@@ -20,15 +20,14 @@ fn wait_for_outcomes<Job: Owned, Output: Owned>(
   pool: port Pool<Job, Output>,
   edit outcomes: Outcomes<Ending<Output>>,
 ) -> Bool {
-  has_outcomes = pool.outcome_signal()
-  if has_outcomes.wait_for_item(() => pool.take_outcomes(edit outcomes)) is :ok(next) {
+  signal = pool.reader_signal()
+  if signal.wait_for_item(() => pool.take_outcomes(edit outcomes)) is :ok(next) {
     return next is :ok(_)
   }
 
   // After a cancel, no job's outcome should wait for a worker that can't be stopped.
   wake(pool.cancel())
-  as_cleanup(() => has_outcomes.wait_for_item(() => pool.take_outcomes(edit outcomes)))
-    is :ok(:ok(_))
+  as_cleanup(() => signal.wait_for_item(() => pool.take_outcomes(edit outcomes))) is :ok(:ok(_))
 }
 
 // Does nothing unless a job outlasted the reader, after a cancel.
@@ -40,7 +39,7 @@ fn deliver_the_rest<Job: Owned, Output: Owned>(
   while outcomes.pop() is some(outcome) { on_outcome(outcome) }
 }
 
-internal fn Pool.outcome_signal(self) -> tasks.Notify { @has_outcomes }
+internal fn Pool.reader_signal(self) -> tasks.Notify { @signals.reader }
 
 // Trades the reader's empty buffer for a full one, or returns none if it should wait.
 internal fn Pool.take_outcomes(
@@ -66,5 +65,5 @@ inline fn Pool.call_reader(edit self) -> tasks.Notify? {
   batch = if @relay.has_line() { min(outcome_batch, limit / 8) } else { 0 }
   if @is_reader_due or @state.unread_outcomes() <= batch { return none }
   @is_reader_due = true
-  @has_outcomes
+  @signals.reader
 }

@@ -6,6 +6,20 @@ part of shardpool
 const watchdog_thread = 1
 const first_worker_thread = 2
 
+// What each of them waits on while it has nothing to do.
+type Signals { workers: List<tasks.Notify>, watchdog: tasks.Notify, reader: tasks.Notify }
+  where workers.size == 256
+
+fn Signals.new() -> Signals {
+  Signals {
+    workers: List.filled_by(256, _ => tasks.Notify.new()),
+    watchdog: tasks.Notify.new(),
+    reader: tasks.Notify.new(),
+  }
+}
+
+fn Signals.all(self) -> List<tasks.Notify> { @workers + [@reader, @watchdog] }
+
 // A thread that was woken under the lock would spin on it, which halves the pool's throughput. So
 // the pool's methods return whom to wake, apart from the rare `retire`, `evict` and `release`.
 fn wake(sleepers: [tasks.Notify]) {
@@ -26,11 +40,11 @@ internal fn Pool.cancel(edit self) -> List<tasks.Notify> uses Clock.monotonic {
 
 // Returns whoever should be woken after a change.
 fn Pool.sleepers(edit self) -> List<tasks.Notify> {
-  if @state.is_drained() { return @has_work + [@has_outcomes, @needs_watching] }
+  if @state.is_drained() { return @signals.all() }
   var sleepers = List<tasks.Notify>()
   while @state.next_to_wake() is some(worker) { @relay.join(worker) }
-  while @relay.next() is some(worker) { sleepers.push(@has_work[worker]) }
-  if @state.discard_count() > 0 { sleepers.push(@has_work[@cleaner()]) }
+  while @relay.next() is some(worker) { sleepers.push(@signals.workers[worker]) }
+  if @state.discard_count() > 0 { sleepers.push(@signals.workers[@cleaner()]) }
   if @call_reader() is some(signal) { sleepers.push(signal) }
   if @call_watchdog() is some(signal) { sleepers.push(signal) }
   sleepers

@@ -20,13 +20,13 @@ fn run_jobs<Job: Owned, Output: Copy + Owned>(
   config: Config,
   work: concurrent fn(Worker, Ticket<Job>) -> Output,
 ) {
-  has_work = pool.work_signal(worker)
+  signal = pool.worker_signal(worker)
   deadline = longest_turn + config.time_limit + config.stop_after
   cutoff = Clock.monotonic() + tasks.deadline_left() + time_to_unwind
   while not tasks.is_canceled() {
     // This unit's end tells the watchdog that the turn is over, with no need of the lock. It must
     // own no job, since a unit that panics has ended before its cleanups run.
-    var ending = tasks.isolated(() => run_turn(pool, worker, has_work, deadline, work)) catch e {
+    var ending = tasks.isolated(() => run_turn(pool, worker, signal, deadline, work)) catch e {
       match e {
         NoMoreWork(_) => return
         tasks.StopReport(stop) => some(Ending<Output>.stopped(stop.reason))
@@ -45,7 +45,7 @@ fn run_jobs<Job: Owned, Output: Copy + Owned>(
 fn run_turn<Job: Owned, Output: Copy + Owned>(
   pool: port Pool<Job, Output>,
   worker: Worker,
-  has_work: tasks.Notify,
+  signal: tasks.Notify,
   deadline: Duration,
   work: concurrent fn(Worker, Ticket<Job>) -> Output,
 ) -> Ending<Output>? fails NoMoreWork {
@@ -54,7 +54,7 @@ fn run_turn<Job: Owned, Output: Copy + Owned>(
   // The first job is taken outside `contain`, since the wait for it mustn't use up the deadline.
   // So it needs a unit of its own to be dropped in.
   (ending, began) = tasks.isolated(() => {
-    :ok(:ok(first)) = has_work.wait_for_item(() => pool.start(worker, unit)) else fail NoMoreWork {}
+    :ok(:ok(first)) = signal.wait_for_item(() => pool.start(worker, unit)) else fail NoMoreWork {}
     (contain(deadline, () => some(work(worker, first.ticket))), first.time)
   }) catch tasks.StopReport(stop) {
     return :stopped(stop.reason)
@@ -110,7 +110,7 @@ fn contain<Output: Copy + Owned>(
   }
 }
 
-internal fn Pool.work_signal(self, worker: Worker) -> tasks.Notify { @has_work[worker] }
+internal fn Pool.worker_signal(self, worker: Worker) -> tasks.Notify { @signals.workers[worker] }
 
 // Returns none if the worker should wait. The cleaner is also `done` when it has a job to drop.
 internal fn Pool.start(edit self, worker: Worker, unit: tasks.UnitId) -> tasks.Next<Started<Job>>?

@@ -6,7 +6,7 @@ part of shardpool
 internal data Look { sleepers: List<tasks.Notify>, has_line: Bool, is_drained: Bool }
 
 fn keep_watch<Job: Owned, Output: Owned>(pool: port Pool<Job, Output>, config: Config) {
-  needs_watching = pool.watch_signal()
+  signal = pool.watchdog_signal()
   interval = config.check_interval
 
   // It can't know who has the lock while it sleeps, so a sleep mustn't use up a job's time.
@@ -23,11 +23,11 @@ fn keep_watch<Job: Owned, Output: Owned>(pool: port Pool<Job, Output>, config: C
     wake(look.sleepers)
     if look.is_drained { return }
     next_look = if look.has_line { patience } else { longest_sleep }
-    _ = needs_watching.wait(min(next_look, next_tick - now))
+    _ = signal.wait(min(next_look, next_tick - now))
   }
 }
 
-internal fn Pool.watch_signal(self) -> tasks.Notify { @needs_watching }
+internal fn Pool.watchdog_signal(self) -> tasks.Notify { @signals.watchdog }
 
 // The `look` that follows this wakes whoever it has given something to do. Both are told when the
 // watchdog asked for the lock.
@@ -52,7 +52,7 @@ internal fn Pool.look(edit self, asked: MonotonicTime) -> Look uses Clock.monoto
   // The reader's wake may have been put off, or lost.
   if @state.has_outcomes() {
     @is_reader_due = true
-    sleepers.push_unique(@has_outcomes)
+    sleepers.push_unique(@signals.reader)
   }
 
   @is_watched = @relay.has_line()
@@ -63,7 +63,7 @@ internal fn Pool.look(edit self, asked: MonotonicTime) -> Look uses Clock.monoto
 fn Pool.call_watchdog(edit self) -> tasks.Notify? {
   if @is_watched or not @relay.has_line() { return none }
   @is_watched = true
-  @needs_watching
+  @signals.watchdog
 }
 
 // Makes a call whose time grows with the number of customers or jobs, and keeps count of that time.
