@@ -10,7 +10,7 @@ pub module
 part pool/cleaner, pool/intake, pool/reader, pool/threads, pool/turns, pool/watchdog
 
 import tasks
-import ./core/config { max_workers }
+import ./core/config { max_threads, max_workers }
 import ./core/fifo
 import ./core/incidents
 import ./core/jobs
@@ -158,7 +158,7 @@ pub fn run<Job: Owned, Output: Copy + Owned, R: Owned, E: Copy>(
   body: concurrent fn() -> R fails E,
 ) -> R fails E uses Clock.monotonic, tasks {
   (_, answer, _) = tasks.all(
-    () => threads(first_worker_thread + pool.cleaner() + 1),
+    () => threads(pool.thread_count()),
     () => {
       answer = body()
       wake(pool.close())
@@ -182,17 +182,13 @@ pub fn serve<Job: Owned, Output: Copy + Owned>(
   work: concurrent fn(Worker, Ticket<Job>) -> Output,
 ) uses Clock.monotonic, tasks {
   config = pool.config()
-  cleaner = pool.cleaner()
-  if thread == watchdog_thread {
-    keep_watch(pool, config)
-    if tasks.is_canceled() {
-      // The cancel may be for these threads alone, and a job that ignores it has to be reported.
-      wake(pool.cancel())
-      as_cleanup(() => keep_watch(pool, config))
+  match pool.role(thread) else return {
+    :watchdog => run_watchdog(pool, config)
+    :worker(worker) => run_jobs(pool, worker, config, work)
+    :cleaner => run_cleaner(pool)
+    :worker_and_cleaner(worker) => {
+      run_jobs(pool, worker, config, work)
+      clean_up_the_rest(pool)
     }
-  } else if first_worker_thread <= thread < first_worker_thread + cleaner {
-    run_jobs(pool, thread - first_worker_thread, config, work)
-  } else if thread == first_worker_thread + cleaner {
-    run_cleaner(pool, cleaner, config, work)
   }
 }

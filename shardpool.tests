@@ -462,7 +462,7 @@ test "each job has one outcome, whenever a pool with a line is canceled"
 test "a worker that was kept waiting for the lock starts no job that its turn has no time for" {
   sim.set_max_delay(0ms)
   queue_on_first_worker([:quick, :quick])
-  :ok(first) = Jobs.start(0, tasks.current_unit()) else panic("it has a job")
+  first = Jobs.start(0, tasks.current_unit()) else panic("it has a job")
   Jobs.tick(Clock.monotonic())
   _ = tasks.sleep(1ms)
   expect Jobs.carry_on(0, 0, first.time, first.time).0 is none
@@ -477,7 +477,7 @@ test "the reader is called well before either limit on unread outcomes, while th
   pool.add_customer(0)
   for _ in 0..10_000 { pool.relay.record_job(0s) }
   for _ in 0..12 { _ = pool.accept(0, :quick) }
-  :ok(first) = pool.start(0, tasks.current_unit()) else panic("it has a job")
+  first = pool.start(0, tasks.current_unit()) else panic("it has a job")
   for _ in 0..4 { _ = pool.carry_on(0, 0, first.time, first.time) }
   expect pool.relay.has_line() and pool.is_reader_due
 }
@@ -485,7 +485,7 @@ test "the reader is called well before either limit on unread outcomes, while th
 // Starts worker 0's job in a turn that then ends, as if the worker were now waiting for the lock.
 fn start_and_return() -> MonotonicTime {
   tasks.isolated(() => {
-    :ok(first) = Jobs.start(0, tasks.current_unit()) else panic("it has a job")
+    first = Jobs.start(0, tasks.current_unit()) else panic("it has a job")
     first.time
   })
 }
@@ -506,7 +506,7 @@ test "a job whose turn has ended is judged by when it returned, and not by the w
 test "a job isn't spared until its whole turn has ended, since its cleanups may be running" {
   sim.set_max_delay(0ms)
   queue_on_first_worker([:quick, :slow])
-  :ok(first) = Jobs.start(0, tasks.current_unit()) else panic("it has a job")
+  first = Jobs.start(0, tasks.current_unit()) else panic("it has a job")
   expect tasks.isolated(() => Jobs.carry_on(0, 0, first.time, first.time).0 is not none)
   _ = tasks.sleep(5s)
   Jobs.tick(Clock.monotonic())
@@ -583,7 +583,7 @@ test "a slow call that keeps the watchdog waiting is counted once" with Jobs = w
 test "a job's time starts when its worker has the lock, whoever had it before" {
   sim.set_max_delay(0ms)
   queue_on_first_worker([:quick, :quick])
-  :ok(first) = Jobs.start(0, tasks.current_unit()) else panic("it has a job")
+  first = Jobs.start(0, tasks.current_unit()) else panic("it has a job")
   _ = Jobs.shard(0)
   _ = tasks.sleep(1ms)
   now = Clock.monotonic()
@@ -595,9 +595,9 @@ shared type Contended { waits: List<Millis> }
 
 Contended is Jobs {
   forward add_customer, assign, shard, is_quarantined, unsettled, culprits, report, config
-  forward cleaner, worker_signal, reader_signal, watchdog_signal, accept, start, carry_on
+  forward worker_signal, reader_signal, watchdog_signal, accept, start, carry_on
   forward end_turn, take_outcomes, close, cancel, take_last_outcomes, retire, evict, is_leaving
-  forward release, take_discard, take_refused
+  forward thread_count, role, cleaner_signal, next_cleanup, release, take_discard, take_refused
 
   fn tick(edit self, asked: MonotonicTime) {
     sim.block_core(1ms * (@waits.pop() else 0))
@@ -653,4 +653,24 @@ test "the cleaner takes a refused job whose caller was stopped, and no other cal
 
   expect Jobs.take_discard() == :quick and Jobs.take_discard() is none
   expect Jobs.take_refused(tasks.current_unit()) == :slow
+}
+
+test "the cleaner has the last thread, and shares it only in the largest pool" {
+  for (workers, count, last) in [
+    (4, 8, Role.cleaner),
+    (252, 256, :cleaner),
+    (253, 256, :worker_and_cleaner(253)),
+  ] {
+    pool = Pool<Work, Worker>.new(Config { workers, lane_workers: 1 })
+    expect pool.thread_count() == count and pool.role(count) is none
+    expect pool.role(count - 1) == last and pool.role(count - 2) == :worker(Worker(count - 4))
+  }
+}
+
+test "a worker that's also the cleaner is told when a cleanup is due, and no other worker is"
+    with Jobs = Pool<Work, Worker>.new(Config { workers: 253, lane_workers: 1 }) {
+  expect Jobs.start(253, tasks.current_unit()) is none
+  expect submit(Jobs, 0, :quick) fails :unknown_customer
+  expect Jobs.start(252, tasks.current_unit()) is none
+  expect Jobs.start(253, tasks.current_unit()) fails :cleanup_due
 }

@@ -1,7 +1,11 @@
 // A pool's settings.
 
-// A program can have 256 threads, of which one is the caller's and one is the watchdog's.
-pub const max_workers = 254
+// The most threads that a program can have.
+pub const max_threads = 256
+
+// One thread is the caller's and one is the watchdog's. The cleaner has one too, unless a pool has
+// this many workers, and then it shares the last worker's.
+pub const max_workers = max_threads - 2
 
 pub data Config {
   // The workers that customers are assigned to. They're numbered from 0.

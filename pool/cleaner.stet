@@ -2,19 +2,14 @@
 
 part of shardpool
 
-// The cleaner may be a lane worker too. It does one thing at a time, so that no cleanup counts
-// against a trial.
-fn run_cleaner<Job: Owned, Output: Copy + Owned>(
-  pool: port Pool<Job, Output>,
-  worker: Worker,
-  config: Config,
-  work: concurrent fn(Worker, Ticket<Job>) -> Output,
-) {
-  loop {
-    run_jobs(pool, worker, config, work)
-    if tasks.is_canceled() or not clean_up_one(pool) { break }
-  }
+fn run_cleaner<Job: Owned, Output: Owned>(pool: port Pool<Job, Output>) {
+  signal = pool.cleaner_signal()
+  while signal.wait_for_item(() => pool.next_cleanup()) is :ok(:ok(_)) { _ = clean_up_one(pool) }
+  clean_up_the_rest(pool)
+}
 
+// Call this once the pool has drained, or its threads have been canceled.
+fn clean_up_the_rest<Job: Owned, Output: Owned>(pool: port Pool<Job, Output>) {
   // A cancel may not have reached the pool yet, and it rejects every job that hasn't started.
   if tasks.is_canceled() { wake(pool.cancel()) }
   while clean_up_one(pool) {}
@@ -25,9 +20,22 @@ fn clean_up_one<Job: Owned, Output: Owned>(pool: port Pool<Job, Output>) -> Bool
   tasks.isolated(() => pool.take_discard() is not none) catch _ { true }
 }
 
-// The cleaner is one more worker, which is given no jobs. A pool that has no thread to spare uses
-// the lane's last, since that holds up the least.
-internal fn Pool.cleaner(self) -> Worker { min(@state.config.total_workers(), max_workers - 1) }
+// A pool that has no thread to spare has the lane's last worker clean between its trials, since
+// that holds up the least. It does one thing at a time, so that no cleanup counts against a trial.
+fn Pool.worker_that_cleans(self) -> Worker? {
+  if @state.config.total_workers() == max_workers { max_workers - 1 } else { none }
+}
+
+internal fn Pool.cleaner_signal(self) -> tasks.Notify {
+  if @worker_that_cleans() is some(worker) { @signals.workers[worker] } else { @signals.cleaner }
+}
+
+fn Pool.has_cleanup_due(self) -> Bool { @state.discard_count() > 0 }
+
+// Says whether there's a job to drop or the pool has drained, or returns none if it's neither.
+internal fn Pool.next_cleanup(self) -> tasks.Next<()>? {
+  if @state.is_drained() { :done } else if @has_cleanup_due() { :ok(()) } else { none }
+}
 
 internal fn Pool.take_discard(edit self) -> Job? uses tasks {
   // A caller that has been stopped won't come back for its job.

@@ -12,7 +12,8 @@ const longest_turn = 500us
 
 internal data Started<Job: Owned> { ticket: Ticket<Job>, time: MonotonicTime }
 
-data NoMoreWork {}
+// Why a worker should stop waiting for a job. Only one that's also the cleaner has cleanups due.
+internal type NoJob = pool_ended | cleanup_due
 
 fn run_jobs<Job: Owned, Output: Copy + Owned>(
   pool: port Pool<Job, Output>,
@@ -28,7 +29,11 @@ fn run_jobs<Job: Owned, Output: Copy + Owned>(
     // own no job, since a unit that panics has ended before its cleanups run.
     var ending = tasks.isolated(() => run_turn(pool, worker, signal, deadline, work)) catch e {
       match e {
-        NoMoreWork(_) => return
+        NoJob(:pool_ended) => return
+        NoJob(:cleanup_due) => {
+          _ = clean_up_one(pool)
+          continue
+        }
         tasks.StopReport(stop) => some(Ending<Output>.stopped(stop.reason))
       }
     }
@@ -48,13 +53,13 @@ fn run_turn<Job: Owned, Output: Copy + Owned>(
   signal: tasks.Notify,
   deadline: Duration,
   work: concurrent fn(Worker, Ticket<Job>) -> Output,
-) -> Ending<Output>? fails NoMoreWork {
+) -> Ending<Output>? fails NoJob {
   unit = tasks.current_unit()
 
   // The first job is taken outside `contain`, since the wait for it mustn't use up the deadline.
   // So it needs a unit of its own to be dropped in.
   (ending, began) = tasks.isolated(() => {
-    :ok(:ok(first)) = signal.wait_for_item(() => pool.start(worker, unit)) else fail NoMoreWork {}
+    :ok(first) = signal.wait_for_item(() => pool.start(worker, unit)) else fail NoJob.pool_ended
     (contain(deadline, () => some(work(worker, first.ticket))), first.time)
   }) catch tasks.StopReport(stop) {
     return :stopped(stop.reason)
@@ -112,16 +117,17 @@ fn contain<Output: Copy + Owned>(
 
 internal fn Pool.worker_signal(self, worker: Worker) -> tasks.Notify { @signals.workers[worker] }
 
-// Returns none if the worker should wait. The cleaner is also `done` when it has a job to drop.
-internal fn Pool.start(edit self, worker: Worker, unit: tasks.UnitId) -> tasks.Next<Started<Job>>?
+// Returns none if the worker should wait.
+internal fn Pool.start(edit self, worker: Worker, unit: tasks.UnitId) -> Started<Job>? fails NoJob
     uses Clock.monotonic {
-  if @state.is_drained() { return :done }
+  if @state.is_drained() { fail :pool_ended }
   if @relay.is_in_line(worker) or not @state.has_queue(worker) {
-    return if worker == @cleaner() and @state.discard_count() > 0 { :done } else { none }
+    if worker == @worker_that_cleans() and @has_cleanup_due() { fail :cleanup_due }
+    return none
   }
 
   @lock_waits.set_unit(worker, unit)
-  :ok(try @start_job(worker, Clock.monotonic()))
+  @start_job(worker, Clock.monotonic())
 }
 
 // Finishes a quick job and starts the worker's next, unless its turn is over. It may call the

@@ -5,6 +5,15 @@ part of shardpool
 
 internal data Look { sleepers: List<tasks.Notify>, has_line: Bool, is_drained: Bool }
 
+fn run_watchdog<Job: Owned, Output: Owned>(pool: port Pool<Job, Output>, config: Config) {
+  keep_watch(pool, config)
+  if tasks.is_canceled() {
+    // The cancel may be for these threads alone, and a job that ignores it has to be reported.
+    wake(pool.cancel())
+    as_cleanup(() => keep_watch(pool, config))
+  }
+}
+
 fn keep_watch<Job: Owned, Output: Owned>(pool: port Pool<Job, Output>, config: Config) {
   signal = pool.watchdog_signal()
   interval = config.check_interval
