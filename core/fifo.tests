@@ -1,6 +1,6 @@
 type Step = push | pop | take_all
 
-test "it agrees with a Deque" (steps: List<Step>) {
+test "a Fifo agrees with a Deque" (steps: List<Step>) {
   var queue = Fifo<Text>(), plain = Deque<Text>()
   for number, step in steps {
     match step {

@@ -204,7 +204,7 @@ test "three spaced trials release a suspect, with its held jobs and a clean reco
   expect not pool.is_quarantined(ann)
 }
 
-test "a failed trial starts the count again" {
+test "a failed trial starts the count of passes again" {
   var pool = with_ann_quarantined()
   for round, length in [0s, 0s, 2s, 0s, 0s, 0s] {
     expect pool.is_quarantined(ann)

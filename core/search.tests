@@ -10,7 +10,7 @@ fn filled(config: Config) -> (Shards, Refusal) {
   }
 }
 
-test "it says that no shard is left only when every one would be refused" {
+test "a search says that no shard is left only when every one would be refused" {
   workers = each(1..=8)
   shard_size = each(1..=workers)
   (full, refusal) = filled(Config { workers, shard_size, max_overlap: each(0..shard_size) })

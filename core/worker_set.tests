@@ -8,7 +8,11 @@ test "each worker has a bit of its own" {
   }
 }
 
-test "it agrees with a plain Set" (left: List<Worker>, right: List<Worker>, both: List<Worker>) {
+test "a WorkerSet agrees with a plain Set" (
+  left: List<Worker>,
+  right: List<Worker>,
+  both: List<Worker>,
+) {
   var set = WorkerSet.from_list(left + both)
   other = WorkerSet.from_list(right + both)
   plain = Set.of(left + both)

@@ -143,7 +143,7 @@ test "whoever holds the lock, a job is charged just for the time that it may hav
   expect 1s < Clock.monotonic() - began - 1ms * waits.sum() <= 1s + 11ms
 }
 
-test "a hold that begins while the watchdog sleeps is seen, however seldom it ticks"
+test "a hold of the lock that begins while the watchdog sleeps is seen, however seldom it ticks"
     with Jobs = with_room() {
   sim.set_max_delay(0ms)
   _ = submit(Jobs, 0, :quick)

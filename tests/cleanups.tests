@@ -143,7 +143,8 @@ test "whatever becomes of a job, it's cleaned up when run returns, and harms no 
   }
 }
 
-test "nor does it when customers submit and are evicted at once" with Jobs = triangle(3) {
+test "no cleanup harms another job when customers submit and are evicted at once"
+    with Jobs = triangle(3) {
   sim.allow_panics(1000)
   simulate(only: [], () => run(() => {
     sim.set_max_delay(1ms)
@@ -173,7 +174,7 @@ test "a rejected job is cleaned up at once, and not only when the pool ends" {
   }
 }
 
-test "in the largest pool, it waits for the trial that the cleaner is running"
+test "in the largest pool, a cleanup waits for the trial that shares the cleaner's thread"
     with Jobs = triangle(253) {
   sim.set_max_delay(0ms)
   run(() => {

@@ -75,7 +75,7 @@ test "evicted and refused jobs can be taken back, newest first, just if discards
     == [(0, :rejected(:leaving)), (1, :rejected(:leaving)), (2, :rejected(:leaving))]
 }
 
-test "repeating either call changes nothing, and wakes nobody" {
+test "repeating retire or evict changes nothing, and wakes nobody" {
   var pool = example()
   submit(edit pool, [ann, bob, ann])
   _ = pool.start(0, at(0s))
@@ -87,7 +87,7 @@ test "repeating either call changes nothing, and wakes nobody" {
   expect run_next(edit pool, 1) == 1
 }
 
-test "both calls work on a closed pool, whose refusal comes first" {
+test "retire and evict work on a closed pool, whose refusal comes first" {
   var pool = example()
   submit(edit pool, [ann, bob])
   pool.close()
@@ -191,7 +191,7 @@ test "a customer goes when its last job can't be moved, or is canceled" {
   expect is_gone(pool, ann)
 }
 
-test "the culprits that stay keep their order" {
+test "when a culprit goes, the others keep their order" {
   var pool = example()
   pool.assign(cat, [2, 3])
   submit(edit pool, [ann, bob, cat])

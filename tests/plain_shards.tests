@@ -113,16 +113,16 @@ test "any small pool gives the plain shards and refusals" (seed: Int) {
   )
 }
 
-test "so do large pools, with more than one block of customers" {
+test "a pool with more than one block of customers gives the plain shards and refusals" {
   expect compare(Config { workers: each(32, 252) }, 700) > 512
 }
 
-test "so do large pools that customers leave" {
+test "a large pool that customers leave gives the plain shards and refusals" {
   expect compare(Config { workers: each(32, 252) }, 1100, has_leavers: true) > 512
   expect compare(Config { workers: 252, max_overlap: 1 }, 1100, has_leavers: true) > 512
 }
 
-test "so do very large shards" {
+test "a pool with very large shards gives the plain shards and refusals" {
   config = Config { workers: 253, lane_workers: 1, shard_size: 200, search_limit: 300 }
   expect compare(Config { ..config, max_overlap: each(150, 199) }, 5) > 1
 }

@@ -8,7 +8,8 @@ import ./example_pool { Jobs, Seen, Work, fates, fates_after, record, start_thre
 
 with Jobs = triangle(), Seen = Ledger<Worker>.new()
 
-// These come between two of the watchdog's looks, which would make up for a lost wake.
+// This eviction and the next test's retirement come between two of the watchdog's looks, which
+// would make up for a lost wake.
 test "the jobs that an eviction rejects are delivered at once" {
   sim.set_max_delay(0ms)
   run(Jobs, start_threads, record, () => {
@@ -24,7 +25,7 @@ test "the jobs that an eviction rejects are delivered at once" {
   expect not Jobs.is_leaving(0) and Jobs.evict(0) fails :unknown_customer
 }
 
-test "so are a retired suspect's held jobs, and it's gone when its hanging ones are stopped" {
+test "a retired suspect's held jobs are rejected at once, and it goes when its hangs are stopped" {
   sim.set_max_delay(0ms)
   run(Jobs, start_threads, record, () => {
     for work in [Work.hang, :hang, :quick] { _ = submit(Jobs, 0, work) }

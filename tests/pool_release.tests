@@ -29,7 +29,7 @@ test "a released suspect's held jobs run at once" {
   expect Jobs.release(0) succeeds and Jobs.release(3) fails :unknown_customer
 }
 
-test "if its trial is hanging, they run when that's stopped" {
+test "a suspect that's released while its trial hangs has its held jobs run when that's stopped" {
   sim.set_max_delay(0ms)
   run(Jobs, start_threads, record, () => {
     get_quarantined(0)

@@ -36,14 +36,14 @@ test "a released suspect's held jobs go to its own workers, and it's still a cul
   expect pool.report(ann) is some(report) and report.overruns == 2 and not report.is_quarantined
 }
 
-test "its held jobs keep off a stalled worker" {
+test "a released suspect's held jobs keep off a stalled worker" {
   var pool = with_a_suspect(come_back: [1])
   submit(edit pool, [ann; 2], 2s)
   pool.release(ann)
   expect not pool.is_quarantined(ann) and run_queue(edit pool, 1) == [2, 3]
 }
 
-test "they're rejected if all of its workers are stalled" {
+test "a released suspect's held jobs are rejected if all of its workers are stalled" {
   var pool = with_a_suspect(come_back: [])
   submit(edit pool, [ann; 2], 2s)
   pool.release(ann)
@@ -51,7 +51,7 @@ test "they're rejected if all of its workers are stalled" {
   expect fates(edit pool) == [(2, :rejected(:shard_stalled)), (3, :rejected(:shard_stalled))]
 }
 
-test "they go behind others' jobs, and the newest is rejected if they don't all fit" {
+test "a released suspect's held jobs go behind others', and the newest is rejected if it can't fit" {
   var pool = with_a_suspect(come_back: [0, 1], config: Config { ..small, queue_capacity: 2 })
   submit(edit pool, [bob], 2s)
   submit(edit pool, [ann; 4], 2s)
@@ -115,21 +115,21 @@ test "a suspect can be released from a closed pool" {
   expect not pool.is_quarantined(ann)
 }
 
-test "a trial that hasn't started is taken back from the lane, and goes first" {
+test "a release takes back a trial that hasn't started, and queues it ahead of the held jobs" {
   var pool = with_a_trial_given(held: 2)
   pool.release(ann)
   expect not pool.is_quarantined(ann) and pool.start(lane_worker, at(7s)) is none
   expect run_queue(edit pool, 0, 7s) == [2, 4] and run_queue(edit pool, 1, 7s) == [3]
 }
 
-test "a suspect whose trial was rejected is out at once" {
+test "a released suspect whose trial was rejected is out at once" {
   var pool = with_a_trial_given(held: 2, come_back: [1])
   if each(true, false) { pool.evict(ann) } else { pool.cancel() }
   pool.release(ann)
   expect pool.shard(ann) is not none and not pool.is_quarantined(ann)
 }
 
-test "a retired suspect is gone if its trial was its last job, and finds no room" {
+test "a retired suspect is gone on release if its trial was its last job, and finds no room" {
   var pool = with_a_suspect(come_back: [0, 1], config: Config { ..small, queue_capacity: 1 })
   pool.assign(cat, [0, 3])
   submit(edit pool, [ann, bob, cat], 2s)
@@ -139,7 +139,7 @@ test "a retired suspect is gone if its trial was its last job, and finds no room
   expect fates(edit pool) == [(2, :rejected(:queues_full))] and pool.shard(ann) is none
 }
 
-test "a suspect whose trial has started is out when that worker comes back, however it went" {
+test "a suspect that's released during its trial is out when that worker is back, however it went" {
   var pool = with_a_trial_given(held: 2)
   _ = pool.start(lane_worker, at(7s))
   end = at(each(8s, 9s))

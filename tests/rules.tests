@@ -369,11 +369,16 @@ test "any history keeps the rules, and agrees with the model" (seed: Int) {
   _ = run_history(seed, has_leavers: false)
 }
 
-test "so does any in which customers come and go" (seed: Int) {
+test "any history in which customers come and go keeps the rules, and agrees with the model" (
+  seed: Int,
+) {
   _ = run_history(seed, has_leavers: true)
 }
 
-test "so does any in which suspects are released by hand" (seed: Int, has_leavers: Bool) {
+test "any history with releases by hand keeps the rules, and agrees with the model" (
+  seed: Int,
+  has_leavers: Bool,
+) {
   _ = run_history(seed, has_leavers, has_releases: true)
 }
 
@@ -388,7 +393,7 @@ test "the histories reach each kind of pool and event, and each way for a job to
   expect seen.has("a close that rejects") and seen.has("a cancel that rejects")
 }
 
-test "those in which customers come and go reach each reason, and each way of leaving" {
+test "histories in which customers come and go reach each reason, and each way of leaving" {
   var seen = Set<Text>()
   for seed in 0..40 { seen.add_all(run_history(seed, has_leavers: true)) }
   for reason in Rejection.all { expect seen.has(reason.name) }
@@ -396,7 +401,7 @@ test "those in which customers come and go reach each reason, and each way of le
   expect seen.has("a retirement that rejects") and seen.has("an eviction that rejects")
 }
 
-test "those with releases reach each stage of a trial, and a customer that's leaving" {
+test "histories with releases reach each stage of a trial, and a customer that's leaving" {
   var seen = Set<Text>()
   for seed in 0..40 {
     seen.add_all(run_history(seed, has_leavers: true, has_releases: true))
