@@ -6,7 +6,44 @@ import shardpool { Config, Outcome, Outcomes, Rejection, Scheduler, Worker }
 import ./model { Model }
 
 const most_customers = 6
-const history_length = 600
+
+type Step =
+  | submit
+  | start
+  | finish
+  | wait
+  | tick
+  | tick_sparing_a_worker
+  | assign
+  | add_customer
+  | retire
+  | evict
+  | release
+  | stop_reading
+  | resume_reading
+  | read_one_outcome
+
+// A history's steps, and how many times it has each on average. Mixes can be added together.
+type Mix = List<(Step, Size)>
+
+const everyday: Mix = [
+  (:submit, 150),
+  (:start, 174),
+  (:finish, 144),
+  (:wait, 60),
+  (:tick, 48),
+  (:tick_sparing_a_worker, 12),
+  (:assign, 6),
+  (:add_customer, 6),
+  (:stop_reading, 10),
+  (:resume_reading, 40),
+  (:read_one_outcome, 30),
+]
+
+// Customers leave, and more join to take their places.
+const turnover: Mix = [(:retire, 6), (:evict, 6), (:assign, 12)]
+
+const releases: Mix = [(:release, 40)]
 
 data Started { id: Int, customer: Int, time: Duration }
 
@@ -21,6 +58,12 @@ type World {
   // Customers are numbered from 0, and a number is used again once it's free.
   customers: Int = 0,
   stays: Map<Int, Stay> = Map(),
+
+  // Named shards come from a few workers, so that they overlap even in a large pool.
+  favorites: List<Worker>,
+
+  // Whether all of the outcomes are read after each step.
+  is_reading: Bool = true,
 
   // The workers that anyone can have a job on, which in a large pool are only a few.
   in_use: List<Worker>,
@@ -39,11 +82,36 @@ type World {
   seen: Set<Text> = Set(),
 }
 
-fn World.new(config: Config) -> World {
+fn World.new(edit rng: random.Rng, config: Config) -> World {
+  everyone = List.filled_by(config.workers, number => Worker(number))
+  favorites = rng.sample(everyone, min(config.shard_size + 3, config.workers))
   in_use = List.filled_by(config.lane_workers, i => Worker(config.workers + i))
-  keeps_discards = config.seed % 2 == 0
+
+  // A Pool's Scheduler keeps its discards and a default one doesn't. The answers must be the same.
+  keeps_discards = rng.below(2) == 0
   real = Scheduler<Int, Int>.new(config, keeps_discards)
-  World { real, plain: Model(config), in_use, keeps_discards }
+  World { real, plain: Model(config), favorites, in_use, keeps_discards }
+}
+
+fn World.take_step(edit self, step: Step, edit rng: random.Rng) {
+  worker = @in_use[rng.below(@in_use.size)]
+  customer = rng.below(@customers + 1)  // The last is a stranger.
+  match step {
+    :submit => @submit(customer)
+    :start => @start(worker)
+    :finish => @finish(worker)
+    :wait => @wait(500ms)
+    :tick => @tick()
+    :tick_sparing_a_worker => @tick(spared: [worker])
+    :assign => @add_customer(rng.sample(@favorites, @real.config.shard_size))
+    :add_customer => @add_customer(none)
+    :retire => @leave(customer, is_eviction: false)
+    :evict => @leave(customer, is_eviction: true)
+    :release => @release(customer)
+    :stop_reading => @is_reading = false
+    :resume_reading => @is_reading = true
+    :read_one_outcome => @read_one_outcome()
+  }
 }
 
 // With no shard, the scheduler chooses one. plain_shards.tests checks that, and the refusals.
@@ -321,43 +389,20 @@ fn random_config(edit rng: random.Rng, seed: Int) -> Config {
 }
 
 // Returns the kinds of event that the history had.
-fn run_history(seed: Int, has_leavers: Bool, has_releases: Bool = false) -> Set<Text> {
+fn run_history(seed: Int, mix: Mix) -> Set<Text> {
   var rng = random.new(seed)
   config = random_config(edit rng, seed)
-  var world = World(config), is_reading = true
-
-  // Named shards come from a few workers, so that they overlap even in a large pool.
-  everyone = List.filled_by(config.workers, number => Worker(number))
-  favorites = rng.sample(everyone, min(config.shard_size + 3, config.workers))
-  for _ in 0..3 { world.add_customer(rng.sample(favorites, config.shard_size)) }
+  var world = World(edit rng, config)
+  for _ in 0..3 { world.take_step(:assign, edit rng) }
 
   // About two histories in three are closed, canceled or both before their end.
-  closes_at = rng.between(history_length / 2, history_length * 3 / 2)
-  cancels_at = rng.between(history_length / 2, history_length * 2)
-  for step in 0..history_length {
-    worker = world.in_use[rng.below(world.in_use.size)]
-    match rng.below(if has_leavers { 104 } else { 100 }) {
-      0..=24 => world.submit(rng.below(world.customers + 1))
-      25..=53 => world.start(worker)
-      54..=77 => world.finish(worker)
-      78..=87 => world.wait(500ms)
-      88..=95 => world.tick()
-      96..=97 => world.tick(spared: [worker])
-      98 => world.add_customer(rng.sample(favorites, config.shard_size))
-      99 => world.add_customer(none)
-      100..=101 => world.add_customer(rng.sample(favorites, config.shard_size))
-      else => world.leave(rng.below(world.customers + 1), is_eviction: rng.below(2) == 0)
-    }
-
-    if has_releases and rng.below(15) == 0 {
-      world.audit()
-      world.release(rng.below(world.customers + 1))
-    }
-
-    if step == closes_at or step == cancels_at { world.close(step == cancels_at) }
-    if rng.below(if is_reading { 60 } else { 15 }) == 0 { is_reading = not is_reading }
-    if is_reading { world.read_outcomes(by_trading: step % 2 == 0) }
-    if rng.below(20) == 0 { world.read_one_outcome() }
+  steps = mix.flat_map(((step, times)) => List.filled(times, step))
+  closes_at = rng.between(steps.size / 2, steps.size * 3 / 2)
+  cancels_at = rng.between(steps.size / 2, steps.size * 2)
+  for number in 0..steps.size {
+    world.take_step(steps[rng.below(steps.size)], edit rng)
+    if number == closes_at or number == cancels_at { world.close(is_cancel: number == cancels_at) }
+    if world.is_reading { world.read_outcomes(by_trading: number % 2 == 0) }
     world.audit()
   }
 
@@ -366,25 +411,25 @@ fn run_history(seed: Int, has_leavers: Bool, has_releases: Bool = false) -> Set<
 }
 
 test "any history keeps the rules, and agrees with the model" (seed: Int) {
-  _ = run_history(seed, has_leavers: false)
+  _ = run_history(seed, everyday)
 }
 
 test "any history in which customers come and go keeps the rules, and agrees with the model" (
   seed: Int,
 ) {
-  _ = run_history(seed, has_leavers: true)
+  _ = run_history(seed, everyday + turnover)
 }
 
 test "any history with releases by hand keeps the rules, and agrees with the model" (
   seed: Int,
   has_leavers: Bool,
 ) {
-  _ = run_history(seed, has_leavers, has_releases: true)
+  _ = run_history(seed, everyday + releases + if has_leavers { turnover } else { [] })
 }
 
 test "the histories reach each kind of pool and event, and each way for a job to find no place" {
   var seen = Set<Text>()
-  for seed in 0..40 { seen.add_all(run_history(seed, has_leavers: false)) }
+  for seed in 0..40 { seen.add_all(run_history(seed, everyday)) }
   for reason in Rejection.all { expect seen.has(reason.name) == (reason is not :leaving) }
   for size in 1..=6 { expect seen.has("a shard of {size}") }
   for word in 0..4 { expect seen.has("a worker in word {word}") }
@@ -395,7 +440,7 @@ test "the histories reach each kind of pool and event, and each way for a job to
 
 test "histories in which customers come and go reach each reason, and each way of leaving" {
   var seen = Set<Text>()
-  for seed in 0..40 { seen.add_all(run_history(seed, has_leavers: true)) }
+  for seed in 0..40 { seen.add_all(run_history(seed, everyday + turnover)) }
   for reason in Rejection.all { expect seen.has(reason.name) }
   expect seen.has("a number used again") and seen.has("a suspect gone")
   expect seen.has("a retirement that rejects") and seen.has("an eviction that rejects")
@@ -404,7 +449,7 @@ test "histories in which customers come and go reach each reason, and each way o
 test "histories with releases reach each stage of a trial, and a customer that's leaving" {
   var seen = Set<Text>()
   for seed in 0..40 {
-    seen.add_all(run_history(seed, has_leavers: true, has_releases: true))
+    seen.add_all(run_history(seed, everyday + turnover + releases))
   }
 
   expect seen.has("a trial taken back") and seen.has("a release during a trial")
