@@ -77,12 +77,12 @@ pub fn Incident.new(culprit: Customer, now: MonotonicTime) -> Incident {
   Incident { culprit, last_overrun: now }
 }
 
-// `waiting` has the customer of each job that was queued on the worker.
-pub fn Incident.add_overrun(edit self, worker: Worker, waiting: [Customer], now: MonotonicTime) {
+// `queued` has the customer of each job that was queued on the worker.
+pub fn Incident.add_overrun(edit self, worker: Worker, queued: [Customer], now: MonotonicTime) {
   @overruns += 1
   @last_overrun = now
   @workers_hit.add(worker)
-  for customer in waiting { @harm.get_or_insert(customer, Harm {}).delayed += 1 }
+  for customer in queued { @harm.get_or_insert(customer, Harm {}).delayed += 1 }
 }
 
 pub fn Incident.add_return(edit self, worker: Worker, next_arrival: Arrival) {

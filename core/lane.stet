@@ -6,7 +6,7 @@ import ./jobs { Selection, Ticket }
 import ./shards { Customer }
 
 // A suspect is on trial from when a job of its is given to the lane until that worker comes back.
-pub spec type Standing = free | waiting | on_trial
+pub spec type Standing = free | between_trials | on_trial
 
 type Held<Job: Owned> { ticket: Ticket<Job>, expires: MonotonicTime }
 
@@ -23,7 +23,7 @@ type Suspect<Job: Owned> {
 
 pub type Lane<Job: Owned> { config: Config, suspects: Map<Customer, Suspect<Job>> = Map() }
   claim every customer, suspect in @suspects { suspect.holds_only(customer) }
-  claim every pub method except [admit, begin_trial, end_trial, release] {
+  claim every pub method except [admit, begin_trial, end_trial, remove] {
     every other: Customer { @standing(other) == (old self).standing(other) }
   }
 
@@ -42,7 +42,7 @@ pub fn Lane.has(self, customer: Customer) -> Bool {
 
 internal fn Lane.admit(edit self, customer: Customer, now: MonotonicTime) {
   proved require not @has(customer)
-  claim @moves_only(old self, customer, :waiting) and @has_given_up(old self, [])
+  claim @moves_only(old self, customer, :between_trials) and @has_given_up(old self, [])
 
   @suspects[customer] = Suspect<Job> { next_trial: now + @config.trial_interval }
 }
@@ -93,7 +93,7 @@ pub fn Lane.take_held(edit self, customer: Customer) -> List<Ticket<Job>> {
 // Returns a job of the suspect whose trial has been due for longest, if any is.
 pub fn Lane.begin_trial(edit self, now: MonotonicTime) -> Ticket<Job>? {
   claim if result is some(trial) {
-    (old self).standing(trial.customer) is :waiting
+    (old self).standing(trial.customer) is :between_trials
       and @moves_only(old self, trial.customer, :on_trial)
       and @has_given_up(old self, [trial])
   } else {
@@ -119,7 +119,7 @@ internal fn Lane.end_trial(
   now: MonotonicTime,
 ) -> Bool {
   proved require @has(customer)
-  claim @moves_only(old self, customer, :waiting) and @has_given_up(old self, [])
+  claim @moves_only(old self, customer, :between_trials) and @has_given_up(old self, [])
 
   edit suspect = @suspects[customer]
   suspect.next_trial = now + @config.trial_interval
@@ -135,8 +135,8 @@ internal fn Lane.pardon(edit self, customer: Customer) {
   @suspects[customer].is_pardoned = true
 }
 
-// Lets a suspect go, and returns the jobs that were held for it.
-internal fn Lane.release(edit self, customer: Customer) -> List<Ticket<Job>> {
+// Takes a suspect out of the lane, and returns the jobs that were held for it.
+internal fn Lane.remove(edit self, customer: Customer) -> List<Ticket<Job>> {
   proved require @has(customer)
   claim @moves_only(old self, customer, :free) and @has_given_up(old self, result)
   claim @changes_only(old self, customer)
@@ -178,7 +178,7 @@ fn Suspect.take_oldest(edit self) -> Ticket<Job> {
 
 pub spec fn Lane.standing(self, customer: Customer) -> Standing {
   suspect = @suspects.get(customer) else return :free
-  if suspect.next_trial is none { :on_trial } else { :waiting }
+  if suspect.next_trial is none { :on_trial } else { :between_trials }
 }
 
 pub spec fn Lane.moves_only(self, before: Lane<Job>, customer: Customer, to: Standing) -> Bool {

@@ -73,7 +73,8 @@ pub unique type Scheduler<Job: Owned, Output: Owned> {
     }
   }
 
-  // Outside the lane, a job is only ever on one of its customer's workers, and no suspect's waits.
+  // Outside the lane, a job is only ever on one of its customer's workers, and no suspect's is
+  // queued.
   claim every worker: Worker {
     every customer: Customer {
       if worker < @config.workers and @workers.serves(worker, customer) {
@@ -129,10 +130,10 @@ pub unique type Scheduler<Job: Owned, Output: Owned> {
     stall_workers,
     strike,
     release,
-    let_out,
+    end_quarantine,
   ] {
     every other: Customer {
-      @judges_alike(old self, other) or @has_let_go(old self, other)
+      @judges_alike(old self, other) or @has_removed(old self, other)
     }
   }
 
@@ -215,7 +216,7 @@ pub fn Scheduler.retire(edit self, customer: Customer) fails Rejection {
   @routes.forget(customer)
   @leavers.add(customer)
   @reject(@lane.take_held(customer), :leaving)
-  @let_go_if_done(customer)
+  @remove_if_done(customer)
 }
 
 // Has a customer leave once its running jobs are done. Its new jobs are refused, and all that
@@ -229,12 +230,12 @@ pub fn Scheduler.evict(edit self, customer: Customer) fails Rejection {
   if @shards.seat(customer) is none { fail :unknown_customer }
   @routes.forget(customer)
   @leavers.add(customer)
-  queues = @workers_for(customer).filter(worker => @workers.is_waiting(worker, customer))
+  queues = @workers_for(customer).filter(worker => @workers.has_queued_job_of(worker, customer))
 
   // A suspect's only queued job is its trial, which is older than those that are held.
   @reject(@workers.withdraw(customer, queues), :leaving)
   @reject(@lane.take_held(customer), :leaving)
-  @let_go_if_done(customer)
+  @remove_if_done(customer)
 }
 
 // Whether a customer has been told to leave, and hasn't gone yet. It goes as soon as no worker has
@@ -257,10 +258,10 @@ pub fn Scheduler.release(edit self, customer: Customer) fails Rejection {
   if @shards.seat(customer) is none { fail :unknown_customer }
   if not @lane.has(customer) { return }
   if @trial_worker(customer) is some(worker) and @is_busy(worker) { return @lane.pardon(customer) }
-  @let_out(customer)
+  @end_quarantine(customer)
 
   // A trial that finds no room may have been the last job of a customer that's leaving.
-  @let_go_if_done(customer)
+  @remove_if_done(customer)
 
   // Nobody else's job has left a worker, so no other leaver is left without one.
   prove every other: Customer {
@@ -418,7 +419,7 @@ pub inline fn Scheduler.finish(edit self, worker: Worker, take output: Output, n
   if activity is :running(run) and not @has_overrun(run, now) {
     @settle(run.id, run.customer, :completed(output))
     @end_any_trial(worker, run.customer, true, now)
-    if not @leavers.is_empty() { @let_go_after(worker, run.customer) }
+    if not @leavers.is_empty() { @remove_after_job(worker, run.customer) }
   } else {
     @finish_late(worker, activity, now)
   }
@@ -516,7 +517,7 @@ pub fn Scheduler.close(edit self) {
 pub fn Scheduler.cancel(edit self) {
   @close()
   for worker in 0..@config.total_workers() { @reject(@workers.take_queue(worker), :closed) }
-  @let_go_of_any(@leavers.keys())
+  @remove_any_done(@leavers.keys())
 }
 
 // Whether the pool is closed, and every job has its outcome.
@@ -553,7 +554,7 @@ fn Scheduler.finish_late(edit self, worker: Worker, activity: Activity, now: Mon
 
   @incidents[culprit].add_return(worker, @shards.next_arrival)
   @end_any_trial(worker, culprit, false, now)
-  @let_go_after(worker, culprit)
+  @remove_after_job(worker, culprit)
 }
 
 inline fn Scheduler.end_any_trial(
@@ -569,7 +570,7 @@ inline fn Scheduler.end_any_trial(
   claim every other: Customer { @workers.still_serves(old @workers, other) }
 
   is_trial = worker >= @config.workers
-  if is_trial and @lane.end_trial(customer, has_passed, now) { @let_out(customer) }
+  if is_trial and @lane.end_trial(customer, has_passed, now) { @end_quarantine(customer) }
 }
 
 fn Scheduler.overdue_runs(self, now: MonotonicTime, spared: [Worker]) -> List<(Worker, Run)> {
@@ -653,9 +654,10 @@ fn Scheduler.stall_workers(edit self, overdue: [(Worker, Run)], now: MonotonicTi
 fn Scheduler.move_queue(edit self, worker: Worker, now: MonotonicTime) {
   claim if (old self).has_no_idle_leaver() { @has_no_idle_leaver() }
 
-  leaving = Set.of(@workers.waiting(worker).filter(customer => @is_leaving(customer))).keys()
+  leaving =
+    Set.of(@workers.queued_customers(worker).filter(customer => @is_leaving(customer))).keys()
   @move_jobs(@workers.take_queue(worker), now)
-  @let_go_of_any(leaving)
+  @remove_any_done(leaving)
   prove every other: Customer {
     if @leavers.has(other) and not leaving.has(other) { @workers.still_serves(old @workers, other) }
   }
@@ -763,7 +765,7 @@ fn Scheduler.record_overrun(edit self, worker: Worker, run: Run, now: MonotonicT
     @incidents[run.customer] = Incident(run.customer, now)
   }
 
-  @incidents[run.customer].add_overrun(worker, @workers.waiting(worker), now)
+  @incidents[run.customer].add_overrun(worker, @workers.queued_customers(worker), now)
 }
 
 fn Scheduler.has_open_incident(self, culprit: Customer, now: MonotonicTime) -> Bool {
@@ -825,7 +827,7 @@ fn Scheduler.trial_worker(self, customer: Customer) -> Worker? {
 
 // Ends a quarantine. The customer's own workers get any trial that's queued in the lane, and then
 // the held jobs.
-fn Scheduler.let_out(edit self, customer: Customer) {
+fn Scheduler.end_quarantine(edit self, customer: Customer) {
   proved require @lane.has(customer) and not @is_running_trial(customer)
   claim not @lane.has(customer) and @strikes.of(customer).is_empty()
   claim @judges_only(old self, customer) and every other: Customer { @keeps(old self, other) }
@@ -836,7 +838,7 @@ fn Scheduler.let_out(edit self, customer: Customer) {
 
   var tickets = List<Ticket<Job>>()
   if @trial_worker(customer) is some(worker) { tickets = @workers.take_queue(worker) }
-  tickets.append(@lane.release(customer))
+  tickets.append(@lane.remove(customer))
   @strikes.forgive(customer)
   @dispatch_all(tickets)
 }
@@ -854,32 +856,33 @@ fn Scheduler.dispatch_all(edit self, take tickets: List<Ticket<Job>>) {
   }
 }
 
-// This worker's queue is looked at first, since its next job of this customer's is usually near.
-fn Scheduler.let_go_after(edit self, worker: Worker, customer: Customer) {
+// Removes a leaving customer if the job that this worker came back from was its last. The worker's
+// own queue is looked at first, since its next job of this customer's is usually near.
+fn Scheduler.remove_after_job(edit self, worker: Worker, customer: Customer) {
   claim not @is_idle_leaver(customer)
 
   if @is_leaving(customer) and not @workers.has_job_of(worker, customer) {
-    @let_go_if_done(customer)
+    @remove_if_done(customer)
   }
 }
 
-fn Scheduler.let_go_of_any(edit self, customers: [Customer]) {
+fn Scheduler.remove_any_done(edit self, customers: [Customer]) {
   claim every customer in customers { not @is_idle_leaver(customer) }
 
-  for customer in customers { @let_go_if_done(customer) }
+  for customer in customers { @remove_if_done(customer) }
 }
 
-// Forgets a customer that's leaving, unless a worker has a job of its. This is the only way to lose
+// Removes a customer that's leaving, unless a worker has a job of its. This is the only way to lose
 // a shard.
-fn Scheduler.let_go_if_done(edit self, customer: Customer) {
-  claim @has_let_go(old self, customer)
+fn Scheduler.remove_if_done(edit self, customer: Customer) {
+  claim @has_removed(old self, customer)
     == ((old self).is_leaving(customer) and not @workers.serves_anywhere(customer))
   claim every other: Customer { other == customer or @keeps(old self, other) }
   claim @judges_only(old self, customer)
 
   if not @is_leaving(customer) { return }
   if @workers_for(customer).any(worker => @workers.has_job_of(worker, customer)) { return }
-  if @lane.has(customer) { @reject(@lane.release(customer), :leaving) }
+  if @lane.has(customer) { @reject(@lane.remove(customer), :leaving) }
   @leavers.swap_remove(customer)
   @strikes.forgive(customer)
   forget_in_reports(edit @incidents, customer)

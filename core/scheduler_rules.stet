@@ -53,7 +53,7 @@ spec fn Scheduler.has_no_idle_leaver(self) -> Bool {
   every customer: Customer { not @is_idle_leaver(customer) }
 }
 
-spec fn Scheduler.has_let_go(self, before: Scheduler<Job, Output>, customer: Customer) -> Bool {
+spec fn Scheduler.has_removed(self, before: Scheduler<Job, Output>, customer: Customer) -> Bool {
   not before.shards.of(customer).is_empty() and @shards.of(customer).is_empty()
 }
 
@@ -64,7 +64,7 @@ spec fn Scheduler.keeps(self, before: Scheduler<Job, Output>, customer: Customer
 }
 
 spec fn Scheduler.keeps_or_frees(self, before: Scheduler<Job, Output>, customer: Customer) -> Bool {
-  @keeps(before, customer) or before.leavers.has(customer) and @has_let_go(before, customer)
+  @keeps(before, customer) or before.leavers.has(customer) and @has_removed(before, customer)
 }
 
 // Whether this customer has gone or is leaving with the shard that it had, and no other is touched.
@@ -73,7 +73,7 @@ spec fn Scheduler.has_begun_to_leave(
   before: Scheduler<Job, Output>,
   customer: Customer,
 ) -> Bool {
-  (@has_let_go(before, customer)
+  (@has_removed(before, customer)
       or @leavers.has(customer) and @shards.of(customer) == before.shards.of(customer))
     and every other: Customer { other == customer or @keeps(before, other) }
 }

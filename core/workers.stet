@@ -75,13 +75,13 @@ pub fn Workers.culprits(self, members: [u8]) -> List<Customer> {
 }
 
 // Returns the customer of each job in a worker's queue.
-pub fn Workers.waiting(self, worker: Worker) -> List<Customer> {
+pub fn Workers.queued_customers(self, worker: Worker) -> List<Customer> {
   claim every customer: Customer { result.has(customer) == @has_queued(worker, customer) }
 
   @slots[worker].queue.map(ticket => ticket.customer)
 }
 
-pub fn Workers.is_waiting(self, worker: Worker, customer: Customer) -> Bool {
+pub fn Workers.has_queued_job_of(self, worker: Worker, customer: Customer) -> Bool {
   claim result == @has_queued(worker, customer)
 
   @slots[worker].queue.any(ticket => ticket.customer == customer)
@@ -96,7 +96,7 @@ pub fn Workers.has_job_of(self, worker: Worker, customer: Customer) -> Bool {
     :stalled(culprit) => culprit == customer
   }
 
-  has_started or @is_waiting(worker, customer)
+  has_started or @has_queued_job_of(worker, customer)
 }
 
 // Returns the member with the fewest jobs, and how many it has. The lowest number wins a tie.

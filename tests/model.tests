@@ -64,7 +64,7 @@ pub fn Model.release(edit self, customer: Int) fails Rejection {
   if @running.any(run => run.customer == customer and run.worker >= @config.workers) {
     @to_release.add(customer)
   } else {
-    @let_out(customer)
+    @end_quarantine(customer)
   }
 }
 
@@ -144,10 +144,12 @@ pub fn Model.finish(edit self, worker: Int) {
   at = @suspects.find_where(suspect => suspect.customer == run.customer) else panic("no suspect")
   passes = if is_in_time { @suspects[at].passes + 1 } else { 0 }
   @suspects[at] = Suspect { customer: run.customer, passes, resting_since: @now }
-  if passes == @config.trials_to_release or @to_release.has(run.customer) { @let_out(run.customer) }
+  if passes == @config.trials_to_release or @to_release.has(run.customer) {
+    @end_quarantine(run.customer)
+  }
 }
 
-fn Model.let_out(edit self, customer: Int) {
+fn Model.end_quarantine(edit self, customer: Int) {
   @to_release.swap_remove(customer)
   @suspects.retain(suspect => suspect.customer != customer)
   @overruns.retain(((who, _)) => who != customer)
