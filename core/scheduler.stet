@@ -116,7 +116,7 @@ pub unique type Scheduler<Job: Owned, Output: Owned> {
   // The settings never change. Nor does a shard until its customer has gone, and nobody joins or
   // leaves unless it's named in one of the four calls for that. Each has its own claim.
   claim every pub method { @config == old @config }
-  claim every method except [add_customer, assign, retire, evict] {
+  claim every method except [add_customer, assign, retire, evict, mark_as_leaving] {
     every other: Customer { @keeps_or_frees(old self, other) }
   }
 
@@ -212,9 +212,7 @@ pub fn Scheduler.retire(edit self, customer: Customer) fails Rejection {
   claim if fails { fails :unknown_customer and identical(self, old self) }
   claim if succeeds { @has_begun_to_leave(old self, customer) }
 
-  if @shards.seat(customer) is none { fail :unknown_customer }
-  @routes.forget(customer)
-  @leavers.add(customer)
+  @mark_as_leaving(customer)
   @reject(@lane.take_held(customer), :leaving)
   @remove_if_done(customer)
 }
@@ -227,9 +225,7 @@ pub fn Scheduler.evict(edit self, customer: Customer) fails Rejection {
   claim if succeeds { @has_begun_to_leave(old self, customer) }
   claim every worker: Worker { not @workers.has_queued(worker, customer) }
 
-  if @shards.seat(customer) is none { fail :unknown_customer }
-  @routes.forget(customer)
-  @leavers.add(customer)
+  @mark_as_leaving(customer)
   queues = @workers_for(customer).filter(worker => @workers.has_queued_job_of(worker, customer))
 
   // A suspect's only queued job is its trial, which is older than those that are held.
@@ -854,6 +850,18 @@ fn Scheduler.dispatch_all(edit self, take tickets: List<Ticket<Job>>) {
     (id, customer) = (ticket.id, ticket.customer)
     @dispatch(ticket) catch reason { @settle(id, customer, :rejected(reason)) }
   }
+}
+
+fn Scheduler.mark_as_leaving(edit self, customer: Customer) fails Rejection {
+  claim fails == (old @shards).of(customer).is_empty()
+  claim if fails { fails :unknown_customer and identical(self, old self) }
+  claim if succeeds {
+    @is_leaving(customer) and @has_begun_to_leave(old self, customer)
+  }
+
+  if @shards.seat(customer) is none { fail :unknown_customer }
+  @routes.forget(customer)
+  @leavers.add(customer)
 }
 
 // Removes a leaving customer if the job that this worker came back from was its last. The worker's
