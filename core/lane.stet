@@ -64,6 +64,31 @@ internal fn Lane.hold(edit self, take ticket: Ticket<Job>, now: MonotonicTime) {
   suspect.held.push_back(Held { ticket, expires: now + @config.hold_limit })
 }
 
+// Holds these jobs in order, and returns those that don't fit.
+internal fn Lane.hold_all(
+  edit self,
+  take tickets: List<Ticket<Job>>,
+  now: MonotonicTime,
+) -> List<Ticket<Job>> {
+  proved require every ticket in tickets { @has(ticket.customer) }
+  claim every jobs: Selection {
+    @pending(jobs) + jobs.among(result) == (old self).pending(jobs) + jobs.among(tickets)
+  }
+
+  var left_over = List<Ticket<Job>>()
+  for done, ticket in take tickets {
+    invariant every other: Customer { @standing(other) == (old self).standing(other) }
+    invariant every jobs: Selection {
+      @pending(jobs) + jobs.among(left_over)
+        == (old self).pending(jobs) + jobs.among((old tickets)[..done])
+    }
+
+    if @is_full(ticket.customer) { left_over.push(ticket) } else { @hold(ticket, now) }
+  }
+
+  left_over
+}
+
 // Removes and returns the jobs that have been held for too long.
 pub fn Lane.take_expired(edit self, now: MonotonicTime) -> List<Ticket<Job>> {
   claim @has_given_up(old self, result)

@@ -54,7 +54,6 @@ pub unique type Scheduler<Job: Owned, Output: Owned> {
     place,
     dispatch,
     dispatch_all,
-    move_jobs,
     finish_late,
     record_overrun,
     reject,
@@ -640,19 +639,21 @@ fn Scheduler.stall_workers(edit self, overdue: [(Worker, Run)], now: MonotonicTi
   }
 
   for (worker, _) in overdue {
+    invariant @has_stalled(old self, overdue)
     invariant if (old self).has_no_idle_leaver() { @has_no_idle_leaver() }
 
-    @move_queue(worker, now)
+    @move_queue(worker)
   }
 }
 
 // A job that can't be moved is rejected, and may have been the last of a customer that's leaving.
-fn Scheduler.move_queue(edit self, worker: Worker, now: MonotonicTime) {
+fn Scheduler.move_queue(edit self, worker: Worker) {
+  proved require @workers.doing(worker) is :stalled(_)
   claim if (old self).has_no_idle_leaver() { @has_no_idle_leaver() }
 
   leaving =
     Set.of(@workers.queued_customers(worker).filter(customer => @is_leaving(customer))).keys()
-  @move_jobs(@workers.take_queue(worker), now)
+  @dispatch_all(@workers.take_queue(worker))
   @remove_any_done(leaving)
   prove every other: Customer {
     if @leavers.has(other) and not leaving.has(other) { @workers.still_serves(old @workers, other) }
@@ -693,7 +694,7 @@ inline fn Scheduler.quick_choice(self, customer: Customer) -> Worker? {
   if load < @config.queue_capacity and not @workers.is_stalled(worker) { worker } else { none }
 }
 
-// Queues, holds or rejects a job that's new or is being moved.
+// Queues, holds or refuses a new job.
 fn Scheduler.place(edit self, take ticket: Ticket<Job>, now: MonotonicTime) fails Rejection {
   claim if not @lane.has(ticket.customer) {
     succeeds == (old self).has_room_for(ticket.customer)
@@ -704,8 +705,6 @@ fn Scheduler.place(edit self, take ticket: Ticket<Job>, now: MonotonicTime) fail
   claim every other: Customer { @workers.still_serves(old @workers, other) }
 
   if @lane.has(ticket.customer) {
-    if @is_closed { fail discard(edit @discards, ticket.job, :closed) }
-    if @is_leaving(ticket.customer) { fail discard(edit @discards, ticket.job, :leaving) }
     if @lane.is_full(ticket.customer) { fail discard(edit @discards, ticket.job, :quarantine_full) }
     return @lane.hold(ticket, now)
   }
@@ -736,15 +735,17 @@ fn Scheduler.dispatch(edit self, take ticket: Ticket<Job>) fails Rejection {
   @workers.enqueue(worker, ticket)
 }
 
-fn Scheduler.move_jobs(edit self, take tickets: List<Ticket<Job>>, now: MonotonicTime) {
-  claim @has_gained(old self, tickets)
+// Gives accepted jobs to their customers' own workers, and rejects any that finds no room.
+fn Scheduler.dispatch_all(edit self, take tickets: List<Ticket<Job>>) {
+  proved require every ticket in tickets { not @lane.has(ticket.customer) }
+  claim @has_gained(old self, tickets) and identical(@lane, old @lane)
   claim every other: Customer { @workers.still_serves(old @workers, other) }
 
   for done, ticket in take tickets {
     invariant @has_gained(old self, (old tickets)[..done])
 
     (id, customer) = (ticket.id, ticket.customer)
-    @place(ticket, now) catch reason { @settle(id, customer, :rejected(reason)) }
+    @dispatch(ticket) catch reason { @settle(id, customer, :rejected(reason)) }
   }
 }
 
@@ -804,8 +805,10 @@ fn Scheduler.strike(edit self, culprit: Customer, now: MonotonicTime) {
   if @lane.has(culprit) or not @strikes.add(culprit, now, @config) { return }
   @lane.admit(culprit, now)
   @routes.forget(culprit)
-  shard = @shards.get(culprit) else never
-  @move_jobs(@workers.withdraw(culprit, shard), now)
+  queued = @workers.withdraw(culprit, @shards.get(culprit) else never)
+  if @is_closed { return @reject(queued, :closed) }
+  if @is_leaving(culprit) { return @reject(queued, :leaving) }
+  @reject(@lane.hold_all(queued, now), :quarantine_full)
 }
 
 // Returns the lane worker that has been given a customer's trial, and hasn't come back from it.
@@ -837,19 +840,6 @@ fn Scheduler.end_quarantine(edit self, customer: Customer) {
   tickets.append(@lane.remove(customer))
   @strikes.forgive(customer)
   @dispatch_all(tickets)
-}
-
-fn Scheduler.dispatch_all(edit self, take tickets: List<Ticket<Job>>) {
-  proved require every ticket in tickets { not @lane.has(ticket.customer) }
-  claim @has_gained(old self, tickets) and identical(@lane, old @lane)
-  claim every other: Customer { @workers.still_serves(old @workers, other) }
-
-  for done, ticket in take tickets {
-    invariant @has_gained(old self, (old tickets)[..done])
-
-    (id, customer) = (ticket.id, ticket.customer)
-    @dispatch(ticket) catch reason { @settle(id, customer, :rejected(reason)) }
-  }
 }
 
 fn Scheduler.mark_as_leaving(edit self, customer: Customer) fails Rejection {

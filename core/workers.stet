@@ -183,6 +183,7 @@ pub fn Workers.take_queue(edit self, worker: Worker) -> List<Ticket<Job>> {
 // Removes one customer's jobs from these workers' queues, and returns them oldest first.
 pub fn Workers.withdraw(edit self, customer: Customer, shard: [Worker]) -> List<Ticket<Job>> {
   claim @has_withdrawn(old self, customer, shard)
+  claim every ticket in result { ticket.customer == customer }
   claim @has_given_up(old self, result)
 
   var withdrawn = List<Ticket<Job>>()
