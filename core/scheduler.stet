@@ -4,6 +4,7 @@
 part scheduler_rules
 
 import ./config { BadConfig, Config }
+import ./discards { Discards }
 import ./fifo { Fifo }
 import ./incidents { Incident, Report }
 import ./jobs { Fate, JobId, Outcome, Rejection, Selection, Ticket }
@@ -15,6 +16,9 @@ import ./strikes { Strikes }
 import ./unread { Unread, share }
 import ./worker_set { Worker, WorkerSet }
 import ./workers { Activity, Run, Workers }
+
+// Where a new job goes: on a worker's queue, or into quarantine from this time on.
+type Place = queued_on(Worker) | held_from(MonotonicTime)
 
 // It's unique because a copy would settle each of its jobs a second time.
 pub unique type Scheduler<Job: Owned, Output: Owned> {
@@ -28,10 +32,8 @@ pub unique type Scheduler<Job: Owned, Output: Owned> {
   leavers: Set<Customer> = Set(),
   outcomes: Unread<Output> = Unread(),
   next_id: JobId = 0,
+  discards: Discards<Job>,
   is_closed: Bool = false,
-
-  // The jobs that have been refused or rejected, or none if those are dropped at once.
-  discards: List<Job>?,
 
   // How many accepted jobs have no outcome yet.
   pub readonly unsettled: Size = 0,
@@ -51,11 +53,10 @@ pub unique type Scheduler<Job: Owned, Output: Owned> {
   claim every method except [
     submit,
     submit_by,
-    place,
-    dispatch,
     dispatch_all,
     finish_late,
     record_overrun,
+    reject_all,
     reject,
     settle,
   ] { @has_gained(old self, []) }
@@ -163,7 +164,7 @@ pub fn Scheduler.new(
     shards: Shards(checked),
     workers: Workers<Job>.new(),
     lane: Lane<Job>.new(config),
-    discards: if keeps_discards { some(List<Job>()) } else { none },
+    discards: Discards<Job>.new(keeps_discards),
   }
 }
 
@@ -212,7 +213,7 @@ pub fn Scheduler.retire(edit self, customer: Customer) fails Rejection {
   claim if succeeds { @has_begun_to_leave(old self, customer) }
 
   @mark_as_leaving(customer)
-  @reject(@lane.take_held(customer), :leaving)
+  @reject_all(@lane.take_held(customer), :leaving)
   @remove_if_done(customer)
 }
 
@@ -228,8 +229,8 @@ pub fn Scheduler.evict(edit self, customer: Customer) fails Rejection {
   queues = @workers_for(customer).filter(worker => @workers.has_queued_job_of(worker, customer))
 
   // A suspect's only queued job is its trial, which is older than those that are held.
-  @reject(@workers.withdraw(customer, queues), :leaving)
-  @reject(@lane.take_held(customer), :leaving)
+  @reject_all(@workers.withdraw(customer, queues), :leaving)
+  @reject_all(@lane.take_held(customer), :leaving)
   @remove_if_done(customer)
 }
 
@@ -323,18 +324,15 @@ pub inline fn Scheduler.submit_by(
     @owners == old @owners
   }
 
-  if @is_closed { fail discard(edit @discards, job, :closed) }
-  if @outcomes.size() >= @config.outcome_capacity
-      or @outcomes.has_at_least(@config.outcomes_per_customer, customer) {
-    fail discard(edit @discards, job, :outcomes_unread)
+  place = @find_place(customer, clock) catch reason {
+    @discards.add(job)
+    fail reason
   }
 
   id = @next_id
-  if @quick_choice(customer) is some(worker) {
-    @workers.enqueue(worker, Ticket { id, customer, job })
-  } else {
-    if @is_leaving(customer) { fail discard(edit @discards, job, :leaving) }
-    @place(Ticket { id, customer, job }, clock())
+  match place {
+    :queued_on(worker) => @workers.enqueue(worker, Ticket { id, customer, job })
+    :held_from(now) => @lane.hold(Ticket { id, customer, job }, now)
   }
 
   // A new job takes nobody else's off a worker, so it leaves no leaver without one.
@@ -482,12 +480,9 @@ pub fn Scheduler.trade_outcomes(edit self, edit empty: Fifo<Outcome<Output>>) {
 }
 
 // Removes and returns the newest job that was refused or rejected, if `keeps_discards` was passed.
-pub fn Scheduler.take_discard(edit self) -> Job? {
-  edit kept = @discards else return none
-  kept.pop()
-}
+pub fn Scheduler.take_discard(edit self) -> Job? { @discards.take_newest() }
 
-pub fn Scheduler.discard_count(self) -> Int { @discards?.size else 0 }
+pub fn Scheduler.discard_count(self) -> Int { @discards.size() }
 
 pub fn Scheduler.has_outcomes(self) -> Bool { @outcomes.size() > 0 }
 
@@ -505,13 +500,13 @@ pub fn Scheduler.report(self, culprit: Customer) -> Report? {
 // they could keep the pool open for as long as `hold_limit`.
 pub fn Scheduler.close(edit self) {
   @is_closed = true
-  @reject(@lane.take_all(), :closed)
+  @reject_all(@lane.take_all(), :closed)
 }
 
 // Closes the pool, and rejects every job that hasn't started.
 pub fn Scheduler.cancel(edit self) {
   @close()
-  for worker in 0..@config.total_workers() { @reject(@workers.take_queue(worker), :closed) }
+  for worker in 0..@config.total_workers() { @reject_all(@workers.take_queue(worker), :closed) }
   @remove_any_done(@leavers.keys())
 }
 
@@ -671,7 +666,7 @@ fn Scheduler.expire_held_jobs(edit self, now: MonotonicTime) {
     }
   }
 
-  @reject(expired, :held_too_long)
+  @reject_all(expired, :held_too_long)
 }
 
 fn Scheduler.begin_trials(edit self, now: MonotonicTime) {
@@ -684,7 +679,25 @@ fn Scheduler.begin_trials(edit self, now: MonotonicTime) {
   }
 }
 
-// Returns the worker that `place` would choose, if the customer's route is at hand and has room.
+// Decides where a new job goes, or why it's refused.
+inline fn Scheduler.find_place(edit self, customer: Customer, clock: fn() -> MonotonicTime) -> Place
+    fails Rejection {
+  if @is_closed { fail :closed }
+  if @outcomes.size() >= @config.outcome_capacity
+      or @outcomes.has_at_least(@config.outcomes_per_customer, customer) {
+    fail :outcomes_unread
+  }
+
+  if @quick_choice(customer) is some(worker) { return :queued_on(worker) }
+  if @is_leaving(customer) { fail :leaving }
+  now = clock()
+  if not @lane.has(customer) { return :queued_on(@choose_worker(customer)) }
+  if @lane.is_full(customer) { fail :quarantine_full }
+  :held_from(now)
+}
+
+// Returns the worker that `choose_worker` would choose, if the customer's route is at hand and has
+// room.
 inline fn Scheduler.quick_choice(self, customer: Customer) -> Worker? {
   claim if result is some(worker) {
     @is_best_for(worker, customer) and not @lane.has(customer) and not @leavers.has(customer)
@@ -694,45 +707,22 @@ inline fn Scheduler.quick_choice(self, customer: Customer) -> Worker? {
   if load < @config.queue_capacity and not @workers.is_stalled(worker) { worker } else { none }
 }
 
-// Queues, holds or refuses a new job.
-fn Scheduler.place(edit self, take ticket: Ticket<Job>, now: MonotonicTime) fails Rejection {
-  claim if not @lane.has(ticket.customer) {
-    succeeds == (old self).has_room_for(ticket.customer)
-      and if succeeds { @has_queued_well(old self, ticket.id, ticket.customer) }
-  }
+// Returns the least busy of a customer's workers, if that has room.
+fn Scheduler.choose_worker(edit self, customer: Customer) -> Worker fails Rejection {
+  proved require not @lane.has(customer)
+  claim succeeds == @has_room_for(customer) and if succeeds { @is_best_for(result, customer) }
+  claim never fails :closed | :outcomes_unread | :leaving
 
-  claim if succeeds { @has_gained(old self, [ticket]) } else { @has_gained(old self, []) }
-  claim every other: Customer { @workers.still_serves(old @workers, other) }
-
-  if @lane.has(ticket.customer) {
-    if @lane.is_full(ticket.customer) { fail discard(edit @discards, ticket.job, :quarantine_full) }
-    return @lane.hold(ticket, now)
-  }
-
-  @dispatch(ticket)
-}
-
-// Queues a job on the least busy of its customer's workers, if that has room.
-fn Scheduler.dispatch(edit self, take ticket: Ticket<Job>) fails Rejection {
-  proved require not @lane.has(ticket.customer)
-  claim identical(@lane, old @lane)
-  claim succeeds == (old self).has_room_for(ticket.customer)
-  claim if succeeds { @has_queued_well(old self, ticket.id, ticket.customer) }
-  claim if succeeds { @has_gained(old self, [ticket]) } else { @has_gained(old self, []) }
-  claim every other: Customer { @workers.still_serves(old @workers, other) }
-
-  seat =
-    @shards.seat(ticket.customer) else fail discard(edit @discards, ticket.job, :unknown_customer)
-  shard = @shards.workers_at(seat)
-  if not @is_leaving(ticket.customer) { @routes.remember(ticket.customer, shard, @shards.size()) }
+  shard = @shards.workers_at(@shards.seat(customer) else fail :unknown_customer)
+  if not @is_leaving(customer) { @routes.remember(customer, shard, @shards.size()) }
   (worker, load) = @workers.least_busy(shard)
   is_stalled = @workers.is_stalled(worker)
   if is_stalled or load >= @config.queue_capacity {
-    blame_rejection(edit @incidents, @workers, ticket.customer, shard)
-    fail discard(edit @discards, ticket.job, if is_stalled { :shard_stalled } else { :queues_full })
+    blame_rejection(edit @incidents, @workers, customer, shard)
+    fail if is_stalled { :shard_stalled } else { :queues_full }
   }
 
-  @workers.enqueue(worker, ticket)
+  worker
 }
 
 // Gives accepted jobs to their customers' own workers, and rejects any that finds no room.
@@ -744,8 +734,12 @@ fn Scheduler.dispatch_all(edit self, take tickets: List<Ticket<Job>>) {
   for done, ticket in take tickets {
     invariant @has_gained(old self, (old tickets)[..done])
 
-    (id, customer) = (ticket.id, ticket.customer)
-    @dispatch(ticket) catch reason { @settle(id, customer, :rejected(reason)) }
+    worker = @choose_worker(ticket.customer) catch reason {
+      @reject(ticket, reason)
+      continue
+    }
+
+    @workers.enqueue(worker, ticket)
   }
 }
 
@@ -806,9 +800,9 @@ fn Scheduler.strike(edit self, culprit: Customer, now: MonotonicTime) {
   @lane.admit(culprit, now)
   @routes.forget(culprit)
   queued = @workers.withdraw(culprit, @shards.get(culprit) else never)
-  if @is_closed { return @reject(queued, :closed) }
-  if @is_leaving(culprit) { return @reject(queued, :leaving) }
-  @reject(@lane.hold_all(queued, now), :quarantine_full)
+  if @is_closed { return @reject_all(queued, :closed) }
+  if @is_leaving(culprit) { return @reject_all(queued, :leaving) }
+  @reject_all(@lane.hold_all(queued, now), :quarantine_full)
 }
 
 // Returns the lane worker that has been given a customer's trial, and hasn't come back from it.
@@ -880,7 +874,7 @@ fn Scheduler.remove_if_done(edit self, customer: Customer) {
 
   if not @is_leaving(customer) { return }
   if @workers_for(customer).any(worker => @workers.has_job_of(worker, customer)) { return }
-  if @lane.has(customer) { @reject(@lane.remove(customer), :leaving) }
+  if @lane.has(customer) { @reject_all(@lane.remove(customer), :leaving) }
   @leavers.swap_remove(customer)
   @strikes.forgive(customer)
   forget_in_reports(edit @incidents, customer)
@@ -908,23 +902,21 @@ fn forget_in_reports(edit incidents: Map<Customer, Incident>, customer: Customer
   for _, edit incident in incidents { incident.forget(customer) }
 }
 
-fn Scheduler.reject(edit self, take tickets: List<Ticket<Job>>, reason: Rejection) {
+fn Scheduler.reject_all(edit self, take tickets: List<Ticket<Job>>, reason: Rejection) {
   claim @has_gained(old self, tickets)
 
   for done, ticket in take tickets {
     invariant @has_gained(old self, (old tickets)[..done])
 
-    @settle(ticket.id, ticket.customer, :rejected(reason))
-    _ = discard(edit @discards, ticket.job, reason)
+    @reject(ticket, reason)
   }
 }
 
-// Every job that won't be run goes through here. It returns `reason`, for a caller to fail with.
-fn discard<Job: Owned>(edit discards: List<Job>?, take job: Job, reason: Rejection) -> Rejection {
-  claim result == reason
+inline fn Scheduler.reject(edit self, take ticket: Ticket<Job>, reason: Rejection) {
+  claim @has_gained(old self, [ticket])
 
-  if edit discards is some(kept) { kept.push(job) }
-  reason
+  @settle(ticket.id, ticket.customer, :rejected(reason))
+  @discards.add(ticket.job)
 }
 
 inline fn Scheduler.settle(edit self, id: JobId, customer: Customer, take fate: Fate<Output>) {
