@@ -18,7 +18,7 @@ import ./core/lock_waits { LockWaits }
 import ./core/relay { Relay, patience }
 import ./core/scheduler
 import ./core/shards
-import ./core/worker_set
+import ./core/worker_set { worker_range }
 
 pub type Scheduler<Job: Owned, Output: Owned> = scheduler.Scheduler<Job, Output>
 

@@ -1,7 +1,7 @@
 // Keeps track of what each culprit's overruns have cost the other customers.
 
 import ./shards { Arrival, Customer, Seat, Shards }
-import ./worker_set { Worker, WorkerSet }
+import ./worker_set { Worker, WorkerSet, worker_range }
 import ./workers { Workers }
 
 // How many customers a report's text names. `Report.affected` has them all.
@@ -71,7 +71,7 @@ pub type Incident {
 
 // For each worker, the first arrival since the culprit last had it. The customers from then on
 // never missed it.
-type Reach = [Arrival; 256]
+type Reach = [Arrival; worker_range]
 
 pub fn Incident.new(culprit: Customer, now: MonotonicTime) -> Incident {
   Incident { culprit, last_overrun: now }
@@ -102,7 +102,7 @@ pub fn Incident.report<Job: Owned>(
   is_quarantined: Bool,
 ) -> Report {
   still_stalled = @still_stalled(crew)
-  var reach: Reach = [0; 256], affected = List<Affected>()
+  var reach: Reach = [0; worker_range], affected = List<Affected>()
   for worker, next_arrival in @next_at_return { reach[worker] = next_arrival }
   for worker in still_stalled { reach[worker] = assigned.next_arrival }
   for customer, harm in @harm {

@@ -5,16 +5,16 @@
 // by what the watchdog can know without the worker's help.
 
 import tasks
-import ./worker_set { Worker }
+import ./worker_set { Worker, worker_range }
 
 pub type LockWaits {
   // For each worker, a unit of work whose end means that its latest turn is over.
-  turns: [tasks.UnitId?; 256] = [none; 256],
+  turns: [tasks.UnitId?; worker_range] = [none; worker_range],
 
   // How long the lock is known to have been held in all, and what that was when each worker's job
   // began, and when the watchdog last got the lock.
   held: Duration = 0s,
-  held_before_job: [Duration; 256] = [0s; 256],
+  held_before_job: [Duration; worker_range] = [0s; worker_range],
   held_before_watchdog: Duration = 0s,
 }
 

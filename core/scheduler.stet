@@ -14,7 +14,7 @@ import ./search { find_shard }
 import ./shards { Customer, Refusal, Shards, keeps_overlap_limit, overlap }
 import ./strikes { Strikes }
 import ./unread { Unread, share }
-import ./worker_set { Worker, WorkerSet }
+import ./worker_set { Worker, WorkerSet, worker_range }
 import ./workers { Activity, Run, Workers }
 
 // Where a new job goes: on a worker's queue, or into quarantine from this time on.
@@ -41,7 +41,7 @@ pub unique type Scheduler<Job: Owned, Output: Owned> {
   // Only proofs use these: the customer of each job that was accepted, and every outcome taken.
   owners: ProofOnly<List<Customer>> = proof_only([]),
   taken: ProofOnly<List<Outcome<Output>>> = proof_only([]),
-} where 0 < config.workers < config.workers + config.lane_workers < 256
+} where 0 < config.workers < config.workers + config.lane_workers < worker_range
   claim @shards.config == @config
   claim @owners.size == @next_id and @unsettled == @next_id - @history().size
 

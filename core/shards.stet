@@ -2,7 +2,7 @@
 
 import ./config { Config }
 import ./rows { Row, block_size, empty_row, is_set }
-import ./worker_set { Worker, WorkerSet, is_rising }
+import ./worker_set { Worker, WorkerSet, is_rising, worker_range }
 
 // The caller's own number for a customer.
 pub type Customer = Int
@@ -59,7 +59,7 @@ pub type Shards {
   // of workers is in at most one shard.
   pub readonly neighbors: List<WorkerSet>,
 }
-  where 0 <= config.max_overlap < config.shard_size <= config.workers < 256,
+  where 0 <= config.max_overlap < config.shard_size <= config.workers < worker_range,
     crowding.size == config.workers,
     neighbors.size == config.workers
   claim @shards.size == @customers.size
@@ -77,7 +77,7 @@ pub type Shards {
   claim blocks_match(@blocks, @shards, @config.workers)
 
 pub fn Shards.new(config: Config) -> Shards {
-  require 0 <= config.max_overlap < config.shard_size <= config.workers < 256
+  require 0 <= config.max_overlap < config.shard_size <= config.workers < worker_range
   claim result.config == config
   claim every customer: Customer { result.of(customer).is_empty() }
 
@@ -195,7 +195,7 @@ internal fn Shards.sharing(
   at_least: Int,
   including: Worker? = none,
 ) -> List<Seat> {
-  require 1 <= at_least <= 256
+  require 1 <= at_least <= worker_range
   proved require are_assignable(workers, including, @config)
   claim every seat: Seat {
     result.has(seat) == @shares(seat, workers, at_least, including)

@@ -1,10 +1,15 @@
-// A set of workers as 256 bits, so that a shard needs no allocation, and two are compared in a few
-// instructions.
+// Workers' numbers, and a set of them that has a bit for each, and so needs no allocation.
+
+// A worker's number fits in a byte, which is how shards and routes store it.
+pub const worker_bits = 8
+pub const worker_range = 1 << worker_bits
 
 // Workers are numbered from 0.
-pub type Worker = Int where 0 <= it < 256
+pub type Worker = Int where 0 <= it < worker_range
 
-pub type WorkerSet { words: [u64; 4] = [0; 4] }
+const word_count = worker_range / 64
+
+pub type WorkerSet { words: [u64; word_count] = [0; word_count] }
 
 pub fn WorkerSet.new() -> WorkerSet {
   claim every worker: Worker { not result.has(worker) }
@@ -48,22 +53,14 @@ pub fn WorkerSet.add_if(edit self, condition: Bool, worker: Worker) {
 pub fn WorkerSet.remove(edit self, worker: Worker) { @words[worker / 64] &= ~bit(worker) }
 
 pub fn WorkerSet.add_all(edit self, other: WorkerSet) {
-  for i in 0..4 { @words[i] |= other.words[i] }
+  for i in 0..word_count { @words[i] |= other.words[i] }
 }
 
 pub fn WorkerSet.remove_all(edit self, other: WorkerSet) {
-  for i in 0..4 { @words[i] &= ~other.words[i] }
+  for i in 0..word_count { @words[i] &= ~other.words[i] }
 }
 
-pub fn WorkerSet.count(self) -> Int { @overlap(self) }
-
-// Returns how many workers are in both sets.
-pub fn WorkerSet.overlap(self, other: WorkerSet) -> Int {
-  (@words[0] & other.words[0]).count_ones()
-    + (@words[1] & other.words[1]).count_ones()
-    + (@words[2] & other.words[2]).count_ones()
-    + (@words[3] & other.words[3]).count_ones()
-}
+pub fn WorkerSet.count(self) -> Int { @words.sum(word => word.count_ones()) }
 
 // Removes and returns the worker with the lowest number.
 pub fn WorkerSet.pop(edit self) -> Worker? {

@@ -1,8 +1,8 @@
 test "each worker has a bit of its own" {
-  for number in 0..256 {
+  for number in 0..worker_range {
     var set = WorkerSet.from_list([number])
     expect set.list() == [number] and set.count() == 1
-    for other in 0..256 { expect set.has(other) == (other == number) }
+    for other in 0..worker_range { expect set.has(other) == (other == number) }
     set.remove(number)
     expect set.count() == 0
   }
@@ -18,7 +18,6 @@ test "a WorkerSet agrees with a plain Set" (
   plain = Set.of(left + both)
   plain_other = Set.of(right + both)
   expect set.list() == plain.keys().sorted() and set.count() == plain.size
-  expect set.overlap(other) == plain.intersection(plain_other).size
 
   set.add_all(other)
   expect set.list() == plain.union(plain_other).keys().sorted()
@@ -33,6 +32,6 @@ test "popping empties a set in rising order" (members: List<Worker>) {
 }
 
 test "a set can start with the first few workers" {
-  end = each(0..256)
+  end = each(0..worker_range)
   expect WorkerSet.below(end).list() == List.filled_by(end, number => Worker(number))
 }

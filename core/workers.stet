@@ -3,7 +3,7 @@
 import ./fifo { Fifo }
 import ./jobs { JobId, Selection, Ticket }
 import ./shards { Customer }
-import ./worker_set { Worker, WorkerSet }
+import ./worker_set { Worker, WorkerSet, worker_bits, worker_range }
 
 // A stalled worker counts as having more jobs than any memory could hold, so it's chosen last.
 const stalled_load = 1 << 50
@@ -23,11 +23,11 @@ pub type Workers<Job: Owned> {
 
   // How many jobs each worker has, queued or running. They're kept apart from the slots, so that
   // choosing a worker reads only a few cache lines.
-  loads: [Load; 256] = [0; 256],
+  loads: [Load; worker_range] = [0; worker_range],
 
   // Idle workers that have been given a job, and haven't been told.
   to_wake: WorkerSet = WorkerSet(),
-} where slots.size == 256
+} where slots.size == worker_range
   claim every worker, slot in @slots { @loads[worker] == load_of(slot) }
   claim every pub method except [enqueue, stall, take_queue, withdraw, finish] {
     every jobs: Selection { @pending(jobs) == (old self).pending(jobs) }
@@ -40,7 +40,7 @@ pub fn Workers.new() -> Workers<Job> {
 
   claim every jobs: Selection { result.pending(jobs) == 0 }
 
-  Workers { slots: List.filled_by(256, _ => Slot<Job> {}) }
+  Workers { slots: List.filled_by(worker_range, _ => Slot<Job> {}) }
 }
 
 pub fn Workers.activity(self, worker: Worker) -> Activity { @slots[worker].activity }
@@ -109,12 +109,12 @@ pub inline fn Workers.least_busy(self, members: [u8]) -> (Worker, Int) {
   var best = Int.max_value()
   for done, worker in members {
     invariant done == 0 and best == Int.max_value()
-      or members[..done].any(member => best == @loads[member] * 256 + member)
+      or members[..done].any(member => best == @loads[member] * worker_range + member)
 
-    best = min(best, @loads[worker] * 256 + worker)
+    best = min(best, @loads[worker] * worker_range + worker)
   }
 
-  (best & 255, best >> 8)
+  (best & (worker_range - 1), best >> worker_bits)
 }
 
 pub inline fn Workers.enqueue(edit self, worker: Worker, take ticket: Ticket<Job>) {

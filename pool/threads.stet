@@ -27,11 +27,11 @@ type Signals {
   watchdog: tasks.Notify,
   reader: tasks.Notify,
   cleaner: tasks.Notify,
-} where workers.size == 256
+} where workers.size == worker_range
 
 fn Signals.new() -> Signals {
   Signals {
-    workers: List.filled_by(256, _ => tasks.Notify.new()),
+    workers: List.filled_by(worker_range, _ => tasks.Notify.new()),
     watchdog: tasks.Notify.new(),
     reader: tasks.Notify.new(),
     cleaner: tasks.Notify.new(),
