@@ -31,7 +31,11 @@ pub data Config {
   outcome_capacity: Int = 100_000,
 
   // A customer's new jobs are rejected while this many of its own are, so that it can't use up
-  // `outcome_capacity`. README.md says how far apart the two have to be.
+  // `outcome_capacity`. Its accepted jobs still get outcomes, so that has to be more than
+  //
+  //     outcomes_per_customer + shard_size * queue_capacity + hold_capacity
+  //
+  // with room for what everyone else sends while that many are read.
   outcomes_per_customer: Int = 10_000,
 
   // A job that runs for longer than this has overrun. Its time in a queue doesn't count.

@@ -1,5 +1,5 @@
-// Checks README.md's advice on the two limits on unread outcomes: whatever one customer does, it
-// can't get another refused.
+// Checks core/config.stet's advice on the two limits on unread outcomes: whatever one customer
+// does, it can't get another refused.
 
 import random
 import shardpool { Config, Scheduler, Worker }
@@ -7,7 +7,7 @@ import shardpool { Config, Scheduler, Worker }
 const flooder = 0
 const neighbor = 1
 
-// The most outcomes that README.md says one customer can have unread.
+// The most outcomes that one customer can have unread, by that advice.
 fn largest_share(config: Config) -> Int {
   config.outcomes_per_customer + config.shard_size * config.queue_capacity + config.hold_capacity
 }
