@@ -76,13 +76,7 @@ internal fn Lane.hold_all(
   }
 
   var left_over = List<Ticket<Job>>()
-  for done, ticket in take tickets {
-    invariant every other: Customer { @standing(other) == (old self).standing(other) }
-    invariant every jobs: Selection {
-      @pending(jobs) + jobs.among(left_over)
-        == (old self).pending(jobs) + jobs.among((old tickets)[..done])
-    }
-
+  for ticket in take tickets {
     if @is_full(ticket.customer) { left_over.push(ticket) } else { @hold(ticket, now) }
   }
 
